@@ -1,0 +1,103 @@
+// Reads what one instrument's file says. Whether to believe it is decided elsewhere.
+import json
+import time
+import xxh
+
+// A wind speed is a number, and a camera's verdict is a text.
+pub type Value = number(F64) | text(Text)
+
+pub Value is Shown {
+  fn text(self) -> Text {
+    match self {
+      :number(number) => "{number}"
+      :text(text) => text
+    }
+  }
+}
+
+// Says where a source's fields are in its file. A dot in a name steps into a nested object.
+pub data Layout {
+  value: Text,
+  is_numeric: Bool = false,
+  details: List<Text> = [],  // other measured fields, which show life while the value is steady
+  counter: Text? = none,
+  clock: Text? = none,
+}
+
+pub data Sample {
+  value: Value,
+  // A hash of the value and the details. It leaves out every other field, so that an uptime or a
+  // date can't make an old measurement look new.
+  fingerprint: u64,
+  counter: Int?,
+  stamp: Moment?,    // the date inside the file
+  modified: Moment,  // the date on the file
+}
+
+pub data Unreadable { reason: Text }
+
+pub fn parse(contents: [u8], modified: Moment, layout: Layout) -> Sample {
+  document = json.parse(contents) catch _ { fail Unreadable { reason: "it isn't valid JSON" } }
+  root = document.root()
+  value = read_value(root, layout)
+
+  var measured = json.quote("{value}")
+  for name in layout.details { add_detail(edit measured, field(root, name)) }
+
+  Sample {
+    value,
+    fingerprint: xxh.xxh64(measured),
+    counter: if layout.counter is some(name) { read_counter(root, name) } else { none },
+    stamp: if layout.clock is some(name) { read_stamp(root, name) } else { none },
+    modified,
+  }
+}
+
+fn field(root: json.Node, name: Str) -> json.Node {
+  var node = root
+  for step in name.split('.') { node = node.at(step) }
+  if not node.has_value() { fail Unreadable { reason: "it has no {name}" } }
+  node
+}
+
+// Returns a number in one form, however it was spelled. Adding zero turns -0 into 0.
+fn finite_number(node: json.Node) -> F64? {
+  :number(digits) = node.value() else return none
+  number = try digits.to_float()
+  if number.is_finite() { number + 0.0 } else { none }
+}
+
+fn read_value(root: json.Node, layout: Layout) -> Value {
+  node = field(root, layout.value)
+  if finite_number(node) is some(number) { return :number(number) }
+  if layout.is_numeric { fail Unreadable { reason: "{layout.value} isn't a number" } }
+  match node.value() {
+    :text(text) => :text(text)
+    :bool(flag) => :text("{flag}")
+    else => fail Unreadable { reason: "{layout.value} isn't a number, a text, true or false" }
+  }
+}
+
+fn add_detail(edit measured: Text, node: json.Node) {
+  measured.push(',')
+  if finite_number(node) is some(number) {
+    measured.add("{number}")
+  } else {
+    node.write_sorted_json(edit measured)
+  }
+}
+
+fn read_counter(root: json.Node, name: Str) -> Int {
+  field(root, name).as_int() else fail Unreadable { reason: "{name} isn't a whole number" }
+}
+
+fn read_stamp(root: json.Node, name: Str) -> Moment {
+  stamp_of(field(root, name))
+    else fail Unreadable { reason: "{name} isn't an RFC 3339 time or seconds since 1970" }
+}
+
+fn stamp_of(node: json.Node) -> Moment? {
+  if node.as_text() is some(text) { return time.parse(text) }
+  since_1970 = try Duration.from_float_seconds(try finite_number(node))
+  Moment.checked_from_micros(since_1970.micros())
+}

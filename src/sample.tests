@@ -1,0 +1,55 @@
+fn wind() -> Layout {
+  Layout { value: "wind.speed", is_numeric: true, counter: "seq", clock: "time" }
+}
+
+fn camera() -> Layout { Layout { value: "smoke", details: ["frame"] } }
+
+fn parsed(text: Str, layout: Layout) -> Sample { parse(text, Moment.epoch(), layout) }
+
+fn refusal(text: Str, layout: Layout) -> Text {
+  _ = parsed(text, layout) catch e { return e.reason }
+  "accepted"
+}
+
+test "the value, the counter and either form of date are read" {
+  stamp = each(`"1970-01-01T01:01:00.5+01:00"`, "60.5")
+  found = parsed(`{"wind":{"speed":12.50},"seq":7,"time":` + stamp + "}", wind())
+  expect found.value == :number(12.5) and found.counter == 7
+  expect found.stamp == Moment.from_ms(60_500)
+}
+
+test "only the value and the details count as a measurement" {
+  before = parsed(`{"smoke":false,"frame":0,"uptime":1}`, camera()).fingerprint
+  expect parsed(`{"uptime":2, "frame":-0.0, "smoke":false}`, camera()).fingerprint == before
+  expect parsed(`{"smoke":false,"frame":1,"uptime":1}`, camera()).fingerprint != before
+  expect parsed(`{"smoke":true,"frame":0,"uptime":1}`, camera()).fingerprint != before
+}
+
+test "a file that can't be used says why" {
+  expect refusal("", wind()) == "it isn't valid JSON"
+  expect refusal(`{"wind":{"speed":1`, wind()) == "it isn't valid JSON"
+  expect refusal("[]", wind()) == "it has no wind.speed"
+  expect refusal(`{"wind":{"speed":null}}`, wind()) == "it has no wind.speed"
+  expect refusal(`{"wind":{"speed":"ERR"}}`, wind()) == "wind.speed isn't a number"
+  expect refusal(`{"wind":{"speed":1e999}}`, wind()) == "wind.speed isn't a number"
+  expect refusal(`{"wind":{"speed":1},"seq":1.5}`, wind()) == "seq isn't a whole number"
+  expect refusal(`{"wind":{"speed":1},"seq":1,"time":1e30}`, wind())
+    == "time isn't an RFC 3339 time or seconds since 1970"
+  expect refusal(`{"smoke":[],"frame":1}`, camera())
+    == "smoke isn't a number, a text, true or false"
+  expect refusal(`{"smoke":"none"}`, camera()) == "it has no frame"
+}
+
+test "a half-written file is never taken for a whole one" {
+  whole = `{"seq":7,"time":60,"wind":{"speed":125}}`
+  expect refusal(whole[..each(0..whole.size)], wind()) == "it isn't valid JSON"
+}
+
+test "a damaged file is read or refused, and never panics" (position: u8, byte: u8) {
+  var contents = copy `{"wind":{"speed":1e9},"seq":7,"time":1e11}`.bytes
+  contents[Int(position) % contents.size] = byte
+  _ = parse(contents, Moment.epoch(), wind()) catch e {
+    expect not e.reason.is_empty()
+    return
+  }
+}
