@@ -1,0 +1,56 @@
+// How a source loses trust, and how it earns it back.
+
+// How many good updates a distrusted source needs. One is never "several".
+pub type Recovery = Int where 2 <= it, "must be at least 2"
+
+// Why a source is distrusted.
+pub type Fault =
+  | unproven                // It's new, or its settings are.
+  | frozen(span: Duration)  // Its values stayed the same for longer than its calm period.
+
+// What one update says about its source.
+pub type Verdict =
+  | moved         // It has new values.
+  | counted       // It has the same values, and a counter that says they were measured again.
+  | inconclusive  // It's no fault, and no sign of life either.
+  | bad(Fault)
+
+pub type Trust {
+  pub readonly owed: Int,             // the good updates that are still needed
+  pub readonly fault: Fault,          // the latest, which no longer matters once nothing is owed
+  pub readonly needs_movement: Bool,  // whether only new values count as good updates
+}
+  claim @owed >= 0
+
+pub fn Trust.new(recovery: Recovery) -> Trust {
+  Trust { owed: recovery, fault: :unproven, needs_movement: false }
+}
+
+pub fn Trust.is_trusted(self) -> Bool { @owed == 0 }
+
+pub fn Trust.record(edit self, verdict: Verdict, recovery: Recovery) {
+  claim if verdict is :bad(fault) { @owed == recovery and @fault == fault }
+  claim if verdict is :inconclusive { self == old self }
+  claim if verdict is :moved { @owed == max(old @owed - 1, 0) }
+  claim if verdict is :counted {
+    @owed == if old @needs_movement { old @owed } else { max(old @owed - 1, 0) }
+  }
+
+  match verdict {
+    :moved => @credit()
+    :counted => if not @needs_movement { @credit() }
+    :inconclusive => {}
+    :bad(fault) => {
+      // A counter that ran on over stale values has shown that it can't vouch for them. That stays
+      // so through later faults, such as a restart of the instrument's program.
+      @needs_movement = @needs_movement or fault is :frozen(_)
+      @fault = fault
+      @owed = recovery
+    }
+  }
+}
+
+fn Trust.credit(edit self) {
+  if @owed > 0 { @owed -= 1 }
+  if @owed == 0 { @needs_movement = false }
+}
