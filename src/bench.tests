@@ -3,7 +3,7 @@ import ./sample { Sample }
 import ./source { Instant, Now, Reading, Rules, Source }
 import ./trust { Fault }
 
-pub fn usual_rules() -> Rules { Rules { calm: 10m, recovery: 3 } }
+pub fn usual_rules() -> Rules { Rules { calm: 10m, max_silence: 10m, recovery: 3 } }
 
 pub fn at(instant: Instant) -> Now {
   Now { instant, wall: Moment.from_seconds(1_800_000_000) + instant }
@@ -34,6 +34,11 @@ pub fn Bench.write_with(edit self, value: Int, gap: Duration, spoil: fn(Sample) 
 
 pub fn Bench.write(edit self, values: [Int], gap: Duration = 1m) {
   for value in values { @write_with(value, gap, sample => sample) }
+}
+
+pub fn Bench.wait(edit self, span: Duration) {
+  @time += span
+  @source.tick(@time)
 }
 
 pub fn Bench.write_bare(edit self, values: [Int]) {

@@ -47,3 +47,69 @@ test "a file's dates can make a reading older, and never younger" {
 
   expect bench.age() == 0s
 }
+
+test "a source is silent after three of its own beats, and needs three on time to return" {
+  beat = each(2s, 1m, 3m)
+  var bench = Bench.new()
+  bench.write([1, 2, 3, 4], beat)
+  bench.wait(beat * 3 + 1s)
+  expect bench.source.is_live(bench.time) and not bench.source.is_live(bench.time + 1ms)
+  bench.wait(1s)
+  expect bench.fault() == :silent(beat * 3 + 2s)
+
+  bench.write([5], beat)
+  expect not bench.reading().is_dated
+  bench.write([6, 7], beat)
+  expect bench.source.trust.owed == 1
+  bench.write([8], beat)
+  expect bench.fault() is none
+}
+
+test "a late update doesn't hide the silence before it" {
+  var bench = trusted()
+  bench.write([5], 5m)
+  expect bench.fault() == :silent(5m)
+}
+
+test "a source that slows down is learned again, but only up to the longest silence" {
+  var slower = trusted(), dying = trusted()
+  for value in 10..20 {
+    slower.write([value], 5m)
+    dying.write([value], 11m)
+  }
+
+  expect slower.fault() is none and slower.source.rhythm.beat() == 5m
+  expect dying.fault() == :silent(11m)
+}
+
+test "new dates beside a stuck counter are no update" {
+  var bench = trusted()
+  for _ in 0..4 {
+    bench.write_with(4, 1m, sample => Sample { ..sample, counter: 4 })
+  }
+
+  expect bench.fault() == :rewritten(4m, 3) and bench.age() == 4m
+}
+
+test "new writes beside a stuck date are no update" {
+  var bench = Bench.new()
+  for value in 1..=4 {
+    bench.write_with(value, 1m, sample => Sample { ..sample, counter: none })
+  }
+
+  stamp = bench.source.latest?.sample.stamp
+  for _ in 0..4 {
+    bench.write_with(4, 1m, sample => Sample { ..sample, counter: none, stamp })
+  }
+
+  expect bench.fault() == :rewritten(4m, 3) and bench.age() == 4m
+}
+
+test "a file with neither counter nor date has its calm period, and no longer" {
+  var bench = Bench.new()
+  bench.write_bare([1, 2, 3, 4])
+  bench.write_bare([4; 10])
+  expect bench.fault() is none and bench.age() == 10m
+  bench.write_bare([4])
+  expect bench.fault() == :frozen(11m)
+}

@@ -5,8 +5,10 @@ pub type Recovery = Int where 2 <= it, "must be at least 2"
 
 // Why a source is distrusted.
 pub type Fault =
-  | unproven                // It's new, or its settings are.
+  | unproven  // It's new, or its settings are.
   | frozen(span: Duration)  // Its values stayed the same for longer than its calm period.
+  | silent(span: Duration)  // No update came.
+  | rewritten(span: Duration, times: Int)  // Its file changed, but held no new measurement.
 
 // What one update says about its source.
 pub type Verdict =
