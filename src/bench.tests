@@ -1,9 +1,12 @@
 // Helpers for tests, which stand in for an instrument and its program.
 import ./sample { Sample }
-import ./source { Instant, Now, Reading, Rules, Source }
+import ./source { Reading, Rules, Source }
+import ./timeline { Instant, Now }
 import ./trust { Fault }
 
-pub fn usual_rules() -> Rules { Rules { calm: 10m, max_silence: 10m, recovery: 3 } }
+pub fn usual_rules() -> Rules {
+  Rules { calm: 10m, max_silence: 10m, clock_slack: 2m, recovery: 3 }
+}
 
 pub fn at(instant: Instant) -> Now {
   Now { instant, wall: Moment.from_seconds(1_800_000_000) + instant }

@@ -1,18 +1,16 @@
 // Judges one source from the samples that are found in its file. It uses no ports.
+import ./evidence { Sighting }
 import ./rhythm { Rhythm }
 import ./sample { Sample, Value }
+import ./timeline { Instant, Now }
 import ./trust { Fault, Recovery, Trust, Verdict }
-
-// A time on the watcher's own clock, which counts up from its first run and ignores the date.
-pub type Instant = Duration
-
-pub data Now { instant: Instant, wall: Moment }
 
 pub type Period = Duration where it >= 0s
 
 pub data Rules {
   calm: Period,         // how long the values may stay the same
   max_silence: Period,  // the longest wait for an update, whatever rhythm is learned
+  clock_slack: Period,  // how far a file's dates may be from this machine's
   recovery: Recovery,
 }
 
@@ -25,7 +23,7 @@ pub data Reading {
 pub fn Reading.age(self, now: Instant) -> Duration { now - @measured }
 
 pub data Latest {
-  sample: Sample,
+  sighting: Sighting,
   reading: Reading,
   changed: Instant,  // when the watcher saw the values change, which starts a calm period
 }
@@ -80,7 +78,8 @@ pub fn Source.tick(edit self, now: Instant) {
 // Takes in what the file holds now. Finding the same sample again only lets time pass.
 pub fn Source.look(edit self, sample: Sample, now: Now) {
   // Old values never get younger, whatever dates and counters come with them.
-  claim if old @latest is some(before) and sample.fingerprint == before.sample.fingerprint {
+  claim if old @latest is some(before)
+      and sample.fingerprint == before.sighting.sample.fingerprint {
     @latest is some(after)
       and identical(after.reading, before.reading)
       and after.changed == before.changed
@@ -88,8 +87,8 @@ pub fn Source.look(edit self, sample: Sample, now: Now) {
 
   // Nor do new dates earn any trust.
   claim if old @latest is some(before)
-      and sample.fingerprint == before.sample.fingerprint
-      and sample.counter == before.sample.counter {
+      and sample.fingerprint == before.sighting.sample.fingerprint
+      and sample.counter == before.sighting.sample.counter {
     @trust.owed >= old @trust.owed
   }
 
@@ -98,80 +97,75 @@ pub fn Source.look(edit self, sample: Sample, now: Now) {
   claim if @trust.owed > old @trust.owed { @trust.owed == @rules.recovery }
 
   // New values start a calm period, and a source is only found frozen once that has passed.
-  claim if old @latest is some(before) and sample.fingerprint != before.sample.fingerprint {
+  claim if old @latest is some(before)
+      and sample.fingerprint != before.sighting.sample.fingerprint {
     @latest is some(after) and after.changed == now.instant
   }
 
   claim if @trust.fault is :frozen(_) and @trust.fault != old @trust.fault {
     old @latest is some(before)
-      and sample.fingerprint == before.sample.fingerprint
+      and sample.fingerprint == before.sighting.sample.fingerprint
       and now.instant - before.changed > @rules.calm
   }
 
   @tick(now.instant)
-  before = @latest else return @begin(sample, now)
-  if sample.fingerprint != before.sample.fingerprint {
-    @take_change(sample, now)
-  } else if is_update(sample, before.sample) {
-    @take_steady(sample, before, now)
-  } else if sample != before.sample {
-    @latest = Latest { ..before, sample }
+  sighting = Sighting { sample, at: now }
+  before = @latest else return @begin(sighting)
+  if sample.fingerprint != before.sighting.sample.fingerprint {
+    @take_change(sighting, before)
+  } else if evidence.is_update(sample, before.sighting.sample) {
+    @take_steady(sighting, before)
+  } else if sample != before.sighting.sample {
+    @latest = Latest { ..before, sighting }
     @rewrites += 1
   }
 }
 
-// Says whether the source's program has gone round again, by the best evidence that the file has.
-// So a new date doesn't count beside a stuck counter, or a new write beside a stuck date.
-fn is_update(sample: Sample, before: Sample) -> Bool {
-  if sample.counter is not none { return sample.counter != before.counter }
-  if sample.stamp is not none { return sample.stamp != before.stamp }
-  sample.modified != before.modified
-}
-
 // The first sample proves nothing, since a dead instrument leaves a file behind too.
-fn Source.begin(edit self, sample: Sample, now: Now) {
-  reading = Reading { value: sample.value, measured: measured_at(sample, now), is_dated: false }
-  @accept(Latest { sample, reading, changed: now.instant }, :inconclusive, now.instant)
+fn Source.begin(edit self, sighting: Sighting) {
+  fault = sighting.fault(none, @rules.clock_slack)
+  reading = Reading { value: sighting.sample.value, measured: sighting.measured(), is_dated: false }
+  @accept(Latest { sighting, reading, changed: sighting.at.instant }, unless(fault, :inconclusive))
 }
 
-fn Source.take_change(edit self, sample: Sample, now: Now) {
-  // After a silence, a program may start again with values that it had kept.
-  is_dated = not @is_overdue(now.instant)
-  reading = Reading { value: sample.value, measured: measured_at(sample, now), is_dated }
-  @accept(Latest { sample, reading, changed: now.instant }, :moved, now.instant)
+fn Source.take_change(edit self, sighting: Sighting, before: Latest) {
+  now = sighting.at.instant
+  fault = sighting.fault(before.sighting, @rules.clock_slack)
+
+  // Values that come with a fault or after a silence may be ones that the program had kept.
+  is_dated = fault is none and not @is_overdue(now)
+  reading = Reading { value: sighting.sample.value, measured: sighting.measured(), is_dated }
+  @accept(Latest { sighting, reading, changed: now }, unless(fault, :moved))
 }
 
-fn Source.take_steady(edit self, sample: Sample, before: Latest, now: Now) {
-  span = now.instant - before.changed
-  verdict: Verdict = if span > @rules.calm {
-    :bad(:frozen(span))
-  } else if sample.counter != before.sample.counter {
-    :counted
+fn Source.take_steady(edit self, sighting: Sighting, before: Latest) {
+  span = sighting.at.instant - before.changed
+  fault: Fault? = if span > @rules.calm {
+    :frozen(span)
   } else {
-    :inconclusive
+    sighting.fault(before.sighting, @rules.clock_slack)
   }
 
-  @accept(Latest { ..before, sample }, verdict, now.instant)
+  is_counted = sighting.sample.counter is not none
+  @accept(
+    Latest { ..before, sighting },
+    unless(fault, if is_counted { :counted } else { :inconclusive }),
+  )
 }
 
-fn Source.accept(edit self, take latest: Latest, verdict: Verdict, now: Instant) {
-  proved require verdict is :bad(_) or now - latest.changed <= @rules.calm
+fn unless(fault: Fault?, verdict: Verdict) -> Verdict {
+  if fault is some(found) { :bad(found) } else { verdict }
+}
+
+fn Source.accept(edit self, take latest: Latest, verdict: Verdict) {
+  proved require verdict is :bad(_) or latest.sighting.at.instant - latest.changed <= @rules.calm
 
   // The update that ends a silence is late, so it isn't one of the good ones.
+  now = latest.sighting.at.instant
   is_late = @is_overdue(now)
   if @latest is not none { @rhythm.learn(now - @heard) }
   @latest = latest
   @heard = now
   @rewrites = 0
   if verdict is :bad(_) or not is_late { @trust.record(verdict, @rules.recovery) }
-}
-
-// The dates on and in a file can make its reading older than the time it was seen, never younger.
-fn measured_at(sample: Sample, now: Now) -> Instant {
-  claim result <= now.instant
-  claim result <= now.instant - (now.wall - sample.modified)
-  claim if sample.stamp is some(stamp) { result <= now.instant - (now.wall - stamp) }
-
-  earliest = min(sample.modified, sample.stamp else sample.modified)
-  now.instant - max(now.wall - earliest, 0s)
 }

@@ -97,7 +97,7 @@ test "new writes beside a stuck date are no update" {
     bench.write_with(value, 1m, sample => Sample { ..sample, counter: none })
   }
 
-  stamp = bench.source.latest?.sample.stamp
+  stamp = bench.source.latest?.sighting.sample.stamp
   for _ in 0..4 {
     bench.write_with(4, 1m, sample => Sample { ..sample, counter: none, stamp })
   }
@@ -112,4 +112,25 @@ test "a file with neither counter nor date has its calm period, and no longer" {
   expect bench.fault() is none and bench.age() == 10m
   bench.write_bare([4])
   expect bench.fault() == :frozen(11m)
+}
+
+test "a clock that only appears to advance ages its readings, and then loses trust" {
+  var bench = trusted()
+  start = bench.source.latest?.sighting.sample.stamp else panic("it has a date")
+  for step in 1..=2 {
+    bench.write_with(4 + step, 1m, sample => Sample { ..sample, stamp: start + 1s * step })
+  }
+
+  expect bench.fault() is none and bench.age() == 118s
+  bench.write_with(7, 1m, sample => Sample { ..sample, stamp: start + 3s })
+  expect bench.fault() == :clock_crawls(1s, 1m, 177s) and bench.age() == 177s
+}
+
+test "a program that restarts its counter is back after three updates, even in a calm" {
+  var bench = trusted()
+  bench.count = 0
+  bench.write([4, 4, 4])
+  expect bench.fault() == :counter_back(4, 1)
+  bench.write([4])
+  expect bench.fault() is none
 }

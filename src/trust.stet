@@ -9,6 +9,13 @@ pub type Fault =
   | frozen(span: Duration)  // Its values stayed the same for longer than its calm period.
   | silent(span: Duration)  // No update came.
   | rewritten(span: Duration, times: Int)  // Its file changed, but held no new measurement.
+  | counter_stuck(count: Int)  // It has new values under the same count.
+  | counter_back(before: Int, after: Int)
+  | old_file(age: Duration)
+  | clock_behind(lag: Duration)
+  | clock_ahead(lead: Duration)
+  | clock_back(step: Duration)
+  | clock_crawls(advance: Duration, span: Duration, lag: Duration)
 
 // What one update says about its source.
 pub type Verdict =
