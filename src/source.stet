@@ -1,5 +1,6 @@
 // Judges one source from the samples that are found in its file. It uses no ports.
 import ./evidence { Sighting }
+import ./repeats { History }
 import ./rhythm { Rhythm }
 import ./sample { Sample, Value }
 import ./timeline { Instant, Now }
@@ -34,6 +35,7 @@ pub type Source {
   pub readonly latest: Latest? = none,
   pub readonly heard: Instant,  // the time of its last update, or when the watcher began to wait
   pub readonly rhythm: Rhythm = Rhythm.new(),
+  history: History = History.new(),
   rewrites: Int = 0,  // the writes since the last update
 }
   claim @trust.owed <= @rules.recovery
@@ -123,6 +125,7 @@ pub fn Source.look(edit self, sample: Sample, now: Now) {
 
 // The first sample proves nothing, since a dead instrument leaves a file behind too.
 fn Source.begin(edit self, sighting: Sighting) {
+  _ = @history.add_change(sighting.sample.fingerprint, sighting.measured())
   fault = sighting.fault(none, @rules.clock_slack)
   reading = Reading { value: sighting.sample.value, measured: sighting.measured(), is_dated: false }
   @accept(Latest { sighting, reading, changed: sighting.at.instant }, unless(fault, :inconclusive))
@@ -130,15 +133,30 @@ fn Source.begin(edit self, sighting: Sighting) {
 
 fn Source.take_change(edit self, sighting: Sighting, before: Latest) {
   now = sighting.at.instant
-  fault = sighting.fault(before.sighting, @rules.clock_slack)
+  repeat = @history.add_change(sighting.sample.fingerprint, sighting.measured())
+  fault: Fault? = if repeat.likelihood is :looping {
+    :looping(repeat.length, now - repeat.first_seen)
+  } else {
+    sighting.fault(before.sighting, @rules.clock_slack)
+  }
 
-  // Values that come with a fault or after a silence may be ones that the program had kept.
-  is_dated = fault is none and not @is_overdue(now)
-  reading = Reading { value: sighting.sample.value, measured: sighting.measured(), is_dated }
-  @accept(Latest { sighting, reading, changed: now }, unless(fault, :moved))
+  // What may be the start of a loop doesn't cost a source its trust. But a source that's already in
+  // doubt earns nothing by it, and the values are dated from the first time that it gave them.
+  is_in_doubt = fault is not none or not @trust.is_trusted()
+  is_replay = is_in_doubt and repeat.likelihood is not :ordinary
+  reading = Reading {
+    value: sighting.sample.value,
+    measured: if is_replay { repeat.first_seen } else { sighting.measured() },
+    // Values that come with a fault or after a silence may be ones that the program had kept.
+    is_dated: fault is none and not is_replay and not @is_overdue(now),
+  }
+
+  verdict = unless(fault, if is_replay { :inconclusive } else { :moved })
+  @accept(Latest { sighting, reading, changed: now }, verdict)
 }
 
 fn Source.take_steady(edit self, sighting: Sighting, before: Latest) {
+  @history.add_steady()
   span = sighting.at.instant - before.changed
   fault: Fault? = if span > @rules.calm {
     :frozen(span)

@@ -134,3 +134,32 @@ test "a program that restarts its counter is back after three updates, even in a
   bench.write([4])
   expect bench.fault() is none
 }
+
+test "a loop under a running counter and clock is caught, and dated from its first lap" {
+  var bench = trusted()
+  bench.write([1, 2, 3, 4, 1])
+  expect bench.fault() is none
+  bench.write([2])
+  expect bench.fault() == :looping(6, 8m) and bench.age() == 8m
+}
+
+test "a loop that skips a step earns nothing, and new values do" {
+  var bench = trusted()
+  bench.write([1, 2, 3, 4, 1, 2, 3, 4])
+  bench.write([2, 3, 4, 1])
+  expect bench.source.trust.owed == 3 and bench.age() == 15m
+  bench.write([50, 51, 52])
+  expect bench.fault() is none and bench.age() == 0s
+}
+
+test "a replay of whole files is never trusted between the jumps of its counter" {
+  var bench = trusted()
+  bench.write([5])
+  for _ in 0..3 {
+    bench.count = 0
+    for value in 1..=5 {
+      bench.write([value])
+      expect bench.fault() is not none and bench.age() >= 5m
+    }
+  }
+}

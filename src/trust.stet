@@ -7,6 +7,7 @@ pub type Recovery = Int where 2 <= it, "must be at least 2"
 pub type Fault =
   | unproven  // It's new, or its settings are.
   | frozen(span: Duration)  // Its values stayed the same for longer than its calm period.
+  | looping(length: Int, span: Duration)  // It's repeating values that it first gave that long ago.
   | silent(span: Duration)  // No update came.
   | rewritten(span: Duration, times: Int)  // Its file changed, but held no new measurement.
   | counter_stuck(count: Int)  // It has new values under the same count.
@@ -52,7 +53,7 @@ pub fn Trust.record(edit self, verdict: Verdict, recovery: Recovery) {
     :bad(fault) => {
       // A counter that ran on over stale values has shown that it can't vouch for them. That stays
       // so through later faults, such as a restart of the instrument's program.
-      @needs_movement = @needs_movement or fault is :frozen(_)
+      @needs_movement = @needs_movement or fault is :frozen(_) | :looping(_, _)
       @fault = fault
       @owed = recovery
     }

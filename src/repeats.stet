@@ -1,0 +1,91 @@
+// Finds replayed loops in a source's values.
+//
+// A *repeat* is a run of changes that has happened before, in the same order and at the same pace.
+// A coarse instrument that wavers between 41 and 42 makes long repeats by chance, and a camera's
+// frame hash makes none. So each source is measured against its own record: the longest repeat that
+// ended by itself. A repeat that's twice as long, and a little more, is a loop.
+import ./timeline { Instant }
+
+const changes_kept = 2048  // This is more than a day of changes, at one a minute.
+const shortest_loop = 6
+
+// Even before there's a record, two values may well take turns by chance.
+const shortest_flicker = 16
+const longest_compared = 128
+
+type Change {
+  fingerprint: u64,
+  waited: Int,           // how many steady updates came just before it
+  first_seen: Instant,   // when these values were first measured, even if that change is forgotten
+  ended_by_chance: Int,  // the length of the repeat that this change broke, unless that was a loop
+}
+
+pub type Likelihood =
+  | ordinary  // Chance has made repeats this long.
+  | suspect   // It beats the record, and may be the start of a loop.
+  | looping
+
+pub data Repeat { length: Int, likelihood: Likelihood, first_seen: Instant }
+
+// Steady updates are only counted, so no calm can look like a loop.
+pub type History {
+  changes: List<Change> = [],
+  waited: Int = 0,
+  open_repeat: Int = 0,  // the length of the repeat that's under way, or 0 if it's a loop
+}
+
+pub fn History.new() -> History { History {} }
+
+pub fn History.add_steady(edit self) { @waited += 1 }
+
+// Remembers new values, and returns the repeat that they extend, whose length may be 0.
+pub fn History.add_change(edit self, fingerprint: u64, measured: Instant) -> Repeat {
+  claim result.first_seen <= measured
+
+  first_seen = @first_seen(fingerprint, measured)
+  @changes.push(Change { fingerprint, waited: @waited, first_seen, ended_by_chance: 0 })
+  length = longest_repeat(@changes)
+  if length <= @open_repeat { @changes[@changes.size - 1].ended_by_chance = @open_repeat }
+
+  likelihood = @likelihood(length)
+  @waited = 0
+  @open_repeat = if likelihood is :looping { 0 } else { length }
+  if @changes.size > changes_kept { _ = @changes.remove(0) }
+  Repeat { length, likelihood, first_seen }
+}
+
+fn History.first_seen(self, fingerprint: u64, measured: Instant) -> Instant {
+  earlier = @changes.last_where(change => change.fingerprint == fingerprint) else return measured
+  min(earlier.first_seen, measured)
+}
+
+fn History.likelihood(self, length: Int) -> Likelihood {
+  record = @changes.map(change => change.ended_by_chance).max() else 0
+  values = Set.of(@changes.last_items(length).map(change => change.fingerprint))
+  shortest = if values.size <= 2 { shortest_flicker } else { shortest_loop }
+  if length >= min(2 * record + shortest, longest_compared) { return :looping }
+  if length > record { :suspect } else { :ordinary }
+}
+
+// Returns how many of the last changes also came earlier, in the same order. The two runs may
+// overlap, as they do once a short loop has gone round twice.
+fn longest_repeat(changes: [Change]) -> Int {
+  last = changes.size - 1
+  var longest = 0
+  for end in 0..last {
+    var length = 0
+    while length <= end
+        and length < longest_compared
+        and changes[end - length].matches(changes[last - length]) {
+      length += 1
+    }
+
+    longest = max(longest, length)
+  }
+
+  longest
+}
+
+fn Change.matches(self, other: Change) -> Bool {
+  @fingerprint == other.fingerprint and @waited == other.waited
+}
