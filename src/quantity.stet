@@ -1,6 +1,6 @@
 // Picks the best reading of one quantity, such as the wind, from the instruments that measure it.
 import ./sample { Layout, Sample, Unreadable, Value }
-import ./source { Rules, Source }
+import ./source { Latest, Rules, Source }
 import ./timeline { Instant, Now }
 
 pub data Instrument {
@@ -8,7 +8,8 @@ pub data Instrument {
   file: Text,
   layout: Layout,
   source: Source,
-  trouble: Text? = none,  // why the file can't be read at present
+  trouble: Text? = none,            // why the file can't be read at present
+  disputed_since: Instant? = none,  // when it began to write values that no other agrees with
 }
 
 pub fn Instrument.new(
@@ -24,6 +25,7 @@ pub fn Instrument.new(
 pub data Quantity {
   name: Text,
   unit: Text? = none,
+  tolerance: F64? = none,         // how far its instruments may differ, if they're compared at all
   instruments: List<Instrument>,  // in order of preference, so all but the first are spares
 }
 
@@ -33,15 +35,75 @@ pub type Finding = found(Sample) | unreadable(Unreadable)
 pub fn Quantity.look(edit self, index: Size, finding: Finding, now: Now) {
   require index < @instruments.size
 
-  edit instrument = @instruments[index]
   match finding {
     :found(sample) => {
+      is_disputed = @is_disputed(index, sample.value, now.instant)
+      is_contradicted = is_disputed and @has_majority_against(index, now.instant)
+      edit instrument = @instruments[index]
       instrument.trouble = none
-      instrument.source.look(sample, now)
+      instrument.disputed_since = if is_disputed {
+        instrument.disputed_since else now.instant
+      } else {
+        none
+      }
+
+      instrument.source.look(sample, now, is_contradicted)
     }
     // A file may be caught half written, so this is only a missed update.
-    :unreadable(problem) => instrument.trouble = problem.reason
+    :unreadable(problem) => @instruments[index].trouble = problem.reason
   }
+}
+
+// What another live instrument of the same quantity reads.
+pub data Witness { name: Text, latest: Latest }
+
+fn Quantity.witnesses(self, index: Size, now: Instant) -> List<Witness> {
+  var witnesses = List<Witness>()
+  for other, instrument in @instruments {
+    if other == index or not instrument.source.is_live(now) { continue }
+    latest = instrument.source.latest else panic("a live source has a reading")
+    witnesses.push(Witness { name: instrument.name, latest })
+  }
+
+  witnesses
+}
+
+fn Quantity.differ(self, first: Value, second: Value) -> Bool {
+  @tolerance is some(tolerance)
+    and first is :number(a)
+    and second is :number(b)
+    and (a - b).abs() > tolerance
+}
+
+// Returns the other live instruments that disagree with a value from the one at `index`.
+pub fn Quantity.dissenters(self, index: Size, value: Value, now: Instant) -> List<Witness> {
+  @witnesses(index, now).filter(witness => @differ(witness.latest.reading.value, value))
+}
+
+// A value is in dispute if there are other live instruments, and none of them agrees with it.
+fn Quantity.is_disputed(self, index: Size, value: Value, now: Instant) -> Bool {
+  0 < @dissenters(index, value, now).size == @witnesses(index, now).size
+}
+
+// Only instruments that have been seen to move since the dispute began get a vote. Otherwise two
+// that had iced up together would outvote the one that still turns.
+fn Quantity.has_majority_against(self, index: Size, now: Instant) -> Bool {
+  since = @instruments[index].disputed_since else return false
+  votes = @witnesses(index, now)
+    .filter(each => each.latest.reading.is_dated and each.latest.changed > since)
+    .map(each => each.latest.reading.value)
+  votes.any(vote => votes.count(other => not @differ(vote, other)) >= 2)
+}
+
+// Says whether an instrument has stood still for several beats while the others have moved away
+// from it. Its calm period keeps it trusted, but their readings are the better ones.
+pub fn Quantity.is_left_behind(self, index: Size, now: Instant) -> Bool {
+  instrument = @instruments[index]
+  latest = instrument.source.latest else return false
+  latest.changed < (instrument.disputed_since else now)
+    and now - latest.changed > instrument.source.patience()
+    and @is_disputed(index, latest.reading.value, now)
+    and @witnesses(index, now).any(witness => witness.latest.changed > latest.changed)
 }
 
 pub data Best {
@@ -71,7 +133,7 @@ pub fn Quantity.best(self, now: Instant) -> Best? {
       and best.is_dated == latest.reading.is_dated
   }
 
-  index = try (@first_live(now) else @youngest())
+  index = try (@best_live(now) else @youngest())
   source = @instruments[index].source
   reading = source.latest?.reading else panic("only a source with a reading is picked")
   Best {
@@ -83,7 +145,11 @@ pub fn Quantity.best(self, now: Instant) -> Best? {
   }
 }
 
-fn Quantity.first_live(self, now: Instant) -> Size? {
+fn Quantity.best_live(self, now: Instant) -> Size? {
+  for index, instrument in @instruments {
+    if instrument.source.is_live(now) and not @is_left_behind(index, now) { return index }
+  }
+
   @instruments.find_where(each => each.source.is_live(now))
 }
 

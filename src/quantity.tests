@@ -8,7 +8,7 @@ fn Site.new(instruments: Int) -> Site {
     instruments,
     index => Instrument.new("{index}", "f", layout, usual_rules(), 0s),
   )
-  Site { wind: Quantity { name: "wind", instruments: all } }
+  Site { wind: Quantity { name: "wind", tolerance: 10.0, instruments: all } }
 }
 
 // Lets a minute pass, after which each instrument that has a value writes it.
@@ -65,4 +65,75 @@ test "a file that's unreadable for a moment costs nothing" {
   expect site.wind.instruments[0].trouble == "it isn't valid JSON"
   site.write([5, 6])
   expect site.shown() == "5 from 0, 0s old" and site.wind.instruments[0].trouble is none
+}
+
+fn Site.is_trusted(self, index: Size) -> Bool { @wind.instruments[index].source.trust.is_trusted() }
+
+test "two instruments that agree outvote a third, until it agrees three times" {
+  var site = settled(3)
+  for step in 0..4 { site.write([50 + step, 5 + step, 6 + step]) }
+  expect site.is_trusted(0)
+  site.write([54, 9, 10])
+  expect site.wind.instruments[0].source.trust.fault == :outvoted
+  expect site.shown() == "9 from 1, 0s old"
+
+  // It stays outvoted while the others are steady.
+  for step in 0..5 { site.write([60 + step, 9, 10]) }
+  for step in 0..2 { site.write([10 + step, 9, 10]) }
+  expect not site.is_trusted(0)
+  site.write([12, 9, 10])
+  expect site.shown() == "12 from 0, 0s old"
+}
+
+test "a gust at one instrument is no fault" {
+  var site = settled(3)
+  for step in 0..10 {
+    site.write([step + if step % 3 == 0 { 5 } else { 50 }, step + 5, step + 6])
+    expect site.is_trusted(0)
+  }
+}
+
+test "two instruments that have iced up don't outvote the one that turns" {
+  var site = settled(3)
+  for step in 0..10 { site.write([4, 4, 30 + step]) }
+  expect site.is_trusted(2) and site.wind.dissenters(0, :number(4.0), site.time).size == 1
+  site.write([4, 4, 40])
+  expect site.shown() == "40 from 2, 0s old"
+}
+
+test "nor do they if their last moves came just after its own" {
+  var site = settled(3)
+  site.time += 1s
+  for index in 0..2 {
+    site.wind.look(index, :found(Sample { ..bare(0, at(site.time)), counter: 5 }), at(site.time))
+  }
+
+  site.time += 1m
+  for step in 0..8 { site.write([0, 0, 30 + step]) }
+  expect site.is_trusted(0) and site.is_trusted(1) and site.is_trusted(2)
+}
+
+test "one against one is only a dispute, and the first is still shown" {
+  var site = settled(2)
+  for step in 0..10 { site.write([5 + step, 50 + step]) }
+  expect site.is_trusted(0) and site.is_trusted(1) and site.shown() == "14 from 0, 0s old"
+}
+
+test "a steady source gives way to a spare that moves off, but isn't called frozen" {
+  var site = settled(2)
+  for step in 0..4 { site.write([4, 5 + step]) }
+  expect site.shown() == "4 from 0, 240s old"
+  site.write([4, 30])
+  expect site.shown() == "30 from 1, 0s old" and site.is_trusted(0)
+
+  // Once it has shown life, it's the spare's word against its own.
+  for step in 0..6 { site.write([5, 31 + step]) }
+  expect site.shown() == "5 from 0, 300s old"
+}
+
+test "instruments aren't compared unless the quantity has a tolerance" {
+  var site = settled(3)
+  site.wind.tolerance = none
+  for step in 0..6 { site.write([50 + step, 5 + step, 6 + step]) }
+  expect site.shown() == "55 from 0, 0s old"
 }

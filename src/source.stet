@@ -6,6 +6,9 @@ import ./sample { Sample, Value }
 import ./timeline { Instant, Now }
 import ./trust { Fault, Recovery, Trust, Verdict }
 
+// A gust can reach one instrument before the others, so one odd update isn't a fault.
+const updates_to_outvote = 3
+
 pub type Period = Duration where it >= 0s
 
 pub data Rules {
@@ -36,7 +39,8 @@ pub type Source {
   pub readonly heard: Instant,  // the time of its last update, or when the watcher began to wait
   pub readonly rhythm: Rhythm = Rhythm.new(),
   history: History = History.new(),
-  rewrites: Int = 0,  // the writes since the last update
+  contradictions: Int = 0,  // how many updates in a row related instruments have contradicted
+  rewrites: Int = 0,        // the writes since the last update
 }
   claim @trust.owed <= @rules.recovery
 
@@ -78,7 +82,7 @@ pub fn Source.tick(edit self, now: Instant) {
 }
 
 // Takes in what the file holds now. Finding the same sample again only lets time pass.
-pub fn Source.look(edit self, sample: Sample, now: Now) {
+pub fn Source.look(edit self, sample: Sample, now: Now, is_contradicted: Bool = false) {
   // Old values never get younger, whatever dates and counters come with them.
   claim if old @latest is some(before)
       and sample.fingerprint == before.sighting.sample.fingerprint {
@@ -114,9 +118,9 @@ pub fn Source.look(edit self, sample: Sample, now: Now) {
   sighting = Sighting { sample, at: now }
   before = @latest else return @begin(sighting)
   if sample.fingerprint != before.sighting.sample.fingerprint {
-    @take_change(sighting, before)
+    @take_change(sighting, before, is_contradicted)
   } else if evidence.is_update(sample, before.sighting.sample) {
-    @take_steady(sighting, before)
+    @take_steady(sighting, before, is_contradicted)
   } else if sample != before.sighting.sample {
     @latest = Latest { ..before, sighting }
     @rewrites += 1
@@ -131,7 +135,7 @@ fn Source.begin(edit self, sighting: Sighting) {
   @accept(Latest { sighting, reading, changed: sighting.at.instant }, unless(fault, :inconclusive))
 }
 
-fn Source.take_change(edit self, sighting: Sighting, before: Latest) {
+fn Source.take_change(edit self, sighting: Sighting, before: Latest, is_contradicted: Bool) {
   now = sighting.at.instant
   repeat = @history.add_change(sighting.sample.fingerprint, sighting.measured())
   fault: Fault? = if repeat.likelihood is :looping {
@@ -151,11 +155,11 @@ fn Source.take_change(edit self, sighting: Sighting, before: Latest) {
     is_dated: fault is none and not is_replay and not @is_overdue(now),
   }
 
-  verdict = unless(fault, if is_replay { :inconclusive } else { :moved })
+  verdict = @weigh(unless(fault, if is_replay { :inconclusive } else { :moved }), is_contradicted)
   @accept(Latest { sighting, reading, changed: now }, verdict)
 }
 
-fn Source.take_steady(edit self, sighting: Sighting, before: Latest) {
+fn Source.take_steady(edit self, sighting: Sighting, before: Latest, is_contradicted: Bool) {
   @history.add_steady()
   span = sighting.at.instant - before.changed
   fault: Fault? = if span > @rules.calm {
@@ -165,10 +169,16 @@ fn Source.take_steady(edit self, sighting: Sighting, before: Latest) {
   }
 
   is_counted = sighting.sample.counter is not none
-  @accept(
-    Latest { ..before, sighting },
-    unless(fault, if is_counted { :counted } else { :inconclusive }),
-  )
+  verdict =
+    @weigh(unless(fault, if is_counted { :counted } else { :inconclusive }), is_contradicted)
+  @accept(Latest { ..before, sighting }, verdict)
+}
+
+// Adds what related instruments say to the source's own evidence.
+fn Source.weigh(edit self, verdict: Verdict, is_contradicted: Bool) -> Verdict {
+  @contradictions = if is_contradicted { @contradictions + 1 } else { 0 }
+  if verdict is :bad(_) or not is_contradicted { return verdict }
+  if @contradictions >= updates_to_outvote { :bad(:outvoted) } else { :inconclusive }
 }
 
 fn unless(fault: Fault?, verdict: Verdict) -> Verdict {

@@ -17,6 +17,7 @@ pub type Fault =
   | clock_ahead(lead: Duration)
   | clock_back(step: Duration)
   | clock_crawls(advance: Duration, span: Duration, lag: Duration)
+  | outvoted  // Related instruments agree with each other, and not with it.
 
 // What one update says about its source.
 pub type Verdict =
