@@ -1,0 +1,85 @@
+// Reads the operator's list of quantities and their sources.
+import json { Json }
+import time
+import ./quantity { Instrument, Quantity }
+import ./sample { Layout }
+import ./source { Period, Rules }
+import ./timeline { Instant }
+import ./trust { Recovery }
+
+data Config is Json { quantities: List<QuantityEntry> }
+  where not quantities.is_empty(), "needs a quantity",
+    are_distinct(quantities.map(each => each.name)), "has two quantities of one name"
+
+data QuantityEntry is Json {
+  name: Name,
+  unit: Name?,
+  tolerance: Tolerance?,
+  sources: List<SourceEntry>,
+}
+  where not sources.is_empty(), "needs a source",
+    are_distinct(sources.map(each => each.name)), "has two sources of one name"
+
+data SourceEntry is Json {
+  name: Name,
+  file: FileName,
+  value: Name,
+  details: List<Name> = [],
+  counter: Name?,
+  clock: Name?,
+  calm: Span,
+  max_silence: Span = Span { period: 10m },
+  clock_slack: Span = Span { period: 2m },
+  recovery: Recovery = 3,
+}
+  // A field that advances by itself would make every frozen reading look new.
+  where are_distinct([value] + details + [counter, clock].filter_map(field => field)),
+    "uses one field in two ways"
+
+type Name = Text where is_name(it), "can't be blank or have control characters"
+type FileName = Text where is_plain_path(it), "must be a path below the instruments' folder"
+type Tolerance = F64 where it >= 0.0, "can't be negative"
+
+data Span { period: Period }
+
+Span is Shown, FromText {
+  misfit = "must be a length of time, such as 90s or 1h30m"
+  fn text(self) -> Text { time.format_duration(@period) }
+  fn read(text: Str) -> Span? {
+    Span { period: try Period.of(try time.parse_duration(text)) }
+  }
+}
+
+fn is_name(text: Str) -> Bool {
+  not text.is_blank() and not text.char_list().any(char => char.is_unsafe_to_print())
+}
+
+fn is_plain_path(text: Str) -> Bool {
+  is_name(text) and text.split('/').all(part => part is not "" | "." | "..")
+}
+
+fn are_distinct(names: [Text]) -> Bool { Set.of(names).size == names.size }
+
+// Returns the quantities, with sources that have yet to be heard from.
+pub fn parse(contents: [u8], now: Instant) -> List<Quantity> {
+  json.decode_strict<Config>(contents).quantities.map(entry => Quantity {
+    name: entry.name,
+    unit: entry.unit,
+    tolerance: entry.tolerance,
+    instruments: entry.sources.map(source => source.instrument(entry.is_numeric(), now)),
+  })
+}
+
+fn QuantityEntry.is_numeric(self) -> Bool { @unit is not none or @tolerance is not none }
+
+fn SourceEntry.instrument(self, is_numeric: Bool, now: Instant) -> Instrument {
+  layout = Layout { value: @value, is_numeric, details: @details, counter: @counter, clock: @clock }
+  rules = Rules {
+    calm: @calm.period,
+    max_silence: @max_silence.period,
+    clock_slack: @clock_slack.period,
+    recovery: @recovery,
+  }
+
+  Instrument.new(@name, @file, layout, rules, now)
+}

@@ -1,0 +1,53 @@
+const mast = `{"name":"mast","file":"mast.json","value":"speed","calm":"20m"}`
+const wind = `{"name":"wind","unit":"km/h","tolerance":10,"sources":[SOURCES]}`
+
+fn config(quantities: Str, sources: Str) -> Text {
+  `{"quantities":[` + quantities.replace("SOURCES", sources) + "]}"
+}
+
+fn refusal(text: Str) -> Text {
+  _ = parse(text, 0s) catch e { return "{e}" }
+  "accepted"
+}
+
+// Returns what's wrong with the mast once its calm period has been replaced by these fields.
+fn source_refusal(fields: Str) -> Text {
+  refusal(config(wind, mast.replace(`"calm":"20m"`, fields)))
+}
+
+test "a source needs only a name, a file, a value and a calm period" {
+  [found] = parse(config(wind, mast), 0s) else panic("there's one quantity")
+  expect found.name == "wind" and found.unit == "km/h" and found.tolerance == 10.0
+  expect found.instruments[0].layout == Layout { value: "speed", is_numeric: true }
+  expect found.instruments[0].source.rules
+    == Rules { calm: 20m, max_silence: 10m, clock_slack: 2m, recovery: 3 }
+}
+
+test "every setting of a source is read" {
+  camera = """
+    \{"name":"north","file":"cam/n.json","value":"smoke","details":["frame"],"counter":"n",
+     "clock":"t","calm":"0s","max_silence":"1h30m","clock_slack":"5s","recovery":5}
+    """
+  found = parse(config(`{"name":"smoke","sources":[SOURCES]}`, camera), 0s)
+  layout = Layout { value: "smoke", details: ["frame"], counter: "n", clock: "t" }
+  rules = Rules { calm: 0s, max_silence: 90m, clock_slack: 5s, recovery: 5 }
+  expect found[0].instruments == [Instrument.new("north", "cam/n.json", layout, rules, 0s)]
+}
+
+test "a mistake is refused, and named" {
+  expect refusal(config("", "")).contains("needs a quantity")
+  expect refusal(config(wind, "")).contains("needs a source")
+  expect refusal(config("{wind},{wind}", mast)).contains("two quantities of one name")
+  expect refusal(config(wind, "{mast},{mast}")).contains("two sources of one name")
+  expect refusal(config(wind.replace("10", "-1"), mast)).contains("can't be negative")
+  expect refusal(config(wind.replace("wind", `a\nb`), mast)).contains("control characters")
+  expect source_refusal(`"calm":"-1m"`).contains("must be a length of time")
+  expect source_refusal(`"calm":"1m","recovery":1`).contains("at least 2")
+  expect source_refusal(`"calm":"1m","countre":"n"`).contains("countre")
+  expect source_refusal(`"calm":"1m","counter":"n","details":["n"]`).contains("in two ways")
+}
+
+test "a file has to be below the instruments' folder" {
+  file = each("/etc/passwd", "../a", "a/./b", "a/", "")
+  expect refusal(config(wind, mast.replace("mast.json", file))).contains("must be a path below")
+}
