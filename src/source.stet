@@ -39,8 +39,9 @@ pub type Source {
   pub readonly heard: Instant,  // the time of its last update, or when the watcher began to wait
   pub readonly rhythm: Rhythm = Rhythm.new(),
   history: History = History.new(),
-  contradictions: Int = 0,  // how many updates in a row related instruments have contradicted
-  rewrites: Int = 0,        // the writes since the last update
+  contradictions: Int = 0,      // how many updates in a row related instruments have contradicted
+  was_unwatched: Bool = false,  // whether the watcher has been away since its last look
+  rewrites: Int = 0,            // the writes since the last update
 }
   claim @trust.owed <= @rules.recovery
 
@@ -52,6 +53,25 @@ pub type Source {
 pub fn Source.new(rules: Rules, now: Instant) -> Source {
   Source { rules, trust: Trust.new(rules.recovery), heard: now }
 }
+
+// Trust that was earned under other rules has to be earned again.
+pub fn Source.set_rules(edit self, rules: Rules) {
+  claim @rules == rules and identical(@latest, old @latest)
+  claim if rules == old @rules { @trust == old @trust } else { @trust.owed == rules.recovery }
+
+  if rules == @rules { return }
+  @rules = rules
+  @trust.record(:bad(:unproven), rules.recovery)
+}
+
+pub fn Source.note_reboot(edit self) {
+  claim @trust.owed == @rules.recovery
+
+  @trust.record(:bad(:rebooted), @rules.recovery)
+  if edit @latest is some(latest) { latest.reading.is_dated = false }
+}
+
+pub fn Source.note_absence(edit self) { @was_unwatched = true }
 
 pub fn Source.patience(self) -> Duration { @rhythm.patience(@rules.max_silence) }
 
@@ -116,7 +136,19 @@ pub fn Source.look(edit self, sample: Sample, now: Now, is_contradicted: Bool = 
 
   @tick(now.instant)
   sighting = Sighting { sample, at: now }
-  before = @latest else return @begin(sighting)
+  if @latest is some(before) {
+    @compare(sighting, before, is_contradicted)
+  } else {
+    @begin(sighting)
+  }
+
+  @was_unwatched = false
+}
+
+fn Source.compare(edit self, sighting: Sighting, before: Latest, is_contradicted: Bool) {
+  proved require identical(@latest, some(before))
+
+  sample = sighting.sample
   if sample.fingerprint != before.sighting.sample.fingerprint {
     @take_change(sighting, before, is_contradicted)
   } else if evidence.is_update(sample, before.sighting.sample) {
@@ -152,7 +184,8 @@ fn Source.take_change(edit self, sighting: Sighting, before: Latest, is_contradi
     value: sighting.sample.value,
     measured: if is_replay { repeat.first_seen } else { sighting.measured() },
     // Values that come with a fault or after a silence may be ones that the program had kept.
-    is_dated: fault is none and not is_replay and not @is_overdue(now),
+    // And if the watcher was away, this may not be the first write that had them.
+    is_dated: fault is none and not is_replay and not @is_overdue(now) and not @was_unwatched,
   }
 
   verdict = @weigh(unless(fault, if is_replay { :inconclusive } else { :moved }), is_contradicted)

@@ -6,6 +6,7 @@ pub type Recovery = Int where 2 <= it, "must be at least 2"
 // Why a source is distrusted.
 pub type Fault =
   | unproven  // It's new, or its settings are.
+  | rebooted  // The machine has restarted, so nothing from before can be dated.
   | frozen(span: Duration)  // Its values stayed the same for longer than its calm period.
   | looping(length: Int, span: Duration)  // It's repeating values that it first gave that long ago.
   | silent(span: Duration)  // No update came.
