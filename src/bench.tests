@@ -1,5 +1,5 @@
 // Helpers for tests, which stand in for an instrument and its program.
-import ./sample { Sample }
+import ./sample { Sample, Value }
 import ./source { Reading, Rules, Source }
 import ./timeline { Instant, Now }
 import ./trust { Fault }
@@ -15,7 +15,7 @@ pub fn at(instant: Instant) -> Now {
 // Returns a sample that has just been written, with no counter and no date inside.
 pub fn bare(value: Int, now: Now) -> Sample {
   Sample {
-    value: :number(F64(value)),
+    value: Value.of(F64(value)),
     fingerprint: u64(value),
     counter: none,
     stamp: none,

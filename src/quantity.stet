@@ -70,8 +70,8 @@ fn Quantity.witnesses(self, index: Size, now: Instant) -> List<Witness> {
 
 fn Quantity.differ(self, first: Value, second: Value) -> Bool {
   @tolerance is some(tolerance)
-    and first is :number(a)
-    and second is :number(b)
+    and first.float() is some(a)
+    and second.float() is some(b)
     and (a - b).abs() > tolerance
 }
 
@@ -106,43 +106,19 @@ pub fn Quantity.is_left_behind(self, index: Size, now: Instant) -> Bool {
     and @witnesses(index, now).any(witness => witness.latest.changed > latest.changed)
 }
 
-pub data Best {
-  index: Size,  // of its instrument
-  value: Value,
-  age: Duration,
-  is_dated: Bool,
-  is_live: Bool,
-}
-
-// Returns the reading to show. If no source is live, it's the youngest reading that there is.
-pub fn Quantity.best(self, now: Instant) -> Best? {
+// Returns the index of the instrument to show. If none is live, it has the youngest reading.
+pub fn Quantity.best(self, now: Instant) -> Size? {
   claim (result is none) == @instruments.all(each => each.source.latest is none)
-
-  // It's called live just when its source is, and it is whenever any source is.
-  claim if result is some(best) {
-    best.index < @instruments.size
-      and best.is_live == @instruments[best.index].source.is_live(now)
-      and best.is_live == @instruments.any(each => each.source.is_live(now))
+  claim if result is some(index) {
+    index < @instruments.size and @instruments[index].source.latest is not none
   }
 
-  // The value and the age belong together.
-  claim if result is some(best) {
-    @instruments[best.index].source.latest is some(latest)
-      and identical(best.value, latest.reading.value)
-      and best.age == now - latest.reading.measured
-      and best.is_dated == latest.reading.is_dated
+  // A live source is never passed over for one that isn't.
+  claim if result is some(index) and @instruments.any(each => each.source.is_live(now)) {
+    @instruments[index].source.is_live(now)
   }
 
-  index = try (@best_live(now) else @youngest())
-  source = @instruments[index].source
-  reading = source.latest?.reading else panic("only a source with a reading is picked")
-  Best {
-    index,
-    value: reading.value,
-    age: reading.age(now),
-    is_dated: reading.is_dated,
-    is_live: source.is_live(now),
-  }
+  @best_live(now) else @youngest()
 }
 
 fn Quantity.best_live(self, now: Instant) -> Size? {

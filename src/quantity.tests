@@ -22,8 +22,11 @@ fn Site.write(edit self, values: [Int?]) {
 }
 
 fn Site.shown(self) -> Text {
-  best = @wind.best(@time) else return "nothing"
-  "{best.value} from {best.index}, {best.age} old{if best.is_live { "" } else { ", not live" }}"
+  index = @wind.best(@time) else return "nothing"
+  source = @wind.instruments[index].source
+  reading = source.latest?.reading else panic("the best source has a reading")
+  warning = if source.is_live(@time) { "" } else { ", not live" }
+  "{reading.value} from {index}, {reading.age(@time)} old{warning}"
 }
 
 // Returns instruments that agree on 4, and have just earned trust.
@@ -55,8 +58,8 @@ test "a spare stands in for a silent source until that has earned its place back
 test "when every source fails, the youngest reading is shown with its age" {
   var site = settled(3)
   site.write([none, 5, none])
-  expect site.wind.best(site.time + 1h)
-    == Best { index: 1, value: :number(5.0), age: 1h, is_dated: true, is_live: false }
+  site.time += 1h
+  expect site.shown() == "5 from 1, 3600s old, not live"
 }
 
 test "a file that's unreadable for a moment costs nothing" {
@@ -96,7 +99,7 @@ test "a gust at one instrument is no fault" {
 test "two instruments that have iced up don't outvote the one that turns" {
   var site = settled(3)
   for step in 0..10 { site.write([4, 4, 30 + step]) }
-  expect site.is_trusted(2) and site.wind.dissenters(0, :number(4.0), site.time).size == 1
+  expect site.is_trusted(2) and site.wind.dissenters(0, Value.of(4.0), site.time).size == 1
   site.write([4, 4, 40])
   expect site.shown() == "40 from 2, 0s old"
 }

@@ -1,18 +1,28 @@
 // Reads what one instrument's file says. Whether to believe it is decided elsewhere.
-import json
+import json { Json }
 import time
 import xxh
 
 // A wind speed is a number, and a camera's verdict is a text.
-pub type Value = number(F64) | text(Text)
+pub type Value = number(json.Number) | text(Text)
+
+pub Value is Json { tag = :untagged }
 
 pub Value is Shown {
   fn text(self) -> Text {
     match self {
-      :number(number) => "{number}"
+      :number(number) => number.source
       :text(text) => text
     }
   }
+}
+
+pub fn Value.of(number: F64) -> Value {
+  :number(json.Number.of("{number}") else panic("a finite number is valid JSON"))
+}
+
+pub fn Value.float(self) -> F64? {
+  if self is :number(number) { number.float() } else { none }
 }
 
 // Says where a source's fields are in its file. A dot in a name steps into a nested object.
@@ -69,7 +79,7 @@ fn finite_number(node: json.Node) -> F64? {
 
 fn read_value(root: json.Node, layout: Layout) -> Value {
   node = field(root, layout.value)
-  if finite_number(node) is some(number) { return :number(number) }
+  if finite_number(node) is some(number) { return Value.of(number) }
   if layout.is_numeric { fail Unreadable { reason: "{layout.value} isn't a number" } }
   match node.value() {
     :text(text) => :text(text)

@@ -14,7 +14,7 @@ fn refusal(text: Str, layout: Layout) -> Text {
 test "the value, the counter and either form of date are read" {
   stamp = each(`"1970-01-01T01:01:00.5+01:00"`, "60.5")
   found = parsed(`{"wind":{"speed":12.50},"seq":7,"time":` + stamp + "}", wind())
-  expect found.value == :number(12.5) and found.counter == 7
+  expect found.value == Value.of(12.5) and found.counter == 7
   expect found.stamp == Moment.from_ms(60_500)
 }
 
@@ -52,4 +52,8 @@ test "a damaged file is read or refused, and never panics" (position: u8, byte: 
     expect not e.reason.is_empty()
     return
   }
+}
+
+test "every finite number is kept exactly" (number: F64) {
+  if number.is_finite() { expect Value.of(number).float() == number }
 }

@@ -1,6 +1,6 @@
 import ./bench { at, bare, trusted, usual_rules }
-import ./sample { Layout }
-import ./source { Rules, Source }
+import ./sample { Layout, Value }
+import ./source { Reading, Rules, Source }
 
 // Returns the clocks of the first boot, which began an hour before the watcher.
 fn clocks(time: Duration) -> Clocks {
@@ -25,41 +25,43 @@ fn running() -> Station {
 
 fn Station.source(self) -> Source { @quantities[0].instruments[0].source }
 
-fn Station.best(self) -> quantity.Best {
-  @quantities[0].best(@timeline.instant) else panic("there's a reading")
-}
+fn Station.reading(self) -> Reading { @source().latest?.reading else panic("there's a reading") }
+
+fn Station.age(self) -> Duration { @reading().age(@timeline.instant) }
+
+fn Station.is_live(self) -> Bool { @source().is_live(@timeline.instant) }
 
 test "setting the date changes no age" {
   var station = running()
   station.advance(Clocks { ..clocks(5m), wall: at(each(-24h, 24h)).wall })
-  expect station.best().age == 1m and station.best().is_live
+  expect station.age() == 1m and station.is_live()
 }
 
 test "after a reboot nothing is live, and an age is no less than the time since it" {
   (date, age) = each((at(34m).wall, 30m), (Moment.epoch(), 20s))
   var station = running()
   station.advance(Clocks { boot_id: "second", since_boot: 20s, wall: date })
-  expect station.best().age == age and not station.best().is_dated and not station.best().is_live
+  expect station.age() == age and not station.reading().is_dated and not station.is_live()
 }
 
 test "values that came while the watcher was away may be older than their file" {
   var station = running()
   station.advance(clocks(6m))
   station.quantities[0].look(0, :found(bare(5, at(6m))), at(6m))
-  expect station.best().is_live and not station.best().is_dated
+  expect station.is_live() and not station.reading().is_dated
   station.advance(clocks(361s))
   station.quantities[0].look(0, :found(bare(6, at(361s))), at(361s))
-  expect station.best().is_dated
+  expect station.reading().is_dated
 }
 
 test "a source keeps its record under a new name, and its reading under new rules" {
   var station = running()
   station.configure(wind(Instrument { ..mast(), name: "tower" }))
-  expect station.best().is_live and station.quantities[0].instruments[0].name == "tower"
+  expect station.is_live() and station.quantities[0].instruments[0].name == "tower"
 
   stricter = Rules { ..usual_rules(), recovery: 5 }
   station.configure(wind(Instrument { ..mast(), source: Source.new(stricter, 4m) }))
-  expect station.source().trust.owed == 5 and station.best().value == :number(4.0)
+  expect station.source().trust.owed == 5 and station.reading().value == Value.of(4.0)
 }
 
 test "a source that reads something else starts with no record" {

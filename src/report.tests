@@ -1,0 +1,80 @@
+import ./bench { at, bare, usual_rules }
+import ./sample { Layout, Sample }
+import ./timeline { Clocks }
+
+fn clocks(time: Duration) -> Clocks {
+  Clocks { boot_id: "b", since_boot: time, wall: at(time).wall }
+}
+
+fn instruments(names: [Str]) -> List<Instrument> {
+  names.map(name => Instrument.new(name, "{name}.json", Layout { value: "v" }, usual_rules(), 0s))
+}
+
+// The mast sticks at 4 from the fourth minute, the camera writes once, and the hut never does.
+fn station_after(minutes: Int) -> Station {
+  var station = Station.new(clocks(0s))
+  station.configure([
+    Quantity {
+      name: "wind",
+      unit: "km/h",
+      tolerance: 3.0,
+      instruments: instruments(["mast", "roof"]),
+    },
+    Quantity { name: "smoke", instruments: instruments(["camera"]) },
+    Quantity { name: "humidity", instruments: instruments(["hut"]) },
+  ])
+
+  for minute in 1..=minutes {
+    now = at(1m * minute)
+    station.timeline.advance(clocks(now.instant))
+    station.quantities[0].look(0, :found(bare(min(minute, 4), now)), now)
+    station.quantities[0].look(1, :found(bare(minute, now)), now)
+  }
+
+  now = station.timeline.now()
+  station.quantities[1].look(0, :found(Sample { ..bare(0, now), value: :text("no\u{1b}[2J") }), now)
+  station.advance(clocks(now.instant + 12.5s))
+  station
+}
+
+test "the tables give every reading its age, and every distrust its reason" {
+  expect Report.of(station_after(15), true).tables() == """
+    QUANTITY  READING  AGE   STATE     SOURCE
+    wind      15 km/h  12s   live      roof (mast is distrusted)
+    smoke     no�[2J   12s+  NOT LIVE  camera
+    humidity  -        -     NOT LIVE  -
+
+    SOURCE        READING  AGE     UPDATED  RHYTHM  STATE
+    wind/mast     4 km/h   11m12s  12s ago  1m00s   DISTRUSTED (frozen)
+    wind/roof     15 km/h  12s     12s ago  1m00s   trusted
+    smoke/camera  no�[2J   12s+    12s ago  -       DISTRUSTED (silent)
+    humidity/hut  -        -       never    -       DISTRUSTED (silent)
+
+    wind/mast: its values were frozen for 11m00s, and its calm period is 10m00s; needs 3 good updates with new values
+    smoke/camera: no update was seen for 15m00s; needs 3 good updates
+    humidity/hut: no update was seen for 15m12s; needs 3 good updates
+
+    """
+}
+
+test "a spare that's shown in place of a steady source says so" {
+  expect Report.of(station_after(9), true).quantities[0].remarks
+    == ["mast has stood still", "mast disagrees"]
+}
+
+test "the JSON has plain values, and says when it expires" {
+  var report = Report.of(station_after(4), true)
+  report.quantities.truncate(1)
+  report.quantities[0].sources.truncate(1)
+  reading = `{"value":4,"age_seconds":12.5,"measured_at":"2027-01-15T08:04:00.000Z",`
+    + `"may_be_older":false}`
+  expected = [
+    `{"published_at":"2027-01-15T08:04:12.500Z","valid_until":"2027-01-15T08:04:27.500Z",`,
+    `"is_watching":true,"quantities":[{"name":"wind","unit":"km/h","is_live":true,`,
+    `"source":"mast","reading":READING,"remarks":[],"sources":[{"name":"mast","is_trusted":true,`,
+    `"fault":null,"updates_needed":0,"reading":READING,"last_update_seconds":12.5,`,
+    `"rhythm_seconds":60,"remarks":[]}]}]}`,
+  ]
+  expect report.json() == expected.join("").replace("READING", reading) + "\n"
+  expect report.is_all_live() and not Report { ..report, is_watching: false }.is_all_live()
+}
