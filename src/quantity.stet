@@ -32,6 +32,13 @@ pub data Quantity {
 // What a look at an instrument's file found.
 pub type Finding = found(Sample) | unreadable(Unreadable)
 
+pub fn Instrument.is_news(self, finding: Finding) -> Bool {
+  match finding {
+    :found(sample) => @trouble is not none or @source.latest?.sighting.sample != sample
+    :unreadable(problem) => @trouble != problem.reason
+  }
+}
+
 pub fn Quantity.look(edit self, index: Size, finding: Finding, now: Now) {
   require index < @instruments.size
 

@@ -149,6 +149,35 @@ fn source_report(instrument: Instrument, now: Now) -> SourceReport {
 
 pub fn Report.is_all_live(self) -> Bool { @is_watching and @quantities.all(each => each.is_live) }
 
+// One line for the log, which is worth writing whenever its subject's state changes.
+pub data Headline { subject: Text, state: Text, remarks: List<Text> }
+
+pub fn Headline.text(self) -> Text { "{@subject}: {with_remarks(@state, @remarks)}" }
+
+pub fn Report.headlines(self) -> List<Headline> {
+  var headlines = List<Headline>()
+  for quantity in @quantities {
+    for source in quantity.sources {
+      state = if source.fault is some(fault) { "distrusted, {fault}" } else { "trusted" }
+      headlines.push(Headline {
+        subject: "{quantity.name}/{source.name}",
+        state,
+        remarks: source.remarks,
+      })
+    }
+
+    state = if quantity.is_live and quantity.source is some(name) {
+      "live from {name}"
+    } else {
+      "not live"
+    }
+
+    headlines.push(Headline { subject: quantity.name, state, remarks: quantity.remarks })
+  }
+
+  headlines
+}
+
 pub fn Report.json(self) -> Text { json.encode(self) + "\n" }
 
 pub fn Report.tables(self) -> Text {

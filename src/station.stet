@@ -1,5 +1,5 @@
 // All that the watcher knows, and how it's carried across a pause, a reboot or a new config.
-import ./quantity { Instrument, Quantity }
+import ./quantity { Finding, Instrument, Quantity }
 import ./timeline { Clocks, Timeline }
 
 // The watcher looks every second, so after this long it was stopped or the machine was asleep.
@@ -23,6 +23,20 @@ pub fn Station.advance(edit self, clocks: Clocks) {
       instrument.source.tick(now)
     }
   }
+}
+
+// Takes in a finding for each instrument of each quantity, and returns whether any was new.
+pub fn Station.look(edit self, findings: [List<Finding>]) -> Bool {
+  var has_news = false
+  now = @timeline.now()
+  for position, edit quantity in @quantities {
+    for index, finding in findings[position] {
+      if quantity.instruments[index].is_news(finding) { has_news = true }
+      quantity.look(index, finding, now)
+    }
+  }
+
+  has_news
 }
 
 // Takes up a config. What's known of a source is kept as long as it reads the same fields of the

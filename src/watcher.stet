@@ -1,0 +1,81 @@
+// The loop that looks at the files, and publishes what it makes of them.
+import system
+import tasks
+import ./inbox { Inbox }
+import ./machine
+import ./quantity { Quantity }
+import ./report { Report }
+import ./station { Station }
+import ./store { Store }
+
+// The ages in the published file are brought up to date this often, even if nothing has happened.
+const refresh_interval = report.lifetime / 3
+
+unique type Watcher {
+  inbox: Inbox,
+  store: Store,
+  station: Station,
+  headlines: Map<Text, Text> = Map(),  // what the log last said of each quantity and source
+  next_refresh: Duration = 0s,
+  is_store_failing: Bool = false,
+}
+
+// Watches until the task is canceled.
+pub fn run(configured: List<Quantity>, instruments: Path, state: Path) {
+  store = Store.open(state)
+  var station = Station.new(machine.clocks())
+  station.configure(configured)
+  files = station.quantities.flat_map(quantity => quantity.instruments.map(each => each.file))
+
+  var watcher = Watcher { inbox: Inbox.open(instruments), store, station }
+  while not tasks.is_canceled() {
+    watcher.go_round()
+    watcher.inbox.wait(files)
+  }
+
+  as_cleanup(() => watcher.write_out(Report.of(watcher.station, is_watching: false)))
+}
+
+fn Watcher.go_round(edit self) {
+  findings = @station.quantities.map(quantity => {
+    quantity.instruments.map(each => @inbox.read(each.file, each.layout))
+  })
+
+  // The clocks are read after the files, so that no file seems to come from the future.
+  if tasks.is_canceled() { return }
+  @station.advance(machine.clocks())
+  has_news = @station.look(findings)
+  report = Report.of(@station, is_watching: true)
+  has_changed = @log_changes(report)
+  if has_news or has_changed or @station.timeline.instant >= @next_refresh { @write_out(report) }
+}
+
+// Logs each change of trust and each switch of source, and returns whether there were any.
+fn Watcher.log_changes(edit self, report: Report) -> Bool {
+  var has_changed = false
+  for headline in report.headlines() {
+    if @headlines.get(headline.subject) == headline.state { continue }
+    @headlines[headline.subject] = headline.state
+    Log.line(system.unquoted_line(headline.text()))
+    has_changed = true
+  }
+
+  has_changed
+}
+
+// A full disk doesn't stop the watch. The published file expires, and is written when there's room.
+fn Watcher.write_out(edit self, report: Report) {
+  @next_refresh = @station.timeline.instant + refresh_interval
+  @store.publish(report) catch e {
+    if e.reason is :canceled { return }
+    if not @is_store_failing {
+      Log.line("can't write to the state folder, and will keep trying: {e}")
+    }
+
+    @is_store_failing = true
+    return
+  }
+
+  if @is_store_failing { Log.line("the state folder can be written again") }
+  @is_store_failing = false
+}
