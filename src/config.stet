@@ -4,7 +4,6 @@ import time
 import ./quantity { Instrument, Quantity }
 import ./sample { Layout }
 import ./source { Period, Rules }
-import ./timeline { Instant }
 import ./trust { Recovery }
 
 data Config is Json { quantities: List<QuantityEntry> }
@@ -61,18 +60,18 @@ fn is_plain_path(text: Str) -> Bool {
 fn are_distinct(names: [Text]) -> Bool { Set.of(names).size == names.size }
 
 // Returns the quantities, with sources that have yet to be heard from.
-pub fn parse(contents: [u8], now: Instant) -> List<Quantity> {
+pub fn parse(contents: [u8]) -> List<Quantity> {
   json.decode_strict<Config>(contents).quantities.map(entry => Quantity {
     name: entry.name,
     unit: entry.unit,
     tolerance: entry.tolerance,
-    instruments: entry.sources.map(source => source.instrument(entry.is_numeric(), now)),
+    instruments: entry.sources.map(source => source.instrument(entry.is_numeric())),
   })
 }
 
 fn QuantityEntry.is_numeric(self) -> Bool { @unit is not none or @tolerance is not none }
 
-fn SourceEntry.instrument(self, is_numeric: Bool, now: Instant) -> Instrument {
+fn SourceEntry.instrument(self, is_numeric: Bool) -> Instrument {
   layout = Layout { value: @value, is_numeric, details: @details, counter: @counter, clock: @clock }
   rules = Rules {
     calm: @calm.period,
@@ -81,5 +80,5 @@ fn SourceEntry.instrument(self, is_numeric: Bool, now: Instant) -> Instrument {
     recovery: @recovery,
   }
 
-  Instrument.new(@name, @file, layout, rules, now)
+  Instrument.new(@name, @file, layout, rules, 0s)
 }

@@ -6,7 +6,7 @@ fn config(quantities: Str, sources: Str) -> Text {
 }
 
 fn refusal(text: Str) -> Text {
-  _ = parse(text, 0s) catch e { return "{e}" }
+  _ = parse(text) catch e { return "{e}" }
   "accepted"
 }
 
@@ -16,7 +16,7 @@ fn source_refusal(fields: Str) -> Text {
 }
 
 test "a source needs only a name, a file, a value and a calm period" {
-  [found] = parse(config(wind, mast), 0s) else panic("there's one quantity")
+  [found] = parse(config(wind, mast)) else panic("there's one quantity")
   expect found.name == "wind" and found.unit == "km/h" and found.tolerance == 10.0
   expect found.instruments[0].layout == Layout { value: "speed", is_numeric: true }
   expect found.instruments[0].source.rules
@@ -28,7 +28,7 @@ test "every setting of a source is read" {
     \{"name":"north","file":"cam/n.json","value":"smoke","details":["frame"],"counter":"n",
      "clock":"t","calm":"0s","max_silence":"1h30m","clock_slack":"5s","recovery":5}
     """
-  found = parse(config(`{"name":"smoke","sources":[SOURCES]}`, camera), 0s)
+  found = parse(config(`{"name":"smoke","sources":[SOURCES]}`, camera))
   layout = Layout { value: "smoke", details: ["frame"], counter: "n", clock: "t" }
   rules = Rules { calm: 0s, max_silence: 90m, clock_slack: 5s, recovery: 5 }
   expect found[0].instruments == [Instrument.new("north", "cam/n.json", layout, rules, 0s)]

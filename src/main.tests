@@ -1,6 +1,8 @@
 // These tests run the real main on a simulated machine. The scripts in test/ use a real one.
 import json
+import tasks
 import time
+import unix
 import server/scenarios {
   CommandResult, HostProcess, read_file, run_command, start_command, wait, write_file,
 }
@@ -119,5 +121,121 @@ test "a config that's missing or wrong stops the watcher from starting" with sce
       exit_code: 2,
       stderr: "lookout: \"lookout.json\": no such file or folder\n",
     }
+  })
+}
+
+fn status() -> CommandResult { run_command("status --state state") }
+
+// Returns the first table's row for the wind, with single spaces.
+fn wind_row() -> Text {
+  row = status().stdout.lines().first_where(line => line.starts_with("wind ")) else "none"
+  row.words().list().join(" ")
+}
+
+test "status shows the true age when the watcher has been killed, whatever the date"
+    with scenarios {
+  with_machine(() => {
+    expect status()
+      == CommandResult { exit_code: 2, stderr: "lookout: no watcher has run in state\n" }
+    process = start_command(watch_command)
+    var programs = Programs {}
+    programs.run(4)
+    expect status().exit_code == 0 and wind_row() == "wind 4 km/h 10s live mast"
+    expect run_command("status --state state --json").stdout.contains(`"is_live":true`)
+
+    process.signal(:kill)
+    wait(1s)
+    expect status().exit_code == 1 and status().stdout.starts_with("THE WATCHER ISN'T RUNNING")
+    wait(5m)
+    scenarios.move_clock(-1h)
+    expect wind_row() == "wind 4 km/h 5m11s NOT LIVE mast"
+  })
+}
+
+test "restarting the watcher neither clears a freeze nor costs a good source its trust"
+    with scenarios {
+  with_machine(() => {
+    first = start_command(watch_command)
+    var programs = Programs {}
+    programs.run(4)
+    programs.run(6, stuck_at: 4)
+    first.signal(each(unix.SignalKind.kill, :term))
+    _ = first.wait_for_exit(1s)
+    _ = start_command(watch_command)
+    programs.run(1, stuck_at: 4)
+    expect published() == "111 from roof, live"
+    programs.run(4, stuck_at: 4)
+    expect status().stdout.contains("wind/mast  4 km/h    2m00s")
+    expect status().stdout.contains("DISTRUSTED (frozen)")
+  })
+}
+
+test "after a reboot, the old files aren't live until they've been updated" with scenarios {
+  with_machine(() => {
+    process = start_command(watch_command)
+    var programs = Programs {}
+    programs.run(4)
+    process.signal(:kill)
+    write_file(boot_id, "second\n")
+    _ = start_command(watch_command)
+    wait(1s)
+    expect published().ends_with(", not live")
+    programs.run(4)
+    expect published() == "8 from mast, live"
+  })
+}
+
+test "a damaged memory is set aside" with scenarios {
+  with_machine(() => {
+    write_file("state/memory", "nonsense")
+    expect status().exit_code == 2 and status().stderr.contains("damaged")
+    _ = start_command(watch_command)
+    var programs = Programs {}
+    programs.run(4)
+    expect status().exit_code == 0 and read_file("state/memory.damaged") == "nonsense"
+  })
+}
+
+test "people can ask for the status while the watcher starts and saves" with scenarios {
+  with_machine(() => {
+    first = start_command(watch_command)
+    var programs = Programs {}
+    programs.run(4)
+    first.signal(:kill)
+    simulate(only: [], () => {
+      _ = tasks.all(
+        () => {
+          _ = start_command(watch_command)
+          programs.run(1)
+        },
+        () => tasks.map_index(3, _ => { expect wind_row().ends_with(" live mast") }),
+      )
+    })
+
+    expect status().exit_code == 0 and published() == "5 from mast, live"
+  })
+}
+
+test "whatever fails as it saves, a frozen source isn't live again and keeps its age"
+    with scenarios {
+  with_machine(() => {
+    first = start_command(watch_command)
+    var programs = Programs {}
+    programs.run(4)
+    programs.run(6, stuck_at: 4)
+    first.signal(:kill)
+    programs.run(1, stuck_at: 4)
+    simulate(() => {
+      second = start_command(watch_command)
+      wait(1s)
+      second.signal(:kill)
+    })
+
+    _ = start_command(watch_command)
+    programs.run(4, stuck_at: 4)
+    document = json.parse(run_command("status --state state --json").stdout)
+    mast = document.at("quantities").item(0).at("sources").item(0)
+    expect mast.at("fault").text() == "frozen"
+      and mast.at("reading").at("age_seconds").float() >= 119.0
   })
 }

@@ -4,6 +4,7 @@
 // A coarse instrument that wavers between 41 and 42 makes long repeats by chance, and a camera's
 // frame hash makes none. So each source is measured against its own record: the longest repeat that
 // ended by itself. A repeat that's twice as long, and a little more, is a loop.
+import bytes { Bytes }
 import ./timeline { Instant }
 
 const changes_kept = 2048  // This is more than a day of changes, at one a minute.
@@ -33,6 +34,9 @@ pub type History {
   waited: Int = 0,
   open_repeat: Int = 0,  // the length of the repeat that's under way, or 0 if it's a loop
 }
+
+pub Change is Bytes
+pub History is Bytes
 
 pub fn History.new() -> History { History {} }
 

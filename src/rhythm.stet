@@ -1,4 +1,5 @@
 // Learns how often a source updates, and so how long a silence is too long.
+import bytes { Bytes }
 
 const gaps_kept = 16
 const gaps_needed = 3
@@ -8,6 +9,8 @@ const beats_allowed = 3
 const scheduling_slack = 1s
 
 pub type Rhythm { gaps: List<Duration> = [] }
+
+pub Rhythm is Bytes
 
 pub fn Rhythm.new() -> Rhythm { Rhythm {} }
 

@@ -1,4 +1,5 @@
 // Reads what one instrument's file says. Whether to believe it is decided elsewhere.
+import bytes { Bytes }
 import json { Json }
 import time
 import xxh
@@ -7,6 +8,7 @@ import xxh
 pub type Value = number(json.Number) | text(Text)
 
 pub Value is Json { tag = :untagged }
+pub Value is Bytes
 
 pub Value is Shown {
   fn text(self) -> Text {

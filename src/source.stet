@@ -1,4 +1,5 @@
 // Judges one source from the samples that are found in its file. It uses no ports.
+import bytes { Bytes }
 import ./evidence { Sighting }
 import ./repeats { History }
 import ./rhythm { Rhythm }
@@ -49,6 +50,8 @@ pub type Source {
   claim if @trust.is_trusted() {
     @latest is some(latest) and @heard - latest.changed <= @rules.calm
   }
+
+pub Source is Bytes
 
 pub fn Source.new(rules: Rules, now: Instant) -> Source {
   Source { rules, trust: Trust.new(rules.recovery), heard: now }

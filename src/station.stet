@@ -1,11 +1,15 @@
 // All that the watcher knows, and how it's carried across a pause, a reboot or a new config.
+import bytes { Bytes }
 import ./quantity { Finding, Instrument, Quantity }
+import ./source { Source }
 import ./timeline { Clocks, Timeline }
 
 // The watcher looks every second, so after this long it was stopped or the machine was asleep.
 const shortest_absence = 5s
 
 pub data Station { timeline: Timeline, quantities: List<Quantity> = [] }
+
+pub Station is Bytes { is_saved = true }
 
 pub fn Station.new(clocks: Clocks) -> Station { Station { timeline: Timeline.new(clocks) } }
 
@@ -45,10 +49,12 @@ pub fn Station.configure(edit self, take configured: List<Quantity>) {
   known = @quantities.flat_map(quantity => quantity.instruments)
   for edit quantity in configured {
     for edit instrument in quantity.instruments {
+      rules = instrument.source.rules
       if find_known(known, instrument) is some(earlier) {
-        rules = instrument.source.rules
         instrument = Instrument { ..earlier, name: instrument.name }
         instrument.source.set_rules(rules)
+      } else {
+        instrument.source = Source.new(rules, @timeline.instant)
       }
     }
   }

@@ -19,7 +19,7 @@ fn wind(instrument: Instrument) -> List<Quantity> {
 fn running() -> Station {
   var station = Station.new(clocks(0s))
   station.advance(clocks(4m))
-  station.configure(wind(Instrument { ..mast(), source: trusted().source }))
+  station.quantities = wind(Instrument { ..mast(), source: trusted().source })
   station
 }
 
@@ -69,5 +69,5 @@ test "a source that reads something else starts with no record" {
   other =
     each(Instrument { ..mast(), file: "g" }, Instrument { ..mast(), layout: Layout { value: "w" } })
   station.configure(wind(other))
-  expect station.source().latest is none
+  expect station.source().latest is none and station.source().heard == 4m
 }

@@ -1,12 +1,16 @@
 // The state folder, which one watcher owns at a time.
+import bytes
 import io
 import ./report { Report }
+import ./station { Station }
 
+// `is_watched` holds the lock for a moment, which mustn't keep a watcher from starting.
 const lock_wait = 2s
 
 pub unique type Store { folder: Path, _lock: io.Lock }
 
 pub data AlreadyWatched {}
+pub data Damaged {}
 
 // The lock is on the folder itself, and Linux releases it however the watcher ends.
 pub fn Store.open(folder: Path) -> Store {
@@ -21,4 +25,29 @@ pub fn Store.open(folder: Path) -> Store {
 // Readers get a whole report or the one before. It isn't synced, since it expires within seconds.
 pub fn Store.publish(self, report: Report) {
   io.save("{@folder}/readings.json", report.json(), durable: false)
+}
+
+pub fn Store.remember(self, station: Station) { io.save("{@folder}/memory", bytes.encode(station)) }
+
+// A lookout is better off with a watcher that trusts nothing yet than with one that won't start.
+pub fn Store.resume(self) -> Station? {
+  recall(@folder) catch Damaged {} {
+    io.rename("{@folder}/memory", "{@folder}/memory.damaged")
+    Log.line("the watcher's memory is damaged, so it's set aside, and every source starts again")
+    none
+  }
+}
+
+// Returns the station as it was last saved, or none if it never was.
+pub fn recall(folder: Path) -> Station? {
+  saved = io.read("{folder}/memory") catch io.Error { reason: :missing, .. } { return none }
+  bytes.try_decode<Station>(saved) else fail Damaged {}
+}
+
+pub fn is_watched(folder: Path) -> Bool {
+  _lock = io.lock("{folder}/", 0s, shared: true) catch io.Error { reason: :busy, .. } {
+    return true
+  }
+
+  false
 }

@@ -1,4 +1,5 @@
 // The watcher's own clock, by which every age is measured.
+import bytes { Bytes }
 
 // The time since the watcher's first run. It never goes back, and setting the date doesn't move it.
 pub type Instant = Duration
@@ -13,6 +14,8 @@ pub data Clocks {
 }
 
 pub type Timeline { pub readonly clocks: Clocks, pub readonly instant: Instant }
+
+pub Timeline is Bytes
 
 pub fn Timeline.new(clocks: Clocks) -> Timeline { Timeline { clocks, instant: 0s } }
 

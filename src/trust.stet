@@ -1,4 +1,5 @@
 // How a source loses trust, and how it earns it back.
+import bytes { Bytes }
 
 // How many good updates a distrusted source needs. One is never "several".
 pub type Recovery = Int where 2 <= it, "must be at least 2"
@@ -33,6 +34,8 @@ pub type Trust {
   pub readonly needs_movement: Bool,  // whether only new values count as good updates
 }
   claim @owed >= 0
+
+pub Trust is Bytes
 
 pub fn Trust.new(recovery: Recovery) -> Trust {
   Trust { owed: recovery, fault: :unproven, needs_movement: false }

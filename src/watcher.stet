@@ -17,13 +17,15 @@ unique type Watcher {
   station: Station,
   headlines: Map<Text, Text> = Map(),  // what the log last said of each quantity and source
   next_refresh: Duration = 0s,
+  has_unsaved_news: Bool = true,
   is_store_failing: Bool = false,
 }
 
 // Watches until the task is canceled.
 pub fn run(configured: List<Quantity>, instruments: Path, state: Path) {
   store = Store.open(state)
-  var station = Station.new(machine.clocks())
+  var station = store.resume() else Station.new(machine.clocks())
+  station.advance(machine.clocks())
   station.configure(configured)
   files = station.quantities.flat_map(quantity => quantity.instruments.map(each => each.file))
 
@@ -45,6 +47,7 @@ fn Watcher.go_round(edit self) {
   if tasks.is_canceled() { return }
   @station.advance(machine.clocks())
   has_news = @station.look(findings)
+  if has_news { @has_unsaved_news = true }
   report = Report.of(@station, is_watching: true)
   has_changed = @log_changes(report)
   if has_news or has_changed or @station.timeline.instant >= @next_refresh { @write_out(report) }
@@ -66,7 +69,7 @@ fn Watcher.log_changes(edit self, report: Report) -> Bool {
 // A full disk doesn't stop the watch. The published file expires, and is written when there's room.
 fn Watcher.write_out(edit self, report: Report) {
   @next_refresh = @station.timeline.instant + refresh_interval
-  @store.publish(report) catch e {
+  @save(report) catch e {
     if e.reason is :canceled { return }
     if not @is_store_failing {
       Log.line("can't write to the state folder, and will keep trying: {e}")
@@ -78,4 +81,11 @@ fn Watcher.write_out(edit self, report: Report) {
 
   if @is_store_failing { Log.line("the state folder can be written again") }
   @is_store_failing = false
+}
+
+// The passing of time isn't news, since whoever reads the memory works that out again.
+fn Watcher.save(edit self, report: Report) {
+  @store.publish(report)
+  if @has_unsaved_news { @store.remember(@station) }
+  @has_unsaved_news = false
 }
