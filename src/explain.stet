@@ -57,7 +57,7 @@ fn evidence_for(fault: Fault, instrument: Instrument) -> Text {
 
 fn way_back(source: Source) -> Text {
   owed = source.trust.owed
-  if source.trust.needs_movement {
+  if source.needs_new_values() {
     "needs {owed.with_noun("good update", "good updates")} with new values"
   } else {
     "needs {owed.with_noun("good update", "good updates")}"

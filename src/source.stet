@@ -33,6 +33,10 @@ pub data Latest {
   changed: Instant,  // when the watcher saw the values change, which starts a calm period
 }
 
+fn Latest.came_stale(self, rules: Rules) -> Bool {
+  @changed - @reading.measured > rules.clock_slack
+}
+
 pub type Source {
   pub readonly rules: Rules,
   pub readonly trust: Trust,
@@ -46,9 +50,11 @@ pub type Source {
 }
   claim @trust.owed <= @rules.recovery
 
-  // A trusted source's last update came within its calm period.
+  // A trusted source's last update came within its calm period, and its values came fresh.
   claim if @trust.is_trusted() {
-    @latest is some(latest) and @heard - latest.changed <= @rules.calm
+    @latest is some(latest)
+      and @heard - latest.changed <= @rules.calm
+      and not latest.came_stale(@rules)
   }
 
 pub Source is Bytes
@@ -78,6 +84,11 @@ pub fn Source.note_absence(edit self) { @was_unwatched = true }
 
 pub fn Source.patience(self) -> Duration { @rhythm.patience(@rules.max_silence) }
 
+// Says whether a counter can't help the source back, since it has no fresh values to vouch for.
+pub fn Source.needs_new_values(self) -> Bool {
+  @trust.needs_movement or (@latest is some(latest) and latest.came_stale(@rules))
+}
+
 fn Source.is_overdue(self, now: Instant) -> Bool { now - @heard > @patience() }
 
 pub fn Source.is_live(self, now: Instant) -> Bool {
@@ -86,7 +97,7 @@ pub fn Source.is_live(self, now: Instant) -> Bool {
     @trust.is_trusted()
       and now - @heard <= @rules.max_silence
       and @latest is some(latest)
-      and now - latest.changed <= @rules.calm + @rules.max_silence
+      and now - latest.reading.measured <= @rules.calm + @rules.max_silence + @rules.clock_slack
   }
 
   @trust.is_trusted() and not @is_overdue(now)
@@ -114,7 +125,14 @@ pub fn Source.look(edit self, sample: Sample, now: Now, is_contradicted: Bool = 
       and after.changed == before.changed
   }
 
-  // Nor do new dates earn any trust.
+  // New values are never younger than the dates on and in their file.
+  claim if old @latest?.sighting.sample.fingerprint != sample.fingerprint {
+    @latest is some(after)
+      and identical(after.reading.value, sample.value)
+      and after.reading.measured <= Sighting { sample, at: now }.measured()
+  }
+
+  // New dates alone earn no trust.
   claim if old @latest is some(before)
       and sample.fingerprint == before.sighting.sample.fingerprint
       and sample.counter == before.sighting.sample.counter {
@@ -196,6 +214,8 @@ fn Source.take_change(edit self, sighting: Sighting, before: Latest, is_contradi
 }
 
 fn Source.take_steady(edit self, sighting: Sighting, before: Latest, is_contradicted: Bool) {
+  proved require identical(@latest, some(before))
+
   @history.add_steady()
   span = sighting.at.instant - before.changed
   fault: Fault? = if span > @rules.calm {
@@ -204,7 +224,7 @@ fn Source.take_steady(edit self, sighting: Sighting, before: Latest, is_contradi
     sighting.fault(before.sighting, @rules.clock_slack)
   }
 
-  is_counted = sighting.sample.counter is not none
+  is_counted = sighting.sample.counter is not none and not before.came_stale(@rules)
   verdict =
     @weigh(unless(fault, if is_counted { :counted } else { :inconclusive }), is_contradicted)
   @accept(Latest { ..before, sighting }, verdict)
@@ -223,6 +243,9 @@ fn unless(fault: Fault?, verdict: Verdict) -> Verdict {
 
 fn Source.accept(edit self, take latest: Latest, verdict: Verdict) {
   proved require verdict is :bad(_) or latest.sighting.at.instant - latest.changed <= @rules.calm
+  proved require if latest.came_stale(@rules) {
+    verdict is :bad(_) or (verdict is :inconclusive and not @trust.is_trusted())
+  }
 
   // The update that ends a silence is late, so it isn't one of the good ones.
   now = latest.sighting.at.instant

@@ -163,3 +163,12 @@ test "a replay of whole files is never trusted between the jumps of its counter"
     }
   }
 }
+
+test "values that were hours old when they were found aren't made live by a counter" {
+  var bench = Bench.new()
+  bench.write_with(1, 1m, sample => Sample { ..sample, modified: sample.modified - 3h })
+  bench.write([1; 5])
+  expect bench.fault() == :old_file(3h) and bench.source.needs_new_values()
+  bench.write([2, 2, 2])
+  expect bench.fault() is none and bench.age() == 2m
+}
