@@ -11,7 +11,7 @@ data Config is Json { quantities: List<QuantityEntry> }
     are_distinct(quantities.map(each => each.name)), "has two quantities of one name"
 
 data QuantityEntry is Json {
-  name: Name,
+  name: Label,
   unit: Name?,
   tolerance: Tolerance?,
   sources: List<SourceEntry>,
@@ -20,7 +20,7 @@ data QuantityEntry is Json {
     are_distinct(sources.map(each => each.name)), "has two sources of one name"
 
 data SourceEntry is Json {
-  name: Name,
+  name: Label,
   file: FileName,
   value: Name,
   details: List<Name> = [],
@@ -36,6 +36,9 @@ data SourceEntry is Json {
     "uses one field in two ways"
 
 type Name = Text where is_name(it), "can't be blank or have control characters"
+
+// The log and the tables name a source as quantity/source.
+type Label = Name where not it.contains("/"), "can't have a slash"
 type FileName = Text where is_plain_path(it), "must be a path below the instruments' folder"
 type Tolerance = F64 where it >= 0.0, "can't be negative"
 

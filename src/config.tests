@@ -41,6 +41,7 @@ test "a mistake is refused, and named" {
   expect refusal(config(wind, "{mast},{mast}")).contains("two sources of one name")
   expect refusal(config(wind.replace("10", "-1"), mast)).contains("can't be negative")
   expect refusal(config(wind.replace("wind", `a\nb`), mast)).contains("control characters")
+  expect refusal(config(wind.replace("wind", "a/b"), mast)).contains("can't have a slash")
   expect source_refusal(`"calm":"-1m"`).contains("must be a length of time")
   expect source_refusal(`"calm":"1m","recovery":1`).contains("at least 2")
   expect source_refusal(`"calm":"1m","countre":"n"`).contains("countre")

@@ -239,3 +239,21 @@ test "whatever fails as it saves, a frozen source isn't live again and keeps its
       and mast.at("reading").at("age_seconds").float() >= 119.0
   })
 }
+
+test "absurd dates and counts are faults, and don't stop the watcher" with scenarios {
+  (date, count) = each(
+    ("-576460752303", "9223372036854775807"),
+    ("576460752303", "-9223372036854775808"),
+    (`"0000-01-01T00:00:00Z"`, "0"),
+  )
+  with_machine(() => {
+    process = start_command(watch_command)
+    var programs = Programs {}
+    programs.run(4)
+    write_file("in/mast", `{"v":1e308,"n":` + count + `,"t":` + date + "}")
+    wait(1s)
+    expect published() == "104 from roof, live" and status().exit_code == 0
+    programs.run(5)
+    expect process.exit_code() is none and published() == "9 from mast, live"
+  })
+}
