@@ -35,7 +35,7 @@ fn evidence_for(fault: Fault, instrument: Instrument) -> Text {
   match fault {
     :unproven => "it hasn't yet shown that it's live"
     :rebooted => "it hasn't shown that it's live since the machine restarted"
-    :frozen(length) => "its values were frozen for {span(length)}, and its calm period is {span(instrument.source.rules.calm)}"
+    :frozen(length) => "its values were frozen for {span(length)}, past its calm period of {span(instrument.source.rules.calm)}"
     :looping(changes, age) =>
       "it replayed {changes} changes in a row, with values first seen {span(age)} earlier"
     :silent(length) => "no update was seen for {span(length)}"

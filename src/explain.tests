@@ -18,7 +18,7 @@ test "a source is followed from a calm, through a freeze, and back" {
   bench.write([4; 6])
   bench.write([5, 6])
   expect said(bench)
-    == "its values were frozen for 11m00s, and its calm period is 10m00s; needs 1 good update with new values"
+    == "its values were frozen for 11m00s, past its calm period of 10m00s; needs 1 good update with new values"
 }
 
 test "a silence is told with what's wrong with the file" {

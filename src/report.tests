@@ -50,7 +50,7 @@ test "the tables give every reading its age, and every distrust its reason" {
     smoke/camera  no�[2J   12s+    12s ago  -       DISTRUSTED (silent)
     humidity/hut  -        -       never    -       DISTRUSTED (silent)
 
-    wind/mast: its values were frozen for 11m00s, and its calm period is 10m00s; needs 3 good updates with new values
+    wind/mast: its values were frozen for 11m00s, past its calm period of 10m00s; needs 3 good updates with new values
     smoke/camera: no update was seen for 15m00s; needs 3 good updates
     humidity/hut: no update was seen for 15m12s; needs 3 good updates
 
