@@ -86,6 +86,8 @@ fn aged_reading(source: Source, now: Now) -> AgedReading? {
 fn quantity_report(quantity: Quantity, now: Now) -> QuantityReport {
   claim result.is_live == quantity.instruments.any(each => each.source.is_live(now.instant))
 
+  claim (result.reading is none) == quantity.instruments.all(each => each.source.latest is none)
+
   // The reading is that of the source it names, and that's the source which is live.
   claim if result.reading is not none {
     quantity.instruments.any(each => {
