@@ -19,3 +19,23 @@
 5. A reading is only called live if its source is trusted, and a trusted spare is never passed over
    for a distrusted source.
 6. A source that has frozen, looped or gone quiet doesn't stay live, and the watcher says why.
+
+## Other rules that a user would notice
+- The first sample of a new source, and the update that ends a silence, aren't good updates.
+- Steady values are a good update only if the counter advanced. They never are after a freeze or a
+  loop, or if they were already older than `clock_slack` when they were found.
+- A file with no counter and no clock shows its program's activity only by its modification time. So
+  rewriting or touching it holds off `silent` until the calm period ends, while its age keeps growing.
+- Time that the watcher was stopped counts toward a calm period and a silence. Values that are the
+  same before and after are taken to have been steady.
+- The rhythm is the upper quartile of the last 16 gaps between updates. Until there are three, the
+  watcher waits for `max_silence`.
+- A counter may skip ahead, and may wrap to 0 from 255, 65,535 or 4,294,967,295.
+- A repeat of only two values has to be 16 changes long to be a loop, and one of 128 always is. A
+  repeat that's longer than any that ended by chance isn't a good update.
+- An instrument only helps to outvote another if it has moved since their dispute began.
+- A file that's missing, garbled or lacks a field is a missed update, and no fault in itself.
+- A source keeps its record through a change of config if its file and fields are the same. If its
+  limits changed, it has to earn trust again.
+- A damaged `memory` file is renamed to `memory.damaged`, and every source starts again as unproven.
+- A full disk, or an instruments' folder that's missing, is logged and doesn't stop the watcher.
