@@ -23,15 +23,19 @@ fn with_machine(scene: fn()) {
 // The programs of both instruments, which write every ten seconds.
 data Programs { count: Int = 0 }
 
+fn Programs.write(edit self, mast: Int, roof: Int) {
+  @count += 1
+  for (name, value) in [("mast", mast), ("roof", roof)] {
+    fields = json.object().put("v", value).put("n", @count).put("t", time.format(Clock.now()))
+    write_file("in/{name}", fields.finish())
+  }
+}
+
 // The roof always has a new value, of 100 more than the count. So does the mast, unless it's stuck.
 fn Programs.run(edit self, rounds: Int, stuck_at: Int? = none) {
   for _ in 0..rounds {
-    @count += 1
-    for (name, value) in [("mast", stuck_at else @count), ("roof", 100 + @count)] {
-      fields = json.object().put("v", value).put("n", @count).put("t", time.format(Clock.now()))
-      write_file("in/{name}", fields.finish())
-    }
-
+    count = @count + 1
+    @write(stuck_at else count, 100 + count)
     wait(10s)
   }
 }
@@ -255,5 +259,50 @@ test "absurd dates and counts are faults, and don't stop the watcher" with scena
     expect published() == "104 from roof, live" and status().exit_code == 0
     programs.run(5)
     expect process.exit_code() is none and published() == "9 from mast, live"
+  })
+}
+
+// Compares the mast with the roof, and starts the watcher.
+fn start_comparing() -> HostProcess {
+  compared = wind_config.replace(`"sources"`, `"tolerance":10,"sources"`)
+  write_file("lookout.json", compared.replace("50s", "20m"))
+  start_command(watch_command)
+}
+
+// Both read 26 to 30, and then the mast reads 0 while the roof goes on climbing. This returns just
+// after the last writes.
+fn Programs.ice_up(edit self, rounds: Int, gap: Duration) {
+  for _ in 0..rounds {
+    wait(gap - 500ms)
+    speed = 26 + @count
+    @write(if speed <= 30 { speed } else { 0 }, speed)
+    wait(500ms)
+  }
+}
+
+test "a mast that's stuck at zero isn't shown while its spare climbs to 50" with scenarios {
+  with_machine(() => {
+    process = start_comparing()
+    var programs = Programs {}
+    programs.ice_up(25, 1s)
+    expect wind_row() == "wind 50 km/h 0s live roof (mast has stood still; mast disagrees)"
+    expect published() == "50 from roof, live"
+    expect process.stderr().contains("wind: live from roof (mast has stood still")
+  })
+}
+
+test "a restart of the watcher doesn't lose count of the spare's changes" with scenarios {
+  with_machine(() => {
+    first = start_comparing()
+    var programs = Programs {}
+    programs.ice_up(8, 1m)
+    first.signal(:kill)
+    _ = start_command(watch_command)
+    programs.ice_up(1, 1m)
+    expect published() == "0 from mast, live"
+    programs.ice_up(1, 1m)
+    expect wind_row() == "wind 35 km/h 0s live roof (mast has stood still; mast disagrees)"
+    expect published() == "35 from roof, live"
+    expect read_file("state/readings.json") is some(text) and text.contains("mast has stood still")
   })
 }
