@@ -1,9 +1,10 @@
 // When a trusted source that stands still gives way to a spare, as a reader of the report sees it.
+import random
 import ./bench { at, usual_rules }
 import ./quantity { Finding, Instrument, Quantity }
 import ./report { QuantityReport, Report }
 import ./sample { Layout, Sample, Value }
-import ./source { Rules }
+import ./source { Rules, Source }
 import ./station { Station }
 import ./timeline { Clocks, Instant }
 
@@ -111,4 +112,116 @@ test "a steady mast doesn't give way to a moving roof that agrees with it" {
   var lookout = Lookout.new()
   for minute in 6..=20 { lookout.write([0.0, F64(30 + minute) / 10.0]) }
   expect lookout.shown() == "0 from mast"
+}
+
+type Behavior = steady | climbing | stuck_at(Int) | silent
+
+// Neighboring levels are just the tolerance apart, so they agree.
+fn any_behavior(edit rng: random.Rng) -> Behavior {
+  match rng.below(8) {
+    0 => :silent
+    1 | 2 => :steady
+    3 | 4 => :stuck_at(10 * rng.below(7))
+    else => :climbing
+  }
+}
+
+// What one instrument really did.
+data Diary {
+  value: Int = 30,
+  changes: List<Instant> = [2m, 3m, 4m, 5m],
+  was_undisputed: Bool = true,  // at some time since its last change
+}
+
+fn Diary.changed(self) -> Instant { @changes.last() else panic("it starts with changes") }
+
+// A plain model of the rule. It asks the real sources only for their liveness and their patience.
+data Model { lookout: Lookout, diaries: List<Diary> }
+
+fn Model.now(self) -> Instant { @lookout.station.timeline.instant }
+
+fn Model.source(self, index: Size) -> read Source {
+  @lookout.station.quantities[0].instruments[index].source
+}
+
+fn Model.live(self) -> List<Size> {
+  List.filled_by<Size>(@diaries.size, index => index)
+    .filter(index => @source(index).is_live(@now()))
+}
+
+fn Model.is_disputed(self, index: Size) -> Bool {
+  others = @live().filter(other => other != index)
+  not others.is_empty()
+    and others.all(other => (@diaries[other].value - @diaries[index].value).abs() > 10)
+}
+
+fn Model.gives_way(self, index: Size) -> Bool {
+  diary = @diaries[index]
+  needed = if diary.was_undisputed { 1 } else { 3 }
+  @now() - diary.changed() > @source(index).patience()
+    and @is_disputed(index)
+    and @live()
+      .any(other => @diaries[other].changes.count(time => time > diary.changed()) >= needed)
+}
+
+// Looks at each file in turn, after writing it if it has a value, and checks what's shown.
+fn Model.go_round(edit self, time: Instant, values: [Int?]) {
+  @lookout.station.advance(clocks(time))
+  for index in 0..@diaries.size {
+    if values[index] is some(value) {
+      @lookout.files[index] = @lookout.file_with(F64(value))
+      diary = @diaries[index]
+      if value != diary.value {
+        @diaries[index] = Diary { value, changes: diary.changes + [time], was_undisputed: false }
+      }
+    }
+
+    if not @is_disputed(index) { @diaries[index].was_undisputed = true }
+    @lookout.station.quantities[0].look(index, @lookout.files[index], at(time))
+  }
+
+  wind = @lookout.wind()
+  expect wind.is_live == not @live().is_empty()
+  if not wind.is_live { return }
+  best = @live().first_where(index => not @gives_way(index)) else panic("the last to change stays")
+  expect wind.source == names[best]
+  expect wind.reading?.value == Value.of(F64(@diaries[best].value))
+  expect wind.remarks.filter(remark => remark.ends_with("has stood still"))
+    == @live().filter(index => index < best).map(index => "{names[index]} has stood still")
+}
+
+test "whatever the instruments do, the first live source that needn't give way is shown" (
+  seed: Int,
+  has_hut: Bool,
+) {
+  count = if has_hut { 3 } else { 2 }
+  var model = Model { lookout: Lookout.new(count), diaries: List.filled(count, Diary {}) }
+  var rng = random.new(seed)
+  for _ in 0..12 {
+    behaviors = List.filled_by(count, _ => any_behavior(edit rng))
+    for _ in 0..=rng.below(6) {
+      model.lookout.minute += 1
+      values = List.filled_by<Int?>(count, index => match behaviors[index] {
+        :steady => model.diaries[index].value
+        :climbing => model.diaries[index].value + 1
+        :stuck_at(level) => 10 * level
+        :silent => none
+      })
+
+      // The polls come just as a usual patience runs out, and just after.
+      time = 1m * model.lookout.minute
+      model.go_round(time, values)
+      for delay in [1s, 2s] { model.go_round(time + delay, [none, none, none]) }
+    }
+  }
+}
+
+test "giving way leaves a source as it would be with no spare" (stuck_at: u8) {
+  var paired = Lookout.new(2), alone = Lookout.new(1)
+  for minute in 6..=30 {
+    paired.write([F64(stuck_at), F64(300 + minute)])
+    alone.write([F64(stuck_at)])
+    expect minute < 10 or paired.wind().source == "roof"
+    expect paired.wind().sources[0] == alone.wind().sources[0]
+  }
 }
