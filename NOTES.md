@@ -1,15 +1,7 @@
 # Notes
 
 ## Open questions about the spec
-- **What is the true age of a steady value?** Nobody can tell a calm from the start of a freeze, so
-  the age counts from when the value first appeared, even while the counter advances. The time
-  since the source's last update is shown beside it.
-- **May related instruments overrule a calm period?** They never get a source called frozen. But a
-  steady source gives way to a spare that has moved away from it, and two moving instruments that
-  agree can outvote it.
-- **What do the files hold?** The spec doesn't say. Each is one JSON object, and the config names
-  its fields.
-- **How many is "several" good updates?** Three, unless the config asks for another number from 2 up.
+None.
 
 ## Rules that must always hold
 1. A new date on an old reading never makes it younger, and never earns its source any trust.
@@ -19,8 +11,18 @@
 5. A reading is only called live if its source is trusted, and a trusted spare is never passed over
    for a distrusted source.
 6. A source that has frozen, looped or gone quiet doesn't stay live, and the watcher says why.
+7. A source that stands still, and agrees with no other, gives way to a live spare that keeps moving,
+   whatever value it stuck at.
+8. Giving way costs a source no trust, and never gets it called frozen within its calm period.
 
 ## Other rules that a user would notice
+- Nobody can tell a calm from the start of a freeze, so a steady value's age counts from when it first
+  appeared, even while the counter advances. The time since the last update is shown beside it.
+- Related instruments never get a source called frozen. But within its calm period, two moving
+  instruments that agree can outvote it, and it gives way to a spare by README.md's rule.
+- Changes count toward giving way as the watcher sees them. A source's first sample isn't one of the
+  three, and nor is a change that's seen in the same look as the steady source's last. If `memory` has
+  no times for a source's changes, as one from an earlier version doesn't, its next change is the first.
 - The first sample of a new source, and the update that ends a silence, aren't good updates.
 - Steady values are a good update only if the counter advanced. They never are after a freeze or a
   loop, or if they were already older than `clock_slack` when they were found.

@@ -44,10 +44,25 @@ second, and logs each change of trust or source on standard error. It writes onl
 afresh, so they're true even if the watcher has died or hung. It exits with 0 if the watcher is running
 and every quantity is live, and otherwise with 1. Either command exits with 2 if it can't run.
 
-A quantity shows its first trusted source, unless that has stood still while a spare moved away from
-it. With none trusted, it shows the youngest reading as NOT LIVE. An age counts from when the values
-first appeared, on a clock that includes suspend and ignores the date. Only across a reboot does it
-rely on the date.
+## Which reading is shown
+A quantity shows its first trusted source that doesn't give way. With none trusted, it shows the
+youngest reading as NOT LIVE. An age counts from when the values first appeared, on a clock that
+includes suspend and ignores the date. Only across a reboot does it rely on the date.
+
+In a quantity with a `tolerance`, a trusted source gives way while all of these hold, however the
+disagreement began:
+- Its values have stood still for longer than three of its usual gaps and a second, or than its
+  `max_silence` if that's shorter.
+- Every other live source differs from it by more than the tolerance.
+- One of them has changed its values at least three times since this source last did. Once is enough
+  if this source was already steady when the disagreement began.
+
+The status and `readings.json` then show the spare, with a remark such as `mast has stood still`.
+Giving way costs a source no trust, and never gets it called frozen within its calm period.
+
+Nobody can always tell which of two instruments is right, so the rule has a limit: **a failed
+instrument whose values still waver isn't displaced by a single spare.** It's shown, with a remark such
+as `roof disagrees`. Nor do two that are stuck within the tolerance of each other give way to a third.
 
 ## The config
 See [example/lookout.json](example/lookout.json). It's read when the watcher starts. A quantity has a

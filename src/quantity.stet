@@ -102,15 +102,23 @@ fn Quantity.has_majority_against(self, index: Size, now: Instant) -> Bool {
   votes.any(vote => votes.count(other => not @differ(vote, other)) >= 2)
 }
 
-// Says whether an instrument has stood still for several beats while the others have moved away
-// from it. Its calm period keeps it trusted, but their readings are the better ones.
+// Says whether an instrument has stood still for several beats, and agrees with no other, while
+// another has moved. Its calm period keeps it trusted, but their readings are the better ones.
 pub fn Quantity.is_left_behind(self, index: Size, now: Instant) -> Bool {
   instrument = @instruments[index]
   latest = instrument.source.latest else return false
-  latest.changed < (instrument.disputed_since else now)
-    and now - latest.changed > instrument.source.patience()
+
+  // If it was steady before the dispute began, one move shows that the other has left it. If not,
+  // it may have measured a real change, so the other has to keep moving.
+  was_steady_first = latest.changed < (instrument.disputed_since else now)
+  now - latest.changed > instrument.source.patience()
     and @is_disputed(index, latest.reading.value, now)
-    and @witnesses(index, now).any(witness => witness.latest.changed > latest.changed)
+    and @instruments.any(other => {
+      other.source.is_live(now)
+        and other.source.latest is some(theirs)
+        and theirs.changed > latest.changed
+        and (was_steady_first or other.source.has_kept_moving(since: latest.changed))
+    })
 }
 
 // Returns the index of the instrument to show. If none is live, it has the youngest reading.

@@ -129,9 +129,11 @@ test "a steady source gives way to a spare that moves off, but isn't called froz
   site.write([4, 30])
   expect site.shown() == "30 from 1, 0s old" and site.is_trusted(0)
 
-  // Once it has shown life, it's the spare's word against its own.
-  for step in 0..6 { site.write([5, 31 + step]) }
-  expect site.shown() == "5 from 0, 300s old"
+  // Once it has shown life, it's the spare's word against its own, until it has stood still again.
+  for step in 0..4 { site.write([5, 31 + step]) }
+  expect site.shown() == "5 from 0, 180s old"
+  for step in 4..6 { site.write([5, 31 + step]) }
+  expect site.shown() == "36 from 1, 0s old" and site.is_trusted(0)
 }
 
 test "instruments aren't compared unless the quantity has a tolerance" {

@@ -10,6 +10,9 @@ import ./trust { Fault, Recovery, Trust, Verdict }
 // A gust can reach one instrument before the others, so one odd update isn't a fault.
 const updates_to_outvote = 3
 
+// A failed instrument may twitch, so one change doesn't show that a source keeps moving.
+const changes_to_keep_moving = 3
+
 pub type Period = Duration where it >= 0s
 
 pub data Rules {
@@ -47,6 +50,7 @@ pub type Source {
   contradictions: Int = 0,      // how many updates in a row related instruments have contradicted
   was_unwatched: Bool = false,  // whether the watcher has been away since its last look
   rewrites: Int = 0,            // the writes since the last update
+  changes: List<Instant> = [],  // when the watcher saw the last few changes to its values
 }
   claim @trust.owed <= @rules.recovery
 
@@ -83,6 +87,10 @@ pub fn Source.note_reboot(edit self) {
 pub fn Source.note_absence(edit self) { @was_unwatched = true }
 
 pub fn Source.patience(self) -> Duration { @rhythm.patience(@rules.max_silence) }
+
+pub fn Source.has_kept_moving(self, since: Instant) -> Bool {
+  @changes.count(changed => changed > since) >= changes_to_keep_moving
+}
 
 // Says whether a counter can't help the source back, since it has no fresh values to vouch for.
 pub fn Source.needs_new_values(self) -> Bool {
@@ -190,6 +198,9 @@ fn Source.begin(edit self, sighting: Sighting) {
 
 fn Source.take_change(edit self, sighting: Sighting, before: Latest, is_contradicted: Bool) {
   now = sighting.at.instant
+  @changes.push(now)
+  if @changes.size > changes_to_keep_moving { _ = @changes.remove(0) }
+
   repeat = @history.add_change(sighting.sample.fingerprint, sighting.measured())
   fault: Fault? = if repeat.likelihood is :looping {
     :looping(repeat.length, now - repeat.first_seen)

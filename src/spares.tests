@@ -114,6 +114,27 @@ test "a steady mast doesn't give way to a moving roof that agrees with it" {
   expect lookout.shown() == "0 from mast"
 }
 
+test "a new spare's first reading isn't one of its three changes" {
+  var lookout = Lookout.new(3)
+  lookout.write([0.0, 30.0, none])
+  lookout.station.quantities[0].instruments[2].source = Source.new(usual_rules(), 6m)
+  for hut in [31.0, 32.0, 33.0, 33.0] { lookout.write([0.0, 30.0, hut]) }
+  expect lookout.shown() == "0 from mast; roof disagrees; hut disagrees"
+  lookout.write([0.0, 30.0, 34.0])
+  expect lookout.shown() == from_roof(30)
+}
+
+test "a disagreement only begins when there's a live spare, so then the mast was steady first" {
+  var lookout = played(10, _ => 0, _ => 30)
+  lookout.station.quantities[0].instruments[1].source = Source.new(usual_rules(), 10m)
+  for roof in [31.0, 32.0, 33.0, 33.0] { lookout.write([0.0, roof]) }
+  expect lookout.shown() == from_roof(33)
+}
+
+test "a mast whose values still waver isn't displaced by a single spare" {
+  expect played(20, minute => minute / 2 % 2, minute => 25 + minute).shown() == from_mast(0)
+}
+
 type Behavior = steady | climbing | stuck_at(Int) | silent
 
 // Neighboring levels are just the tolerance apart, so they agree.
