@@ -107,15 +107,20 @@ Proved, for each look at a file:
   earn it no trust. New values are never younger than the dates on and in their file.
 - A source is never found frozen within `calm` of the last change to its values.
 - A source that loses trust owes `recovery` good updates, and one look pays off at most one.
+- Each change of values counts toward a spare's three, and nothing else does.
 
 Also proved:
 - A live reading's source is trusted and has updated within `max_silence`. The reading is no older
   than `calm`, `max_silence` and `clock_slack` together.
 - A report calls a quantity live just when one of its sources is, and then has a live source's
   reading. It has a reading whenever any source does, with the age that's recorded for that reading.
-- Until a reboot, setting the date doesn't move the clock that ages are measured on.
+- A report never shows a source that has stood still for too long, and agrees with no other live
+  source, while one of those has kept moving. That holds whatever it reads, and however the
+  disagreement began. The thresholds (how long, how far apart and three changes) are only tested.
+ the date doesn't move the clock that ages are measured on.
 
 Only tested: reading the files and the config, the hash that says whether values are the same, learning
-rhythms, catching loops and faults of counters and clocks, comparing related instruments, the order
-among trusted sources, the printed text, and restarts. The tests include simulated crashes and disk
-faults, and the built program on real files and signals. Indexes and arithmetic are checked at run time.
+rhythms, catching loops and faults of counters and clocks, outvoting, the rest of the order among
+trusted sources, the printed text, and restarts. The tests include drawn stories that check which
+source is shown against a model, simulated crashes and disk faults, and the built program on real
+files and signals. Indexes and arithmetic are checked at run time.

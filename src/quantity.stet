@@ -65,6 +65,20 @@ pub fn Quantity.look(edit self, index: Size, finding: Finding, now: Now) {
 pub data Witness { name: Text, latest: Latest }
 
 fn Quantity.witnesses(self, index: Size, now: Instant) -> List<Witness> {
+  claim every witness in result {
+    any other, each in @instruments {
+      other != index
+        and each.source.is_live(now)
+        and identical(each.source.latest, some(witness.latest))
+    }
+  }
+
+  claim every other, each in @instruments {
+    if other != index and each.source.is_live(now) {
+      any witness in result { identical(each.source.latest, some(witness.latest)) }
+    }
+  }
+
   var witnesses = List<Witness>()
   for other, instrument in @instruments {
     if other == index or not instrument.source.is_live(now) { continue }
@@ -87,8 +101,19 @@ pub fn Quantity.dissenters(self, index: Size, value: Value, now: Instant) -> Lis
   @witnesses(index, now).filter(witness => @differ(witness.latest.reading.value, value))
 }
 
+spec fn Quantity.agrees_with_none(self, subject: Size, value: Value, now: Instant) -> Bool {
+  (any index, other in @instruments { index != subject and other.source.is_live(now) })
+    and every index, other in @instruments {
+      if index != subject and other.source.is_live(now) {
+        other.source.latest is some(theirs) and @differ(theirs.reading.value, value)
+      }
+    }
+}
+
 // A value is in dispute if there are other live instruments, and none of them agrees with it.
 fn Quantity.is_disputed(self, index: Size, value: Value, now: Instant) -> Bool {
+  claim result == @agrees_with_none(index, value, now)
+
   0 < @dissenters(index, value, now).size == @witnesses(index, now).size
 }
 
@@ -105,6 +130,13 @@ fn Quantity.has_majority_against(self, index: Size, now: Instant) -> Bool {
 // Says whether an instrument has stood still for several beats, and agrees with no other, while
 // another has moved. Its calm period keeps it trusted, but their readings are the better ones.
 pub fn Quantity.is_left_behind(self, index: Size, now: Instant) -> Bool {
+  claim if @is_stuck_alone(index, now) { result }
+  claim if result {
+    any other in @instruments {
+      other.source.is_live(now) and other.changed() > @instruments[index].changed()
+    }
+  }
+
   instrument = @instruments[index]
   latest = instrument.source.latest else return false
 
@@ -121,6 +153,22 @@ pub fn Quantity.is_left_behind(self, index: Size, now: Instant) -> Bool {
     })
 }
 
+spec fn Instrument.changed(self) -> Instant { @source.latest?.changed else 0s }
+
+// An instrument that mustn't be shown, whatever it reads and however its dispute began.
+pub spec fn Quantity.is_stuck_alone(self, subject: Size, now: Instant) -> Bool {
+  source = @instruments[subject].source
+  latest = source.latest else return false
+  now - latest.changed > source.patience()
+    and @agrees_with_none(subject, latest.reading.value, now)
+    and (any other in @instruments {
+      other.source.is_live(now)
+        and other.source.latest is some(theirs)
+        and theirs.changed > latest.changed
+        and other.source.has_kept_moving(since: latest.changed)
+    })
+}
+
 // Returns the index of the instrument to show. If none is live, it has the youngest reading.
 pub fn Quantity.best(self, now: Instant) -> Size? {
   claim (result is none) == @instruments.all(each => each.source.latest is none)
@@ -133,14 +181,23 @@ pub fn Quantity.best(self, now: Instant) -> Size? {
     @instruments[index].source.is_live(now)
   }
 
+  claim if result is some(index) { not @is_stuck_alone(index, now) }
+
   @best_live(now) else @youngest()
 }
 
 fn Quantity.best_live(self, now: Instant) -> Size? {
+  claim if result is some(index) {
+    index < @instruments.size and not @is_stuck_alone(index, now)
+  }
+
   for index, instrument in @instruments {
     if instrument.source.is_live(now) and not @is_left_behind(index, now) { return index }
   }
 
+  // The live instrument that changed last is never left behind.
+  spec newest = @instruments.filter(each => each.source.is_live(now)).max_by(each => each.changed())
+  prove newest is none
   @instruments.find_where(each => each.source.is_live(now))
 }
 

@@ -97,6 +97,13 @@ fn quantity_report(quantity: Quantity, now: Now) -> QuantityReport {
     })
   }
 
+  // A source that's stuck is never shown in place of one that keeps moving.
+  claim if result.source is some(name) {
+    any index, each in quantity.instruments {
+      each.name == name and not quantity.is_stuck_alone(index, now.instant)
+    }
+  }
+
   var report = QuantityReport {
     name: quantity.name,
     unit: quantity.unit,

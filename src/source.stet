@@ -157,6 +157,14 @@ pub fn Source.look(edit self, sample: Sample, now: Now, is_contradicted: Bool = 
     @latest is some(after) and after.changed == now.instant
   }
 
+  // Each change of values is counted toward moving, and nothing else is.
+  claim if old @latest is some(before)
+      and sample.fingerprint != before.sighting.sample.fingerprint {
+    @changes.last_items(3) == (old @changes + [now.instant]).last_items(3)
+  } else {
+    @changes == old @changes
+  }
+
   claim if @trust.fault is :frozen(_) and @trust.fault != old @trust.fault {
     old @latest is some(before)
       and sample.fingerprint == before.sighting.sample.fingerprint
