@@ -195,10 +195,10 @@ fn Quantity.best_live(self, now: Instant) -> Size? {
     if instrument.source.is_live(now) and not @is_left_behind(index, now) { return index }
   }
 
-  // The live instrument that changed last is never left behind.
+  // The live instrument that changed last is never left behind, so here none is live.
   spec newest = @instruments.filter(each => each.source.is_live(now)).max_by(each => each.changed())
   prove newest is none
-  @instruments.find_where(each => each.source.is_live(now))
+  none
 }
 
 fn Quantity.youngest(self) -> Size? {
