@@ -117,7 +117,7 @@ Also proved:
 - A report never shows a source that has stood still for too long, and agrees with no other live
   source, while one of those has kept moving. That holds whatever it reads, and however the
   disagreement began. The thresholds (how long, how far apart and three changes) are only tested.
- the date doesn't move the clock that ages are measured on.
+- Until a reboot, setting the date doesn't move the clock that ages are measured on.
 
 Only tested: reading the files and the config, the hash that says whether values are the same, learning
 rhythms, catching loops and faults of counters and clocks, outvoting, the rest of the order among
