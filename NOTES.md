@@ -38,6 +38,7 @@ None.
 - An instrument only helps to outvote another if it has moved since their dispute began.
 - A file that's missing, garbled or lacks a field is a missed update, and no fault in itself.
 - A source keeps its record through a change of config if its file and fields are the same. If its
-  limits changed, it has to earn trust again.
+  limits changed, it has to earn trust again. Sources that read the same fields each keep their own,
+  and one that's renamed gets whichever owes most, of those under its limits if there are any.
 - A damaged `memory` file is renamed to `memory.damaged`, and every source starts again as unproven.
 - A full disk, or an instruments' folder that's missing, is logged and doesn't stop the watcher.

@@ -36,6 +36,14 @@ pub data Layout {
   clock: Text? = none,
 }
 
+pub fn Layout.has_same_fields(self, other: Layout) -> Bool {
+  @value == other.value
+    and @counter == other.counter
+    and @clock == other.clock
+    and @details.all(name => other.details.has(name))
+    and other.details.all(name => @details.has(name))
+}
+
 pub data Sample {
   value: Value,
   // A hash of the value and the details. It leaves out every other field, so that an uptime or a

@@ -46,24 +46,39 @@ pub fn Station.look(edit self, findings: [List<Finding>]) -> Bool {
 // Takes up a config. What's known of a source is kept as long as it reads the same fields of the
 // same file, so that neither a restart nor a new name clears its record.
 pub fn Station.configure(edit self, take configured: List<Quantity>) {
-  known = @quantities.flat_map(quantity => quantity.instruments)
   for edit quantity in configured {
-    for edit instrument in quantity.instruments {
-      rules = instrument.source.rules
-      if find_known(known, instrument) is some(earlier) {
-        instrument = Instrument { ..earlier, name: instrument.name }
-        instrument.source.set_rules(rules)
-      } else {
-        instrument.source = Source.new(rules, @timeline.instant)
-      }
-    }
+    quantity.instruments = quantity.instruments.map(wanted => @take_up(quantity.name, wanted))
   }
 
   @quantities = configured
 }
 
-// If the same fields are watched twice under different rules, each source keeps its own record.
-fn find_known(known: [Instrument], wanted: Instrument) -> Instrument? {
-  alike = known.filter(each => each.file == wanted.file and each.layout == wanted.layout)
-  alike.first_where(each => each.source.rules == wanted.source.rules) else alike.first()
+fn Station.take_up(self, quantity_name: Str, wanted: Instrument) -> Instrument {
+  rules = wanted.source.rules
+  earlier = @find_namesake(quantity_name, wanted)
+    else @find_renamed(wanted)
+    else return Instrument { ..wanted, source: Source.new(rules, @timeline.instant) }
+
+  // It keeps the order of its details too, since in another they would hash as new values.
+  var instrument = Instrument { ..earlier, name: wanted.name }
+  instrument.layout.is_numeric = wanted.layout.is_numeric
+  instrument.source.set_rules(rules)
+  instrument
+}
+
+fn reads_alike(first: Instrument, second: Instrument) -> Bool {
+  first.file == second.file and first.layout.has_same_fields(second.layout)
+}
+
+// If the same fields are watched twice, each source keeps its own record.
+fn Station.find_namesake(self, quantity_name: Str, wanted: Instrument) -> Instrument? {
+  quantity = try @quantities.first_where(each => each.name == quantity_name)
+  quantity.instruments.first_where(each => each.name == wanted.name and reads_alike(each, wanted))
+}
+
+// Of several records that could be the source's, it gets the one under its rules that owes most.
+fn Station.find_renamed(self, wanted: Instrument) -> Instrument? {
+  @quantities
+    .flat_map(quantity => quantity.instruments.filter(each => reads_alike(each, wanted)))
+    .max_by(each => (each.source.rules == wanted.source.rules, each.source.trust.owed))
 }

@@ -71,3 +71,35 @@ test "a source that reads something else starts with no record" {
   station.configure(wind(other))
   expect station.source().latest is none and station.source().heard == 4m
 }
+
+test "a new unit or tolerance, or another order of details, clears no record" {
+  layout = Layout { value: "v", details: ["gust", "bearing"] }
+  var station = running()
+  station.quantities[0].instruments[0].layout = layout
+  wanted =
+    each(Layout { ..layout, is_numeric: true }, Layout { ..layout, details: ["bearing", "gust"] })
+  station.configure(wind(Instrument { ..mast(), layout: wanted }))
+  expect station.source() == running().source()
+
+  // In another order, the same details would hash as new values.
+  expect station.quantities[0].instruments[0].layout == Layout { ..wanted, details: layout.details }
+}
+
+// Returns a station that watches the mast twice, and only distrusts it as the source of "gust".
+fn watched_twice(gust_rules: Rules) -> Station {
+  var station = running()
+  doubted = Instrument { ..mast(), source: Source.new(gust_rules, 4m) }
+  station.quantities.push(Quantity { name: "gust", instruments: [doubted] })
+  station
+}
+
+test "a source isn't given the trust of another that reads the same fields" {
+  (rules, name) = each(
+    (usual_rules(), "gust"),
+    (usual_rules(), "renamed"),
+    (Rules { ..usual_rules(), calm: 1m }, "gust"),
+  )
+  var station = watched_twice(rules)
+  station.configure(wind(mast()) + [Quantity { name, instruments: [mast()] }])
+  expect station.quantities.map(quantity => quantity.instruments[0].source.trust.owed) == [0, 3]
+}
