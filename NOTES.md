@@ -35,7 +35,8 @@ None.
 - A counter may skip ahead, and may wrap to 0 from 255, 65,535 or 4,294,967,295.
 - A repeat of only two values has to be 16 changes long to be a loop, and one of 128 always is. A
   repeat that's longer than any that ended by chance isn't a good update.
-- An instrument only helps to outvote another if it has moved since their dispute began.
+- An instrument only helps to outvote another if it has moved since their dispute began. If its
+  reading has a `+`, that takes two changes.
 - A file that's missing, garbled or lacks a field is a missed update, and no fault in itself.
 - A source keeps its record through a change of config if its file and fields are the same. If its
   limits changed, it has to earn trust again. Sources that read the same fields each keep their own,

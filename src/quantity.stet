@@ -62,7 +62,7 @@ pub fn Quantity.look(edit self, index: Size, finding: Finding, now: Now) {
 }
 
 // What another live instrument of the same quantity reads.
-pub data Witness { name: Text, latest: Latest }
+pub data Witness { index: Size, name: Text, latest: Latest }
 
 fn Quantity.witnesses(self, index: Size, now: Instant) -> List<Witness> {
   claim every witness in result {
@@ -83,7 +83,7 @@ fn Quantity.witnesses(self, index: Size, now: Instant) -> List<Witness> {
   for other, instrument in @instruments {
     if other == index or not instrument.source.is_live(now) { continue }
     latest = instrument.source.latest else panic("a live source has a reading")
-    witnesses.push(Witness { name: instrument.name, latest })
+    witnesses.push(Witness { index: other, name: instrument.name, latest })
   }
 
   witnesses
@@ -122,7 +122,7 @@ fn Quantity.is_disputed(self, index: Size, value: Value, now: Instant) -> Bool {
 fn Quantity.has_majority_against(self, index: Size, now: Instant) -> Bool {
   since = @instruments[index].disputed_since else return false
   votes = @witnesses(index, now)
-    .filter(each => each.latest.reading.is_dated and each.latest.changed > since)
+    .filter(each => @instruments[each.index].source.has_moved(since))
     .map(each => each.latest.reading.value)
   votes.any(vote => votes.count(other => not @differ(vote, other)) >= 2)
 }

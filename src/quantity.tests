@@ -142,3 +142,13 @@ test "instruments aren't compared unless the quantity has a tolerance" {
   for step in 0..6 { site.write([50 + step, 5 + step, 6 + step]) }
   expect site.shown() == "55 from 0, 0s old"
 }
+
+test "a source stays outvoted if the others last moved while the watcher was away" {
+  var site = settled(3)
+  for step in 0..5 { site.write([50 + step, 5 + step, 6 + step]) }
+  for edit instrument in site.wind.instruments { instrument.source.note_absence() }
+  for step in 0..5 {
+    site.write([60 + step, 11, 12])
+    expect site.wind.instruments[0].source.trust.owed == 3
+  }
+}

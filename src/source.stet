@@ -88,6 +88,12 @@ pub fn Source.note_absence(edit self) { @was_unwatched = true }
 
 pub fn Source.patience(self) -> Duration { @rhythm.patience(@rules.max_silence) }
 
+// Values that can't be dated may be from before `since`, unless they follow another change since.
+pub fn Source.has_moved(self, since: Instant) -> Bool {
+  (@latest is some(latest) and latest.reading.is_dated and latest.changed > since)
+    or @changes.count(changed => changed > since) >= 2
+}
+
 pub fn Source.has_kept_moving(self, since: Instant) -> Bool {
   @changes.count(changed => changed > since) >= changes_to_keep_moving
 }
