@@ -306,3 +306,37 @@ test "a restart of the watcher doesn't lose count of the spare's changes" with s
     expect read_file("state/readings.json") is some(text) and text.contains("mast has stood still")
   })
 }
+
+fn mast_owes(report: Str) -> Int {
+  json.parse(report).at("quantities").item(0).at("sources").item(0).at("updates_needed").int()
+}
+
+test "a fault that has been published isn't forgotten in a crash" with scenarios {
+  with_machine(() => {
+    first = start_command(watch_command)
+    var programs = Programs {}
+    programs.run(4)
+    first.signal(:kill)
+    write_file("in/mast", `{"v":5,"n":5,"t":0}`)
+    simulate(only: [:crash], () => {
+      second = start_command(watch_command)
+      wait(1s)
+      second.signal(:kill)
+    })
+
+    remembered = mast_owes(run_command("status --state state --json").stdout)
+    expect remembered >= mast_owes(read_file("state/readings.json") else "")
+  })
+}
+
+test "readings are still published while the memory can't be saved" with scenarios {
+  with_machine(() => {
+    process = start_command(watch_command)
+    var programs = Programs {}
+    programs.run(4)
+    scenarios.remove_file("state/memory")
+    write_file("state/memory/obstacle", "")
+    programs.run(2)
+    expect published() == "6 from mast, live" and process.stderr().count("can't write") == 1
+  })
+}

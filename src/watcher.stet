@@ -83,9 +83,19 @@ fn Watcher.write_out(edit self, report: Report) {
   @is_store_failing = false
 }
 
-// The passing of time isn't news, since whoever reads the memory works that out again.
+// The memory comes first, so that a crash can't forget a fault that has been published. If it can't
+// be saved, readers still get the report.
 fn Watcher.save(edit self, report: Report) {
+  @remember() catch e {
+    @store.publish(report)
+    fail e
+  }
+
   @store.publish(report)
+}
+
+// The passing of time isn't news, since whoever reads the memory works that out again.
+fn Watcher.remember(edit self) {
   if @has_unsaved_news { @store.remember(@station) }
   @has_unsaved_news = false
 }
