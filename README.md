@@ -38,7 +38,8 @@ second, and logs each change of trust or source on standard error. It writes onl
 - `readings.json` is for other programs. It's replaced whole at each update, and about every 5
   seconds. Its ages are as of `published_at`, so don't believe it after `valid_until`, or if
   `is_watching` is false.
-- `memory` has what the watcher has learned, so a restart clears no source's record.
+- `memory` has what the watcher has learned, so a restart clears no source's record. It's saved at
+  each update, about every minute without one, and when the watcher stops.
 
 **`status`** prints the tables, or with `--json` the form of `readings.json`. It works the ages out
 afresh, so they're true even if the watcher has died or hung. It exits with 0 if the watcher is running

@@ -1,4 +1,5 @@
 // These tests run the real main on a simulated machine. The scripts in test/ use a real one.
+import bytes
 import json
 import tasks
 import time
@@ -6,6 +7,8 @@ import unix
 import server/scenarios {
   CommandResult, HostProcess, read_file, run_command, start_command, wait, write_file,
 }
+import ./station { Station }
+import ./timeline { Clocks }
 
 const boot_id = "/proc/sys/kernel/random/boot_id"
 const watch_command = "watch --config lookout.json --instruments in --state state"
@@ -338,5 +341,23 @@ test "readings are still published while the memory can't be saved" with scenari
     write_file("state/memory/obstacle", "")
     programs.run(2)
     expect published() == "6 from mast, live" and process.stderr().count("can't write") == 1
+  })
+}
+
+test "a reboot that loses the date doesn't lose the time that the watcher saw pass" with scenarios {
+  (signal, least_age) = each((unix.SignalKind.term, 200s), (unix.SignalKind.kill, 140s))
+  with_machine(() => {
+    process = start_command(watch_command)
+    var programs = Programs {}
+    programs.run(4)
+    wait(191s)
+    process.signal(signal)
+    _ = process.wait_for_exit(1s)
+
+    var station = bytes.try_decode<Station>(scenarios.read_file_bytes("state/memory") else [])
+      else panic("the memory is whole")
+    station.advance(Clocks { boot_id: "second", since_boot: 0s, wall: Moment.epoch() })
+    reading = Report.of(station, true).quantities[0].reading else panic("the mast has written")
+    expect least_age <= reading.age_seconds <= 202s and reading.may_be_older
   })
 }

@@ -11,13 +11,18 @@ import ./store { Store }
 // The ages in the published file are brought up to date this often, even if nothing has happened.
 const refresh_interval = report.lifetime / 3
 
+// The memory is saved this often even without news. Whoever reads it works out the time since, but
+// after a reboot that loses the date, all the time that wasn't saved would be missing from the
+// ages.
+const memory_interval = 1m
+
 unique type Watcher {
   inbox: Inbox,
   store: Store,
   station: Station,
   headlines: Map<Text, Text> = Map(),  // what the log last said of each quantity and source
   next_refresh: Duration = 0s,
-  has_unsaved_news: Bool = true,
+  memory_due: Duration = 0s,
   is_store_failing: Bool = false,
 }
 
@@ -35,6 +40,7 @@ pub fn run(configured: List<Quantity>, instruments: Path, state: Path) {
     watcher.inbox.wait(files)
   }
 
+  watcher.memory_due = watcher.station.timeline.instant
   as_cleanup(() => watcher.write_out(Report.of(watcher.station, is_watching: false)))
 }
 
@@ -47,7 +53,7 @@ fn Watcher.go_round(edit self) {
   if tasks.is_canceled() { return }
   @station.advance(machine.clocks())
   has_news = @station.look(findings)
-  if has_news { @has_unsaved_news = true }
+  if has_news { @memory_due = @station.timeline.instant }
   report = Report.of(@station, is_watching: true)
   has_changed = @log_changes(report)
   if has_news or has_changed or @station.timeline.instant >= @next_refresh { @write_out(report) }
@@ -94,8 +100,9 @@ fn Watcher.save(edit self, report: Report) {
   @store.publish(report)
 }
 
-// The passing of time isn't news, since whoever reads the memory works that out again.
 fn Watcher.remember(edit self) {
-  if @has_unsaved_news { @store.remember(@station) }
-  @has_unsaved_news = false
+  now = @station.timeline.instant
+  if now < @memory_due { return }
+  @store.remember(@station)
+  @memory_due = now + memory_interval
 }
