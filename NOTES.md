@@ -35,6 +35,9 @@ None.
 - A counter may skip ahead, and may wrap to 0 from 255, 65,535 or 4,294,967,295.
 - A repeat of only two values has to be 16 changes long to be a loop, and one of 128 always is. A
   repeat that's longer than any that ended by chance isn't a good update.
+- A loop that skips some steps, or that the watcher misses some of, is still suspected. So the first
+  two changes after a loop aren't good updates if the source has had those values before, and nor is
+  a repeat that runs on from there.
 - An instrument only helps to outvote another if it has moved since their dispute began. If its
   reading has a `+`, that takes two changes.
 - A file that's missing, garbled or lacks a field is a missed update, and no fault in itself.

@@ -14,6 +14,9 @@ const shortest_loop = 6
 const shortest_flicker = 16
 const longest_compared = 128
 
+// After some updates are missed, the pace of this many changes is unknown.
+const unpaced_changes = 2
+
 type Change {
   fingerprint: u64,
   waited: Int,           // how many steady updates came just before it
@@ -23,7 +26,7 @@ type Change {
 
 pub type Likelihood =
   | ordinary  // Chance has made repeats this long.
-  | suspect   // It beats the record, and may be the start of a loop.
+  | suspect   // It beats the record or follows a loop, so it may be one.
   | looping
 
 pub data Repeat { length: Int, likelihood: Likelihood, first_seen: Instant }
@@ -32,7 +35,8 @@ pub data Repeat { length: Int, likelihood: Likelihood, first_seen: Instant }
 pub type History {
   changes: List<Change> = [],
   waited: Int = 0,
-  open_repeat: Int = 0,  // the length of the repeat that's under way, or 0 if it's a loop
+  open_repeat: Int = 0,     // the length of the repeat that's under way, or 0 if it's a loop
+  since_loop: Int? = none,  // the changes since a loop broke, while it may still be going round
 }
 
 pub Change is Bytes
@@ -42,25 +46,41 @@ pub fn History.new() -> History { History {} }
 
 pub fn History.add_steady(edit self) { @waited += 1 }
 
+// A loop that's broken by the watcher's absence hasn't ended, by chance or otherwise.
+pub fn History.note_absence(edit self) {
+  if @since_loop is none { return }
+  @since_loop = 0
+  @open_repeat = 0
+}
+
 // Remembers new values, and returns the repeat that they extend, whose length may be 0.
 pub fn History.add_change(edit self, fingerprint: u64, measured: Instant) -> Repeat {
   claim result.first_seen <= measured
 
-  first_seen = @first_seen(fingerprint, measured)
+  earlier = @first_seen(fingerprint)
+  first_seen = min(earlier else measured, measured)
   @changes.push(Change { fingerprint, waited: @waited, first_seen, ended_by_chance: 0 })
   length = longest_repeat(@changes)
   if length <= @open_repeat { @changes[@changes.size - 1].ended_by_chance = @open_repeat }
 
+  @since_loop = if earlier is none { none } else { @follow_loop(length) }
   likelihood = @likelihood(length)
+  if likelihood is :looping { @since_loop = 0 }
   @waited = 0
   @open_repeat = if likelihood is :looping { 0 } else { length }
   if @changes.size > changes_kept { _ = @changes.remove(0) }
   Repeat { length, likelihood, first_seen }
 }
 
-fn History.first_seen(self, fingerprint: u64, measured: Instant) -> Instant {
-  earlier = @changes.last_where(change => change.fingerprint == fingerprint) else return measured
-  min(earlier.first_seen, measured)
+// Returns when these values were first measured, or none if they aren't remembered.
+pub fn History.first_seen(self, fingerprint: u64) -> Instant? {
+  @changes.last_where(change => change.fingerprint == fingerprint)?.first_seen
+}
+
+// Counts a change since a loop, for as long as the changes since then are one repeat.
+fn History.follow_loop(self, length: Int) -> Int? {
+  count = 1 + try @since_loop
+  if length >= count - unpaced_changes { count } else { none }
 }
 
 fn History.likelihood(self, length: Int) -> Likelihood {
@@ -68,7 +88,7 @@ fn History.likelihood(self, length: Int) -> Likelihood {
   values = Set.of(@changes.last_items(length).map(change => change.fingerprint))
   shortest = if values.size <= 2 { shortest_flicker } else { shortest_loop }
   if length >= min(2 * record + shortest, longest_compared) { return :looping }
-  if length > record { :suspect } else { :ordinary }
+  if length > record or @since_loop is not none { :suspect } else { :ordinary }
 }
 
 // Returns how many of the last changes also came earlier, in the same order. The two runs may

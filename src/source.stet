@@ -84,7 +84,10 @@ pub fn Source.note_reboot(edit self) {
   if edit @latest is some(latest) { latest.reading.is_dated = false }
 }
 
-pub fn Source.note_absence(edit self) { @was_unwatched = true }
+pub fn Source.note_absence(edit self) {
+  @was_unwatched = true
+  @history.note_absence()
+}
 
 pub fn Source.patience(self) -> Duration { @rhythm.patience(@rules.max_silence) }
 

@@ -172,3 +172,33 @@ test "values that were hours old when they were found aren't made live by a coun
   bench.write([2, 2, 2])
   expect bench.fault() is none and bench.age() == 2m
 }
+
+// Returns a source that's caught in a loop, and once repeated three changes by chance.
+fn caught_looping() -> Bench {
+  var bench = trusted()
+  bench.write([1, 2, 3, 10])
+  for _ in 0..5 { bench.write([20, 21, 21, 22, 23, 23]) }
+  expect bench.fault() is some(:looping(_, _))
+  bench
+}
+
+test "a loop earns nothing and gets no younger, however often the watcher misses some of it" {
+  var bench = caught_looping()
+  for _ in 0..3 {
+    bench.source.note_absence()
+    for value in [21, 22, 23, 23, 20, 21, 21, 22, 23] {
+      bench.write([value])
+      expect bench.source.trust.owed == 3 and bench.age() >= 24m
+    }
+  }
+}
+
+test "a source that leaves its loop gets back, even with values that it has had before" {
+  var bench = caught_looping()
+
+  // The third change could still be the loop's, and the fourth shows that it isn't.
+  bench.write([22, 20, 23])
+  expect bench.source.trust.owed == 3
+  bench.write([21, 20, 22])
+  expect bench.fault() is none and bench.age() == 0s
+}
