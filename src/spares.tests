@@ -1,6 +1,7 @@
 // When a trusted source that stands still gives way to a spare, as a reader of the report sees it.
 import random
 import ./bench { at, usual_rules }
+import ./model { Judge, Panel }
 import ./quantity { Finding, Instrument, Quantity }
 import ./report { QuantityReport, Report }
 import ./sample { Layout, Sample, Value }
@@ -14,14 +15,16 @@ fn clocks(time: Instant) -> Clocks {
   Clocks { boot_id: "b", since_boot: time, wall: at(time).wall }
 }
 
-data Lookout { station: Station, files: List<Finding> = [], minute: Int = 0 }
+// The real station, and a model that's shown the same files.
+data Lookout { station: Station, panel: Panel, files: List<Finding> = [], minute: Int = 0 }
 
 // Returns instruments that have all read 26 to 30, in minutes 1 to 5.
 fn Lookout.new(count: Size = 2) -> Lookout {
   rules = Rules { ..usual_rules(), calm: 20m }
   instruments =
     names[..count].map(name => Instrument.new(name, name, Layout { value: "v" }, rules, 0s))
-  var lookout = Lookout { station: Station.new(clocks(0s)) }
+  panel = Panel { judges: List.filled(count, Judge { rules }), clocks: clocks(0s) }
+  var lookout = Lookout { station: Station.new(clocks(0s)), panel }
   lookout.station.configure([Quantity { name: "wind", tolerance: 10.0, instruments }])
   lookout.files = List.filled(count, lookout.file_with(0.0))
   for value in 26..=30 { lookout.write(List.filled<F64?>(count, F64(value))) }
@@ -48,6 +51,8 @@ fn Lookout.write(edit self, values: [F64?]) {
 fn Lookout.look(edit self, time: Instant) {
   @station.advance(clocks(time))
   _ = @station.look([@files])
+  @panel.advance(clocks(time))
+  for index, file in @files { @panel.look(index, file) }
 }
 
 fn Lookout.wind(self) -> QuantityReport { Report.of(@station, true).quantities[0] }
@@ -137,12 +142,13 @@ test "a mast whose values still waver isn't displaced by a single spare" {
 
 type Behavior = steady | climbing | stuck_at(Int) | silent
 
-// Neighboring levels are just the tolerance apart, so they agree.
+// Neighboring levels are either far apart, or just the tolerance apart, so that they agree.
 fn any_behavior(edit rng: random.Rng) -> Behavior {
   match rng.below(8) {
     0 => :silent
     1 | 2 => :steady
-    3 | 4 => :stuck_at(10 * rng.below(7))
+    3 => :stuck_at(10 * rng.below(7))
+    4 => :stuck_at(rng.below(7))
     else => :climbing
   }
 }
@@ -156,18 +162,15 @@ data Diary {
 
 fn Diary.changed(self) -> Instant { @changes.last() else panic("it starts with changes") }
 
-// A plain model of the rule. It asks the real sources only for their liveness and their patience.
+// A plain model of the rule. It asks the real sources nothing.
 data Model { lookout: Lookout, diaries: List<Diary> }
 
-fn Model.now(self) -> Instant { @lookout.station.timeline.instant }
+fn Model.now(self) -> Instant { @lookout.panel.time }
 
-fn Model.source(self, index: Size) -> read Source {
-  @lookout.station.quantities[0].instruments[index].source
-}
+fn Model.judge(self, index: Size) -> read Judge { @lookout.panel.judges[index] }
 
 fn Model.live(self) -> List<Size> {
-  List.filled_by<Size>(@diaries.size, index => index)
-    .filter(index => @source(index).is_live(@now()))
+  List.filled_by<Size>(@diaries.size, index => index).filter(index => @judge(index).is_live())
 }
 
 fn Model.is_disputed(self, index: Size) -> Bool {
@@ -179,7 +182,7 @@ fn Model.is_disputed(self, index: Size) -> Bool {
 fn Model.gives_way(self, index: Size) -> Bool {
   diary = @diaries[index]
   needed = if diary.was_undisputed { 1 } else { 3 }
-  @now() - diary.changed() > @source(index).patience()
+  @now() - diary.changed() > @judge(index).patience()
     and @is_disputed(index)
     and @live()
       .any(other => @diaries[other].changes.count(time => time > diary.changed()) >= needed)
@@ -187,7 +190,7 @@ fn Model.gives_way(self, index: Size) -> Bool {
 
 // Looks at each file in turn, after writing it if it has a value, and checks what's shown.
 fn Model.go_round(edit self, time: Instant, values: [Int?]) {
-  @lookout.station.advance(clocks(time))
+  @lookout.panel.advance(clocks(time))
   for index in 0..@diaries.size {
     if values[index] is some(value) {
       @lookout.files[index] = @lookout.file_with(F64(value))
@@ -198,10 +201,13 @@ fn Model.go_round(edit self, time: Instant, values: [Int?]) {
     }
 
     if not @is_disputed(index) { @diaries[index].was_undisputed = true }
-    @lookout.station.quantities[0].look(index, @lookout.files[index], at(time))
+    @lookout.panel.look(index, @lookout.files[index])
   }
 
+  @lookout.station.advance(clocks(time))
+  _ = @lookout.station.look([@lookout.files])
   wind = @lookout.wind()
+  @lookout.panel.check(wind)
   expect wind.is_live == not @live().is_empty()
   if not wind.is_live { return }
   best = @live().first_where(index => not @gives_way(index)) else panic("the last to change stays")
@@ -211,30 +217,47 @@ fn Model.go_round(edit self, time: Instant, values: [Int?]) {
     == @live().filter(index => index < best).map(index => "{names[index]} has stood still")
 }
 
-test "whatever the instruments do, the first live source that needn't give way is shown" (
-  seed: Int,
-  has_hut: Bool,
-) {
-  count = if has_hut { 3 } else { 2 }
-  var model = Model { lookout: Lookout.new(count), diaries: List.filled(count, Diary {}) }
-  var rng = random.new(seed)
+// Plays a drawn story, and returns how many of its minutes ended with a source outvoted.
+fn play_drawn(seed: Int, count: Size) -> Int {
+  var drawn = Model { lookout: Lookout.new(count), diaries: List.filled(count, Diary {}) }
+  var rng = random.new(seed), outvoted_minutes = 0
   for _ in 0..12 {
     behaviors = List.filled_by(count, _ => any_behavior(edit rng))
+    is_watched = rng.below(3) > 0
     for _ in 0..=rng.below(6) {
-      model.lookout.minute += 1
+      drawn.lookout.minute += 1
       values = List.filled_by<Int?>(count, index => match behaviors[index] {
-        :steady => model.diaries[index].value
-        :climbing => model.diaries[index].value + 1
+        :steady => drawn.diaries[index].value
+        :climbing => drawn.diaries[index].value + 1
         :stuck_at(level) => 10 * level
         :silent => none
       })
 
-      // The polls come just as a usual patience runs out, and just after.
-      time = 1m * model.lookout.minute
-      model.go_round(time, values)
-      for delay in [1s, 2s] { model.go_round(time + delay, [none, none, none]) }
+      // Without a poll just before them, the writes come while the watcher is away.
+      time = 1m * drawn.lookout.minute
+      if is_watched { drawn.go_round(time - 1s, [none, none, none]) }
+      drawn.go_round(time, values)
+
+      // These polls come just as a usual patience runs out, and just after.
+      for delay in [1s, 2s] { drawn.go_round(time + delay, [none, none, none]) }
+      if drawn.lookout.wind().sources.any(each => each.fault == "outvoted") {
+        outvoted_minutes += 1
+      }
     }
   }
+
+  outvoted_minutes
+}
+
+test "whatever the instruments do, the first live source that needn't give way is shown" (
+  seed: Int,
+) {
+  expect play_drawn(seed, 2) == 0
+  _ = play_drawn(seed, 3)
+}
+
+test "the drawn stories often have a source outvoted" {
+  expect List.filled_by(40, seed => play_drawn(seed, 3)).count(minutes => minutes > 0) >= 10
 }
 
 test "giving way leaves a source as it would be with no spare" (stuck_at: u8) {

@@ -1,0 +1,236 @@
+// A slow, plain model of the rules on trust and age in README.md and NOTES.md, for one quantity.
+// It sees only the files and the clocks, and has to stay free of the code that it checks.
+import ./quantity { Finding }
+import ./report { QuantityReport }
+import ./sample { Sample, Value }
+import ./source { Rules }
+import ./timeline { Clocks, Instant, Now }
+
+const tolerance = 10.0
+
+data Change { value: Value, waited: Int, seen: Instant, dated: Instant }
+
+pub data Judge {
+  rules: Rules,
+  file: (Sample, Now)? = none,  // what the file last held, and when that was first seen
+  updates: List<Instant> = [],
+  changes: List<Change> = [],  // starting with the first sample
+  waited: Int = 0,
+  measured: Instant = 0s,
+  may_be_older: Bool = true,
+  fault: Text = "unproven",
+  good_updates: Int = 0,  // since the fault
+  needs_new_values: Bool = false,
+  is_rewritten: Bool = false,
+  was_away: Bool = false,
+  chance_record: Int = 0,
+  open_repeat: Int = 0,
+  loop_broke_at: Int? = none,  // how many changes there were by then
+  disputed_since: Instant? = none,
+  contradicted: List<Bool> = [],  // for each update
+}
+
+fn Judge.owed(self) -> Int { max(@rules.recovery - @good_updates, 0) }
+
+pub fn Judge.is_live(self) -> Bool { @owed() == 0 }
+
+pub fn Judge.patience(self) -> Duration {
+  recent = @updates.last_items(17)
+  if recent.size < 4 { return @rules.max_silence }
+  gaps = List.filled_by(recent.size - 1, index => recent[index + 1] - recent[index]).sorted()
+  min(gaps[gaps.size * 3 / 4] * 3 + 1s, @rules.max_silence)
+}
+
+pub fn Judge.distrust(edit self, fault: Str) {
+  @fault = fault
+  @good_updates = 0
+  if fault is "frozen" | "looping" { @needs_new_values = true }
+}
+
+fn Judge.is_late(self, now: Instant) -> Bool { now - (@updates.last() else 0s) > @patience() }
+
+fn Judge.last_change(self) -> read Change { @changes[@changes.size - 1] }
+
+fn Judge.date_fault(self, sample: Sample, now: Now) -> Text? {
+  slack = @rules.clock_slack
+  lag = now.wall - (sample.stamp else now.wall)
+  if @file is some((before, then)) and sample.stamp is some(stamp) and before.stamp is some(last) {
+    passed = now.instant - then.instant
+    set_back = max(passed - (now.wall - then.wall), 0s)
+    if stamp < last - set_back { return "clock_back" }
+    if lag > slack and last <= stamp < last + passed / 2 { return "clock_crawls" }
+  }
+
+  if sample.modified < now.wall - slack { return "old_file" }
+  if lag > slack { "clock_behind" } else if lag < -slack { "clock_ahead" } else { none }
+}
+
+// No story is long enough for a counter to wrap.
+fn Judge.counter_fault(self, sample: Sample) -> Text? {
+  (before, _) = try @file
+  step = (try sample.counter) - (try before.counter)
+  if step == 0 { "counter_stuck" } else if step < 0 { "counter_back" } else { none }
+}
+
+fn Judge.ends_with_repeat(self, length: Size) -> Bool {
+  last = @changes.size - length
+  any start in 0..last {
+    every at in 0..length {
+      @changes[start + at].waited == @changes[last + at].waited
+        and @changes[start + at].value == @changes[last + at].value
+    }
+  }
+}
+
+type Novelty = believable | suspect | looping
+
+fn Judge.add_change(edit self, sample: Sample, now: Now) -> Novelty {
+  written = [now.wall, sample.modified, sample.stamp else now.wall].sorted()[0]
+  dated = now.instant - (now.wall - written)
+  is_familiar = @changes.any(change => change.value == sample.value)
+  @changes.push(Change { value: sample.value, waited: @waited, seen: now.instant, dated })
+  @waited = 0
+  @measured = dated
+
+  var length: Size = 0
+  while @ends_with_repeat(length + 1) { length += 1 }
+  if length <= @open_repeat { @chance_record = max(@chance_record, @open_repeat) }
+  values = Set.of(@changes.last_items(length).map(change => "{change.value}"))
+  if length >= 128 or length - 2 * @chance_record >= if values.size > 2 { 6 } else { 16 } {
+    @open_repeat = 0
+    @loop_broke_at = @changes.size
+    return :looping
+  }
+
+  @open_repeat = length
+  if is_familiar and @loop_broke_at is some(size) and @changes.size - length <= size + 2 {
+    return :suspect
+  }
+
+  @loop_broke_at = none
+  if length > @chance_record { :suspect } else { :believable }
+}
+
+fn Judge.update(edit self, sample: Sample, now: Now, is_contradicted: Bool) {
+  var fault = @counter_fault(sample) else @date_fault(sample, now)
+  var is_good = not is_contradicted and not @is_late(now.instant)
+  if sample.value == @last_change().value {
+    @waited += 1
+    if now.instant - @last_change().seen > @rules.calm { fault = "frozen" }
+    came_stale = @last_change().seen - @measured > @rules.clock_slack
+    if sample.counter is none or @needs_new_values or came_stale { is_good = false }
+  } else {
+    novelty = @add_change(sample, now)
+    if novelty is :looping { fault = "looping" }
+    @may_be_older = fault is not none or @is_late(now.instant) or @was_away
+    if novelty is not :believable and (fault is not none or not @is_live()) {
+      laps = @changes.filter(change => change.value == sample.value)
+      @measured = laps.map(change => change.dated).sorted()[0]
+      @may_be_older = true
+      is_good = false
+    }
+  }
+
+  @contradicted.push(is_contradicted)
+  if fault is none and @contradicted.last_items(3) == [true, true, true] { fault = "outvoted" }
+  if fault is some(found) { @distrust(found) } else if is_good { @good_updates += 1 }
+  if @is_live() { @needs_new_values = false }
+  @updates.push(now.instant)
+}
+
+fn Judge.look(edit self, sample: Sample, now: Now, is_contradicted: Bool) {
+  if @file is some((before, _)) {
+    if sample == before { return }
+    @is_rewritten = sample.value == before.value
+      and if sample.counter is none {
+        sample.stamp is not none and sample.stamp == before.stamp
+      } else {
+        sample.counter == before.counter
+      }
+
+    if not @is_rewritten { @update(sample, now, is_contradicted) }
+  } else {
+    _ = @add_change(sample, now)
+    if @date_fault(sample, now) is some(fault) { @distrust(fault) }
+    @updates.push(now.instant)
+  }
+
+  @file = (sample, now)
+}
+
+fn Judge.may_vote(self, since: Instant) -> Bool {
+  @changes[1..].count(change => change.seen > since) >= if @may_be_older { 2 } else { 1 }
+}
+
+pub data Panel { judges: List<Judge>, clocks: Clocks, time: Instant = 0s }
+
+pub fn Panel.advance(edit self, clocks: Clocks) {
+  has_rebooted = clocks.boot_id != @clocks.boot_id
+  passed = if has_rebooted {
+    max(clocks.wall - @clocks.wall, clocks.since_boot)
+  } else {
+    clocks.since_boot - @clocks.since_boot
+  }
+
+  @clocks = clocks
+  @time += passed
+  for edit judge in @judges {
+    if has_rebooted {
+      judge.distrust("rebooted")
+      judge.may_be_older = true
+    }
+
+    if has_rebooted or passed >= 5s {
+      judge.was_away = true
+      if judge.loop_broke_at is not none {
+        judge.loop_broke_at = judge.changes.size
+        judge.open_repeat = 0
+      }
+    }
+
+    if judge.is_late(@time) {
+      judge.distrust(if judge.is_rewritten { "rewritten" } else { "silent" })
+    }
+  }
+}
+
+fn agree(first: Value, second: Value) -> Bool {
+  first.float() is some(a) and second.float() is some(b) and a - tolerance <= b <= a + tolerance
+}
+
+pub fn Panel.look(edit self, index: Size, finding: Finding) {
+  :found(sample) = finding else return
+  since = @judges[index].disputed_since else @time
+  var others = List<Value>(), votes = List<Value>()
+  for other, judge in @judges {
+    if other == index or not judge.is_live() { continue }
+    others.push(judge.last_change().value)
+    if judge.may_vote(since) { votes.push(judge.last_change().value) }
+  }
+
+  is_disputed = not others.is_empty() and not others.any(other => agree(other, sample.value))
+  two_agree = any second in 0..votes.size {
+    votes[..second].any(vote => agree(vote, votes[second]))
+  }
+
+  edit judge = @judges[index]
+  judge.disputed_since = if is_disputed { since } else { none }
+  judge.look(sample, Now { instant: @time, wall: @clocks.wall }, is_disputed and two_agree)
+  judge.was_away = false
+}
+
+// Expects the report to say of each source just what the model does.
+pub fn Panel.check(self, report: QuantityReport) {
+  expect report.is_live == @judges.any(judge => judge.is_live())
+  expect report.sources.size == @judges.size
+  for index, judge in @judges {
+    source = report.sources[index]
+    expect source.fault == if judge.is_live() { none } else { some(judge.fault) }
+    expect source.is_trusted == judge.is_live() and source.updates_needed == judge.owed()
+    expect source.last_update_seconds == judge.updates.last().map(update => @time - update)
+    expect source.reading?.value == judge.changes.last()?.value
+    reading = source.reading else continue
+    expect reading.age_seconds == @time - judge.measured
+    expect reading.may_be_older == judge.may_be_older
+  }
+}
