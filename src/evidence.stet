@@ -19,15 +19,31 @@ pub fn Sighting.measured(self) -> Instant {
   claim result <= @at.instant - (@at.wall - @sample.modified)
   claim if @sample.stamp is some(stamp) { result <= @at.instant - (@at.wall - stamp) }
 
+  // Nor is it any older than the oldest of them says.
+  claim result == @at.instant
+    or result == @at.instant - (@at.wall - @sample.modified)
+    or (@sample.stamp is some(stamp) and result == @at.instant - (@at.wall - stamp))
+
   earliest = min(@sample.modified, @sample.stamp else @sample.modified)
   @at.instant - max(@at.wall - earliest, 0s)
 }
 
+// Says whether an update's dates are within `slack` of this machine's, and its counter has gone on.
+pub spec fn Sighting.is_sound(self, before: Sighting?, slack: Duration) -> Bool {
+  @at.wall - @sample.modified <= slack
+    and (if @sample.stamp is some(stamp) { -slack <= @at.wall - stamp <= slack })
+    and if @sample.counter is some(count) and before?.sample.counter is some(previous) {
+      count > previous or (count == 0 and previous is 255 | 65_535 | 4_294_967_295)
+    }
+}
+
 // Returns what's wrong with an update, if anything. Its dates may be off by `slack`.
 pub fn Sighting.fault(self, before: Sighting?, slack: Duration) -> Fault? {
-  claim if result is none {
-    @at.wall - @sample.modified <= slack
-      and (if @sample.stamp is some(stamp) { -slack <= @at.wall - stamp <= slack })
+  claim if result is none { @is_sound(before, slack) }
+
+  // A sound update has no fault, unless its clock went back.
+  claim if result is not none and @is_sound(before, slack) {
+    @sample.stamp is some(stamp) and before?.sample.stamp is some(previous) and stamp < previous
   }
 
   if before is some(previous) {

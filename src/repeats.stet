@@ -55,7 +55,18 @@ pub fn History.note_absence(edit self) {
 
 // Remembers new values, and returns the repeat that they extend, whose length may be 0.
 pub fn History.add_change(edit self, fingerprint: u64, measured: Instant) -> Repeat {
-  claim result.first_seen <= measured
+  claim result.first_seen == min((old self).first_seen(fingerprint) else measured, measured)
+  claim @first_seen(fingerprint) == result.first_seen
+
+  // Values that a source has never given are never suspected.
+  claim if (old self).first_seen(fingerprint) is none { result.likelihood is :ordinary }
+
+  // Other values may be forgotten, but never get another date.
+  claim every other: u64 {
+    if other != fingerprint and @first_seen(other) is some(first) {
+      (old self).first_seen(other) == first
+    }
+  }
 
   earlier = @first_seen(fingerprint)
   first_seen = min(earlier else measured, measured)
@@ -84,7 +95,8 @@ fn History.follow_loop(self, length: Int) -> Int? {
 }
 
 fn History.likelihood(self, length: Int) -> Likelihood {
-  record = @changes.map(change => change.ended_by_chance).max() else 0
+  var record = 0
+  for change in @changes { record = max(record, change.ended_by_chance) }
   values = Set.of(@changes.last_items(length).map(change => change.fingerprint))
   shortest = if values.size <= 2 { shortest_flicker } else { shortest_loop }
   if length >= min(2 * record + shortest, longest_compared) { return :looping }
@@ -94,6 +106,11 @@ fn History.likelihood(self, length: Int) -> Likelihood {
 // Returns how many of the last changes also came earlier, in the same order. The two runs may
 // overlap, as they do once a short loop has gone round twice.
 fn longest_repeat(changes: [Change]) -> Int {
+  claim result >= 0
+  claim if result > 0 {
+    any at in 0..changes.size - 1 { changes[at].matches(changes[changes.size - 1]) }
+  }
+
   last = changes.size - 1
   var longest = 0
   for end in 0..last {

@@ -1,4 +1,6 @@
 // Judges one source from the samples that are found in its file. It uses no ports.
+part source_steps
+
 import bytes { Bytes }
 import ./evidence { Sighting }
 import ./repeats { History }
@@ -134,51 +136,9 @@ pub fn Source.tick(edit self, now: Instant) {
 
 // Takes in what the file holds now. Finding the same sample again only lets time pass.
 pub fn Source.look(edit self, sample: Sample, now: Now, is_contradicted: Bool = false) {
-  // Old values never get younger, whatever dates and counters come with them.
-  claim if old @latest is some(before)
-      and sample.fingerprint == before.sighting.sample.fingerprint {
-    @latest is some(after)
-      and identical(after.reading, before.reading)
-      and after.changed == before.changed
-  }
-
-  // New values are never younger than the dates on and in their file.
-  claim if old @latest?.sighting.sample.fingerprint != sample.fingerprint {
-    @latest is some(after)
-      and identical(after.reading.value, sample.value)
-      and after.reading.measured <= Sighting { sample, at: now }.measured()
-  }
-
-  // New dates alone earn no trust.
-  claim if old @latest is some(before)
-      and sample.fingerprint == before.sighting.sample.fingerprint
-      and sample.counter == before.sighting.sample.counter {
-    @trust.owed >= old @trust.owed
-  }
-
-  // Trust comes back one update at a time, and a source that loses it owes the full number.
-  claim @trust.owed >= old @trust.owed - 1
-  claim if @trust.owed > old @trust.owed { @trust.owed == @rules.recovery }
-
-  // New values start a calm period, and a source is only found frozen once that has passed.
-  claim if old @latest is some(before)
-      and sample.fingerprint != before.sighting.sample.fingerprint {
-    @latest is some(after) and after.changed == now.instant
-  }
-
-  // Each change of values is counted toward moving, and nothing else is.
-  claim if old @latest is some(before)
-      and sample.fingerprint != before.sighting.sample.fingerprint {
-    @changes.last_items(3) == (old @changes + [now.instant]).last_items(3)
-  } else {
-    @changes == old @changes
-  }
-
-  claim if @trust.fault is :frozen(_) and @trust.fault != old @trust.fault {
-    old @latest is some(before)
-      and sample.fingerprint == before.sighting.sample.fingerprint
-      and now.instant - before.changed > @rules.calm
-  }
+  claim @follows_look(old self, sample, now)
+  claim if not is_contradicted { @has_had_its_due(old self, sample, now) }
+  claim if @trust.fault is :outvoted and old @trust.fault is not :outvoted { is_contradicted }
 
   @tick(now.instant)
   sighting = Sighting { sample, at: now }

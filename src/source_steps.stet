@@ -1,0 +1,122 @@
+// What one step may do to a source. Each layer, up to the station, claims these of its sources.
+part of source
+
+// Says whether this is what a look at `sample` may make of `before`.
+pub spec fn Source.follows_look(self, before: Source, sample: Sample, now: Now) -> Bool {
+  sighting = Sighting { sample, at: now }
+  @rules == before.rules
+    and @has_true_age(before, sighting)
+    and @recalls_true_dates(before, sighting)
+    and @has_earned_its_trust(before, sighting)
+    and @remembers_freeze(before)
+    and @has_had_its_calm(before, sighting)
+    and @has_heard_only_updates(before, sighting)
+    and @has_counted_change(before, sighting)
+}
+
+spec fn Source.has_true_age(self, before: Source, sighting: Sighting) -> Bool {
+  after = @latest else return false
+  fingerprint = sighting.sample.fingerprint
+  if after.sighting.sample.fingerprint != fingerprint { return false }
+
+  // Old values keep their age, whatever dates and counters come with them.
+  if before.latest is some(earlier) and earlier.sighting.sample.fingerprint == fingerprint {
+    return identical(after.reading, earlier.reading) and after.changed == earlier.changed
+  }
+
+  // New values are just as old as the dates on and in their file say. Only a distrusted source's
+  // may be older, and then they're dated from when it first gave them.
+  reading = after.reading
+  is_replay = not @trust.is_trusted()
+    and not reading.is_dated
+    and before.history.first_seen(fingerprint) == reading.measured
+  identical(reading.value, sighting.sample.value)
+    and after.changed == sighting.at.instant
+    and reading.measured <= sighting.measured()
+    and (reading.measured == sighting.measured() or is_replay)
+    and (if before.latest is none or before.was_unwatched { not reading.is_dated })
+}
+
+// The date that a replay would get is one that those values really came with.
+spec fn Source.recalls_true_dates(self, before: Source, sighting: Sighting) -> Bool {
+  every fingerprint: u64 {
+    if @history.first_seen(fingerprint) is some(first) {
+      before.history.first_seen(fingerprint) == first
+        or (fingerprint == sighting.sample.fingerprint and first == sighting.measured())
+    }
+  }
+}
+
+// A source that loses trust owes the full number, and pays it off one sound update at a time.
+spec fn Source.has_earned_its_trust(self, before: Source, sighting: Sighting) -> Bool {
+  if @trust.owed == @rules.recovery { return true }
+  if @trust.fault != before.trust.fault { return false }
+  earlier = before.latest else return @trust.owed == before.trust.owed
+  sample = sighting.sample
+  has_new_values = sample.fingerprint != earlier.sighting.sample.fingerprint
+  has_new_count = sample.counter is not none and sample.counter != earlier.sighting.sample.counter
+
+  // Any fault starts the count again.
+  if before.is_overdue(sighting.at.instant) { return false }
+  is_sound = sighting.is_sound(earlier.sighting, @rules.clock_slack)
+  if before.is_updated_by(sample) and not is_sound { return false }
+
+  // New dates alone earn nothing, and nor does a counter after a freeze or a loop.
+  may_earn = has_new_values or (has_new_count and not before.trust.needs_movement)
+  @trust.owed == before.trust.owed or (may_earn and @trust.owed == before.trust.owed - 1)
+}
+
+// After a freeze or a loop, a source needs new values until it's trusted again.
+spec fn Source.remembers_freeze(self, before: Source) -> Bool {
+  is_caught = @trust.fault is :frozen(_) | :looping(_, _) and @trust.fault != before.trust.fault
+  if is_caught or before.trust.needs_movement { @trust.needs_movement or @trust.is_trusted() }
+}
+
+spec fn Source.has_had_its_calm(self, before: Source, sighting: Sighting) -> Bool {
+  if @trust.fault is :frozen(_) and @trust.fault != before.trust.fault {
+    before.latest is some(earlier)
+      and sighting.sample.fingerprint == earlier.sighting.sample.fingerprint
+      and sighting.at.instant - earlier.changed > @rules.calm
+  }
+}
+
+// A date can't make up for a stuck counter, nor a modification time for a stuck clock.
+spec fn Source.is_updated_by(self, sample: Sample) -> Bool {
+  earlier = @latest?.sighting.sample else return true
+  sample.fingerprint != earlier.fingerprint or match (sample.counter, sample.stamp) {
+    (some(count), _) => earlier.counter != count
+    (none, some(stamp)) => earlier.stamp != stamp
+    (none, none) => earlier.modified != sample.modified
+  }
+}
+
+spec fn Source.has_heard_only_updates(self, before: Source, sighting: Sighting) -> Bool {
+  @heard == if before.is_updated_by(sighting.sample) { sighting.at.instant } else { before.heard }
+}
+
+// Each change of values is counted toward moving, and nothing else is.
+spec fn Source.has_counted_change(self, before: Source, sighting: Sighting) -> Bool {
+  if before.latest is some(earlier)
+      and sighting.sample.fingerprint != earlier.sighting.sample.fingerprint {
+    @changes.last_items(3) == (before.changes + [sighting.at.instant]).last_items(3)
+  } else {
+    @changes == before.changes
+  }
+}
+
+// A sound update that comes on time pays one off if its values are new, and costs nothing if
+// they're steady within the calm period. Without this, a watcher that trusted nothing would meet
+// the rest.
+pub spec fn Source.has_had_its_due(self, before: Source, sample: Sample, now: Now) -> Bool {
+  earlier = before.latest else return true
+  is_good = Sighting { sample, at: now }.is_sound(earlier.sighting, @rules.clock_slack)
+    and not before.is_overdue(now.instant)
+    and if sample.stamp is some(stamp) { stamp >= (earlier.sighting.sample.stamp else stamp) }
+  if not is_good { return true }
+
+  if sample.fingerprint == earlier.sighting.sample.fingerprint {
+    if now.instant - earlier.changed <= @rules.calm { @trust.owed <= before.trust.owed }
+  } else if before.history.first_seen(sample.fingerprint) is none {
+    @trust.owed == max(before.trust.owed - 1, 0)
+  }
+}
