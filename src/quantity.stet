@@ -39,8 +39,36 @@ pub fn Instrument.is_news(self, finding: Finding) -> Bool {
   }
 }
 
+// Says whether this is what a finding may make of `before`.
+pub spec fn Instrument.follows_look(self, before: Instrument, finding: Finding, now: Now) -> Bool {
+  @name == before.name and @file == before.file and @layout == before.layout and match finding {
+    :found(sample) => @source.follows_look(before.source, sample, now)
+      and if @disputed_since is none { @source.has_had_its_due(before.source, sample, now) }
+    :unreadable(_) => identical(@source, before.source)
+  }
+}
+
 pub fn Quantity.look(edit self, index: Size, finding: Finding, now: Now) {
   require index < @instruments.size
+
+  claim identical(self, Quantity { ..old self, instruments: @instruments })
+  claim @instruments.size == old @instruments.size
+  claim every other, each in @instruments {
+    if other != index { identical(each, (old @instruments)[other]) }
+  }
+
+  claim @instruments[index].follows_look(old @instruments[index], finding, now)
+  claim if finding is :found(sample) {
+    (@instruments[index].disputed_since is not none)
+      == (old self).agrees_with_none(index, sample.value, now.instant)
+  }
+
+  // One instrument's word never outvotes another's.
+  claim if @instruments[index].is_outvoted() and not (old @instruments[index]).is_outvoted() {
+    finding is :found(sample)
+      and (old self).agrees_with_none(index, sample.value, now.instant)
+      and (old self).has_two_voters(index, now.instant)
+  }
 
   match finding {
     :found(sample) => {
@@ -61,8 +89,41 @@ pub fn Quantity.look(edit self, index: Size, finding: Finding, now: Now) {
   }
 }
 
+pub spec fn Quantity.follows_looks(self, before: Quantity, findings: [Finding], now: Now) -> Bool {
+  identical(self, Quantity { ..before, instruments: @instruments })
+    and @instruments.size == before.instruments.size == findings.size
+    and every index, each in @instruments {
+      each.follows_look(before.instruments[index], findings[index], now)
+    }
+}
+
+// Takes in a finding for each instrument in turn.
+pub fn Quantity.look_at_each(edit self, findings: [Finding], now: Now) {
+  proved require findings.size == @instruments.size
+  claim @follows_looks(old self, findings, now)
+
+  for index, finding in findings {
+    invariant identical(self, Quantity { ..old self, instruments: @instruments })
+    invariant @instruments.size == findings.size
+    invariant every at, each in @instruments {
+      before = (old @instruments)[at]
+      if at < index {
+        each.follows_look(before, findings[at], now)
+      } else {
+        identical(each, before)
+      }
+    }
+
+    @look(index, finding, now)
+  }
+}
+
+pub fn Quantity.has_news(self, findings: [Finding]) -> Bool {
+  any index, finding in findings { @instruments[index].is_news(finding) }
+}
+
 // What another live instrument of the same quantity reads.
-pub data Witness { index: Size, name: Text, latest: Latest }
+pub data Witness { name: Text, latest: Latest }
 
 fn Quantity.witnesses(self, index: Size, now: Instant) -> List<Witness> {
   claim every witness in result {
@@ -83,7 +144,7 @@ fn Quantity.witnesses(self, index: Size, now: Instant) -> List<Witness> {
   for other, instrument in @instruments {
     if other == index or not instrument.source.is_live(now) { continue }
     latest = instrument.source.latest else panic("a live source has a reading")
-    witnesses.push(Witness { index: other, name: instrument.name, latest })
+    witnesses.push(Witness { name: instrument.name, latest })
   }
 
   witnesses
@@ -117,14 +178,43 @@ fn Quantity.is_disputed(self, index: Size, value: Value, now: Instant) -> Bool {
   0 < @dissenters(index, value, now).size == @witnesses(index, now).size
 }
 
+spec fn Instrument.is_outvoted(self) -> Bool { @source.trust.fault is :outvoted }
+
+// Says whether two other live instruments agree, and have both moved since the dispute began.
+spec fn Quantity.has_two_voters(self, subject: Size, now: Instant) -> Bool {
+  since = @instruments[subject].disputed_since else return false
+  any first, one in @instruments {
+    any second, other in @instruments {
+      first != second
+        and first != subject
+        and second != subject
+        and one.vote(since, now) is some(a)
+        and other.vote(since, now) is some(b)
+        and not @differ(a, b)
+    }
+  }
+}
+
 // Only instruments that have been seen to move since the dispute began get a vote. Otherwise two
 // that had iced up together would outvote the one that still turns.
+fn Instrument.vote(self, since: Instant, now: Instant) -> Value? {
+  if @source.is_live(now) and @source.has_moved(since) {
+    @source.latest?.reading.value
+  } else {
+    none
+  }
+}
+
 fn Quantity.has_majority_against(self, index: Size, now: Instant) -> Bool {
+  claim result == @has_two_voters(index, now)
+
   since = @instruments[index].disputed_since else return false
-  votes = @witnesses(index, now)
-    .filter(each => @instruments[each.index].source.has_moved(since))
-    .map(each => each.latest.reading.value)
-  votes.any(vote => votes.count(other => not @differ(vote, other)) >= 2)
+  var votes = @instruments.map(each => each.vote(since, now))
+  votes[index] = none
+  any first, one in votes {
+    one is some(a)
+      and any second, other in votes { first != second and other is some(b) and not @differ(a, b) }
+  }
 }
 
 // Says whether an instrument has stood still for several beats, and agrees with no other, while

@@ -31,13 +31,21 @@ pub fn Station.advance(edit self, clocks: Clocks) {
 
 // Takes in a finding for each instrument of each quantity, and returns whether any was new.
 pub fn Station.look(edit self, findings: [List<Finding>]) -> Bool {
+  proved require findings.size == @quantities.size
+  proved require every position, quantity in @quantities {
+    findings[position].size == quantity.instruments.size
+  }
+
+  claim @timeline == old @timeline and @quantities.size == old @quantities.size
+  claim every position, quantity in @quantities {
+    quantity.follows_looks((old @quantities)[position], findings[position], @timeline.now())
+  }
+
   var has_news = false
   now = @timeline.now()
   for position, edit quantity in @quantities {
-    for index, finding in findings[position] {
-      if quantity.instruments[index].is_news(finding) { has_news = true }
-      quantity.look(index, finding, now)
-    }
+    if quantity.has_news(findings[position]) { has_news = true }
+    quantity.look_at_each(findings[position], now)
   }
 
   has_news
