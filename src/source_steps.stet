@@ -1,6 +1,30 @@
 // What one step may do to a source. Each layer, up to the station, claims these of its sources.
 part of source
 
+// Says whether a step that reads no file has kept what was known of `before`. It may cost trust, or
+// add a `+` to the age, but it earns nothing, redates nothing and finds nothing frozen.
+pub spec fn Source.keeps_record(self, before: Source) -> Bool {
+  @keeps_reading(before)
+    and @heard == before.heard
+    and @changes == before.changes
+    and (every values: u64 {
+      @history.first_seen(values) == before.history.first_seen(values)
+    })
+    and (@was_unwatched or not before.was_unwatched)
+    and @trust.needs_movement == before.trust.needs_movement
+    and (@trust == before.trust or (@owes_all() and @trust.fault is not :frozen(_)))
+}
+
+spec fn Source.keeps_reading(self, before: Source) -> Bool {
+  earlier = before.latest else return @latest is none
+  undated = Latest { ..earlier, reading: Reading { ..earlier.reading, is_dated: false } }
+  @latest is some(after) and (identical(after, earlier) or identical(after, undated))
+}
+
+pub spec fn Source.owes_all(self) -> Bool { @trust.owed == @rules.recovery }
+
+pub spec fn Source.knows_of_absence(self) -> Bool { @was_unwatched }
+
 // Says whether this is what a look at `sample` may make of `before`.
 pub spec fn Source.follows_look(self, before: Source, sample: Sample, now: Now) -> Bool {
   sighting = Sighting { sample, at: now }
@@ -49,7 +73,7 @@ spec fn Source.recalls_true_dates(self, before: Source, sighting: Sighting) -> B
 
 // A source that loses trust owes the full number, and pays it off one sound update at a time.
 spec fn Source.has_earned_its_trust(self, before: Source, sighting: Sighting) -> Bool {
-  if @trust.owed == @rules.recovery { return true }
+  if @owes_all() { return true }
   if @trust.fault != before.trust.fault { return false }
   earlier = before.latest else return @trust.owed == before.trust.owed
   sample = sighting.sample

@@ -1,4 +1,6 @@
 // All that the watcher knows, and how it's carried across a pause, a reboot or a new config.
+part station_steps
+
 import bytes { Bytes }
 import ./quantity { Finding, Instrument, Quantity }
 import ./source { Source }
@@ -15,17 +17,25 @@ pub fn Station.new(clocks: Clocks) -> Station { Station { timeline: Timeline.new
 
 // Brings the station up to the present.
 pub fn Station.advance(edit self, clocks: Clocks) {
-  has_rebooted = not @timeline.is_same_boot(clocks)
-  before = @timeline.instant
-  @timeline.advance(clocks)
-  now = @timeline.instant
+  claim @follows_advance(old self, clocks)
 
-  for edit quantity in @quantities {
-    for edit instrument in quantity.instruments {
-      if has_rebooted { instrument.source.note_reboot() }
-      if has_rebooted or now - before >= shortest_absence { instrument.source.note_absence() }
-      instrument.source.tick(now)
-    }
+  before = copy @timeline
+  @timeline.advance(clocks)
+  for edit quantity in @quantities { let_wait(edit quantity.instruments, before, @timeline) }
+}
+
+fn let_wait(edit instruments: List<Instrument>, from: Timeline, to: Timeline) {
+  claim instruments.size == old instruments.size
+  claim every index, each in instruments {
+    has_only_waited(each, (old instruments)[index], from, to)
+  }
+
+  has_rebooted = not from.is_same_boot(to.clocks)
+  was_away = has_rebooted or to.instant - from.instant >= shortest_absence
+  for edit instrument in instruments {
+    if has_rebooted { instrument.source.note_reboot() }
+    if was_away { instrument.source.note_absence() }
+    instrument.source.tick(to.instant)
   }
 }
 
@@ -54,6 +64,8 @@ pub fn Station.look(edit self, findings: [List<Finding>]) -> Bool {
 // Takes up a config. What's known of a source is kept as long as it reads the same fields of the
 // same file, so that neither a restart nor a new name clears its record.
 pub fn Station.configure(edit self, take configured: List<Quantity>) {
+  claim @follows_config(old self, old configured)
+
   for edit quantity in configured {
     quantity.instruments = quantity.instruments.map(wanted => @take_up(quantity.name, wanted))
   }
@@ -62,6 +74,8 @@ pub fn Station.configure(edit self, take configured: List<Quantity>) {
 }
 
 fn Station.take_up(self, quantity_name: Str, wanted: Instrument) -> Instrument {
+  claim @hands_on(quantity_name, wanted, result)
+
   rules = wanted.source.rules
   earlier = @find_namesake(quantity_name, wanted)
     else @find_renamed(wanted)
@@ -80,12 +94,32 @@ fn reads_alike(first: Instrument, second: Instrument) -> Bool {
 
 // If the same fields are watched twice, each source keeps its own record.
 fn Station.find_namesake(self, quantity_name: Str, wanted: Instrument) -> Instrument? {
-  quantity = try @quantities.first_where(each => each.name == quantity_name)
-  quantity.instruments.first_where(each => each.name == wanted.name and reads_alike(each, wanted))
+  claim (result is not none) == @has_namesake(quantity_name, wanted)
+  claim if result is some(found) {
+    found.name == wanted.name and has_same_input(found, wanted) and any quantity in @quantities {
+      quantity.name == quantity_name and any each in quantity.instruments { identical(each, found) }
+    }
+  }
+
+  for quantity in @quantities {
+    if quantity.name != quantity_name { continue }
+    for each in quantity.instruments {
+      if each.name == wanted.name and reads_alike(each, wanted) { return each }
+    }
+  }
+
+  none
 }
 
 // Of several records that could be the source's, it gets the one under its rules that owes most.
 fn Station.find_renamed(self, wanted: Instrument) -> Instrument? {
+  claim (result is not none) == @knows(wanted)
+  claim if result is some(found) {
+    has_same_input(found, wanted) and any quantity in @quantities {
+      any each in quantity.instruments { identical(each, found) }
+    }
+  }
+
   @quantities
     .flat_map(quantity => quantity.instruments.filter(each => reads_alike(each, wanted)))
     .max_by(each => (each.source.rules == wanted.source.rules, each.source.trust.owed))

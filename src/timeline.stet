@@ -25,14 +25,23 @@ pub fn Timeline.is_same_boot(self, clocks: Clocks) -> Bool {
   clocks.boot_id == @clocks.boot_id and clocks.since_boot >= @clocks.since_boot
 }
 
-pub fn Timeline.advance(edit self, clocks: Clocks) {
-  claim @clocks == clocks
-  claim @instant >= old @instant
-
-  // Until the machine restarts, the date has no say in how much time has passed.
-  claim if clocks.boot_id == old @clocks.boot_id and clocks.since_boot >= old @clocks.since_boot {
-    @instant == old @instant + (clocks.since_boot - old @clocks.since_boot)
+pub spec fn Timeline.follows(self, before: Timeline, clocks: Clocks) -> Bool {
+  passed = if before.has_rebooted(clocks) {
+    max(max(clocks.wall - before.clocks.wall, clocks.since_boot), 0s)
+  } else {
+    // Until the machine restarts, the date has no say in how much time has passed.
+    clocks.since_boot - before.clocks.since_boot
   }
+
+  @clocks == clocks and @instant >= before.instant and @instant == before.instant + passed
+}
+
+pub spec fn Timeline.has_rebooted(self, clocks: Clocks) -> Bool {
+  clocks.boot_id != @clocks.boot_id or clocks.since_boot < @clocks.since_boot
+}
+
+pub fn Timeline.advance(edit self, clocks: Clocks) {
+  claim @follows(old self, clocks)
 
   @instant += if @is_same_boot(clocks) {
     clocks.since_boot - @clocks.since_boot

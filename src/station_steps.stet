@@ -1,0 +1,101 @@
+// What the passing of time, a reboot and a new config may do to a station.
+part of station
+
+pub spec fn Station.follows_advance(self, before: Station, clocks: Clocks) -> Bool {
+  @timeline.follows(before.timeline, clocks)
+    and @quantities.size == before.quantities.size
+    and every position, quantity in @quantities {
+      earlier = before.quantities[position]
+      identical(quantity, Quantity { ..earlier, instruments: quantity.instruments })
+        and quantity.instruments.size == earlier.instruments.size
+        and every index, each in quantity.instruments {
+          has_only_waited(each, earlier.instruments[index], before.timeline, @timeline)
+        }
+    }
+}
+
+spec fn has_only_waited(
+  after: Instrument,
+  before: Instrument,
+  from: Timeline,
+  to: Timeline,
+) -> Bool {
+  source = after.source
+  identical(after, Instrument { ..before, source })
+    and source.rules == before.source.rules
+    and source.keeps_record(before.source)
+    and if from.has_rebooted(to.clocks) {
+      source.owes_all() and source.latest?.reading.is_dated != true and source.knows_of_absence()
+    } else {
+      source.trust.is_trusted() == before.source.is_live(to.instant)
+        and if to.instant - from.instant >= 5s { source.knows_of_absence() }
+    }
+}
+
+pub spec fn Station.follows_config(self, before: Station, configured: [Quantity]) -> Bool {
+  @timeline == before.timeline
+    and @quantities.size == configured.size
+    and every position, quantity in @quantities {
+      wanted = configured[position]
+      identical(quantity, Quantity { ..wanted, instruments: quantity.instruments })
+        and quantity.instruments.size == wanted.instruments.size
+        and every index, each in quantity.instruments {
+          before.hands_on(wanted.name, wanted.instruments[index], each)
+        }
+    }
+}
+
+// A source gets the record that was kept under its names. Failing that, it gets one for the same
+// fields of the same file. Only if there's none does it start afresh.
+spec fn Station.hands_on(self, quantity_name: Str, wanted: Instrument, heir: Instrument) -> Bool {
+  heir.name == wanted.name
+    and has_same_input(heir, wanted)
+    and heir.layout.is_numeric == wanted.layout.is_numeric
+    and heir.source.rules == wanted.source.rules
+    and if @knows(wanted) {
+      any quantity in @quantities {
+        any each in quantity.instruments {
+          has_same_input(each, wanted)
+            and inherits(heir, each)
+            and if @has_namesake(quantity_name, wanted) {
+              quantity.name == quantity_name and each.name == wanted.name
+            }
+        }
+      }
+    } else {
+      heir.source.latest is none and heir.source.owes_all()
+    }
+}
+
+spec fn Station.knows(self, wanted: Instrument) -> Bool {
+  any quantity in @quantities {
+    any each in quantity.instruments { has_same_input(each, wanted) }
+  }
+}
+
+spec fn Station.has_namesake(self, quantity_name: Str, wanted: Instrument) -> Bool {
+  any quantity in @quantities {
+    quantity.name == quantity_name and any each in quantity.instruments {
+      each.name == wanted.name and has_same_input(each, wanted)
+    }
+  }
+}
+
+spec fn has_same_input(first: Instrument, second: Instrument) -> Bool {
+  (a, b) = (first.layout, second.layout)
+  first.file == second.file
+    and (a.value, a.counter, a.clock) == (b.value, b.counter, b.clock)
+    and (every name in a.details { b.details.has(name) })
+    and (every name in b.details { a.details.has(name) })
+}
+
+spec fn inherits(heir: Instrument, earlier: Instrument) -> Bool {
+  heir.layout.details == earlier.layout.details
+    and heir.disputed_since == earlier.disputed_since
+    and heir.source.keeps_record(earlier.source)
+    and if heir.source.rules == earlier.source.rules {
+      identical(heir.source, earlier.source)
+    } else {
+      heir.source.owes_all()
+    }
+}
