@@ -1,4 +1,6 @@
 // What the watcher publishes, as JSON for programs and as tables for people.
+part report_truth
+
 import json { Json }
 import time
 import unicode
@@ -54,6 +56,8 @@ SourceReport is Json { writes_null = true }
 
 // The station has to have been advanced to the present.
 pub fn Report.of(station: Station, is_watching: Bool) -> Report {
+  claim result.is_watching == is_watching and result.tells_of(station)
+
   now = station.timeline.now()
   Report {
     published_at: now.wall,
@@ -64,14 +68,7 @@ pub fn Report.of(station: Station, is_watching: Bool) -> Report {
 }
 
 fn aged_reading(source: Source, now: Now) -> AgedReading? {
-  claim (result is none) == (source.latest is none)
-  claim if result is some(shown) {
-    source.latest is some(latest)
-      and identical(shown.value, latest.reading.value)
-      and shown.age_seconds == now.instant - latest.reading.measured
-      and shown.measured_at == now.wall - shown.age_seconds
-      and shown.may_be_older == not latest.reading.is_dated
-  }
+  claim shows_reading(result, source, now)
 
   reading = try source.latest?.reading
   age = reading.age(now.instant)
@@ -84,25 +81,7 @@ fn aged_reading(source: Source, now: Now) -> AgedReading? {
 }
 
 fn quantity_report(quantity: Quantity, now: Now) -> QuantityReport {
-  claim result.is_live == quantity.instruments.any(each => each.source.is_live(now.instant))
-
-  claim (result.reading is none) == quantity.instruments.all(each => each.source.latest is none)
-
-  // The reading is that of the source it names, and that's the source which is live.
-  claim if result.reading is not none {
-    quantity.instruments.any(each => {
-      result.source == each.name
-        and identical(result.reading, aged_reading(each.source, now))
-        and result.is_live == each.source.is_live(now.instant)
-    })
-  }
-
-  // A source that's stuck is never shown in place of one that keeps moving.
-  claim if result.source is some(name) {
-    any index, each in quantity.instruments {
-      each.name == name and not quantity.is_stuck_alone(index, now.instant)
-    }
-  }
+  claim result.tells_of(quantity, now)
 
   var report = QuantityReport {
     name: quantity.name,
@@ -142,6 +121,8 @@ fn remarks_on_choice(quantity: Quantity, index: Size, now: Instant) -> List<Text
 }
 
 fn source_report(instrument: Instrument, now: Now) -> SourceReport {
+  claim result.tells_of(instrument, now)
+
   source = instrument.source
   is_trusted = source.is_live(now.instant)
   SourceReport {
