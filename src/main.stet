@@ -56,6 +56,18 @@ fn watch(options: Watching) -> u8 {
 
 // The ages are worked out afresh, so they're true even if the watcher has died or hung.
 fn show_status(options: Asking) -> u8 {
+  claim before Report.of(station, _) {
+    last store.recall returned some(saved)
+      and last machine.clocks returned clocks
+      and station.follows_advance(saved, clocks)
+  }
+
+  claim if succeeds and result == 0 {
+    last store.is_watched returned true
+      and last Report.of returned shown
+      and every quantity in shown.quantities { quantity.is_live }
+  }
+
   folder = options.state.path()
   var station = store.recall(folder) catch store.Damaged {} {
     return io.report(cannot_run, "lookout: the watcher's memory in {options.state} is damaged")

@@ -89,7 +89,7 @@ fn World.new(seed: Int, has_counter: Bool, has_clock: Bool) -> World {
 }
 
 fn World.start_watcher(edit self) {
-  @station = bytes.try_decode<Station>(bytes.encode(@station)) else panic("the memory reads back")
+  expect bytes.try_decode<Station>(bytes.encode(@station)) == @station
   @station.advance(@clocks)
   instrument = Instrument.new(@name, "f", @layout, @rules, 0s)
   @station.configure([Quantity { name: "wind", instruments: [instrument] }])

@@ -9,7 +9,7 @@ import ./quantity { Instrument, Quantity }
 import ./sample { Value }
 import ./source { Source }
 import ./station { Station }
-import ./timeline { Instant, Now }
+import ./timeline { Clocks, Instant, Now }
 
 // A report is a file too, so it says when to stop believing it.
 pub const lifetime = 15s

@@ -48,3 +48,45 @@ spec fn shows_reading(reading: AgedReading?, source: Source, now: Now) -> Bool {
     and shown.measured_at == now.wall - shown.age_seconds
     and shown.may_be_older == not latest.reading.is_dated
 }
+
+// The harm that a restart mustn't do, with or without a reboot or a new config, as a reader sees
+// it. `was` and `now` are the positions of one source's quantity, and of the source in that.
+pub proof fn restart_freshens_nothing(
+  saved: Station,
+  clocks: Clocks,
+  advanced: Station,
+  configured: [Quantity],
+  resumed: Station,
+  was: (Size, Size),
+  now: (Size, Size),
+) {
+  require advanced.follows_advance(saved, clocks), resumed.follows_config(advanced, configured)
+  require was.0 < saved.quantities.size, was.1 < saved.quantities[was.0].instruments.size
+  require now.0 < configured.size, now.1 < configured[now.0].instruments.size
+
+  spec wanted = configured[now.0].instruments[now.1]
+
+  require station.has_same_input(saved.quantities[was.0].instruments[was.1], wanted)
+
+  // It had the same names, and no other source did.
+  require every position, quantity in saved.quantities {
+    every index, each in quantity.instruments {
+      (quantity.name == configured[now.0].name and each.name == wanted.name)
+        == (position == was.0 and index == was.1)
+    }
+  }
+
+  spec before = Report.of(saved, true).quantities[was.0].sources[was.1]
+  spec after = Report.of(resumed, true).quantities[now.0].sources[now.1]
+  claim after.updates_needed >= min(before.updates_needed, wanted.source.rules.recovery)
+  claim if after.is_trusted {
+    before.is_trusted and clocks.boot_id == saved.timeline.clocks.boot_id
+  }
+
+  claim if before.reading is some(earlier) {
+    after.reading is some(later)
+      and identical(later.value, earlier.value)
+      and later.age_seconds >= earlier.age_seconds
+      and (later.may_be_older or not earlier.may_be_older)
+  }
+}

@@ -6,6 +6,7 @@ part of source
 pub spec fn Source.keeps_record(self, before: Source) -> Bool {
   @keeps_reading(before)
     and @heard == before.heard
+    and @rhythm == before.rhythm
     and @changes == before.changes
     and (every values: u64 {
       @history.first_seen(values) == before.history.first_seen(values)

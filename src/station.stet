@@ -46,10 +46,7 @@ pub fn Station.look(edit self, findings: [List<Finding>]) -> Bool {
     findings[position].size == quantity.instruments.size
   }
 
-  claim @timeline == old @timeline and @quantities.size == old @quantities.size
-  claim every position, quantity in @quantities {
-    quantity.follows_looks((old @quantities)[position], findings[position], @timeline.now())
-  }
+  claim @follows_look(old self, findings)
 
   var has_news = false
   now = @timeline.now()

@@ -1,4 +1,4 @@
-// What the passing of time, a reboot and a new config may do to a station.
+// What the passing of time, a reboot, a look and a new config may do to a station.
 part of station
 
 pub spec fn Station.follows_advance(self, before: Station, clocks: Clocks) -> Bool {
@@ -29,6 +29,14 @@ spec fn has_only_waited(
     } else {
       source.trust.is_trusted() == before.source.is_live(to.instant)
         and if to.instant - from.instant >= 5s { source.knows_of_absence() }
+    }
+}
+
+pub spec fn Station.follows_look(self, before: Station, findings: [List<Finding>]) -> Bool {
+  @timeline == before.timeline
+    and @quantities.size == before.quantities.size == findings.size
+    and every position, quantity in @quantities {
+      quantity.follows_looks(before.quantities[position], findings[position], @timeline.now())
     }
 }
 
@@ -81,7 +89,7 @@ spec fn Station.has_namesake(self, quantity_name: Str, wanted: Instrument) -> Bo
   }
 }
 
-spec fn has_same_input(first: Instrument, second: Instrument) -> Bool {
+pub spec fn has_same_input(first: Instrument, second: Instrument) -> Bool {
   (a, b) = (first.layout, second.layout)
   first.file == second.file
     and (a.value, a.counter, a.clock) == (b.value, b.counter, b.clock)

@@ -31,6 +31,8 @@ pub fn Store.remember(self, station: Station) { io.save("{@folder}/memory", byte
 
 // A lookout is better off with a watcher that trusts nothing yet than with one that won't start.
 pub fn Store.resume(self) -> Station? {
+  claim if succeeds and result is none { recall returned none or recall failed Damaged }
+
   recall(@folder) catch Damaged {} {
     io.rename("{@folder}/memory", "{@folder}/memory.damaged")
     Log.line("the watcher's memory is damaged, so it's set aside, and every source starts again")
@@ -40,6 +42,8 @@ pub fn Store.resume(self) -> Station? {
 
 // Returns the station as it was last saved, or none if it never was.
 pub fn recall(folder: Path) -> Station? {
+  claim if succeeds and result is none { io.read failed io.Error { reason: :missing, .. } }
+
   saved = io.read("{folder}/memory") catch io.Error { reason: :missing, .. } { return none }
   bytes.try_decode<Station>(saved) else fail Damaged {}
 }

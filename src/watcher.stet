@@ -28,6 +28,15 @@ unique type Watcher {
 
 // Watches until the task is canceled.
 pub fn run(configured: List<Quantity>, instruments: Path, state: Path) {
+  // It starts afresh only if there's no memory to go on from.
+  claim before Station.new(_) { last Store.resume returned none }
+  claim before Station.configure(station, wanted) {
+    identical(wanted, configured)
+      and last machine.clocks returned clocks
+      and last Store.resume returned memory
+      and if memory is some(saved) { station.follows_advance(saved, clocks) }
+  }
+
   store = Store.open(state)
   var station = store.resume() else Station.new(machine.clocks())
   station.advance(machine.clocks())
@@ -45,6 +54,32 @@ pub fn run(configured: List<Quantity>, instruments: Path, state: Path) {
 }
 
 fn Watcher.go_round(edit self) {
+  // The files are judged at the present time, and what's published and saved is the outcome.
+  claim before Station.look(station, _) {
+    last machine.clocks returned clocks and station.follows_advance(old @station, clocks)
+  }
+
+  claim before Report.of(station, _) {
+    last Station.look(looked, _) returned _ and identical(station, looked)
+  }
+
+  claim before Store.publish(_, published) {
+    last Report.of returned made and identical(made, published)
+  }
+
+  claim before Store.remember(_, saved) {
+    any Report.of(station, _) returned _ { identical(station, saved) }
+  }
+
+  // It tries to save any news before it's published.
+  claim before Store.publish(_, _) {
+    if Station.look returned true { Store.remember called }
+  }
+
+  claim if succeeds {
+    after Station.look(_, _) returned true { Store.publish called }
+  }
+
   findings = @station.quantities.map(quantity => {
     quantity.instruments.map(each => @inbox.read(each.file, each.layout))
   })
