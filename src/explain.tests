@@ -38,3 +38,29 @@ test "a file that's only rewritten says what stood still" {
     "its file was rewritten 3 times in 4m00s, but its values and its counter stood still"
   )
 }
+
+fn told(fault: Fault) -> Text {
+  mast = Instrument {
+    name: "mast",
+    file: "f",
+    layout: Layout { value: "v" },
+    source: trusted().source,
+  }
+
+  "{fault_name(fault)}: {evidence_for(fault, mast)}"
+}
+
+test told {
+  :unproven                 => "unproven: it hasn't yet shown that it's live"
+  :rebooted                 => "rebooted: it hasn't shown that it's live since the machine restarted"
+  :looping(6, 8m)           => "looping: it replayed 6 changes in a row, with values first seen 8m00s earlier"
+  :rewritten(4m, 1)         => "rewritten: its file was rewritten 1 time in 4m00s, but its values and its clock stood still"
+  :counter_stuck(7)         => "counter_stuck: its values changed while its counter stayed at 7"
+  :counter_back(7, 2)       => "counter_back: its counter went back from 7 to 2"
+  :old_file(3h)             => "old_file: its file was already 3h00m old when it was seen"
+  :clock_behind(3m)         => "clock_behind: the date in its file was 3m00s old"
+  :clock_ahead(3m)          => "clock_ahead: the date in its file was 3m00s in the future"
+  :clock_back(10s)          => "clock_back: its clock went back by 10s"
+  :clock_crawls(1s, 1m, 3m) => "clock_crawls: its clock advanced 1s in 1m00s, and fell 3m00s behind"
+  :outvoted                 => "outvoted: related instruments agreed with each other, and not with it"
+}

@@ -361,3 +361,46 @@ test "a reboot that loses the date doesn't lose the time that the watcher saw pa
     expect least_age <= reading.age_seconds <= 202s and reading.may_be_older
   })
 }
+
+test "a new config is taken up at a restart, and a frozen source stays frozen" with scenarios {
+  with_machine(() => {
+    write_file("lookout.json", wind_config.replace(`"unit":"km/h",`, ""))
+    first = start_command(watch_command)
+    var programs = Programs {}
+    programs.run(4)
+    programs.run(6, stuck_at: 4)
+    first.signal(:kill)
+    write_file("lookout.json", wind_config.replace(`"name":"mast"`, `"name":"pole"`))
+    _ = start_command(watch_command)
+    programs.run(5, stuck_at: 4)
+    expect wind_row() == "wind 115 km/h 10s live roof (pole is distrusted)"
+    expect status().stdout.contains("wind/pole  4 km/h    2m00s ")
+  })
+}
+
+test "a silence is published within a poll, though the memory waits for its minute" with scenarios {
+  with_machine(() => {
+    _ = start_command(watch_command)
+    var programs = Programs {}
+    programs.run(4)
+    memory = scenarios.read_file_bytes("state/memory")
+    wait(20s)
+    expect published() == "4 from mast, live"
+    wait(3s)
+    expect published().ends_with(", not live")
+    expect scenarios.read_file_bytes("state/memory") == memory
+  })
+}
+
+test "status says that a file is garbled, for as long as it is" with scenarios {
+  with_machine(() => {
+    _ = start_command(watch_command)
+    var programs = Programs {}
+    programs.run(4)
+    write_file("in/mast", "nonsense")
+    wait(2s)
+    expect status().stdout.contains("can't use mast: it isn't valid JSON")
+    programs.run(1)
+    expect not status().stdout.contains("can't use")
+  })
+}

@@ -152,3 +152,13 @@ test "a source stays outvoted if the others last moved while the watcher was awa
     expect site.wind.instruments[0].source.trust.owed == 3
   }
 }
+
+test "a file is news when it's lost and when it's back, even unchanged, and only once" {
+  var site = Site.new(1)
+  found = Finding.found(bare(1, at(0s)))
+  for finding in [found, :unreadable(Unreadable { reason: "it's missing" }), found] {
+    expect site.wind.has_news([finding])
+    site.wind.look(0, finding, at(0s))
+    expect not site.wind.has_news([finding])
+  }
+}

@@ -40,8 +40,8 @@ fn wavering(weather: Weather, seed: Int, count: Int) -> List<Int> {
   values
 }
 
-test "a loop of any length up to a day is found at its sixth change" {
-  period = each(3, 7, 60, 1440)
+test "a loop of any length that's remembered is found at its sixth change" {
+  period = each(3, 7, 60, 1440, 2043)
   var feed = Feed {}
   expect feed.loops_in(List.filled_by(period + 5, index => index % period)) == 0
   expect feed.loops_in([(period + 5) % period]) == 1
@@ -75,4 +75,16 @@ test "a day of healthy wavering is no loop, and a replay of its last hour is" {
   expect feed.loops_in(values) == 0
   hour = values.last_items(60)
   expect feed.loops_in(hour + hour + hour + hour) > 0
+}
+
+test "a repeat of 128 changes is a loop, whatever the record" {
+  var feed = Feed {}
+  expect feed.loops_in(counting(300)) == 0
+
+  // Each of these is just too short for a loop, and so sets a new record.
+  for length in [5, 15, 35, 75, 127] {
+    expect feed.loops_in(counting(length) + [1000 + length]) == 0
+  }
+
+  expect feed.loops_in(counting(128)) == 1
 }

@@ -103,3 +103,9 @@ test "a source isn't given the trust of another that reads the same fields" {
   station.configure(wind(mast()) + [Quantity { name, instruments: [mast()] }])
   expect station.quantities.map(quantity => quantity.instruments[0].source.trust.owed) == [0, 3]
 }
+
+test "a renamed source gets the record that was kept under its own rules" {
+  var station = watched_twice(Rules { ..usual_rules(), calm: 1m })
+  station.configure(wind(Instrument { ..mast(), name: "tower" }))
+  expect station.source() == running().source()
+}

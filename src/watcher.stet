@@ -37,6 +37,8 @@ pub fn run(configured: List<Quantity>, instruments: Path, state: Path) {
       and if memory is some(saved) { station.follows_advance(saved, clocks) }
   }
 
+  claim before Watcher.go_round(_) { Station.configure called }
+
   store = Store.open(state)
   var station = store.resume() else Station.new(machine.clocks())
   station.advance(machine.clocks())
