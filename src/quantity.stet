@@ -64,7 +64,7 @@ pub fn Quantity.look(edit self, index: Size, finding: Finding, now: Now) {
   }
 
   // One instrument's word never outvotes another's.
-  claim if @instruments[index].is_outvoted() and not (old @instruments[index]).is_outvoted() {
+  claim if @instruments[index].source.fault_since(old @instruments[index].source) == :outvoted {
     finding is :found(sample)
       and (old self).agrees_with_none(index, sample.value, now.instant)
       and (old self).has_two_voters(index, now.instant)
@@ -177,8 +177,6 @@ fn Quantity.is_disputed(self, index: Size, value: Value, now: Instant) -> Bool {
 
   0 < @dissenters(index, value, now).size == @witnesses(index, now).size
 }
-
-spec fn Instrument.is_outvoted(self) -> Bool { @source.trust.fault is :outvoted }
 
 // Says whether two other live instruments agree, and have both moved since the dispute began.
 spec fn Quantity.has_two_voters(self, subject: Size, now: Instant) -> Bool {

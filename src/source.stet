@@ -138,7 +138,7 @@ pub fn Source.tick(edit self, now: Instant) {
 pub fn Source.look(edit self, sample: Sample, now: Now, is_contradicted: Bool = false) {
   claim @follows_look(old self, sample, now)
   claim if not is_contradicted { @has_had_its_due(old self, sample, now) }
-  claim if @trust.fault is :outvoted and old @trust.fault is not :outvoted { is_contradicted }
+  claim if @fault_since(old self) == :outvoted { is_contradicted }
 
   @tick(now.instant)
   sighting = Sighting { sample, at: now }

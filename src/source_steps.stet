@@ -24,6 +24,13 @@ spec fn Source.keeps_reading(self, before: Source) -> Bool {
 
 pub spec fn Source.owes_all(self) -> Bool { @trust.owed == @rules.recovery }
 
+// A source keeps its last fault while it recovers, so a second of the same shows only in what it
+// owes.
+pub spec fn Source.fault_since(self, before: Source) -> Fault? {
+  is_new = @trust.fault != before.trust.fault or @trust.owed > before.trust.owed
+  if is_new { @trust.fault } else { none }
+}
+
 pub spec fn Source.knows_of_absence(self) -> Bool { @was_unwatched }
 
 // Says whether this is what a look at `sample` may make of `before`.
@@ -93,12 +100,12 @@ spec fn Source.has_earned_its_trust(self, before: Source, sighting: Sighting) ->
 
 // After a freeze or a loop, a source needs new values until it's trusted again.
 spec fn Source.remembers_freeze(self, before: Source) -> Bool {
-  is_caught = @trust.fault is :frozen(_) | :looping(_, _) and @trust.fault != before.trust.fault
+  is_caught = @fault_since(before) is some(:frozen(_) | :looping(_, _))
   if is_caught or before.trust.needs_movement { @trust.needs_movement or @trust.is_trusted() }
 }
 
 spec fn Source.has_had_its_calm(self, before: Source, sighting: Sighting) -> Bool {
-  if @trust.fault is :frozen(_) and @trust.fault != before.trust.fault {
+  if @fault_since(before) is some(:frozen(_)) {
     before.latest is some(earlier)
       and sighting.sample.fingerprint == earlier.sighting.sample.fingerprint
       and sighting.at.instant - earlier.changed > @rules.calm
