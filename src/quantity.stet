@@ -103,8 +103,6 @@ pub fn Quantity.look_at_each(edit self, findings: [Finding], now: Now) {
   claim @follows_looks(old self, findings, now)
 
   for index, finding in findings {
-    invariant identical(self, Quantity { ..old self, instruments: @instruments })
-    invariant @instruments.size == findings.size
     invariant every at, each in @instruments {
       before = (old @instruments)[at]
       if at < index {
