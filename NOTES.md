@@ -1,7 +1,9 @@
 # Notes
 
 ## Open questions about the spec
-None.
+- Should a source keep its record when a config changes only its `counter`, `clock` or `details`? Today
+  it starts afresh, so a frozen one has its age counted again, with a `+`, and a running counter can
+  make it live for another calm period.
 
 ## Rules that must always hold
 1. A new date on an old reading never makes it younger, and never earns its source any trust.

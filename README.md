@@ -48,7 +48,8 @@ and every quantity is live, and otherwise with 1. Either command exits with 2 if
 ## Which reading is shown
 A quantity shows its first trusted source that doesn't give way. With none trusted, it shows the
 youngest reading as NOT LIVE. An age counts from when the values first appeared, on a clock that
-includes suspend and ignores the date. Only across a reboot does it rely on the date.
+includes suspend and ignores the date. Only across a reboot does it rely on the date, so then it gets
+a `+`. If the machine lost the date, the age lacks the time from the last save of `memory` to the boot.
 
 In a quantity with a `tolerance`, a trusted source gives way while all of these hold, however the
 disagreement began:
@@ -100,28 +101,61 @@ field's name steps into a nested object.
 | `outvoted` | Three updates in a row that no trusted source agrees with, while two agree with each other |
 
 The first few steps of a loop can't be told from chance, so until it's caught they're shown as live
-and new. Loops are looked for in a source's last 2,048 changes.
+and new. A loop that keeps skipping steps can pass for chance again.
+Loops are looked for in a source's last 2,048 changes.
 
 ## What's proved, and what's tested
-Proved, for each look at a file:
-- While a source's values stay the same, no date or counter makes its reading younger. New dates alone
-  earn it no trust. New values are never younger than the dates on and in their file.
+The proofs are about the steps that the watcher takes on the whole station, for every source in it.
+Their terms are in src/source_steps.stet, src/station_steps.stet and src/report_truth.stet.
+
+Proved of each look at the files:
+- While a source's values stay the same, no date or counter changes when they count as measured.
+- New values are exactly as old as the oldest date on or in their file, or new if those are in the
+  future. Only a distrusted source's can be older. They then have a `+`, and the date that the same
+  values came with before. A first sample has a `+` too, as do new values found after an absence.
+- A source that loses trust owes `recovery` good updates, and a look pays off at most one. That takes
+  new values, or a new count if it hasn't frozen or looped since it was last trusted. New dates alone
+  earn nothing. An update that's late, is dated outside the slack (a modification time may be ahead),
+  or has a count that stuck or fell starts the count again.
+- An undisputed update with none of those faults, and whose clock didn't go back, does pay one off if
+  its values are new to the source. It costs nothing if they're steady within `calm`.
 - A source is never found frozen within `calm` of the last change to its values.
-- A source that loses trust owes `recovery` good updates, and one look pays off at most one.
+- A source is only outvoted if no other live source agrees with it, and two that have moved agree with
+  each other. What counts as having moved, and the three updates that it takes, are only tested.
 - Each change of values counts toward a spare's three, and nothing else does.
 
-Also proved:
+Proved of a restart, a reboot and a new config, against what `memory` holds:
+- A source with the same names, file and fields has the same reading, no younger and with any `+` that
+  it had. It owes no less than it did, or else the whole of its `recovery`. It isn't live unless it was.
+- A renamed source gets a record of the same file and fields. Which one, if there are several, is only
+  tested. **A source whose file or fields are new has no record,** and owes its whole `recovery`.
+- After a reboot or a change of its limits, a source owes its whole `recovery`.
+- Until a reboot, setting the date doesn't move the clock that ages are measured on, and that clock
+  never goes back.
+
+Proved of a report:
+- Every reading in it has the age that's recorded for it, and every source that isn't live has a fault.
 - A live reading's source is trusted and has updated within `max_silence`. The reading is no older
   than `calm`, `max_silence` and `clock_slack` together.
-- A report calls a quantity live just when one of its sources is, and then has a live source's
-  reading. It has a reading whenever any source does, with the age that's recorded for that reading.
-- A report never shows a source that has stood still for too long, and agrees with no other live
-  source, while one of those has kept moving. That holds whatever it reads, and however the
-  disagreement began. The thresholds (how long, how far apart and three changes) are only tested.
-- Until a reboot, setting the date doesn't move the clock that ages are measured on.
+- It calls a quantity live just when one of its sources is, and then has a live source's reading. It
+  has a reading whenever any source does.
+- It never shows a source that has stood still for too long, and agrees with no other live source,
+  while one of those has kept moving. That holds whatever it reads, and however the disagreement
+  began. The thresholds (how long, how far apart and three changes) are only tested.
 
-Only tested: reading the files and the config, the hash that says whether values are the same, learning
-rhythms, catching loops and faults of counters and clocks, outvoting, the rest of the order among
-trusted sources, the printed text, and restarts. The tests include drawn stories that check which
-source is shown against a model, simulated crashes and disk faults, and the built program on real
+Proved of the commands:
+- `watch` starts afresh only if `memory` is missing or damaged. Each round reads the clocks before it
+  judges the files, and publishes and saves just the outcome. It tries to save an update before it
+  publishes it.
+- `status` brings `memory` up to the present before it reports. It only exits with 0 if a watcher holds
+  the lock and every quantity is live.
+
+Only tested: reading the files, the clocks and the config, the hash that says whether values are the
+same, learning rhythms and so what's late, catching loops and clocks that go back, the rest of the
+order among trusted sources, the printed text and JSON, when `memory` is saved, and that it reads back.
+
+Drawn stories check each source's trust and age against a separate model (src/model.tests). Some have
+one source with loops, bad clocks, files with no counter or clock, restarts, reboots, new configs and
+changes of date, and are also checked against what really happened. Others have two or three sources
+that disagree. There are also simulated crashes and disk faults, and the built program is run on real
 files and signals. Indexes and arithmetic are checked at run time.

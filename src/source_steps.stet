@@ -24,8 +24,7 @@ spec fn Source.keeps_reading(self, before: Source) -> Bool {
 
 pub spec fn Source.owes_all(self) -> Bool { @trust.owed == @rules.recovery }
 
-// A source keeps its last fault while it recovers, so a second of the same shows only in what it
-// owes.
+// A source keeps its last fault as it recovers, so the same one again shows only in what it owes.
 pub spec fn Source.fault_since(self, before: Source) -> Fault? {
   is_new = @trust.fault != before.trust.fault or @trust.owed > before.trust.owed
   if is_new { @trust.fault } else { none }

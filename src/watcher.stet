@@ -12,8 +12,7 @@ import ./store { Store }
 const refresh_interval = report.lifetime / 3
 
 // The memory is saved this often even without news. Whoever reads it works out the time since, but
-// after a reboot that loses the date, all the time that wasn't saved would be missing from the
-// ages.
+// after a reboot that loses the date, any time that wasn't saved is missing from the ages.
 const memory_interval = 1m
 
 unique type Watcher {
