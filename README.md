@@ -145,8 +145,8 @@ Proved of a report:
 
 Proved of the commands:
 - `watch` starts afresh only if `memory` is missing or damaged. Each round reads the clocks before it
-  judges the files, and publishes and saves just the outcome. It tries to save an update before it
-  publishes it.
+  judges the files, and publishes and saves just the outcome. It tries to save any news before it
+  publishes it. What counts as news is only tested.
 - `status` brings `memory` up to the present before it reports. It only exits with 0 if a watcher holds
   the lock and every quantity is live.
 
