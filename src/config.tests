@@ -52,3 +52,8 @@ test "a file has to be below the instruments' folder" {
   file = each("/etc/passwd", "../a", "a/./b", "a/", "")
   expect refusal(config(wind, mast.replace("mast.json", file))).contains("must be a path below")
 }
+
+test "a detail can't be the object that holds the clock" {
+  expect source_refusal(`"calm":"1m","clock":"wind.time","details":["wind"]`)
+    .contains("in two ways")
+}
