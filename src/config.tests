@@ -1,3 +1,5 @@
+import ./sample
+
 const mast = `{"name":"mast","file":"mast.json","value":"speed","calm":"20m"}`
 const wind = `{"name":"wind","unit":"km/h","tolerance":10,"sources":[SOURCES]}`
 
@@ -56,4 +58,23 @@ test "a file has to be below the instruments' folder" {
 test "a detail can't be the object that holds the clock" {
   expect source_refusal(`"calm":"1m","clock":"wind.time","details":["wind"]`)
     .contains("in two ways")
+}
+
+test "a config is refused just if a new count or date would pass for new values" {
+  role = each("counter", "clock")
+  advancing = each("a", "b.a", "b.ab", "b.c.a", "bc.a")
+  detail = each("a", "b", "b.a", "b.ab", "b.c", "b.c.a", "bc", "bc.a")
+  layout = Layout { value: "speed", details: [detail] }
+  hashes = ["", advancing].map(changed => {
+    [a, b_a, b_ab, b_c_a, bc_a] = ["a", "b.a", "b.ab", "b.c.a", "bc.a"].map(
+      name => if name == changed { 2 } else { 1 }
+    ) else panic("there are five")
+    file = """
+      \{"speed":5,"a":{a},"b":\{"a":{b_a},"ab":{b_ab},"c":\{"a":{b_c_a}}},"bc":\{"a":{bc_a}}}
+      """
+    sample.parse(file, Moment.epoch(), layout).fingerprint
+  })
+
+  verdict = source_refusal("\"calm\":\"1m\",\"{role}\":\"{advancing}\",\"details\":[\"{detail}\"]")
+  expect (verdict == "accepted") == (hashes[0] == hashes[1])
 }
