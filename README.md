@@ -80,7 +80,7 @@ field's name steps into a nested object.
 | `file` | Its file, below the instruments' folder | required |
 | `value` | The field to publish: a number, a text, true or false | required |
 | `calm` | How long its values may stay the same, such as `20m` | required |
-| `details` | Other measured fields that count as its values, such as a frame's hash | none |
+| `details` | Other measured fields that count as its values, such as a frame's hash. None may hold its counter or clock | none |
 | `counter` | A field that goes up with every measurement | none |
 | `clock` | A field with the time of measurement, in RFC 3339 or seconds since 1970 | none |
 | `clock_slack` | How far the file's dates may be from this machine's | `2m` |

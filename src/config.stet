@@ -33,7 +33,9 @@ data SourceEntry is Json {
 }
   // A field that advances by itself would make every frozen reading look new.
   where are_distinct([value] + details + [counter, clock].filter_map(field => field)),
-    "uses one field in two ways"
+    "uses one field in two ways",
+    not details.any(detail => is_inside(counter, detail) or is_inside(clock, detail)),
+    "uses one field in two ways, since a detail holds its counter or its clock"
 
 type Name = Text where is_name(it), "can't be blank or have control characters"
 
@@ -58,6 +60,10 @@ fn is_name(text: Str) -> Bool {
 
 fn is_plain_path(text: Str) -> Bool {
   is_name(text) and text.split('/').all(part => part is not "" | "." | "..")
+}
+
+fn is_inside(field: Text?, object: Str) -> Bool {
+  field is some(name) and name.starts_with("{object}.")
 }
 
 fn are_distinct(names: [Text]) -> Bool { Set.of(names).size == names.size }
