@@ -57,3 +57,15 @@ test "a damaged file is read or refused, and never panics" (position: u8, byte: 
 test "every finite number is kept exactly" (number: F64) {
   if number.is_finite() { expect Value.of(number).float() == number }
 }
+
+fn hash_of(smoke: Str, frame: Str) -> u64 {
+  parsed("\{\"smoke\":{smoke},\"frame\":{frame}}", camera()).fingerprint
+}
+
+test "frame hashes of 64 bits are told apart by their last bit" {
+  expect hash_of("false", "17361641481138401280") != hash_of("false", "17361641481138401281")
+}
+
+test "a number in a list is the same however it's spelled" {
+  expect hash_of("false", "[1.0]") == hash_of("false", "[1]")
+}
