@@ -69,3 +69,28 @@ test "frame hashes of 64 bits are told apart by their last bit" {
 test "a number in a list is the same however it's spelled" {
   expect hash_of("false", "[1.0]") == hash_of("false", "[1]")
 }
+
+// Returns a hash for each place where a number can be measured.
+fn hashes_with(number: Str) -> List<u64> {
+  frames = ["N", "[N]", "[0,[N],null]", `{"a":"x","b":{"c":N}}`]
+  [hash_of(number, "0")] + frames.map(frame => hash_of("false", frame.replace("N", number)))
+}
+
+test "a whole number of any size is new values when its last digit changes" (high: u64, low: u64) {
+  for start in ["1{high}", "-1{low}", "1{high}{low}"] {
+    before = hashes_with("{start}0")
+    for place, after in hashes_with("{start}1") { expect after != before[place] }
+  }
+}
+
+test "no other spelling of a number is new values" (number: i32) {
+  for spelling in ["{number}.0", "{number}e0", "{number}.00E+0"] {
+    expect hashes_with(spelling) == hashes_with("{number}")
+  }
+}
+
+test "details are the same just if they have the same parts in the same places" {
+  frames = ["12", `"12"`, "[12]", "[1,2]", "[2,1]", "[[1],2]", "[[1,2]]", `{"a":12}`, `{"b":12}`]
+  expect Set.of(frames.map(frame => hash_of("0", frame))).size == frames.size
+  expect hash_of("0", `{"a":-0,"b":"A"}`) == hash_of("0", `{ "b": "\u0041", "a": 0 }`)
+}
