@@ -34,6 +34,8 @@
   same before and after are taken to have been steady.
 - The rhythm is the upper quartile of the last 16 gaps between updates. Until there are three, the
   watcher waits for `max_silence`.
+- Values are compared by what they are, so 1.0 is 1, and an object's order doesn't matter. A number
+  that's written as a whole one keeps all its digits, and any other is rounded to a 64-bit float.
 - A counter may skip ahead, and may wrap to 0 from 255, 65,535 or 4,294,967,295.
 - A repeat of only two values has to be 16 changes long to be a loop, and one of 128 always is. A
   repeat that's longer than any that ended by chance isn't a good update.

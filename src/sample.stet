@@ -62,7 +62,10 @@ pub fn parse(contents: [u8], modified: Moment, layout: Layout) -> Sample {
   value = read_value(root, layout)
 
   var measured = json.quote("{value}")
-  for name in layout.details { add_detail(edit measured, field(root, name)) }
+  for name in layout.details {
+    measured.push(',')
+    add_detail(edit measured, field(root, name))
+  }
 
   Sample {
     value,
@@ -80,16 +83,25 @@ fn field(root: json.Node, name: Str) -> json.Node {
   node
 }
 
-// Returns a number in one form, however it was spelled. Adding zero turns -0 into 0.
+// Adding zero turns -0 into 0.
 fn finite_number(node: json.Node) -> F64? {
   :number(digits) = node.value() else return none
   number = try digits.to_float()
   if number.is_finite() { number + 0.0 } else { none }
 }
 
+// Returns a number in one form, however it was spelled. A whole number keeps all its digits, since
+// a float has no room for a 64-bit hash.
+fn number_of(node: json.Node) -> Value? {
+  :number(written) = node.value() else return none
+  rounded = try finite_number(node)
+  is_whole = written.trim_prefix("-").bytes.all(byte => byte.is_digit())
+  if is_whole and rounded != 0.0 { :number(try json.Number.of(written)) } else { Value.of(rounded) }
+}
+
 fn read_value(root: json.Node, layout: Layout) -> Value {
   node = field(root, layout.value)
-  if finite_number(node) is some(number) { return Value.of(number) }
+  if number_of(node) is some(number) { return number }
   if layout.is_numeric { fail Unreadable { reason: "{layout.value} isn't a number" } }
   match node.value() {
     :text(text) => :text(text)
@@ -98,12 +110,29 @@ fn read_value(root: json.Node, layout: Layout) -> Value {
   }
 }
 
+// Adds a detail as JSON in one form. The parser leaves what's over 100 levels deep as it's written.
 fn add_detail(edit measured: Text, node: json.Node) {
-  measured.push(',')
-  if finite_number(node) is some(number) {
-    measured.add("{number}")
-  } else {
-    node.write_sorted_json(edit measured)
+  match node.value() {
+    :list(items) => {
+      measured.push('[')
+      for index, item in items.list() {
+        if index > 0 { measured.push(',') }
+        add_detail(edit measured, item)
+      }
+
+      measured.push(']')
+    }
+    :object(members) => {
+      measured.push('{')
+      for index, member in members.list().sorted_by(each => each.name) {
+        if index > 0 { measured.push(',') }
+        measured.add("{json.quote(member.name)}:")
+        add_detail(edit measured, member.value)
+      }
+
+      measured.push('}')
+    }
+    else => measured.add(number_of(node)?.text() else node.json())
   }
 }
 

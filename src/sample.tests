@@ -94,3 +94,14 @@ test "details are the same just if they have the same parts in the same places" 
   expect Set.of(frames.map(frame => hash_of("0", frame))).size == frames.size
   expect hash_of("0", `{"a":-0,"b":"A"}`) == hash_of("0", `{ "b": "\u0041", "a": 0 }`)
 }
+
+// The memory holds hashes, so hashing another text would make every frozen reading look new.
+test "the hash is of the text that earlier versions used" {
+  expect hash_of("1.50", `{"b":[1.5,null,true],"a":"x\n"}`)
+    == xxh.xxh64(`"1.5",{"a":"x\n","b":[1.5,null,true]}`)
+}
+
+test "a detail may be nested as deeply as a file has room for" {
+  (opening, closing) = ("[".repeat(500_000), "]".repeat(500_000))
+  expect hash_of("0", "{opening}1{closing}") != hash_of("0", "{opening}2{closing}")
+}
