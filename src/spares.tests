@@ -269,3 +269,12 @@ test "giving way leaves a source as it would be with no spare" (stuck_at: u8) {
     expect paired.wind().sources[0] == alone.wind().sources[0]
   }
 }
+
+test "a steady mast doesn't give way to a roof that's just the tolerance away" {
+  var lookout = Lookout.new()
+  for minute in 6..=13 {
+    lookout.write([6.1, if minute % 2 == 0 { 16.0 } else { 16.1 }])
+  }
+
+  expect lookout.shown() == "6.1 from mast"
+}
