@@ -162,3 +162,23 @@ test "a file is news when it's lost and when it's back, even unchanged, and only
     expect not site.wind.has_news([finding])
   }
 }
+
+test "readings differ just if their decimals are more than the tolerance apart" (
+  low: i32,
+  tolerance: u16,
+) {
+  // These are counts of ones, tenths, hundredths or millionths.
+  for scale in [1.0, 10.0, 100.0, 1_000_000.0] {
+    wind = Quantity { name: "wind", tolerance: F64(tolerance) / scale, instruments: [] }
+    for gap in [0, Int(tolerance), Int(tolerance) + 1] {
+      (first, second) = (Value.of(F64(low) / scale), Value.of(F64(Int(low) + gap) / scale))
+      expect wind.differ(first, second) == (gap > tolerance)
+      expect wind.differ(second, first) == (gap > tolerance)
+    }
+  }
+}
+
+test "the largest readings are compared too" {
+  largest = F64.max_value()
+  expect Site.new(0).wind.differ(Value.of(largest), Value.of(each(-largest, 0.0)))
+}
