@@ -148,11 +148,12 @@ fn Quantity.witnesses(self, index: Size, now: Instant) -> List<Witness> {
   witnesses
 }
 
+// The margin covers the rounding of decimals, by which 16.1 - 6.1 is a little over 10.
 fn Quantity.differ(self, first: Value, second: Value) -> Bool {
   @tolerance is some(tolerance)
     and first.float() is some(a)
     and second.float() is some(b)
-    and (a - b).abs() > tolerance
+    and (a - b).abs() - tolerance > 4.0 * F64.epsilon() * max(a.abs(), b.abs())
 }
 
 // Returns the other live instruments that disagree with a value from the one at `index`.
