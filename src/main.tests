@@ -404,3 +404,16 @@ test "status says that a file is garbled, for as long as it is" with scenarios {
     expect not status().stdout.contains("can't use")
   })
 }
+
+test "a memory with a wrong digit doesn't show a reading that was never measured" with scenarios {
+  with_machine(() => {
+    process = start_command(watch_command)
+    var programs = Programs {}
+    programs.run(4, stuck_at: 1234)
+    process.signal(:kill)
+
+    memory = scenarios.read_file_bytes("state/memory") else panic("it has been saved")
+    write_file("state/memory", memory.replace("1234", "9234"))
+    expect wind_row() == "none" and status().stderr.contains("damaged")
+  })
+}
