@@ -48,5 +48,6 @@
 - A source keeps its record through a change of config if its file and fields are the same. If its
   limits changed, it has to earn trust again. Sources that read the same fields each keep their own,
   and one that's renamed gets whichever owes most, of those under its limits if there are any.
-- A damaged `memory` file is renamed to `memory.damaged`, and every source starts again as unproven.
+- A `memory` file that fails its checksum is renamed to `memory.damaged`, and every source starts again
+  as unproven. One from an earlier version, with no checksum, is still read.
 - A full disk, or an instruments' folder that's missing, is logged and doesn't stop the watcher.

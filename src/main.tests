@@ -1,5 +1,4 @@
 // These tests run the real main on a simulated machine. The scripts in test/ use a real one.
-import bytes
 import json
 import tasks
 import time
@@ -7,7 +6,6 @@ import unix
 import server/scenarios {
   CommandResult, HostProcess, read_file, run_command, start_command, wait, write_file,
 }
-import ./station { Station }
 import ./timeline { Clocks }
 
 const boot_id = "/proc/sys/kernel/random/boot_id"
@@ -354,7 +352,7 @@ test "a reboot that loses the date doesn't lose the time that the watcher saw pa
     process.signal(signal)
     _ = process.wait_for_exit(1s)
 
-    var station = bytes.try_decode<Station>(scenarios.read_file_bytes("state/memory") else [])
+    var station = store.decode(scenarios.read_file_bytes("state/memory") else [])
       else panic("the memory is whole")
     station.advance(Clocks { boot_id: "second", since_boot: 0s, wall: Moment.epoch() })
     reading = Report.of(station, true).quantities[0].reading else panic("the mast has written")

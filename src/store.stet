@@ -1,6 +1,7 @@
 // The state folder, which one watcher owns at a time.
 import bytes
 import io
+import xxh
 import ./report { Report }
 import ./station { Station }
 
@@ -27,7 +28,7 @@ pub fn Store.publish(self, report: Report) {
   io.save("{@folder}/readings.json", report.json(), durable: false)
 }
 
-pub fn Store.remember(self, station: Station) { io.save("{@folder}/memory", bytes.encode(station)) }
+pub fn Store.remember(self, station: Station) { io.save("{@folder}/memory", encode(station)) }
 
 // A lookout is better off with a watcher that trusts nothing yet than with one that won't start.
 pub fn Store.resume(self) -> Station? {
@@ -45,7 +46,20 @@ pub fn recall(folder: Path) -> Station? {
   claim if succeeds and result is none { io.read failed io.Error { reason: :missing, .. } }
 
   saved = io.read("{folder}/memory") catch io.Error { reason: :missing, .. } { return none }
-  bytes.try_decode<Station>(saved) else fail Damaged {}
+  decode(saved) else fail Damaged {}
+}
+
+// It starts with a checksum, since a station with a wrong bit often still decodes.
+fn encode(station: Station) -> List<u8> {
+  body = bytes.encode(station)
+  concat([xxh.xxh64(body).le_bytes(), body])
+}
+
+// An earlier version's memory has no checksum. A damaged one doesn't pass for that, since it
+// doesn't begin as a station does.
+pub fn decode(saved: [u8]) -> Station? {
+  has_checksum = saved.le64(0) is some(checksum) and checksum == xxh.xxh64(saved[8..])
+  bytes.try_decode<Station>(if has_checksum { saved[8..] } else { saved })
 }
 
 pub fn is_watched(folder: Path) -> Bool {
