@@ -415,3 +415,15 @@ test "a memory with a wrong digit doesn't show a reading that was never measured
     expect wind_row() == "none" and status().stderr.contains("damaged")
   })
 }
+
+test "a state folder that's removed is made again, and still has one watcher" with scenarios {
+  with_machine(() => {
+    _ = start_command(watch_command)
+    var programs = Programs {}
+    programs.run(4)
+    scenarios.main_host().run_function(() => io.remove_tree("state") catch e { panic("{e}") })
+    programs.run(1)
+    expect status().exit_code == 0 and published() == "5 from mast, live"
+    expect start_command(watch_command).wait_for_exit(5s) == 2
+  })
+}
