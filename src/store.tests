@@ -48,3 +48,29 @@ test "a memory reads back as it was saved, and not with a bit flipped or its end
     expect recall("state") fails Damaged {}
   }
 }
+
+type Loss = removed | moved | replaced
+
+fn lose_folder(loss: Loss) {
+  if loss is :removed { io.remove_tree("state") } else { io.rename("state", "old") }
+  if loss is :replaced { io.make_folders("state") }
+}
+
+fn Store.write(edit self, file: Str, station: Station) {
+  if file == "memory" { @remember(station) } else { @publish(Report.of(station, true)) }
+}
+
+test "whatever becomes of the folder, a file is only written by the store that has its lock" {
+  station = earlier_station()
+  file = each("memory", "readings.json")
+  var store = Store.open("state")
+  lose_folder(each(Loss.all))
+  if each(false, true) {
+    _rival = Store.open("state")
+    expect store.write(file, station) fails io.Error { reason: :busy, .. }
+    expect not io.exists("state/{file}")
+  }
+
+  store.write(file, station)
+  expect io.exists("state/{file}") and is_watched("state")
+}
