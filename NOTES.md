@@ -51,3 +51,5 @@
 - A `memory` file that fails its checksum is renamed to `memory.damaged`, and every source starts again
   as unproven. One from an earlier version, with no checksum, is still read.
 - A full disk, or an instruments' folder that's missing, is logged and doesn't stop the watcher.
+- A state folder that's removed or replaced is made, locked and filled again within about 5 seconds. If
+  another watcher gets it first, this one logs that it can't write, and keeps trying.

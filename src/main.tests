@@ -422,6 +422,8 @@ test "a state folder that's removed is made again, and still has one watcher" wi
     var programs = Programs {}
     programs.run(4)
     scenarios.main_host().run_function(() => io.remove_tree("state") catch e { panic("{e}") })
+    wait(6s)
+    expect status().exit_code == 0
     programs.run(1)
     expect status().exit_code == 0 and published() == "5 from mast, live"
     expect start_command(watch_command).wait_for_exit(5s) == 2

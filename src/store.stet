@@ -1,5 +1,6 @@
 // The state folder, which one watcher owns at a time.
 import bytes
+import file_details
 import io
 import xxh
 import ./report { Report }
@@ -8,27 +9,48 @@ import ./station { Station }
 // `is_watched` holds the lock for a moment, which mustn't keep a watcher from starting.
 const lock_wait = 2s
 
-pub unique type Store { folder: Path, _lock: io.Lock }
+pub unique type Store { folder: Path, lock: io.Lock? = none }
 
 pub data AlreadyWatched {}
 pub data Damaged {}
 
-// The lock is on the folder itself, and Linux releases it however the watcher ends.
 pub fn Store.open(folder: Path) -> Store {
-  io.make_folders(folder)
-  lock = io.lock("{folder}/", lock_wait) catch io.Error { reason: :busy, .. } {
-    fail AlreadyWatched {}
-  }
+  var store = Store { folder }
+  store.hold(lock_wait) catch io.Error { reason: :busy, .. } { fail AlreadyWatched {} }
+  store
+}
 
-  Store { folder, _lock: lock }
+// Says whether the folder is still the one that was locked, and hasn't been removed or replaced.
+pub fn Store.is_held(self) -> Bool {
+  @lock is some(lock)
+    and file_details.metadata(@folder, follow: true) is some(present)
+    and present.is_same_file(file_details.metadata_of(lock.file))
+}
+
+// The lock is on the folder itself, and Linux releases it however the watcher ends.
+fn Store.hold(edit self, wait: Duration = 0s) {
+  claim if succeeds { Store.is_held returned true or io.lock returned _ }
+
+  if @is_held() { return }
+  @lock = none
+  io.make_folders(@folder)
+  @lock = io.lock("{@folder}/", wait)
 }
 
 // Readers get a whole report or the one before. It isn't synced, since it expires within seconds.
-pub fn Store.publish(self, report: Report) {
+pub fn Store.publish(edit self, report: Report) {
+  claim before io.save(_, _, _) { Store.hold returned _ }
+
+  @hold()
   io.save("{@folder}/readings.json", report.json(), durable: false)
 }
 
-pub fn Store.remember(self, station: Station) { io.save("{@folder}/memory", encode(station)) }
+pub fn Store.remember(edit self, station: Station) {
+  claim before io.save(_, _, _) { Store.hold returned _ }
+
+  @hold()
+  io.save("{@folder}/memory", encode(station))
+}
 
 // A lookout is better off with a watcher that trusts nothing yet than with one that won't start.
 pub fn Store.resume(self) -> Station? {

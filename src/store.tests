@@ -30,7 +30,7 @@ test "a memory from an earlier version keeps its records" {
 
 test "a memory reads back as it was saved, and not with a bit flipped or its end lost" {
   station = earlier_station()
-  store = Store.open("state")
+  var store = Store.open("state")
   store.remember(station)
   expect recall("state") == station
 

@@ -138,7 +138,7 @@ fn Watcher.save(edit self, report: Report) {
 
 fn Watcher.remember(edit self) {
   now = @station.timeline.instant
-  if now < @memory_due { return }
+  if now < @memory_due and @store.is_held() { return }
   @store.remember(@station)
   @memory_due = now + memory_interval
 }
