@@ -429,3 +429,32 @@ test "a state folder that's removed is made again, and still has one watcher" wi
     expect start_command(watch_command).wait_for_exit(5s) == 2
   })
 }
+
+test "values that came while their file couldn't be read may be older than it" with scenarios {
+  with_machine(() => {
+    _ = start_command(watch_command)
+    var programs = Programs {}
+    programs.run(4)
+    write_file("in/mast", `{"v":77,"humidity":NaN}`)
+    wait(10s)
+    programs.run(1, stuck_at: 77)
+    expect wind_row() == "wind 77 km/h 10s+ live mast"
+  })
+}
+
+test "values that came while another file's read hung may be older than theirs" with scenarios {
+  with_machine(() => {
+    _ = start_command(watch_command)
+    var programs = Programs {}
+    programs.run(4)
+    scenarios.set_disk_fault(:stalled("in/roof"))
+    for count in 5..=6 {
+      wait(8s)
+      write_file("in/mast", `{"v":77,"n":` + "{count},\"t\":\"{Clock.now()}\"}")
+    }
+
+    scenarios.set_disk_fault(:ok)
+    wait(2.5s)
+    expect wind_row() == "wind 77 km/h 2s+ live mast"
+  })
+}
