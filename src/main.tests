@@ -458,3 +458,54 @@ test "values that came while another file's read hung may be older than theirs" 
     expect wind_row() == "wind 77 km/h 2s+ live mast"
   })
 }
+
+type Blindness = garbled | missing | own_read_hangs | other_read_hangs | watcher_is_killed
+
+test "however the watcher loses sight of a file, an age is the true one or has a +" with scenarios {
+  blindness = each(Blindness.all)
+  span = each(6s, 15s, 25s)
+  with_machine(() => {
+    process = start_command(watch_command)
+    var programs = Programs {}
+    programs.run(3)
+    programs.write(4, 104)
+    wait(2s)
+    match blindness {
+      :garbled | :missing => {}
+      :own_read_hangs => scenarios.set_disk_fault(:stalled("in/mast"))
+      :other_read_hangs => scenarios.set_disk_fault(:stalled("in/roof"))
+      :watcher_is_killed => process.signal(:kill)
+    }
+
+    wait(2s)
+    measured = Clock.now()
+    match blindness {
+      :garbled => write_file("in/mast", `{"v":77,`)
+      :missing => scenarios.remove_file("in/mast")
+      else => programs.write(77, 177)
+    }
+
+    wait(span)
+    programs.write(77, 177)
+    scenarios.set_disk_fault(:ok)
+    if blindness is :watcher_is_killed { _ = start_command(watch_command) }
+    wait(3s)
+    expect published() == "77 from mast, live"
+    expect published_age() >= Clock.now() - measured or wind_row().contains("+")
+
+    programs.run(1, stuck_at: 78)
+    expect wind_row() == "wind 78 km/h 10s live mast"
+  })
+}
+
+test "a file that's only empty for a moment, as it's written, gets no +" with scenarios {
+  with_machine(() => {
+    _ = start_command(watch_command)
+    var programs = Programs {}
+    programs.run(4)
+    write_file("in/mast", "")
+    wait(2s)
+    programs.run(1)
+    expect wind_row() == "wind 5 km/h 10s live mast"
+  })
+}
