@@ -45,6 +45,8 @@
 - An instrument only helps to outvote another if it has moved since their dispute began. If its
   reading has a `+`, that takes two changes.
 - A file that's missing, garbled or lacks a field is a missed update, and no fault in itself.
+- New values get a `+` if their file had gone unread for 5 seconds, whether it couldn't be used, a read
+  hung or the watcher was away.
 - A source keeps its record through a change of config if its file and fields are the same. If its
   limits changed, it has to earn trust again. Sources that read the same fields each keep their own,
   and one that's renamed gets whichever owes most, of those under its limits if there are any.

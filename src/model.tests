@@ -23,6 +23,8 @@ pub data Judge {
   needs_new_values: Bool = false,
   is_rewritten: Bool = false,
   was_away: Bool = false,
+  last_read: Instant = 0s,
+  is_unreadable: Bool = false,
   chance_record: Int = 0,
   open_repeat: Int = 0,
   loop_broke_at: Int? = none,  // how many changes there were by then
@@ -158,6 +160,12 @@ fn Judge.look(edit self, sample: Sample, now: Now, is_contradicted: Bool) {
   @file = (sample, now)
 }
 
+fn Judge.note_read(edit self, finding: Finding, now: Instant) {
+  if @is_unreadable and now >= @last_read + 5s { @was_away = true }
+  @is_unreadable = finding is :unreadable(_)
+  if not @is_unreadable { @last_read = now }
+}
+
 fn Judge.may_vote(self, since: Instant) -> Bool {
   @changes[1..].count(change => change.seen > since) >= if @may_be_older { 2 } else { 1 }
 }
@@ -199,6 +207,7 @@ fn agree(first: Value, second: Value) -> Bool {
 }
 
 pub fn Panel.look(edit self, index: Size, finding: Finding) {
+  @judges[index].note_read(finding, @time)
   :found(sample) = finding else return
   since = @judges[index].disputed_since else @time
   var others = List<Value>(), votes = List<Value>()

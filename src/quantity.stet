@@ -1,7 +1,7 @@
 // Picks the best reading of one quantity, such as the wind, from the instruments that measure it.
 import ./sample { Layout, Sample, Unreadable, Value }
 import ./source { Latest, Rules, Source }
-import ./timeline { Instant, Now }
+import ./timeline { Instant, Now, shortest_absence }
 
 pub data Instrument {
   name: Text,
@@ -9,6 +9,7 @@ pub data Instrument {
   layout: Layout,
   source: Source,
   trouble: Text? = none,            // why the file can't be read at present
+  last_read: Instant = 0s,          // when it last could be
   disputed_since: Instant? = none,  // when it began to write values that no other agrees with
 }
 
@@ -43,8 +44,23 @@ pub fn Instrument.is_news(self, finding: Finding) -> Bool {
 pub spec fn Instrument.follows_look(self, before: Instrument, finding: Finding, now: Now) -> Bool {
   @name == before.name and @file == before.file and @layout == before.layout and match finding {
     :found(sample) => @source.follows_look(before.source, sample, now)
-      and if @disputed_since is none { @source.has_had_its_due(before.source, sample, now) }
-    :unreadable(_) => identical(@source, before.source)
+      and (if @disputed_since is none { @source.has_had_its_due(before.source, sample, now) })
+      and @last_read == now.instant
+      and @doubts_unseen_values(before, sample, now.instant)
+    :unreadable(problem) => identical(self, Instrument { ..before, trouble: problem.reason })
+  }
+}
+
+// Values that may have come while the file couldn't be read get a `+`.
+spec fn Instrument.doubts_unseen_values(
+  self,
+  before: Instrument,
+  sample: Sample,
+  now: Instant,
+) -> Bool {
+  is_new = before.source.latest?.sighting.sample.fingerprint != sample.fingerprint
+  if is_new and before.trouble is not none and now - before.last_read >= 5s {
+    @source.latest?.reading.is_dated == false
   }
 }
 
@@ -75,7 +91,12 @@ pub fn Quantity.look(edit self, index: Size, finding: Finding, now: Now) {
       is_disputed = @is_disputed(index, sample.value, now.instant)
       is_contradicted = is_disputed and @has_majority_against(index, now.instant)
       edit instrument = @instruments[index]
+      if instrument.trouble is not none and now.instant - instrument.last_read >= shortest_absence {
+        instrument.source.note_unread()
+      }
+
       instrument.trouble = none
+      instrument.last_read = now.instant
       instrument.disputed_since = if is_disputed {
         instrument.disputed_since else now.instant
       } else {

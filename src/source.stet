@@ -50,7 +50,7 @@ pub type Source {
   pub readonly rhythm: Rhythm = Rhythm.new(),
   history: History = History.new(),
   contradictions: Int = 0,      // how many updates in a row related instruments have contradicted
-  was_unwatched: Bool = false,  // whether the watcher has been away since its last look
+  was_unwatched: Bool = false,  // whether a write may have been missed since the last look
   rewrites: Int = 0,            // the writes since the last update
   changes: List<Instant> = [],  // when the watcher saw the last few changes to its values
 }
@@ -86,8 +86,10 @@ pub fn Source.note_reboot(edit self) {
   if edit @latest is some(latest) { latest.reading.is_dated = false }
 }
 
+pub fn Source.note_unread(edit self) { @was_unwatched = true }
+
 pub fn Source.note_absence(edit self) {
-  @was_unwatched = true
+  @note_unread()
   @history.note_absence()
 }
 
@@ -193,7 +195,7 @@ fn Source.take_change(edit self, sighting: Sighting, before: Latest, is_contradi
     value: sighting.sample.value,
     measured: if is_replay { repeat.first_seen } else { sighting.measured() },
     // Values that come with a fault or after a silence may be ones that the program had kept.
-    // And if the watcher was away, this may not be the first write that had them.
+    // And if the file went unread, this may not be the first write that had them.
     is_dated: fault is none and not is_replay and not @is_overdue(now) and not @was_unwatched,
   }
 

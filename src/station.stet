@@ -4,10 +4,7 @@ part station_steps
 import bytes { Bytes }
 import ./quantity { Finding, Instrument, Quantity }
 import ./source { Source }
-import ./timeline { Clocks, Timeline }
-
-// The watcher looks every second, so after this long it was stopped or the machine was asleep.
-const shortest_absence = 5s
+import ./timeline { Clocks, Timeline, shortest_absence }
 
 pub data Station { timeline: Timeline, quantities: List<Quantity> = [] }
 
@@ -56,6 +53,15 @@ pub fn Station.look(edit self, findings: [List<Finding>]) -> Bool {
   }
 
   has_news
+}
+
+// Says that any file may have been written more than once since it was last read.
+pub fn Station.note_unread(edit self) {
+  claim @keeps_records(old self)
+
+  for edit quantity in @quantities {
+    for edit instrument in quantity.instruments { instrument.source.note_unread() }
+  }
 }
 
 // Takes up a config. What's known of a source is kept as long as it reads the same fields of the

@@ -32,6 +32,17 @@ spec fn has_only_waited(
     }
 }
 
+pub spec fn Station.keeps_records(self, before: Station) -> Bool {
+  @timeline == before.timeline
+    and @quantities.size == before.quantities.size
+    and every position, quantity in @quantities {
+      earlier = before.quantities[position].instruments
+      quantity.instruments.size == earlier.size and every index, each in quantity.instruments {
+        each.source.keeps_record(earlier[index].source)
+      }
+    }
+}
+
 pub spec fn Station.follows_look(self, before: Station, findings: [List<Finding>]) -> Bool {
   @timeline == before.timeline
     and @quantities.size == before.quantities.size == findings.size

@@ -4,6 +4,9 @@ import bytes { Bytes }
 // The time since the watcher's first run. It never goes back, and setting the date doesn't move it.
 pub type Instant = Duration
 
+// The watcher reads each file every second, so after this long it may have missed a write.
+pub const shortest_absence = 5s
+
 pub data Now { instant: Instant, wall: Moment }
 
 // What the machine's clocks say.

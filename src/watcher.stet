@@ -7,6 +7,7 @@ import ./quantity { Quantity }
 import ./report { Report }
 import ./station { Station }
 import ./store { Store }
+import ./timeline { shortest_absence }
 
 // The ages in the published file are brought up to date this often, even if nothing has happened.
 const refresh_interval = report.lifetime / 3
@@ -81,6 +82,12 @@ fn Watcher.go_round(edit self) {
     after Station.look(_, _) returned true { Store.publish called }
   }
 
+  // The next round goes on from this one's outcome.
+  claim if succeeds and Station.look called {
+    last Station.look(looked, _) returned _ and @station.keeps_records(looked)
+  }
+
+  started = machine.clocks().since_boot
   findings = @station.quantities.map(quantity => {
     quantity.instruments.map(each => @inbox.read(each.file, each.layout))
   })
@@ -93,6 +100,9 @@ fn Watcher.go_round(edit self) {
   report = Report.of(@station, is_watching: true)
   has_changed = @log_changes(report)
   if has_news or has_changed or @station.timeline.instant >= @next_refresh { @write_out(report) }
+
+  // If a read hung, what was found in the files before it is already out of date.
+  if @station.timeline.clocks.since_boot - started >= shortest_absence { @station.note_unread() }
 }
 
 // Logs each change of trust and each switch of source, and returns whether there were any.
