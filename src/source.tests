@@ -202,3 +202,9 @@ test "a source that leaves its loop gets back, even with values that it has had 
   bench.write([21, 20, 22])
   expect bench.fault() is none and bench.age() == 0s
 }
+
+test "the first steps of a loop cost no trust, but may be older than they look" {
+  var bench = trusted()
+  bench.write([1, 2, 3, 4, 1])
+  expect bench.fault() is none and not bench.reading().is_dated
+}
