@@ -55,3 +55,22 @@ test "the age is the truth, only a real freeze is called one, and a good source 
 
   expect bench.fault() is none and bench.source.rhythm.beat() == 1m
 }
+
+type Span = Int where 3 <= it <= 60
+
+test "a source that has never repeated itself can't pass off a replayed value as new" (
+  lap: Span,
+  since: Span,
+) {
+  var bench = Bench.new()
+  for minute in 1..=lap + since {
+    bench.write([minute])
+    expect bench.reading().is_dated == (minute > 1)
+  }
+
+  for step in 0..3 * lap {
+    minute = 1 + step % lap
+    bench.write([minute])
+    expect bench.reading().measured == 1m * minute or not bench.reading().is_dated
+  }
+}
