@@ -101,7 +101,8 @@ field's name steps into a nested object.
 | `outvoted` | Three updates in a row that no trusted source agrees with, while two agree with each other |
 
 The first few steps of a loop can't be told from chance, so until it's caught they're shown as live
-and new. A loop that keeps skipping steps can pass for chance again.
+and new. They get a `+` once the repeat is longer than any that the source has made by chance. A loop
+that keeps skipping steps can pass for chance again.
 Loops are looked for in a source's last 2,048 changes.
 
 ## What's proved, and what's tested

@@ -124,11 +124,11 @@ fn Judge.update(edit self, sample: Sample, now: Now, is_contradicted: Bool) {
   } else {
     novelty = @add_change(sample, now)
     if novelty is :looping { fault = "looping" }
-    @may_be_older = fault is not none or @is_late(now.instant) or @was_away
+    @may_be_older =
+      fault is not none or novelty is not :believable or @is_late(now.instant) or @was_away
     if novelty is not :believable and (fault is not none or not @is_live()) {
       laps = @changes.filter(change => change.value == sample.value)
       @measured = laps.map(change => change.dated).sorted()[0]
-      @may_be_older = true
       is_good = false
     }
   }

@@ -194,9 +194,12 @@ fn Source.take_change(edit self, sighting: Sighting, before: Latest, is_contradi
   reading = Reading {
     value: sighting.sample.value,
     measured: if is_replay { repeat.first_seen } else { sighting.measured() },
-    // Values that come with a fault or after a silence may be ones that the program had kept.
-    // And if the file went unread, this may not be the first write that had them.
-    is_dated: fault is none and not is_replay and not @is_overdue(now) and not @was_unwatched,
+    // Values that come with a fault, in an unusual repeat or after a silence may be ones that the
+    // program had kept. And if the file went unread, this may not be the first write that had them.
+    is_dated: fault is none
+      and repeat.likelihood is :ordinary
+      and not @is_overdue(now)
+      and not @was_unwatched,
   }
 
   verdict = @weigh(unless(fault, if is_replay { :inconclusive } else { :moved }), is_contradicted)

@@ -208,3 +208,14 @@ test "the first steps of a loop cost no trust, but may be older than they look" 
   bench.write([1, 2, 3, 4, 1])
   expect bench.fault() is none and not bench.reading().is_dated
 }
+
+test "a short loop of older values passes for chance on its second lap, and is caught later" {
+  var bench = trusted()
+
+  // Its first lap sets a record of 3, so it takes a repeat of 12.
+  for lap in 1..=5 {
+    bench.write([1, 2, 3])
+    expect bench.reading().is_dated == (lap == 2)
+    expect (bench.fault() is some(:looping(_, _))) == (lap == 5)
+  }
+}

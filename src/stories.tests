@@ -68,7 +68,10 @@ test "a source that has never repeated itself can't pass off a replayed value as
     expect bench.reading().is_dated == (minute > 1)
   }
 
-  for step in 0..3 * lap {
+  // A repeat that breaks before it's a loop counts as chance, so the source has then repeated
+  // itself.
+  laps = if lap < 6 { 1 } else { 3 }
+  for step in 0..laps * lap {
     minute = 1 + step % lap
     bench.write([minute])
     expect bench.reading().measured == 1m * minute or not bench.reading().is_dated
