@@ -509,3 +509,19 @@ test "a file that's only empty for a moment, as it's written, gets no +" with sc
     expect wind_row() == "wind 5 km/h 10s live mast"
   })
 }
+
+test "a frozen source stays frozen, and keeps its age, when it's given a clock" with scenarios {
+  with_machine(() => {
+    write_file("lookout.json", wind_config.replace(`"clock":"t",`, ""))
+    first = start_command(watch_command)
+    var programs = Programs {}
+    programs.run(4)
+    programs.run(6, stuck_at: 4)
+    first.signal(:kill)
+    write_file("lookout.json", wind_config)
+    _ = start_command(watch_command)
+    programs.run(4, stuck_at: 4)
+    expect published() == "114 from roof, live"
+    expect status().stdout.contains("wind/mast  4 km/h    1m50s ")
+  })
+}
