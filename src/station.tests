@@ -109,3 +109,46 @@ test "a renamed source gets the record that was kept under its own rules" {
   station.configure(wind(Instrument { ..mast(), name: "tower" }))
   expect station.source() == running().source()
 }
+
+fn any_layout() -> Layout {
+  Layout {
+    value: "v",
+    details: if each(false, true) { ["gust"] } else { [] },
+    counter: each<Text?>(none, "n", "m"),
+    clock: each<Text?>(none, "t"),
+  }
+}
+
+// Has the mast's program save a speed under new counts and a new date, which the watcher reads.
+fn Station.read_mast(edit self, minute: Int, speed: Int) {
+  now = clocks(1m * minute)
+  file = """
+    \{"v":{speed},"gust":{speed},"n":{minute},"m":{1000 + minute},"t":"{now.wall}"}
+    """
+  @advance(now)
+  _ = @look([[:found(sample.parse(file, now.wall, @quantities[0].instruments[0].layout))]])
+}
+
+test "whichever fields a new config names, a frozen value needs three new ones to be live" {
+  (before, after) = (any_layout(), any_layout())
+  var station = Station.new(clocks(0s))
+  station.configure(wind(Instrument { ..mast(), layout: before }))
+  for minute in 1..=15 { station.read_mast(minute, min(minute, 4)) }
+
+  // It finds the last file again as it starts.
+  station.configure(wind(Instrument { ..mast(), name: each("mast", "tower"), layout: after }))
+  for minute in 15..=20 {
+    station.read_mast(minute, 4)
+    expect station.source().trust.owed == 3
+    expect if before.details == after.details {
+      station.age() == 1m * (minute - 4)
+    } else {
+      not station.reading().is_dated
+    }
+  }
+
+  for minute in 21..=23 {
+    station.read_mast(minute, minute)
+    expect station.is_live() == (minute == 23)
+  }
+}
