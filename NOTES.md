@@ -1,9 +1,9 @@
 # Notes
 
 ## Open questions about the spec
-- Should a source keep its record when a config changes only its `counter`, `clock` or `details`? Today
-  it starts afresh, so a frozen one has its age counted again, with a `+`, and a running counter can
-  make it live for another calm period.
+- Should a value keep its age when a config changes its source's `details`? Today those count as new
+  values, so the age is counted again, with a `+`, and a loop has to be caught again. Keeping it could
+  make a working camera's reading hours too old.
 
 ## Rules that must always hold
 1. A new date on an old reading never makes it younger, and never earns its source any trust.
@@ -47,9 +47,9 @@
 - A file that's missing, garbled or lacks a field is a missed update, and no fault in itself.
 - New values get a `+` if their file had gone unread for 5 seconds, whether it couldn't be used, a read
   hung or the watcher was away.
-- A source keeps its record through a change of config if its file and fields are the same. If its
-  limits changed, it has to earn trust again. Sources that read the same fields each keep their own,
-  and one that's renamed gets whichever owes most, of those under its limits if there are any.
+- A source keeps its record through a change of config if its `file`, `value` and `details` are the
+  same. Sources that read the same values each keep their own. One that's renamed gets whichever owes
+  most, preferring those with its counter and clock, and then those with its limits.
 - A `memory` file that fails its checksum is renamed to `memory.damaged`, and every source starts again
   as unproven. One from an earlier version, with no checksum, is still read.
 - A full disk, or an instruments' folder that's missing, is logged and doesn't stop the watcher.

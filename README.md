@@ -126,11 +126,13 @@ Proved of each look at the files:
 - Each change of values counts toward a spare's three, and nothing else does.
 
 Proved of a restart, a reboot and a new config, against what `memory` holds:
-- A source with the same names, file and fields has the same reading, no younger and with any `+` that
-  it had. It owes no less than it did, or else the whole of its `recovery`. It isn't live unless it was.
-- A renamed source gets a record of the same file and fields. Which one, if there are several, is only
-  tested. **A source whose file or fields are new has no record,** and owes its whole `recovery`.
-- After a reboot or a change of its limits, a source owes its whole `recovery`.
+- A source with the same names, `file`, `value` and `details` has the same reading, no younger and with
+  any `+` that it had. It owes no less than it did, or else the whole of its `recovery`. It isn't live
+  unless it was.
+- A renamed source gets a record of the same `file`, `value` and `details`. Which one, if there are
+  several, is only tested. **If one of those is new, the source has no record,** and owes its whole
+  `recovery`. But new `details` don't let a counter vouch for a value that had frozen or looped.
+- After a reboot, or a change of its limits, `counter` or `clock`, a source owes its whole `recovery`.
 - Until a reboot, setting the date doesn't move the clock that ages are measured on, and that clock
   never goes back.
 

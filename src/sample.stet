@@ -36,10 +36,12 @@ pub data Layout {
   clock: Text? = none,
 }
 
-pub fn Layout.has_same_fields(self, other: Layout) -> Bool {
+pub fn Layout.has_same_checks(self, other: Layout) -> Bool {
+  @counter == other.counter and @clock == other.clock
+}
+
+pub fn Layout.has_same_values(self, other: Layout) -> Bool {
   @value == other.value
-    and @counter == other.counter
-    and @clock == other.clock
     and @details.all(name => other.details.has(name))
     and other.details.all(name => @details.has(name))
 }

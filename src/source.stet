@@ -65,8 +65,8 @@ pub type Source {
 
 pub Source is Bytes
 
-pub fn Source.new(rules: Rules, now: Instant) -> Source {
-  Source { rules, trust: Trust.new(rules.recovery), heard: now }
+pub fn Source.new(rules: Rules, now: Instant, needs_movement: Bool = false) -> Source {
+  Source { rules, trust: Trust.new(rules.recovery, needs_movement), heard: now }
 }
 
 // Trust that was earned under other rules has to be earned again.
@@ -77,6 +77,17 @@ pub fn Source.set_rules(edit self, rules: Rules) {
   if rules == @rules { return }
   @rules = rules
   @trust.record(:bad(:unproven), rules.recovery)
+}
+
+// Another counter or clock can't be compared with the last one, and has vouched for nothing yet.
+pub fn Source.forget_checks(edit self) {
+  claim @keeps_record((old self).without_checks()) and @rules == old @rules and @owes_all()
+
+  @trust.record(:bad(:unproven), @rules.recovery)
+  if edit @latest is some(latest) {
+    latest.sighting.sample.counter = none
+    latest.sighting.sample.stamp = none
+  }
 }
 
 pub fn Source.note_reboot(edit self) {
@@ -217,7 +228,9 @@ fn Source.take_steady(edit self, sighting: Sighting, before: Latest, is_contradi
     sighting.fault(before.sighting, @rules.clock_slack)
   }
 
-  is_counted = sighting.sample.counter is not none and not before.came_stale(@rules)
+  is_counted = sighting.sample.counter is not none
+    and before.sighting.sample.counter is not none
+    and not before.came_stale(@rules)
   verdict =
     @weigh(unless(fault, if is_counted { :counted } else { :inconclusive }), is_contradicted)
   @accept(Latest { ..before, sighting }, verdict)

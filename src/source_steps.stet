@@ -22,6 +22,13 @@ spec fn Source.keeps_reading(self, before: Source) -> Bool {
   @latest is some(after) and (identical(after, earlier) or identical(after, undated))
 }
 
+// Returns the source without its last count, or the last date inside its file.
+pub spec fn Source.without_checks(self) -> Source {
+  latest = @latest else return self
+  sample = Sample { ..latest.sighting.sample, counter: none, stamp: none }
+  Source { ..self, latest: Latest { ..latest, sighting: Sighting { ..latest.sighting, sample } } }
+}
+
 pub spec fn Source.owes_all(self) -> Bool { @trust.owed == @rules.recovery }
 
 // A source keeps its last fault as it recovers, so the same one again shows only in what it owes.
@@ -85,7 +92,9 @@ spec fn Source.has_earned_its_trust(self, before: Source, sighting: Sighting) ->
   earlier = before.latest else return @trust.owed == before.trust.owed
   sample = sighting.sample
   has_new_values = sample.fingerprint != earlier.sighting.sample.fingerprint
-  has_new_count = sample.counter is not none and sample.counter != earlier.sighting.sample.counter
+  has_new_count = sample.counter is some(count)
+    and earlier.sighting.sample.counter is some(last)
+    and count != last
 
   // Any fault starts the count again.
   if before.is_overdue(sighting.at.instant) { return false }

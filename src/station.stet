@@ -3,6 +3,7 @@ part station_steps
 
 import bytes { Bytes }
 import ./quantity { Finding, Instrument, Quantity }
+import ./sample { Layout }
 import ./source { Source }
 import ./timeline { Clocks, Timeline, shortest_absence }
 
@@ -64,8 +65,8 @@ pub fn Station.note_unread(edit self) {
   }
 }
 
-// Takes up a config. What's known of a source is kept as long as it reads the same fields of the
-// same file, so that neither a restart nor a new name clears its record.
+// Takes up a config. What's known of a source is kept as long as it reads the same values from the
+// same file, so that no restart, new name, new counter or new clock clears its record.
 pub fn Station.configure(edit self, take configured: List<Quantity>) {
   claim @follows_config(old self, old configured)
 
@@ -82,17 +83,32 @@ fn Station.take_up(self, quantity_name: Str, wanted: Instrument) -> Instrument {
   rules = wanted.source.rules
   earlier = @find_namesake(quantity_name, wanted)
     else @find_renamed(wanted)
-    else return Instrument { ..wanted, source: Source.new(rules, @timeline.instant) }
+    else return Instrument {
+      ..wanted,
+      source: Source.new(rules, @timeline.instant, @is_stale(wanted)),
+    }
 
   // It keeps the order of its details too, since in another they would hash as new values.
   var instrument = Instrument { ..earlier, name: wanted.name }
-  instrument.layout.is_numeric = wanted.layout.is_numeric
+  instrument.layout = Layout { ..wanted.layout, details: earlier.layout.details }
+  if not wanted.layout.has_same_checks(earlier.layout) { instrument.source.forget_checks() }
   instrument.source.set_rules(rules)
   instrument
 }
 
+// New details make new hashes, but a value that froze or looped still has to be seen to move.
+fn Station.is_stale(self, wanted: Instrument) -> Bool {
+  @quantities.any(quantity => {
+    quantity.instruments.any(each => {
+      each.file == wanted.file
+        and each.layout.value == wanted.layout.value
+        and each.source.needs_new_values()
+    })
+  })
+}
+
 fn reads_alike(first: Instrument, second: Instrument) -> Bool {
-  first.file == second.file and first.layout.has_same_fields(second.layout)
+  first.file == second.file and first.layout.has_same_values(second.layout)
 }
 
 // If the same fields are watched twice, each source keeps its own record.
@@ -114,7 +130,7 @@ fn Station.find_namesake(self, quantity_name: Str, wanted: Instrument) -> Instru
   none
 }
 
-// Of several records that could be the source's, it gets the one under its rules that owes most.
+// Of several records that could be the source's, it gets the one under its settings that owes most.
 fn Station.find_renamed(self, wanted: Instrument) -> Instrument? {
   claim (result is not none) == @knows(wanted)
   claim if result is some(found) {
@@ -125,5 +141,11 @@ fn Station.find_renamed(self, wanted: Instrument) -> Instrument? {
 
   @quantities
     .flat_map(quantity => quantity.instruments.filter(each => reads_alike(each, wanted)))
-    .max_by(each => (each.source.rules == wanted.source.rules, each.source.trust.owed))
+    .max_by(
+      each => (
+        each.layout.has_same_checks(wanted.layout),
+        each.source.rules == wanted.source.rules,
+        each.source.trust.owed,
+      )
+    )
 }

@@ -110,6 +110,14 @@ test "a renamed source gets the record that was kept under its own rules" {
   expect station.source() == running().source()
 }
 
+test "a renamed source gets the record that was kept with its own counter and clock" {
+  var station = watched_twice(usual_rules())
+  station.quantities[1].instruments[0].layout =
+    each(Layout { value: "v", counter: "n" }, Layout { value: "v", clock: "t" })
+  station.configure(wind(Instrument { ..mast(), name: "tower" }))
+  expect station.source() == running().source()
+}
+
 fn any_layout() -> Layout {
   Layout {
     value: "v",
@@ -150,5 +158,17 @@ test "whichever fields a new config names, a frozen value needs three new ones t
   for minute in 21..=23 {
     station.read_mast(minute, minute)
     expect station.is_live() == (minute == 23)
+  }
+}
+
+test "a good source's new counter isn't compared with its old one, and earns trust from scratch" {
+  (before, after) = each(("n", "m"), ("m", "n"))
+  var station = Station.new(clocks(0s))
+  station.configure(wind(Instrument { ..mast(), layout: Layout { value: "v", counter: before } }))
+  for minute in 1..=4 { station.read_mast(minute, 4) }
+  station.configure(wind(Instrument { ..mast(), layout: Layout { value: "v", counter: after } }))
+  for minute in 4..=7 {
+    station.read_mast(minute, 4)
+    expect station.source().trust.owed == 7 - minute and station.source().trust.fault == :unproven
   }
 }

@@ -65,11 +65,11 @@ pub spec fn Station.follows_config(self, before: Station, configured: [Quantity]
 }
 
 // A source gets the record that was kept under its names. Failing that, it gets one for the same
-// fields of the same file. Only if there's none does it start afresh.
+// values of the same file. Only if there's none does it start afresh.
 spec fn Station.hands_on(self, quantity_name: Str, wanted: Instrument, heir: Instrument) -> Bool {
   heir.name == wanted.name
     and has_same_input(heir, wanted)
-    and heir.layout.is_numeric == wanted.layout.is_numeric
+    and heir.layout == Layout { ..wanted.layout, details: heir.layout.details }
     and heir.source.rules == wanted.source.rules
     and if @knows(wanted) {
       any quantity in @quantities {
@@ -82,7 +82,13 @@ spec fn Station.hands_on(self, quantity_name: Str, wanted: Instrument, heir: Ins
         }
       }
     } else {
-      heir.source.latest is none and heir.source.owes_all()
+      heir.source.latest is none and heir.source.owes_all() and every quantity in @quantities {
+        every each in quantity.instruments {
+          if (each.file, each.layout.value) == (heir.file, heir.layout.value) {
+            heir.source.trust.needs_movement or not each.source.trust.needs_movement
+          }
+        }
+      }
     }
 }
 
@@ -103,16 +109,24 @@ spec fn Station.has_namesake(self, quantity_name: Str, wanted: Instrument) -> Bo
 pub spec fn has_same_input(first: Instrument, second: Instrument) -> Bool {
   (a, b) = (first.layout, second.layout)
   first.file == second.file
-    and (a.value, a.counter, a.clock) == (b.value, b.counter, b.clock)
+    and a.value == b.value
     and (every name in a.details { b.details.has(name) })
     and (every name in b.details { a.details.has(name) })
 }
 
 spec fn inherits(heir: Instrument, earlier: Instrument) -> Bool {
+  has_same_checks =
+    (heir.layout.counter, heir.layout.clock) == (earlier.layout.counter, earlier.layout.clock)
+  record = if has_same_checks { earlier.source } else { earlier.source.without_checks() }
   heir.layout.details == earlier.layout.details
-    and heir.disputed_since == earlier.disputed_since
-    and heir.source.keeps_record(earlier.source)
-    and if heir.source.rules == earlier.source.rules {
+    and identical(heir, Instrument {
+      ..earlier,
+      name: heir.name,
+      layout: heir.layout,
+      source: heir.source,
+    })
+    and heir.source.keeps_record(record)
+    and if has_same_checks and heir.source.rules == earlier.source.rules {
       identical(heir.source, earlier.source)
     } else {
       heir.source.owes_all()

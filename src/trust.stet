@@ -37,8 +37,8 @@ pub type Trust {
 
 pub Trust is Bytes
 
-pub fn Trust.new(recovery: Recovery) -> Trust {
-  Trust { owed: recovery, fault: :unproven, needs_movement: false }
+pub fn Trust.new(recovery: Recovery, needs_movement: Bool = false) -> Trust {
+  Trust { owed: recovery, fault: :unproven, needs_movement }
 }
 
 pub fn Trust.is_trusted(self) -> Bool { @owed == 0 }
