@@ -525,3 +525,19 @@ test "a frozen source stays frozen, and keeps its age, when it's given a clock" 
     expect status().stdout.contains("wind/mast  4 km/h    1m50s ")
   })
 }
+
+test "a status that stalls as it tries the lock isn't taken for a watcher" with scenarios {
+  with_machine(() => {
+    process = scenarios.main_host().run_function(() => {
+      io.make_folders("state") catch e { panic("{e}") }
+      _lock = io.lock("state/", shared: true) catch e { panic("{e}") }
+      started = start_command(watch_command)
+      wait(5s)
+      started
+    })
+
+    var programs = Programs {}
+    programs.run(4)
+    expect process.exit_code() is none and status().exit_code == 0
+  })
+}
