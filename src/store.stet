@@ -15,6 +15,9 @@ pub data AlreadyWatched {}
 pub data Damaged {}
 
 pub fn Store.open(folder: Path) -> Store {
+  // Only a watcher keeps another from starting.
+  claim if fails AlreadyWatched(_) { last is_watched returned true }
+
   var store = Store { folder }
   store.hold(lock_wait) catch io.Error { reason: :busy, .. } { fail AlreadyWatched {} }
   store
