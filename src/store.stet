@@ -6,7 +6,7 @@ import xxh
 import ./report { Report }
 import ./station { Station }
 
-// `is_watched` holds the lock for a moment, which mustn't keep a watcher from starting.
+// `is_watched` holds the lock for a moment, and so does a watcher that's stopping.
 const lock_wait = 2s
 
 pub unique type Store { folder: Path, lock: io.Lock? = none }
@@ -19,8 +19,15 @@ pub fn Store.open(folder: Path) -> Store {
   claim if fails AlreadyWatched(_) { last is_watched returned true }
 
   var store = Store { folder }
-  store.hold(lock_wait) catch io.Error { reason: :busy, .. } { fail AlreadyWatched {} }
-  store
+  loop {
+    store.hold(lock_wait) catch io.Error { reason: :busy, .. } {
+      if is_watched(folder) { fail AlreadyWatched {} }
+      Log.line("waiting for a reader to release the state folder")
+      continue
+    }
+
+    return store
+  }
 }
 
 // Says whether the folder is still the one that was locked, and hasn't been removed or replaced.
