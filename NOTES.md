@@ -1,6 +1,19 @@
 # Notes
 
 ## Open questions about the spec
+- After a freeze or a loop, should a source need values that it has never given? Today any change that
+  isn't an unusual repeat will do. So a mast that's frozen at 4 is live again once it reads 0, 4 and 0,
+  and a caught loop that skips one step in seven is soon live nearly all the time. Asking for unseen
+  values would stop both, but could keep a coarse instrument out for good. It could be a setting, for a
+  source such as a camera whose values never repeat.
+- Should an outvoted source stay out when the others lose trust for a while, as all do after a reboot or
+  a long stop of the watcher? Today it earns trust beside them, and is shown with their dissent until
+  they've both moved again. Keeping it out could leave no live reading if they never return.
+- Should two sources that are stuck together give way to a third that keeps moving? By today's rule they
+  don't, so two iced anemometers show a live 0 for their whole calm period, whatever the third reads.
+- Does the watcher have to survive a disk that hangs, or a log that nobody reads? Today either one stops
+  it until that ends, so every reading expires, even a spare's on another disk. The alternative is to
+  read and log on threads of their own.
 - Should a value keep its age when a config changes its source's `details`? Today those count as new
   values, so the age is counted again, with a `+`, and a loop has to be caught again. Keeping it could
   make a working camera's reading hours too old.
@@ -53,5 +66,9 @@
 - A `memory` file that fails its checksum is renamed to `memory.damaged`, and every source starts again
   as unproven. One from an earlier version, with no checksum, is still read.
 - A full disk, or an instruments' folder that's missing, is logged and doesn't stop the watcher.
+- `status` only knows what `memory` holds. While that can't be saved, it shows each source as it last
+  was, growing older, and then as `silent`.
+- An update is timed from when the watcher saw it, so a first sample was updated `0s ago`, whatever its
+  age.
 - A state folder that's removed or replaced is made, locked and filled again within about 5 seconds. If
   another watcher gets it first, this one logs that it can't write, and keeps trying.

@@ -113,7 +113,9 @@ Proved of each look at the files:
 - While a source's values stay the same, no date or counter changes when they count as measured.
 - New values are exactly as old as the oldest date on or in their file, or new if those are in the
   future. Only a distrusted source's can be older. They then have a `+`, and the date that the same
-  values came with before. A first sample has a `+` too, as do new values found after an absence.
+  values came with before. A first sample has a `+` too, as do new values that are found after the
+  watcher was away, or their file was unreadable, for 5 seconds. The `+` after a hung read of another
+  file, or on a suspected replay, is only tested, and so is that other readings have none.
 - A source that loses trust owes `recovery` good updates, and a look pays off at most one. That takes
   new values, or a new count if it hasn't frozen or looped since it was last trusted. New dates alone
   earn nothing. An update that's late, is dated outside the slack (a modification time may be ahead),
@@ -138,8 +140,8 @@ Proved of a restart, a reboot and a new config, against what `memory` holds:
 
 Proved of a report:
 - Every reading in it has the age that's recorded for it, and every source that isn't live has a fault.
-- A live reading's source is trusted and has updated within `max_silence`. The reading is no older
-  than `calm`, `max_silence` and `clock_slack` together.
+- A live reading's source is trusted, and was seen to update within `max_silence`. The reading's age is
+  no more than `calm`, `max_silence` and `clock_slack` together.
 - It calls a quantity live just when one of its sources is, and then has a live source's reading. It
   has a reading whenever any source does.
 - It never shows a source that has stood still for too long, and agrees with no other live source,
@@ -150,12 +152,16 @@ Proved of the commands:
 - `watch` starts afresh only if `memory` is missing or damaged. Each round reads the clocks before it
   judges the files, and publishes and saves just the outcome. It tries to save any news before it
   publishes it. What counts as news is only tested.
+- `watch` only publishes or saves after finding that it holds the state folder's lock, or taking it.
+  Noticing that the folder was replaced is only tested. It only says that another watcher is running
+  if the lock keeps readers out too.
 - `status` brings `memory` up to the present before it reports. It only exits with 0 if a watcher holds
   the lock and every quantity is live.
 
 Only tested: reading the files, the clocks and the config, the hash that says whether values are the
-same, learning rhythms and so what's late, catching loops and clocks that go back, the rest of the
-order among trusted sources, the printed text and JSON, when `memory` is saved, and that it reads back.
+same, whether two readings agree, learning rhythms and so what's late, catching loops and clocks that go
+back, which fault is named, the rest of the order among trusted sources, the printed text and JSON, when
+`memory` is saved, and that it reads back unless it's damaged.
 
 Drawn stories check each source's trust and age against a separate model (src/model.tests). Some have
 one source with loops, bad clocks, files with no counter or clock, restarts, reboots, new configs and
