@@ -30,6 +30,7 @@ data SourceEntry is Json {
   max_silence: Span = Span { period: 10m },
   clock_slack: Span = Span { period: 2m },
   recovery: Recovery = 3,
+  never_repeats: Bool = false,
 }
   // A field that advances by itself would make every frozen reading look new.
   where are_distinct([value] + details + [counter, clock].filter_map(field => field)),
@@ -87,6 +88,7 @@ fn SourceEntry.instrument(self, is_numeric: Bool) -> Instrument {
     max_silence: @max_silence.period,
     clock_slack: @clock_slack.period,
     recovery: @recovery,
+    never_repeats: @never_repeats,
   }
 
   Instrument.new(@name, @file, layout, rules, 0s)

@@ -28,11 +28,12 @@ test "a source needs only a name, a file, a value and a calm period" {
 test "every setting of a source is read" {
   camera = """
     \{"name":"north","file":"cam/n.json","value":"smoke","details":["frame"],"counter":"n",
-     "clock":"t","calm":"0s","max_silence":"1h30m","clock_slack":"5s","recovery":5}
+     "clock":"t","calm":"0s","max_silence":"1h30m","clock_slack":"5s","recovery":5,
+     "never_repeats":true}
     """
   found = parse(config(`{"name":"smoke","sources":[SOURCES]}`, camera))
   layout = Layout { value: "smoke", details: ["frame"], counter: "n", clock: "t" }
-  rules = Rules { calm: 0s, max_silence: 90m, clock_slack: 5s, recovery: 5 }
+  rules = Rules { calm: 0s, max_silence: 90m, clock_slack: 5s, recovery: 5, never_repeats: true }
   expect found[0].instruments == [Instrument.new("north", "cam/n.json", layout, rules, 0s)]
 }
 

@@ -541,3 +541,11 @@ test "a status that stalls as it tries the lock isn't taken for a watcher" with 
     expect process.exit_code() is none and status().exit_code == 0
   })
 }
+
+test "never_repeats has to be true or false" with scenarios {
+  with_machine(() => {
+    write_file("lookout.json", wind_config.replace(`"calm"`, `"never_repeats":"yes","calm"`))
+    refused = run_command(watch_command)
+    expect refused.exit_code == 2 and refused.stderr.contains("sources[0].never_repeats")
+  })
+}

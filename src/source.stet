@@ -22,6 +22,7 @@ pub data Rules {
   max_silence: Period,  // the longest wait for an update, whatever rhythm is learned
   clock_slack: Period,  // how far a file's dates may be from this machine's
   recovery: Recovery,
+  never_repeats: Bool = false,  // whether only a replay could bring back earlier values
 }
 
 pub data Reading {
