@@ -40,6 +40,7 @@ type Mishap =
   | machine_reboots
   | source_is_renamed
   | limits_change
+  | never_repeats_changes
 
 data World {
   rng: random.Rng,
@@ -94,11 +95,7 @@ fn World.start_watcher(edit self) {
   instrument = Instrument.new(@name, "f", @layout, @rules, 0s)
   @station.configure([Quantity { name: "wind", instruments: [instrument] }])
   @panel.advance(@clocks)
-  if @panel.judges[0].rules != @rules {
-    @panel.judges[0].rules = @rules
-    @panel.judges[0].distrust("unproven")
-  }
-
+  @panel.judges[0].set_rules(@rules)
   @is_watching = true
   @look()
 }
@@ -142,6 +139,10 @@ fn World.suffer(edit self, mishap: Mishap) {
     }
     :limits_change => {
       @rules.recovery = 2 + @rng.below(4)
+      @start_watcher()
+    }
+    :never_repeats_changes => {
+      @rules.never_repeats = not @rules.never_repeats
       @start_watcher()
     }
   }

@@ -53,6 +53,22 @@ fn Judge.is_late(self, now: Instant) -> Bool { now - (@updates.last() else 0s) >
 
 fn Judge.last_change(self) -> read Change { @changes[@changes.size - 1] }
 
+// Returns the dates that its present values have come with, oldest first.
+fn Judge.laps(self) -> List<Instant> {
+  @changes.filter(change => change.value == @last_change().value).map(each => each.dated).sorted()
+}
+
+pub fn Judge.set_rules(edit self, rules: Rules) {
+  if rules == @rules { return }
+  @rules = rules
+  @distrust("unproven")
+  if rules.never_repeats and @laps().size > 1 {
+    @needs_new_values = true
+    @measured = @laps()[0]
+    @may_be_older = true
+  }
+}
+
 fn Judge.date_fault(self, sample: Sample, now: Now) -> Text? {
   slack = @rules.clock_slack
   lag = now.wall - (sample.stamp else now.wall)
@@ -123,12 +139,12 @@ fn Judge.update(edit self, sample: Sample, now: Now, is_contradicted: Bool) {
     if sample.counter is none or @needs_new_values or came_stale { is_good = false }
   } else {
     novelty = @add_change(sample, now)
-    if novelty is :looping { fault = "looping" }
+    is_banned = @rules.never_repeats and @laps().size > 1
+    if novelty is :looping or is_banned { fault = "looping" }
     @may_be_older =
       fault is not none or novelty is not :believable or @is_late(now.instant) or @was_away
-    if novelty is not :believable and (fault is not none or not @is_live()) {
-      laps = @changes.filter(change => change.value == sample.value)
-      @measured = laps.map(change => change.dated).sorted()[0]
+    if is_banned or (novelty is not :believable and (fault is not none or not @is_live())) {
+      @measured = @laps()[0]
       is_good = false
     }
   }

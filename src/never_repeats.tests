@@ -1,6 +1,9 @@
 // What the setting `never_repeats` does, as a reader of the report sees it.
 import random
+import ./bench { Bench, usual_rules }
+import ./source { Rules }
 import ./tower { Tower }
+import ./trust { Fault }
 
 const humidity_config = """
   \{"quantities":[\{"name":"humidity","sources":[
@@ -105,4 +108,67 @@ test "a source that had gone back when it was given the setting isn't live on th
   expect tower.state() == "unproven, needs 3, 6m+"
   tower.measure([44, 45, 46])
   expect tower.state() == "live, 0m"
+}
+
+test "a replay in any order is never live, and is dated from each frame's first time" (seed: Int) {
+  var tower = Tower.new(camera_config), rng = random.new(seed), frame = 0
+  tower.film(List.filled_by(30, minute => minute))
+  for minute in 30..=180 {
+    tower.film([frame])
+    expect tower.state() == "looping, needs 3, {minute - frame}m+"
+    frame = (frame + 1 + rng.below(29)) % 30
+  }
+
+  tower.film([30, 31, 32])
+  expect tower.state() == "live, 0m"
+}
+
+type Event = nothing | restart | long_stop | reboot | setting_is_flipped
+
+fn Tower.has_setting(self) -> Bool { @config == camera_config }
+
+fn Tower.suffer(edit self, event: Event) {
+  match event {
+    :nothing => return
+    :restart => {}
+    :long_stop => @pass(30m)
+    :reboot => @reboot()
+    :setting_is_flipped => @config = camera_config.replace("true", "{not @has_setting()}")
+  }
+
+  @restart()
+}
+
+test "whatever happens, values that it has gone back to aren't live, and are no younger" (
+  seed: Int,
+) {
+  var tower = Tower.new(camera_config), rng = random.new(seed)
+  var first_given = List<Moment>(), frame = 0, has_gone_back = false
+  for _ in 0..100 {
+    tower.film([frame])
+    if frame == first_given.size { first_given.push(tower.clocks.wall) }
+    for event in [Event.nothing, Event.all.get(rng.below(20)) else :nothing] {
+      tower.suffer(event)
+      if not (has_gone_back and tower.has_setting()) { continue }
+      expect not tower.quantity().is_live and tower.source().updates_needed == 3
+      expect tower.source().reading?.measured_at == first_given[frame]
+      expect tower.source().reading?.may_be_older == true
+    }
+
+    next = match rng.below(8) {
+      0 => rng.below(first_given.size)
+      1..=4 => frame
+      else => first_given.size
+    }
+
+    if next != frame { has_gone_back = next < first_given.size }
+    frame = next
+  }
+}
+
+test "a frame is remembered for 2,048 changes" {
+  (frames, fault) = each<(Int, Fault?)>((2048, :looping(1, 2048m)), (2049, none))
+  var bench = Bench.new(Rules { ..usual_rules(), never_repeats: true })
+  bench.write(List.filled_by(frames, frame => frame) + [0])
+  expect bench.fault() == fault
 }

@@ -37,6 +37,11 @@ pub fn Tower.pass(edit self, span: Duration) {
   @clocks.wall += span
 }
 
+// Starts the machine again, but not yet the watcher.
+pub fn Tower.reboot(edit self) {
+  @clocks = Clocks { ..@clocks, boot_id: "after {@clocks.boot_id}", since_boot: 0s }
+}
+
 pub fn Tower.watch_for_a_minute(edit self) {
   for _ in 0..15 {
     @pass(4s)
