@@ -1,11 +1,6 @@
 # Notes
 
 ## Open questions about the spec
-- After a freeze or a loop, should a source need values that it has never given? Today any change that
-  isn't an unusual repeat will do. So a mast that's frozen at 4 is live again once it reads 0, 4 and 0,
-  and a caught loop that skips one step in seven is soon live nearly all the time. Asking for unseen
-  values would stop both, but could keep a coarse instrument out for good. It could be a setting, for a
-  source such as a camera whose values never repeat.
 - Should an outvoted source stay out when the others lose trust for a while, as all do after a reboot or
   a long stop of the watcher? Today it earns trust beside them, and is shown with their dissent until
   they've both moved again. Keeping it out could leave no live reading if they never return.
@@ -29,6 +24,8 @@
 7. A source that stands still, and agrees with no other, gives way to a live spare that keeps moving,
    whatever value it stuck at.
 8. Giving way costs a source no trust, and never gets it called frozen within its calm period.
+9. A source with `never_repeats` is never live on values that it has gone back to, and they never look
+   younger for it.
 
 ## Other rules that a user would notice
 - Nobody can tell a calm from the start of a freeze, so a steady value's age counts from when it first
@@ -50,11 +47,13 @@
 - Values are compared by what they are, so 1.0 is 1, and an object's order doesn't matter. A number
   that's written as a whole one keeps all its digits, and any other is rounded to a 64-bit float.
 - A counter may skip ahead, and may wrap to 0 from 255, 65,535 or 4,294,967,295.
-- A repeat of only two values has to be 16 changes long to be a loop, and one of 128 always is. A
-  repeat that's longer than any that ended by chance isn't a good update.
+- Without `never_repeats`, a repeat of only two values has to be 16 changes long to be a loop, and one
+  of 128 always is. A repeat that's longer than any that ended by chance isn't a good update.
 - A loop that skips some steps, or that the watcher misses some of, is still suspected. So the first
   two changes after a loop aren't good updates if the source has had those values before, and nor is
   a repeat that runs on from there.
+- If a source is on values that it has gone back to when it's given `never_repeats`, it's `unproven`,
+  and needs new values. Its age then counts from when the old ones first appeared, with a `+`.
 - An instrument only helps to outvote another if it has moved since their dispute began. If its
   reading has a `+`, that takes two changes.
 - A file that's missing, garbled or lacks a field is a missed update, and no fault in itself.

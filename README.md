@@ -30,7 +30,7 @@ was there before the watcher was.
 
     wind/mast: its values were frozen for 15s, past its calm period of 8s; needs 3 good updates with new values
     humidity/mast: steady for 24s, with a calm period of 2h00m
-    smoke/north: it replayed 15 changes in a row, with values first seen 16s earlier; needs 3 good updates with new values
+    smoke/north: it went back to values first seen 16s earlier; needs 3 good updates with new values
 
 ## Commands
 **`watch`** runs until SIGTERM, SIGINT or SIGHUP. It wakes on inotify's write events, also polls every
@@ -86,13 +86,18 @@ field's name steps into a nested object.
 | `clock_slack` | How far the file's dates may be from this machine's | `2m` |
 | `max_silence` | The longest wait for an update, whatever rhythm is learned | `10m` |
 | `recovery` | How many good updates a distrusted source needs, at least 2 | `3` |
+| `never_repeats` | Whether going back to earlier values is always a replay, true or false | `false` |
+
+Set `never_repeats` for a source whose `value` and `details` together never come back while it works,
+such as a camera with its frame's hash in `details`. Leave it off for a coarse instrument, such as a
+humidity in whole percents, which it could keep out for good.
 
 ## Why a source is distrusted
 | Fault | What was seen |
 |-|-|
 | `unproven`, `rebooted` | The source or its settings are new, or the machine has restarted |
 | `frozen` | Updates with the same values, for longer than `calm` |
-| `looping` | An exact repeat of earlier changes, at least 6 longer than twice its longest chance repeat |
+| `looping` | An exact repeat of earlier changes, at least 6 longer than twice its longest chance repeat. With `never_repeats`, any change to values that it has given before |
 | `silent` | No update for three of its usual gaps and a second, or for `max_silence` |
 | `rewritten` | The same, while the file was touched or saved with its counter or clock stuck |
 | `counter_stuck`, `counter_back` | New values under the same count, or a count that fell |
@@ -100,10 +105,16 @@ field's name steps into a nested object.
 | `clock_back` | A date that went back, when this machine's didn't |
 | `outvoted` | Three updates in a row that no trusted source agrees with, while two agree with each other |
 
-The first few steps of a loop can't be told from chance, so until it's caught they're shown as live
-and new. They get a `+` once the repeat is longer than any that the source has made by chance. A loop
-that keeps skipping steps can pass for chance again.
-Loops are looked for in a source's last 2,048 changes.
+Loops are looked for in a source's last 2,048 changes. With `never_repeats`, values that it goes back to
+are `looping` at once, and their age counts from their first appearance, with a `+`. Steady values
+aren't a repeat, and have their `calm`.
+
+## Limits
+- Without `never_repeats`, the first few steps of a loop can't be told from chance, so until it's caught
+  they're shown as live and new. They get a `+` once the repeat is longer than any that the source has
+  made by chance. **A loop that keeps skipping steps can pass for chance again, and be live.**
+- After a freeze, values needn't be unseen to count, unless the source has `never_repeats`. So a mast
+  that's frozen at 4 is live again once it reads 0, 4 and 0.
 
 ## What's proved, and what's tested
 The proofs are about the steps that the watcher takes on the whole station, for every source in it.

@@ -19,7 +19,7 @@
     {
       "name": "smoke",
       "sources": [
-        {"name": "north", "file": "camera.json", "value": "smoke", "details": ["frame"], "clock": "time", "calm": "3s"}
+        {"name": "north", "file": "camera.json", "value": "smoke", "details": ["frame"], "clock": "time", "calm": "3s", "never_repeats": true}
       ]
     }
   ]

@@ -36,6 +36,8 @@ fn evidence_for(fault: Fault, instrument: Instrument) -> Text {
     :unproven => "it hasn't yet shown that it's live"
     :rebooted => "it hasn't shown that it's live since the machine restarted"
     :frozen(length) => "its values were frozen for {span(length)}, past its calm period of {span(instrument.source.rules.calm)}"
+    :looping(_, age) if instrument.source.rules.never_repeats =>
+      "it went back to values first seen {span(age)} earlier"
     :looping(changes, age) =>
       "it replayed {changes} changes in a row, with values first seen {span(age)} earlier"
     :silent(length) => "no update was seen for {span(length)}"

@@ -88,6 +88,13 @@ pub fn History.first_seen(self, fingerprint: u64) -> Instant? {
   @changes.last_where(change => change.fingerprint == fingerprint)?.first_seen
 }
 
+// Returns when the latest values were first measured, if an earlier change had them too.
+pub fn History.gone_back_to(self) -> Instant? {
+  last = try @changes.last()
+  is_return = @changes[..@changes.size - 1].any(change => change.fingerprint == last.fingerprint)
+  if is_return { last.first_seen } else { none }
+}
+
 // Counts a change since a loop, for as long as the changes since then are one repeat.
 fn History.follow_loop(self, length: Int) -> Int? {
   count = 1 + try @since_loop

@@ -72,12 +72,21 @@ pub fn Source.new(rules: Rules, now: Instant, needs_movement: Bool = false) -> S
 
 // Trust that was earned under other rules has to be earned again.
 pub fn Source.set_rules(edit self, rules: Rules) {
-  claim @rules == rules and identical(@latest, old @latest)
+  claim @rules == rules and if not rules.never_repeats { identical(@latest, old @latest) }
   claim if rules == old @rules { @trust == old @trust } else { @trust.owed == rules.recovery }
 
   if rules == @rules { return }
   @rules = rules
   @trust.record(:bad(:unproven), rules.recovery)
+
+  // Values that passed for chance under the old rules are a replay under these.
+  if rules.never_repeats and @history.gone_back_to() is some(first_seen) {
+    @trust.require_movement()
+    if edit @latest is some(latest) {
+      latest.reading.measured = min(latest.reading.measured, first_seen)
+      latest.reading.is_dated = false
+    }
+  }
 }
 
 // Another counter or clock can't be compared with the last one, and has vouched for nothing yet.
@@ -192,8 +201,10 @@ fn Source.take_change(edit self, sighting: Sighting, before: Latest, is_contradi
   @changes.push(now)
   if @changes.size > changes_to_keep_moving { _ = @changes.remove(0) }
 
-  repeat = @history.add_change(sighting.sample.fingerprint, sighting.measured())
-  fault: Fault? = if repeat.likelihood is :looping {
+  fingerprint = sighting.sample.fingerprint
+  is_sure_replay = @rules.never_repeats and @history.first_seen(fingerprint) is not none
+  repeat = @history.add_change(fingerprint, sighting.measured())
+  fault: Fault? = if is_sure_replay or repeat.likelihood is :looping {
     :looping(repeat.length, now - repeat.first_seen)
   } else {
     sighting.fault(before.sighting, @rules.clock_slack)
@@ -202,7 +213,7 @@ fn Source.take_change(edit self, sighting: Sighting, before: Latest, is_contradi
   // What may be the start of a loop doesn't cost a source its trust. But a source that's already in
   // doubt earns nothing by it, and the values are dated from the first time that it gave them.
   is_in_doubt = fault is not none or not @trust.is_trusted()
-  is_replay = is_in_doubt and repeat.likelihood is not :ordinary
+  is_replay = is_sure_replay or (is_in_doubt and repeat.likelihood is not :ordinary)
   reading = Reading {
     value: sighting.sample.value,
     measured: if is_replay { repeat.first_seen } else { sighting.measured() },

@@ -65,6 +65,8 @@ pub fn Trust.record(edit self, verdict: Verdict, recovery: Recovery) {
   }
 }
 
+pub fn Trust.require_movement(edit self) { @needs_movement = true }
+
 fn Trust.credit(edit self) {
   if @owed > 0 { @owed -= 1 }
   if @owed == 0 { @needs_movement = false }
