@@ -21,6 +21,7 @@ pub data Judge {
   fault: Text = "unproven",
   good_updates: Int = 0,  // since the fault
   needs_new_values: Bool = false,
+  is_outvoted: Bool = false,
   is_rewritten: Bool = false,
   was_away: Bool = false,
   last_read: Instant = 0s,
@@ -47,6 +48,7 @@ pub fn Judge.distrust(edit self, fault: Str) {
   @fault = fault
   @good_updates = 0
   if fault is "frozen" | "looping" { @needs_new_values = true }
+  if fault == "outvoted" { @is_outvoted = true }
 }
 
 fn Judge.is_late(self, now: Instant) -> Bool { now - (@updates.last() else 0s) > @patience() }
@@ -129,9 +131,10 @@ fn Judge.add_change(edit self, sample: Sample, now: Now) -> Novelty {
   if length > @chance_record { :suspect } else { :believable }
 }
 
-fn Judge.update(edit self, sample: Sample, now: Now, is_contradicted: Bool) {
+fn Judge.update(edit self, sample: Sample, now: Now, is_contradicted: Bool, is_opposed: Bool) {
   var fault = @counter_fault(sample) else @date_fault(sample, now)
   var is_good = not is_contradicted and not @is_late(now.instant)
+  if @is_outvoted and is_opposed { is_good = false }
   if sample.value == @last_change().value {
     @waited += 1
     if now.instant - @last_change().seen > @rules.calm { fault = "frozen" }
@@ -152,11 +155,15 @@ fn Judge.update(edit self, sample: Sample, now: Now, is_contradicted: Bool) {
   @contradicted.push(is_contradicted)
   if fault is none and @contradicted.last_items(3) == [true, true, true] { fault = "outvoted" }
   if fault is some(found) { @distrust(found) } else if is_good { @good_updates += 1 }
-  if @is_live() { @needs_new_values = false }
+  if @is_live() {
+    @needs_new_values = false
+    @is_outvoted = false
+  }
+
   @updates.push(now.instant)
 }
 
-fn Judge.look(edit self, sample: Sample, now: Now, is_contradicted: Bool) {
+fn Judge.look(edit self, sample: Sample, now: Now, is_contradicted: Bool, is_opposed: Bool) {
   if @file is some((before, _)) {
     if sample == before { return }
     @is_rewritten = sample.value == before.value
@@ -166,7 +173,7 @@ fn Judge.look(edit self, sample: Sample, now: Now, is_contradicted: Bool) {
         sample.counter == before.counter
       }
 
-    if not @is_rewritten { @update(sample, now, is_contradicted) }
+    if not @is_rewritten { @update(sample, now, is_contradicted, is_opposed) }
   } else {
     _ = @add_change(sample, now)
     if @date_fault(sample, now) is some(fault) { @distrust(fault) }
@@ -184,6 +191,11 @@ fn Judge.note_read(edit self, finding: Finding, now: Instant) {
 
 fn Judge.may_vote(self, since: Instant) -> Bool {
   @changes[1..].count(change => change.seen > since) >= if @may_be_older { 2 } else { 1 }
+}
+
+fn Judge.is_peer(self, now: Instant) -> Bool {
+  if @changes.is_empty() or @is_late(now) or @is_outvoted { return false }
+  @is_live() or @fault is "silent" | "rebooted" | "unproven"
 }
 
 pub data Panel { judges: List<Judge>, clocks: Clocks, time: Instant = 0s }
@@ -222,25 +234,34 @@ fn agree(first: Value, second: Value) -> Bool {
   first.float() is some(a) and second.float() is some(b) and a - tolerance <= b <= a + tolerance
 }
 
+fn two_agree(values: [Value]) -> Bool {
+  any second in 0..values.size { values[..second].any(first => agree(first, values[second])) }
+}
+
+// An outvoted source is held against what the others have written by the same look.
+pub fn Panel.order(self) -> List<Size> {
+  List.filled_by<Size>(@judges.size, index => index).sorted_by(index => @judges[index].is_outvoted)
+}
+
 pub fn Panel.look(edit self, index: Size, finding: Finding) {
   @judges[index].note_read(finding, @time)
   :found(sample) = finding else return
   since = @judges[index].disputed_since else @time
-  var others = List<Value>(), votes = List<Value>()
+  var others = List<Value>(), votes = List<Value>(), peers = List<Value>()
   for other, judge in @judges {
+    if other != index and judge.is_peer(@time) { peers.push(judge.last_change().value) }
     if other == index or not judge.is_live() { continue }
     others.push(judge.last_change().value)
     if judge.may_vote(since) { votes.push(judge.last_change().value) }
   }
 
   is_disputed = not others.is_empty() and not others.any(other => agree(other, sample.value))
-  two_agree = any second in 0..votes.size {
-    votes[..second].any(vote => agree(vote, votes[second]))
-  }
+  is_opposed = two_agree(peers) and not peers.any(peer => agree(peer, sample.value))
 
   edit judge = @judges[index]
   judge.disputed_since = if is_disputed { since } else { none }
-  judge.look(sample, Now { instant: @time, wall: @clocks.wall }, is_disputed and two_agree)
+  now = Now { instant: @time, wall: @clocks.wall }
+  judge.look(sample, now, is_disputed and two_agree(votes), is_opposed)
   judge.was_away = false
 }
 

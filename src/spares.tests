@@ -191,7 +191,7 @@ fn Model.gives_way(self, index: Size) -> Bool {
 // Looks at each file in turn, after writing it if it has a value, and checks what's shown.
 fn Model.go_round(edit self, time: Instant, values: [Int?]) {
   @lookout.panel.advance(clocks(time))
-  for index in 0..@diaries.size {
+  for index in @lookout.panel.order() {
     if values[index] is some(value) {
       @lookout.files[index] = @lookout.file_with(F64(value))
       diary = @diaries[index]
@@ -224,6 +224,7 @@ fn play_drawn(seed: Int, count: Size) -> Int {
   for _ in 0..12 {
     behaviors = List.filled_by(count, _ => any_behavior(edit rng))
     is_watched = rng.below(3) > 0
+    if rng.below(8) == 0 { drawn.lookout.minute += 11 }  // Everything stops, so all are silent.
     for _ in 0..=rng.below(6) {
       drawn.lookout.minute += 1
       values = List.filled_by<Int?>(count, index => match behaviors[index] {
