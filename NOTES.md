@@ -1,9 +1,9 @@
 # Notes
 
 ## Open questions about the spec
-- Should an outvoted source stay out when the others lose trust for a while, as all do after a reboot or
-  a long stop of the watcher? Today it earns trust beside them, and is shown with their dissent until
-  they've both moved again. Keeping it out could leave no live reading if they never return.
+- Should a source whose counter restarted with the machine still be an outvoted source's peer? It's
+  `counter_back`, so today it isn't one until it's trusted again. So if a reboot restarts the counters,
+  an outvoted source that's the first to make its good updates gets back, however wrong it is.
 - Should two sources that are stuck together give way to a third that keeps moving? By today's rule they
   don't, so two iced anemometers show a live 0 for their whole calm period, whatever the third reads.
 - Does the watcher have to survive a disk that hangs, or a log that nobody reads? Today either one stops
@@ -26,6 +26,8 @@
 8. Giving way costs a source no trust, and never gets it called frozen within its calm period.
 9. A source with `never_repeats` is never live on values that it has gone back to, and they never look
    younger for it.
+10. No stop or reboot lets an outvoted source back while two peers agree with each other and none
+    agrees with it.
 
 ## Other rules that a user would notice
 - Nobody can tell a calm from the start of a freeze, so a steady value's age counts from when it first
@@ -56,6 +58,11 @@
   and needs new values. Its age then counts from when the old ones first appeared, with a `+`.
 - An instrument only helps to outvote another if it has moved since their dispute began. If its
   reading has a `+`, that takes two changes.
+- A source that's still outvoted is nobody's peer, even if its latest fault is `silent`, `rebooted` or
+  `unproven`. Otherwise two that were wrong together would let each other back after a stop.
+- An outvoted source's update is held against what its peers have written by the same look. If it earns
+  nothing, the source keeps the good updates that it had. It stays outvoted through a new config, if
+  its `file` and `value` are the same.
 - A file that's missing, garbled or lacks a field is a missed update, and no fault in itself.
 - New values get a `+` if their file had gone unread for 5 seconds, whether it couldn't be used, a read
   hung or the watcher was away.

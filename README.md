@@ -109,12 +109,19 @@ Loops are looked for in a source's last 2,048 changes. With `never_repeats`, val
 are `looping` at once, and their age counts from their first appearance, with a `+`. Steady values
 aren't a repeat, and have their `calm`.
 
+From being outvoted until it's trusted again, through any stop, reboot or later fault, a source earns
+nothing by an update while two of its peers agree with each other and none agrees with it. Its peers are
+the quantity's other sources whose updates aren't overdue, and that are trusted or only `silent`,
+`rebooted` or `unproven`. They needn't have moved.
+
 ## Limits
 - Without `never_repeats`, the first few steps of a loop can't be told from chance, so until it's caught
   they're shown as live and new. They get a `+` once the repeat is longer than any that the source has
   made by chance. **A loop that keeps skipping steps can pass for chance again, and be live.**
 - After a freeze, values needn't be unseen to count, unless the source has `never_repeats`. So a mast
   that's frozen at 4 is live again once it reads 0, 4 and 0.
+- With fewer than two peers, an outvoted source earns its way back as any other does, however wrong it
+  is. That's so if the others never return, or have a fault such as a counter that a reboot set back.
 
 ## What's proved, and what's tested
 The proofs are about the steps that the watcher takes on the whole station, for every source in it.

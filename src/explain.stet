@@ -74,6 +74,12 @@ pub fn instrument(subject: Instrument, now: Instant) -> List<Text> {
   source = subject.source
   if not source.trust.is_trusted() {
     remarks.push(evidence_for(source.trust.fault, subject))
+    if source.trust.is_outvoted() and source.trust.fault is not :outvoted {
+      remarks.push(
+        "it was outvoted, so it earns nothing while two others agree and none agrees with it"
+      )
+    }
+
     remarks.push(way_back(source))
   } else if source.latest is some(latest) and latest.changed < source.heard {
     remarks.push(

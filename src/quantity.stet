@@ -1,6 +1,6 @@
 // Picks the best reading of one quantity, such as the wind, from the instruments that measure it.
 import ./sample { Layout, Sample, Unreadable, Value }
-import ./source { Latest, Rules, Source }
+import ./source { Dissent, Latest, Rules, Source }
 import ./timeline { Instant, Now, shortest_absence }
 
 pub data Instrument {
@@ -89,7 +89,14 @@ pub fn Quantity.look(edit self, index: Size, finding: Finding, now: Now) {
   match finding {
     :found(sample) => {
       is_disputed = @is_disputed(index, sample.value, now.instant)
-      is_contradicted = is_disputed and @has_majority_against(index, now.instant)
+      dissent: Dissent = if is_disputed and @has_majority_against(index, now.instant) {
+        :contradicted
+      } else if @is_held_back(index, sample.value, now.instant) {
+        :held_back
+      } else {
+        :unopposed
+      }
+
       edit instrument = @instruments[index]
       if instrument.trouble is not none and now.instant - instrument.last_read >= shortest_absence {
         instrument.source.note_unread()
@@ -103,7 +110,7 @@ pub fn Quantity.look(edit self, index: Size, finding: Finding, now: Now) {
         none
       }
 
-      instrument.source.look(sample, now, is_contradicted)
+      instrument.source.look(sample, now, dissent)
     }
     // A file may be caught half written, so this is only a missed update.
     :unreadable(problem) => @instruments[index].trouble = problem.reason
@@ -118,22 +125,19 @@ pub spec fn Quantity.follows_looks(self, before: Quantity, findings: [Finding], 
     }
 }
 
-// Takes in a finding for each instrument in turn.
+// Takes in a finding for each instrument in turn. The outvoted ones go last, since after a stop
+// their peers seem overdue until their own files have been looked at.
 pub fn Quantity.look_at_each(edit self, findings: [Finding], now: Now) {
   proved require findings.size == @instruments.size
   claim @follows_looks(old self, findings, now)
 
+  goes_last = @instruments.map(each => each.source.trust.is_outvoted())
   for index, finding in findings {
-    invariant every at, each in @instruments {
-      before = (old @instruments)[at]
-      if at < index {
-        each.follows_look(before, findings[at], now)
-      } else {
-        identical(each, before)
-      }
-    }
+    if not goes_last[index] { @look(index, finding, now) }
+  }
 
-    @look(index, finding, now)
+  for index, finding in findings {
+    if goes_last[index] { @look(index, finding, now) }
   }
 }
 
@@ -229,10 +233,27 @@ fn Quantity.has_majority_against(self, index: Size, now: Instant) -> Bool {
   since = @instruments[index].disputed_since else return false
   var votes = @instruments.map(each => each.vote(since, now))
   votes[index] = none
-  any first, one in votes {
+  @has_two_agreeing(votes)
+}
+
+fn Quantity.has_two_agreeing(self, values: [Value?]) -> Bool {
+  any first, one in values {
     one is some(a)
-      and any second, other in votes { first != second and other is some(b) and not @differ(a, b) }
+      and any second, other in values { first != second and other is some(b) and not @differ(a, b) }
   }
+}
+
+// Says whether an instrument has been outvoted, and two of its peers agree with each other, and
+// none with its value. An outvoted instrument is no peer, so it isn't its own.
+fn Quantity.is_held_back(self, index: Size, value: Value, now: Instant) -> Bool {
+  if not @instruments[index].source.trust.is_outvoted() { return false }
+  peers = @instruments.map(each => each.value_as_peer(now))
+  peers.all(peer => if peer is some(theirs) { @differ(theirs, value) } else { true })
+    and @has_two_agreeing(peers)
+}
+
+fn Instrument.value_as_peer(self, now: Instant) -> Value? {
+  if @source.is_peer(now) { @source.latest?.reading.value } else { none }
 }
 
 // Says whether an instrument has stood still for several beats, and agrees with no other, while

@@ -43,6 +43,12 @@ fn Latest.came_stale(self, rules: Rules) -> Bool {
   @changed - @reading.measured > rules.clock_slack
 }
 
+// What related instruments make of a sample.
+pub type Dissent =
+  | unopposed
+  | held_back     // The source has been outvoted, and its peers are still against it.
+  | contradicted  // It counts toward being outvoted.
+
 pub type Source {
   pub readonly rules: Rules,
   pub readonly trust: Trust,
@@ -66,8 +72,13 @@ pub type Source {
 
 pub Source is Bytes
 
-pub fn Source.new(rules: Rules, now: Instant, needs_movement: Bool = false) -> Source {
-  Source { rules, trust: Trust.new(rules.recovery, needs_movement), heard: now }
+pub fn Source.new(
+  rules: Rules,
+  now: Instant,
+  needs_movement: Bool = false,
+  was_outvoted: Bool = false,
+) -> Source {
+  Source { rules, trust: Trust.new(rules.recovery, needs_movement, was_outvoted), heard: now }
 }
 
 // Trust that was earned under other rules has to be earned again.
@@ -145,6 +156,12 @@ pub fn Source.is_live(self, now: Instant) -> Bool {
   @trust.is_trusted() and not @is_overdue(now)
 }
 
+// Says whether its reading has a say in an outvoted source's return. One that's overdue has none,
+// or sources that never come back would keep the other out for good.
+pub fn Source.is_peer(self, now: Instant) -> Bool {
+  @trust.is_in_good_standing() and not @is_overdue(now)
+}
+
 // Lets time pass, and distrusts the source if its update is overdue.
 pub fn Source.tick(edit self, now: Instant) {
   claim @trust.is_trusted() == (old self).is_live(now)
@@ -158,30 +175,26 @@ pub fn Source.tick(edit self, now: Instant) {
 }
 
 // Takes in what the file holds now. Finding the same sample again only lets time pass.
-pub fn Source.look(edit self, sample: Sample, now: Now, is_contradicted: Bool = false) {
+pub fn Source.look(edit self, sample: Sample, now: Now, dissent: Dissent = :unopposed) {
   claim @follows_look(old self, sample, now)
-  claim if not is_contradicted { @has_had_its_due(old self, sample, now) }
-  claim if @fault_since(old self) == :outvoted { is_contradicted }
+  claim if dissent is :unopposed { @has_had_its_due(old self, sample, now) }
+  claim if @fault_since(old self) == :outvoted { dissent is :contradicted }
 
   @tick(now.instant)
   sighting = Sighting { sample, at: now }
-  if @latest is some(before) {
-    @compare(sighting, before, is_contradicted)
-  } else {
-    @begin(sighting)
-  }
+  if @latest is some(before) { @compare(sighting, before, dissent) } else { @begin(sighting) }
 
   @was_unwatched = false
 }
 
-fn Source.compare(edit self, sighting: Sighting, before: Latest, is_contradicted: Bool) {
+fn Source.compare(edit self, sighting: Sighting, before: Latest, dissent: Dissent) {
   proved require identical(@latest, some(before))
 
   sample = sighting.sample
   if sample.fingerprint != before.sighting.sample.fingerprint {
-    @take_change(sighting, before, is_contradicted)
+    @take_change(sighting, before, dissent)
   } else if evidence.is_update(sample, before.sighting.sample) {
-    @take_steady(sighting, before, is_contradicted)
+    @take_steady(sighting, before, dissent)
   } else if sample != before.sighting.sample {
     @latest = Latest { ..before, sighting }
     @rewrites += 1
@@ -196,7 +209,7 @@ fn Source.begin(edit self, sighting: Sighting) {
   @accept(Latest { sighting, reading, changed: sighting.at.instant }, unless(fault, :inconclusive))
 }
 
-fn Source.take_change(edit self, sighting: Sighting, before: Latest, is_contradicted: Bool) {
+fn Source.take_change(edit self, sighting: Sighting, before: Latest, dissent: Dissent) {
   now = sighting.at.instant
   @changes.push(now)
   if @changes.size > changes_to_keep_moving { _ = @changes.remove(0) }
@@ -225,11 +238,11 @@ fn Source.take_change(edit self, sighting: Sighting, before: Latest, is_contradi
       and not @was_unwatched,
   }
 
-  verdict = @weigh(unless(fault, if is_replay { :inconclusive } else { :moved }), is_contradicted)
+  verdict = @weigh(unless(fault, if is_replay { :inconclusive } else { :moved }), dissent)
   @accept(Latest { sighting, reading, changed: now }, verdict)
 }
 
-fn Source.take_steady(edit self, sighting: Sighting, before: Latest, is_contradicted: Bool) {
+fn Source.take_steady(edit self, sighting: Sighting, before: Latest, dissent: Dissent) {
   proved require identical(@latest, some(before))
 
   @history.add_steady()
@@ -243,15 +256,14 @@ fn Source.take_steady(edit self, sighting: Sighting, before: Latest, is_contradi
   is_counted = sighting.sample.counter is not none
     and before.sighting.sample.counter is not none
     and not before.came_stale(@rules)
-  verdict =
-    @weigh(unless(fault, if is_counted { :counted } else { :inconclusive }), is_contradicted)
+  verdict = @weigh(unless(fault, if is_counted { :counted } else { :inconclusive }), dissent)
   @accept(Latest { ..before, sighting }, verdict)
 }
 
 // Adds what related instruments say to the source's own evidence.
-fn Source.weigh(edit self, verdict: Verdict, is_contradicted: Bool) -> Verdict {
-  @contradictions = if is_contradicted { @contradictions + 1 } else { 0 }
-  if verdict is :bad(_) or not is_contradicted { return verdict }
+fn Source.weigh(edit self, verdict: Verdict, dissent: Dissent) -> Verdict {
+  @contradictions = if dissent is :contradicted { @contradictions + 1 } else { 0 }
+  if verdict is :bad(_) or dissent is :unopposed { return verdict }
   if @contradictions >= updates_to_outvote { :bad(:outvoted) } else { :inconclusive }
 }
 

@@ -83,10 +83,7 @@ fn Station.take_up(self, quantity_name: Str, wanted: Instrument) -> Instrument {
   rules = wanted.source.rules
   earlier = @find_namesake(quantity_name, wanted)
     else @find_renamed(wanted)
-    else return Instrument {
-      ..wanted,
-      source: Source.new(rules, @timeline.instant, @is_stale(wanted)),
-    }
+    else return Instrument { ..wanted, source: @new_source(wanted) }
 
   // It keeps the order of its details too, since in another they would hash as new values.
   var instrument = Instrument { ..earlier, name: wanted.name }
@@ -96,13 +93,18 @@ fn Station.take_up(self, quantity_name: Str, wanted: Instrument) -> Instrument {
   instrument
 }
 
-// New details make new hashes, but a value that froze or looped still has to be seen to move.
-fn Station.is_stale(self, wanted: Instrument) -> Bool {
+// New details make new hashes, but a value that froze or looped still has to be seen to move, and
+// one that was outvoted still has to agree.
+fn Station.new_source(self, wanted: Instrument) -> Source {
+  needs_movement = @has_source_of_value(wanted, source => source.needs_new_values())
+  was_outvoted = @has_source_of_value(wanted, source => source.trust.is_outvoted())
+  Source.new(wanted.source.rules, @timeline.instant, needs_movement, was_outvoted)
+}
+
+fn Station.has_source_of_value(self, wanted: Instrument, matches: fn(Source) -> Bool) -> Bool {
   @quantities.any(quantity => {
     quantity.instruments.any(each => {
-      each.file == wanted.file
-        and each.layout.value == wanted.layout.value
-        and each.source.needs_new_values()
+      each.file == wanted.file and each.layout.value == wanted.layout.value and matches(each.source)
     })
   })
 }
@@ -146,6 +148,7 @@ fn Station.find_renamed(self, wanted: Instrument) -> Instrument? {
         each.layout.has_same_checks(wanted.layout),
         each.source.rules == wanted.source.rules,
         each.source.trust.owed,
+        each.source.trust.is_outvoted(),
       )
     )
 }

@@ -172,3 +172,12 @@ test "a good source's new counter isn't compared with its old one, and earns tru
     expect station.source().trust.owed == 7 - minute and station.source().trust.fault == :unproven
   }
 }
+
+test "of two records that owe as much, a renamed source gets the one that's outvoted" {
+  var station = watched_twice(usual_rules())
+  station.quantities[0].instruments[0].source.note_reboot()
+  station.quantities[each(0, 1)].instruments[0].source =
+    Source.new(usual_rules(), 4m, was_outvoted: true)
+  station.configure(wind(Instrument { ..mast(), name: "tower" }))
+  expect station.source().trust.is_outvoted()
+}

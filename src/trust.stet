@@ -32,16 +32,29 @@ pub type Trust {
   pub readonly owed: Int,             // the good updates that are still needed
   pub readonly fault: Fault,          // the latest, which no longer matters once nothing is owed
   pub readonly needs_movement: Bool,  // whether only new values count as good updates
+  was_outvoted: Bool = false,         // at an earlier fault, since it was last trusted
 }
   claim @owed >= 0
 
 pub Trust is Bytes
 
-pub fn Trust.new(recovery: Recovery, needs_movement: Bool = false) -> Trust {
-  Trust { owed: recovery, fault: :unproven, needs_movement }
+pub fn Trust.new(
+  recovery: Recovery,
+  needs_movement: Bool = false,
+  was_outvoted: Bool = false,
+) -> Trust {
+  Trust { owed: recovery, fault: :unproven, needs_movement, was_outvoted }
 }
 
 pub fn Trust.is_trusted(self) -> Bool { @owed == 0 }
+
+// A source stays outvoted until it's trusted again, whatever faults come later.
+pub fn Trust.is_outvoted(self) -> Bool { @owed > 0 and (@fault is :outvoted or @was_outvoted) }
+
+// Says whether it's trusted, or only has to show that it's live.
+pub fn Trust.is_in_good_standing(self) -> Bool {
+  @is_trusted() or (@fault is :silent(_) | :rebooted | :unproven and not @is_outvoted())
+}
 
 pub fn Trust.record(edit self, verdict: Verdict, recovery: Recovery) {
   claim if verdict is :bad(fault) { @owed == recovery and @fault == fault }
@@ -59,6 +72,7 @@ pub fn Trust.record(edit self, verdict: Verdict, recovery: Recovery) {
       // A counter that ran on over stale values has shown that it can't vouch for them. That stays
       // so through later faults, such as a restart of the instrument's program.
       @needs_movement = @needs_movement or fault is :frozen(_) | :looping(_, _)
+      @was_outvoted = @is_outvoted()
       @fault = fault
       @owed = recovery
     }

@@ -18,3 +18,9 @@ test "after a freeze, a counter isn't believed until the source is trusted again
   expect after([frozen, :bad(:unproven), :counted, :counted, :counted]).owed == 3
   expect after([frozen, :moved, :moved, :moved, :bad(:unproven), :counted]).owed == 2
 }
+
+test "a source that an earlier version saved as outvoted stays so through a later fault" {
+  var trust = Trust { owed: each(1..=3), fault: :outvoted, needs_movement: false }
+  trust.record(:bad(:rebooted), 3)
+  expect trust.is_outvoted()
+}
