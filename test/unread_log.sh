@@ -54,3 +54,41 @@ stop_watcher() {
 start_watcher "$(source_named mast)"
 measure_up_to_4
 stop_watcher
+
+# Nor does any other line stop it: a damaged memory's, a failing state folder's, or the runtime's
+# own about a link that leaves the instruments' folder.
+echo nonsense > state/memory
+rm in/mast
+ln -s ../lookout.json in/mast
+"$PROGRAM" watch --config lookout.json --instruments in --state state 2> log 3<&- &
+watcher=$!
+within 30 published "can't use mast: access is denied"
+rm state/memory
+mkdir state/memory
+rm in/mast
+within 30 published "can't use mast: no such file"
+rmdir state/memory
+measure_up_to_4
+stop_watcher
+
+read_log() {
+  cat log > lines 3<&- &
+  reader=$!
+}
+
+# A reader may also go away, and another take its place.
+start_watcher "$(source_named mast)"
+exec 3<&-
+measure_up_to_4
+read_log
+within 30 grep -q '^wind: live from mast' lines
+stop_watcher
+wait $reader
+
+# Each line is either read or counted. There's one for the missing folder, one for each source and
+# one for the quantity.
+start_watcher "$(for index in $(seq 1100); do source_named "$index"; done | paste -s -d ,)"
+read_log
+within 30 grep -qx "dropped 102 lines while the log wasn't being read" lines
+test "$(grep -c . lines)" = 1001
+stop_watcher
