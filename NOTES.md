@@ -6,9 +6,6 @@
   an outvoted source that's the first to make its good updates gets back, however wrong it is.
 - Should two sources that are stuck together give way to a third that keeps moving? By today's rule they
   don't, so two iced anemometers show a live 0 for their whole calm period, whatever the third reads.
-- Does the watcher have to survive a disk that hangs, or a log that nobody reads? Today either one stops
-  it until that ends, so every reading expires, even a spare's on another disk. The alternative is to
-  read and log on threads of their own.
 - Should a value keep its age when a config changes its source's `details`? Today those count as new
   values, so the age is counted again, with a `+`, and a loop has to be caught again. Keeping it could
   make a working camera's reading hours too old.
@@ -28,6 +25,7 @@
    younger for it.
 10. No stop or reboot lets an outvoted source back while two peers agree with each other and none
     agrees with it.
+11. Whether anyone reads the log makes no difference to what's published.
 
 ## Other rules that a user would notice
 - Nobody can tell a calm from the start of a freeze, so a steady value's age counts from when it first
@@ -72,6 +70,7 @@
 - A `memory` file that fails its checksum is renamed to `memory.damaged`, and every source starts again
   as unproven. One from an earlier version, with no checksum, is still read.
 - A full disk, or an instruments' folder that's missing, is logged and doesn't stop the watcher.
+- A watcher that's stopping gives its log a second to be read, and any lines that are left are lost.
 - `status` only knows what `memory` holds. While that can't be saved, it shows each source as it last
   was, growing older, and then as `silent`.
 - An update is timed from when the watcher saw it, so a first sample was updated `0s ago`, whatever its

@@ -41,6 +41,9 @@ second, and logs each change of trust or source on standard error. It writes onl
 - `memory` has what the watcher has learned, so a restart clears no source's record. It's saved at
   each update, about every minute without one, and when the watcher stops.
 
+The watch never waits for its log to be read. It keeps up to 1,000 lines that there's no room for, and
+drops the rest. Once the log is read again, it says how many were dropped.
+
 **`status`** prints the tables, or with `--json` the form of `readings.json`. It works the ages out
 afresh, so they're true even if the watcher has died or hung. It exits with 0 if the watcher is running
 and every quantity is live, and otherwise with 1. Either command exits with 2 if it can't run.
@@ -122,6 +125,7 @@ the quantity's other sources whose updates aren't overdue, and that are trusted 
   that's frozen at 4 is live again once it reads 0, 4 and 0.
 - With fewer than two peers, an outvoted source earns its way back as any other does, however wrong it
   is. That's so if the others never return, or have a fault such as a counter that a reboot set back.
+- A disk that hangs stops the watcher, and its readings expire. That includes a disk that its log is on.
 
 ## What's proved, and what's tested
 The proofs are about the steps that the watcher takes on the whole station, for every source in it.

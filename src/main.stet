@@ -5,6 +5,7 @@ import io
 import json
 import sockets
 import ./config
+import ./logbook { Logbook, UnsentLog }
 import ./machine
 import ./report { Report }
 import ./store { AlreadyWatched }
@@ -46,7 +47,10 @@ fn watch(options: Watching) -> u8 {
   instruments = options.instruments.path()
   state = options.state.path()
   _ = sockets.until_signal([:int, :term, :hup], 10s, () => {
-    watcher.run(quantities, instruments, state)
+    with Log, UnsentLog = Logbook.open() {
+      watcher.run(quantities, instruments, state)
+      logbook.finish()
+    }
   }) catch AlreadyWatched {} {
     return io.report(cannot_run, "lookout: another watcher is using {options.state}")
   }

@@ -2,6 +2,7 @@
 import system
 import tasks
 import ./inbox { Inbox }
+import ./logbook { UnsentLog }
 import ./machine
 import ./quantity { Quantity }
 import ./report { Report }
@@ -48,6 +49,7 @@ pub fn run(configured: List<Quantity>, instruments: Path, state: Path) {
   var watcher = Watcher { inbox: Inbox.open(instruments), store, station }
   while not tasks.is_canceled() {
     watcher.go_round()
+    _ = UnsentLog.retry()
     watcher.inbox.wait(files)
   }
 
