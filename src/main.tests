@@ -549,3 +549,16 @@ test "never_repeats has to be true or false" with scenarios {
     expect refused.exit_code == 2 and refused.stderr.contains("sources[0].never_repeats")
   })
 }
+
+test "a clock from before the year 0 is a missed update" with scenarios {
+  with_machine(() => {
+    _ = start_command(watch_command)
+    var programs = Programs {}
+    programs.run(4)
+    write_file("in/mast", `{"v":5,"n":5,"t":-99999999999}`)
+    wait(2s)
+    expect published() == "4 from mast, live"
+    expect status().stdout
+      .contains("can't use mast: t isn't an RFC 3339 time or seconds since 1970")
+  })
+}
