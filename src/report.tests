@@ -78,3 +78,30 @@ test "the JSON has plain values, and says when it expires" {
   expect report.json() == expected.join("").replace("READING", reading) + "\n"
   expect report.is_all_live() and not Report { ..report, is_watching: false }.is_all_live()
 }
+
+test "whatever dates a file and the machine have, each published time is RFC 3339" (drawn: Moment) {
+  year_0 = Moment.from_seconds(-62_167_219_200)
+  dates = [drawn, year_0 - 1us, year_0, at(0s).wall, Moment.from_seconds(253_402_300_799)]
+  for (stamp, modified) in dates.flat_map(stamp => dates.map(modified => (stamp, modified))) {
+    var station = Station.new(clocks(0s))
+    station.configure([Quantity { name: "wind", instruments: instruments(["mast"]) }])
+    _ = station.look([[:found(Sample { ..bare(4, at(0s)), stamp, modified })]])
+    for wall in dates {
+      station.advance(Clocks { ..clocks(0s), wall })
+      report = Report.of(station, true)
+      expect report.quantities[0].reading?.age_seconds
+        == max(at(0s).wall - min(stamp, modified), 0s)
+
+      document = json.parse(report.json())
+      wind = document.at("quantities").item(0)
+      for written in [
+        document.at("published_at"),
+        document.at("valid_until"),
+        wind.at("reading").at("measured_at"),
+        wind.at("sources").item(0).at("reading").at("measured_at"),
+      ] {
+        expect time.parse(written.text()) is not none
+      }
+    }
+  }
+}

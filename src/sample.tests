@@ -105,3 +105,14 @@ test "a detail may be nested as deeply as a file has room for" {
   (opening, closing) = ("[".repeat(500_000), "]".repeat(500_000))
   expect hash_of("0", "{opening}1{closing}") != hash_of("0", "{opening}2{closing}")
 }
+
+test "a clock can be read from the start of the year 0, and no earlier" {
+  (stamp, is_read) = each(
+    ("-62167219200", true),
+    ("-62167219200.5", false),
+    (`"0000-01-01T00:00:00Z"`, true),
+    (`"0000-01-01T00:00:00+00:01"`, false),
+  )
+  expect (refusal(`{"wind":{"speed":1},"seq":1,"time":` + stamp + "}", wind()) == "accepted")
+    == is_read
+}
