@@ -61,7 +61,10 @@
 - An outvoted source's update is held against what its peers have written by the same look. If it earns
   nothing, the source keeps the good updates that it had. It stays outvoted through a new config, if
   its `file` and `value` are the same.
-- A file that's missing, garbled or lacks a field is a missed update, and no fault in itself.
+- A file that's missing, garbled, lacks a field or has a clock from before the year 0 is a missed
+  update, and no fault in itself.
+- A time outside the years 0 to 9999, as a file's modification time can be, is published as the nearer
+  end of them. The age beside it stays exact.
 - New values get a `+` if their file had gone unread for 5 seconds, whether it couldn't be used, a read
   hung or the watcher was away.
 - A source keeps its record through a change of config if its `file`, `value` and `details` are the

@@ -37,7 +37,7 @@ was there before the watcher was.
 second, and logs each change of trust or source on standard error. It writes only in the state folder:
 - `readings.json` is for other programs. It's replaced whole at each update, and about every 5
   seconds. Its ages are as of `published_at`, so don't believe it after `valid_until`, or if
-  `is_watching` is false.
+  `is_watching` is false. Every time in it is RFC 3339.
 - `memory` has what the watcher has learned, so a restart clears no source's record. It's saved at
   each update, about every minute without one, and when the watcher stops.
 

@@ -247,7 +247,7 @@ test "whatever fails as it saves, a frozen source isn't live again and keeps its
 
 test "absurd dates and counts are faults, and don't stop the watcher" with scenarios {
   (date, count) = each(
-    ("-576460752303", "9223372036854775807"),
+    ("-62167219200", "9223372036854775807"),
     ("576460752303", "-9223372036854775808"),
     (`"0000-01-01T00:00:00Z"`, "0"),
   )
@@ -551,11 +551,12 @@ test "never_repeats has to be true or false" with scenarios {
 }
 
 test "a clock from before the year 0 is a missed update" with scenarios {
+  date = each("-99999999999", "-576460752303")
   with_machine(() => {
     _ = start_command(watch_command)
     var programs = Programs {}
     programs.run(4)
-    write_file("in/mast", `{"v":5,"n":5,"t":-99999999999}`)
+    write_file("in/mast", `{"v":5,"n":5,"t":` + date + "}")
     wait(2s)
     expect published() == "4 from mast, live"
     expect status().stdout

@@ -9,14 +9,19 @@ import ./quantity { Instrument, Quantity }
 import ./sample { Value }
 import ./source { Source }
 import ./station { Station }
-import ./timeline { Clocks, Instant, Now }
+import ./timeline { Clocks, Instant, Now, first_date, last_date }
 
 // A report is a file too, so it says when to stop believing it.
 pub const lifetime = 15s
 
+pub type PublishedTime = Moment where first_date <= it <= last_date
+
+// A file's modification time can be anything. The age beside a date stays exact.
+fn nearest_published(date: Moment) -> PublishedTime { min(max(date, first_date), last_date) }
+
 pub data Report {
-  published_at: Moment,
-  valid_until: Moment,
+  published_at: PublishedTime,
+  valid_until: PublishedTime,
   is_watching: Bool,
   quantities: List<QuantityReport>,
 }
@@ -46,7 +51,7 @@ pub data SourceReport {
 pub data AgedReading {
   value: Value,
   age_seconds: time.Seconds,
-  measured_at: Moment,
+  measured_at: PublishedTime,
   may_be_older: Bool,
 }
 
@@ -60,8 +65,8 @@ pub fn Report.of(station: Station, is_watching: Bool) -> Report {
 
   now = station.timeline.now()
   Report {
-    published_at: now.wall,
-    valid_until: now.wall + lifetime,
+    published_at: nearest_published(now.wall),
+    valid_until: nearest_published(now.wall + lifetime),
     is_watching,
     quantities: station.quantities.map(quantity => quantity_report(quantity, now)),
   }
@@ -75,7 +80,7 @@ fn aged_reading(source: Source, now: Now) -> AgedReading? {
   AgedReading {
     value: reading.value,
     age_seconds: age,
-    measured_at: now.wall - age,
+    measured_at: nearest_published(now.wall - age),
     may_be_older: not reading.is_dated,
   }
 }

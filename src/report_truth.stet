@@ -3,8 +3,8 @@ part of report
 
 pub spec fn Report.tells_of(self, station: Station) -> Bool {
   now = Now { instant: station.timeline.instant, wall: station.timeline.clocks.wall }
-  @published_at == now.wall
-    and @valid_until == now.wall + 15s
+  shows_date(@published_at, now.wall)
+    and shows_date(@valid_until, now.wall + 15s)
     and @quantities.size == station.quantities.size
     and every position, each in @quantities { each.tells_of(station.quantities[position], now) }
 }
@@ -45,8 +45,14 @@ spec fn shows_reading(reading: AgedReading?, source: Source, now: Now) -> Bool {
   reading is some(shown)
     and identical(shown.value, latest.reading.value)
     and shown.age_seconds == now.instant - latest.reading.measured
-    and shown.measured_at == now.wall - shown.age_seconds
+    and shows_date(shown.measured_at, now.wall - shown.age_seconds)
     and shown.may_be_older == not latest.reading.is_dated
+}
+
+// A date is shown as it is, or as the nearer end of the years 0 to 9999 if it's outside them.
+spec fn shows_date(shown: Moment, date: Moment) -> Bool {
+  (first, last) = (Moment.from_ms(time.min_millis), Moment.from_ms(time.max_millis))
+  shown == if date < first { first } else if date > last { last } else { date }
 }
 
 // The harm that a restart mustn't do, with or without a reboot or a new config, as a reader sees

@@ -3,6 +3,7 @@ import bytes { Bytes }
 import json { Json }
 import time
 import xxh
+import ./timeline { first_date }
 
 // A wind speed is a number, and a camera's verdict is a text.
 pub type Value = number(json.Number) | text(Text)
@@ -150,5 +151,6 @@ fn read_stamp(root: json.Node, name: Str) -> Moment {
 fn stamp_of(node: json.Node) -> Moment? {
   if node.as_text() is some(text) { return time.parse(text) }
   since_1970 = try Duration.from_float_seconds(try finite_number(node))
-  Moment.checked_from_micros(since_1970.micros())
+  stamp = try Moment.checked_from_micros(since_1970.micros())
+  if stamp >= first_date { stamp } else { none }
 }

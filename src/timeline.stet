@@ -1,11 +1,16 @@
 // The watcher's own clock, by which every age is measured.
 import bytes { Bytes }
+import time
 
 // The time since the watcher's first run. It never goes back, and setting the date doesn't move it.
 pub type Instant = Duration
 
 // The watcher reads each file every second, so after this long it may have missed a write.
 pub const shortest_absence = 5s
+
+// RFC 3339 only has the years 0 to 9999.
+pub const first_date = Moment.from_ms(time.min_millis)
+pub const last_date = Moment.from_ms(time.max_millis)
 
 pub data Now { instant: Instant, wall: Moment }
 
