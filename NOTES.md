@@ -4,11 +4,6 @@
 - Should a source whose counter restarted with the machine still be an outvoted source's peer? It's
   `counter_back`, so today it isn't one until it's trusted again. So if a reboot restarts the counters,
   an outvoted source that's the first to make its good updates gets back, however wrong it is.
-- Should two sources that are stuck together give way to a third that keeps moving? By today's rule they
-  don't, so two iced anemometers show a live 0 for their whole calm period, whatever the third reads.
-- Should a value keep its age when a config changes its source's `details`? Today those count as new
-  values, so the age is counted again, with a `+`, and a loop has to be caught again. Keeping it could
-  make a working camera's reading hours too old.
 
 ## Rules that must always hold
 1. A new date on an old reading never makes it younger, and never earns its source any trust.

@@ -67,7 +67,7 @@ Giving way costs a source no trust, and never gets it called frozen within its c
 
 Nobody can always tell which of two instruments is right, so the rule has a limit: **a failed
 instrument whose values still waver isn't displaced by a single spare.** It's shown, with a remark such
-as `roof disagrees`. Nor do two that are stuck within the tolerance of each other give way to a third.
+as `roof disagrees`.
 
 ## The config
 See [example/lookout.json](example/lookout.json). It's read when the watcher starts. A quantity has a
@@ -125,6 +125,9 @@ the quantity's other sources whose updates aren't overdue, and that are trusted 
   that's frozen at 4 is live again once it reads 0, 4 and 0.
 - With fewer than two peers, an outvoted source earns its way back as any other does, however wrong it
   is. That's so if the others never return, or have a fault such as a counter that a reboot set back.
+- Two sources that are stuck within the tolerance of each other don't give way to a third. So two iced
+  anemometers show a live 0 for their whole calm period.
+- Changing `details` starts the age again with a `+`, and a loop has to be caught again.
 - A disk that hangs stops the watcher, and its readings expire. That includes a disk that its log is on.
 
 ## What's proved, and what's tested
