@@ -147,6 +147,12 @@ Proved of each look at the files:
   or has a count that stuck or fell starts the count again.
 - An undisputed update with none of those faults, and whose clock didn't go back, does pay one off if
   its values are new to the source. It costs nothing if they're steady within `calm`.
+- The exception is an outvoted source. Until it's trusted again, it earns nothing by a look that ends with
+  two peers that agree, and none that agrees with it. A peer that only got back from being outvoted in
+  the same look may count or not.
+- With `never_repeats`, a change to values that are remembered is `looping`, and they're at least as old
+  as their first appearance, with a `+`. The source earns nothing until it has other values. That 2,048
+  changes are remembered is only tested.
 - A source is never found frozen within `calm` of the last change to its values.
 - A source is only outvoted if no other live source agrees with it, and two that have moved agree with
   each other. What counts as having moved, and the three updates that it takes, are only tested.
@@ -155,16 +161,19 @@ Proved of each look at the files:
 Proved of a restart, a reboot and a new config, against what `memory` holds:
 - A source with the same names, `file`, `value` and `details` has the same reading, no younger and with
   any `+` that it had. It owes no less than it did, or else the whole of its `recovery`. It isn't live
-  unless it was.
+  unless it was, and it's still outvoted if it was. Only turning `never_repeats` on can redate it. Finding
+  that it's on values that it has gone back to at that time is only tested.
 - A renamed source gets a record of the same `file`, `value` and `details`. Which one, if there are
   several, is only tested. **If one of those is new, the source has no record,** and owes its whole
-  `recovery`. But new `details` don't let a counter vouch for a value that had frozen or looped.
+  `recovery`. But new `details` don't let a counter vouch for a value that had frozen or looped, and
+  one that was outvoted stays so.
 - After a reboot, or a change of its limits, `counter` or `clock`, a source owes its whole `recovery`.
 - Until a reboot, setting the date doesn't move the clock that ages are measured on, and that clock
   never goes back.
 
 Proved of a report:
 - Every reading in it has the age that's recorded for it, and every source that isn't live has a fault.
+- Its times are within the years 0 to 9999, and exact unless they'd be outside them.
 - A live reading's source is trusted, and was seen to update within `max_silence`. The reading's age is
   no more than `calm`, `max_silence` and `clock_slack` together.
 - It calls a quantity live just when one of its sources is, and then has a live source's reading. It
@@ -186,10 +195,11 @@ Proved of the commands:
 Only tested: reading the files, the clocks and the config, the hash that says whether values are the
 same, whether two readings agree, learning rhythms and so what's late, catching loops and clocks that go
 back, which fault is named, the rest of the order among trusted sources, the printed text and JSON, when
-`memory` is saved, and that it reads back unless it's damaged.
+`memory` is saved, that it reads back unless it's damaged, and that an unread log holds nothing up.
 
 Drawn stories check each source's trust and age against a separate model (src/model.tests). Some have
 one source with loops, bad clocks, files with no counter or clock, restarts, reboots, new configs and
 changes of date, and are also checked against what really happened. Others have two or three sources
-that disagree. There are also simulated crashes and disk faults, and the built program is run on real
-files and signals. Indexes and arithmetic are checked at run time.
+that disagree. Further stories take an outvoted source, and one that never repeats, through stops and
+reboots. There are also simulated crashes and disk faults, and the built program is run on real files,
+pipes and signals. Indexes and arithmetic are checked at run time.

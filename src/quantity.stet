@@ -44,7 +44,9 @@ pub fn Instrument.is_news(self, finding: Finding) -> Bool {
 pub spec fn Instrument.follows_look(self, before: Instrument, finding: Finding, now: Now) -> Bool {
   @name == before.name and @file == before.file and @layout == before.layout and match finding {
     :found(sample) => @source.follows_look(before.source, sample, now)
-      and (if @disputed_since is none { @source.has_had_its_due(before.source, sample, now) })
+      and (if @disputed_since is none and not before.source.trust.is_outvoted() {
+        @source.has_had_its_due(before.source, sample, now)
+      })
       and @last_read == now.instant
       and @doubts_unseen_values(before, sample, now.instant)
     :unreadable(problem) => identical(self, Instrument { ..before, trouble: problem.reason })
@@ -86,6 +88,19 @@ pub fn Quantity.look(edit self, index: Size, finding: Finding, now: Now) {
       and (old self).has_two_voters(index, now.instant)
   }
 
+  // An outvoted instrument earns nothing while its peers are against it, and as usual once they
+  // aren't.
+  claim if finding is :found(sample) {
+    (before, after) = (old @instruments[index].source, @instruments[index])
+    if before.trust.is_outvoted()
+        and (old self).has_two_peers(old self, now.instant)
+        and (old self).differs_from_peers(index, sample.value, now.instant) {
+      after.source.trust.owed >= before.trust.owed
+    } else if after.disputed_since is none {
+      after.source.has_had_its_due(before, sample, now)
+    }
+  }
+
   match finding {
     :found(sample) => {
       is_disputed = @is_disputed(index, sample.value, now.instant)
@@ -122,6 +137,35 @@ pub spec fn Quantity.follows_looks(self, before: Quantity, findings: [Finding], 
     and @instruments.size == before.instruments.size == findings.size
     and every index, each in @instruments {
       each.follows_look(before.instruments[index], findings[index], now)
+        and @has_heeded_peers(index, before, findings[index], now)
+    }
+}
+
+// If a look ends with an outvoted instrument's peers against it, then it has earned nothing. If no
+// two of them agree, or one agrees with it, it has earned as any other does. A peer that only got
+// back from being outvoted in this same look may count or not.
+spec fn Quantity.has_heeded_peers(
+  self,
+  subject: Size,
+  before: Quantity,
+  finding: Finding,
+  now: Now,
+) -> Bool {
+  :found(sample) = finding else return true
+  (earlier, after) = (before.instruments[subject].source, @instruments[subject])
+  if not earlier.trust.is_outvoted() { return true }
+  is_opposed =
+    @has_two_peers(before, now.instant) and @differs_from_peers(subject, sample.value, now.instant)
+  is_free = not @has_two_peers(self, now.instant) or any index, other in @instruments {
+    other.counts_as_peer(now.instant)
+      and not before.instruments[index].source.trust.is_outvoted()
+      and other.source.latest is some(theirs)
+      and not @differ(theirs.reading.value, sample.value)
+  }
+
+  (if is_opposed { after.source.trust.owed >= earlier.trust.owed })
+    and if is_free and after.disputed_since is none {
+      after.source.has_had_its_due(earlier, sample, now)
     }
 }
 
@@ -133,10 +177,30 @@ pub fn Quantity.look_at_each(edit self, findings: [Finding], now: Now) {
 
   goes_last = @instruments.map(each => each.source.trust.is_outvoted())
   for index, finding in findings {
+    invariant every at, each in @instruments {
+      before = (old @instruments)[at]
+      if at < index and not goes_last[at] {
+        each.follows_look(before, findings[at], now)
+      } else {
+        identical(each, before)
+      }
+    }
+
     if not goes_last[index] { @look(index, finding, now) }
   }
 
   for index, finding in findings {
+    invariant every at, each in @instruments {
+      before = (old @instruments)[at]
+      if at < index or not goes_last[at] {
+        each.follows_look(before, findings[at], now)
+      } else {
+        identical(each, before)
+      }
+    }
+
+    invariant every at in 0..index { @has_heeded_peers(at, old self, findings[at], now) }
+
     if goes_last[index] { @look(index, finding, now) }
   }
 }
@@ -233,6 +297,12 @@ fn Quantity.has_majority_against(self, index: Size, now: Instant) -> Bool {
   since = @instruments[index].disputed_since else return false
   var votes = @instruments.map(each => each.vote(since, now))
   votes[index] = none
+  prove every at, each in @instruments {
+    identical(votes[at], if at == index { none } else { each.vote(since, now) })
+  }
+
+  prove if @has_two_agreeing(votes) { @has_two_voters(index, now) }
+  prove if @has_two_voters(index, now) { @has_two_agreeing(votes) }
   @has_two_agreeing(votes)
 }
 
@@ -243,11 +313,55 @@ fn Quantity.has_two_agreeing(self, values: [Value?]) -> Bool {
   }
 }
 
+spec fn Instrument.counts_as_peer(self, now: Instant) -> Bool {
+  trust = @source.trust
+  now - @source.heard <= @source.patience()
+    and not trust.is_outvoted()
+    and (trust.owed == 0 or trust.fault is :silent(_) | :rebooted | :unproven)
+}
+
+// Says whether two peers agree, neither of which was still outvoted in `before`.
+spec fn Quantity.has_two_peers(self, before: Quantity, now: Instant) -> Bool {
+  any first, one in @instruments {
+    any second, other in @instruments {
+      first != second
+        and one.counts_as_peer(now)
+        and other.counts_as_peer(now)
+        and not before.instruments[first].source.trust.is_outvoted()
+        and not before.instruments[second].source.trust.is_outvoted()
+        and one.source.latest is some(a)
+        and other.source.latest is some(b)
+        and not @differ(a.reading.value, b.reading.value)
+    }
+  }
+}
+
+spec fn Quantity.differs_from_peers(self, subject: Size, value: Value, now: Instant) -> Bool {
+  every index, other in @instruments {
+    if index != subject and other.counts_as_peer(now) and other.source.latest is some(theirs) {
+      @differ(theirs.reading.value, value)
+    }
+  }
+}
+
 // Says whether an instrument has been outvoted, and two of its peers agree with each other, and
 // none with its value. An outvoted instrument is no peer, so it isn't its own.
 fn Quantity.is_held_back(self, index: Size, value: Value, now: Instant) -> Bool {
+  claim result
+    == (@instruments[index].source.trust.is_outvoted()
+      and @has_two_peers(self, now)
+      and @differs_from_peers(index, value, now))
+
   if not @instruments[index].source.trust.is_outvoted() { return false }
   peers = @instruments.map(each => each.value_as_peer(now))
+  prove every at, each in @instruments {
+    identical(
+      peers[at],
+      if each.counts_as_peer(now) { each.source.latest?.reading.value } else { none },
+    )
+  }
+
+  prove @has_two_agreeing(peers) == @has_two_peers(self, now)
   peers.all(peer => if peer is some(theirs) { @differ(theirs, value) } else { true })
     and @has_two_agreeing(peers)
 }

@@ -44,6 +44,8 @@ pub History is Bytes
 
 pub fn History.new() -> History { History {} }
 
+pub spec fn History.latest_values(self) -> u64? { @changes.last()?.fingerprint }
+
 pub fn History.add_steady(edit self) { @waited += 1 }
 
 // A loop that's broken by the watcher's absence hasn't ended, by chance or otherwise.
@@ -60,6 +62,11 @@ pub fn History.add_change(edit self, fingerprint: u64, measured: Instant) -> Rep
 
   // Values that a source has never given are never suspected.
   claim if (old self).first_seen(fingerprint) is none { result.likelihood is :ordinary }
+
+  claim @latest_values() == fingerprint
+  claim if @gone_back_to() is some(first) {
+    first == result.first_seen and (old self).first_seen(fingerprint) is not none
+  }
 
   // Other values may be forgotten, but never get another date.
   claim every other: u64 {

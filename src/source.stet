@@ -83,15 +83,17 @@ pub fn Source.new(
 
 // Trust that was earned under other rules has to be earned again.
 pub fn Source.set_rules(edit self, rules: Rules) {
-  claim @rules == rules and if not rules.never_repeats { identical(@latest, old @latest) }
+  claim @rules == rules and @keeps_record(old self)
+  claim if @exposed_replay(old self) is none { identical(@latest, old @latest) }
   claim if rules == old @rules { @trust == old @trust } else { @trust.owed == rules.recovery }
 
   if rules == @rules { return }
+  is_newly_strict = rules.never_repeats and not @rules.never_repeats
   @rules = rules
   @trust.record(:bad(:unproven), rules.recovery)
 
   // Values that passed for chance under the old rules are a replay under these.
-  if rules.never_repeats and @history.gone_back_to() is some(first_seen) {
+  if is_newly_strict and @history.gone_back_to() is some(first_seen) {
     @trust.require_movement()
     if edit @latest is some(latest) {
       latest.reading.measured = min(latest.reading.measured, first_seen)

@@ -1,10 +1,24 @@
 // What one step may do to a source. Each layer, up to the station, claims these of its sources.
 part of source
 
+// What holds of a source from its start, since every step keeps it. With `never_repeats`, it has
+// earned nothing while it's on values that it has gone back to, and they look no younger for it.
+pub spec fn Source.hides_no_replay(self) -> Bool {
+  @history.latest_values() == @latest?.sighting.sample.fingerprint
+    and if @rules.never_repeats and @history.gone_back_to() is some(first_seen) {
+      @owes_all()
+        and @trust.needs_movement
+        and @latest is some(latest)
+        and latest.reading.measured <= first_seen
+        and not latest.reading.is_dated
+    }
+}
+
 // Says whether a step that reads no file has kept what was known of `before`. It may cost trust, or
-// add a `+` to the age, but it earns nothing, redates nothing and finds nothing frozen.
+// add a `+` to the age, but it earns nothing and finds nothing frozen. It only redates a replay.
 pub spec fn Source.keeps_record(self, before: Source) -> Bool {
   @keeps_reading(before)
+    and (if before.hides_no_replay() { @hides_no_replay() })
     and @heard == before.heard
     and @rhythm == before.rhythm
     and @changes == before.changes
@@ -12,13 +26,26 @@ pub spec fn Source.keeps_record(self, before: Source) -> Bool {
       @history.first_seen(values) == before.history.first_seen(values)
     })
     and (@was_unwatched or not before.was_unwatched)
-    and @trust.needs_movement == before.trust.needs_movement
+    and @trust.needs_movement
+      == (before.trust.needs_movement or @exposed_replay(before) is not none)
+    and @trust.is_outvoted() == before.trust.is_outvoted()
     and (@trust == before.trust or (@owes_all() and @trust.fault is not :frozen(_)))
+}
+
+// Returns when its values first appeared, if it's only a new `never_repeats` that makes them a
+// replay.
+spec fn Source.exposed_replay(self, before: Source) -> Instant? {
+  if @rules.never_repeats and not before.rules.never_repeats {
+    before.history.gone_back_to()
+  } else {
+    none
+  }
 }
 
 spec fn Source.keeps_reading(self, before: Source) -> Bool {
   earlier = before.latest else return @latest is none
-  undated = Latest { ..earlier, reading: Reading { ..earlier.reading, is_dated: false } }
+  measured = min(earlier.reading.measured, @exposed_replay(before) else earlier.reading.measured)
+  undated = Latest { ..earlier, reading: Reading { ..earlier.reading, measured, is_dated: false } }
   @latest is some(after) and (identical(after, earlier) or identical(after, undated))
 }
 
@@ -47,6 +74,9 @@ pub spec fn Source.follows_look(self, before: Source, sample: Sample, now: Now) 
     and @recalls_true_dates(before, sighting)
     and @has_earned_its_trust(before, sighting)
     and @remembers_freeze(before)
+    and (if before.hides_no_replay() { @hides_no_replay() })
+    and @remembers_vote(before)
+    and @has_caught_return(before, sighting)
     and @has_had_its_calm(before, sighting)
     and @has_heard_only_updates(before, sighting)
     and @has_counted_change(before, sighting)
@@ -110,6 +140,28 @@ spec fn Source.has_earned_its_trust(self, before: Source, sighting: Sighting) ->
 spec fn Source.remembers_freeze(self, before: Source) -> Bool {
   is_caught = @fault_since(before) is some(:frozen(_) | :looping(_, _))
   if is_caught or before.trust.needs_movement { @trust.needs_movement or @trust.is_trusted() }
+}
+
+// A source is outvoted from that fault until it's trusted again, and at no other time.
+spec fn Source.remembers_vote(self, before: Source) -> Bool {
+  has_lost_vote = before.trust.is_outvoted() or @fault_since(before) == :outvoted
+  @trust.is_outvoted() == (has_lost_vote and not @trust.is_trusted())
+}
+
+// With `never_repeats`, a change to any values that are remembered is a loop.
+spec fn Source.has_caught_return(self, before: Source, sighting: Sighting) -> Bool {
+  earlier = before.latest else return true
+  fingerprint = sighting.sample.fingerprint
+  first = before.history.first_seen(fingerprint) else return true
+  if @rules.never_repeats and fingerprint != earlier.sighting.sample.fingerprint {
+    @owes_all()
+      and @trust.needs_movement
+      and @latest is some(after)
+      and after.reading.measured <= first
+      and not after.reading.is_dated
+      and @trust.fault is :looping(_, age)
+      and age == sighting.at.instant - after.reading.measured
+  }
 }
 
 spec fn Source.has_had_its_calm(self, before: Source, sighting: Sighting) -> Bool {

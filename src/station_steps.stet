@@ -82,10 +82,13 @@ spec fn Station.hands_on(self, quantity_name: Str, wanted: Instrument, heir: Ins
         }
       }
     } else {
-      heir.source.latest is none and heir.source.owes_all() and every quantity in @quantities {
+      is_new =
+        heir.source.latest is none and heir.source.owes_all() and heir.source.hides_no_replay()
+      is_new and every quantity in @quantities {
         every each in quantity.instruments {
           if (each.file, each.layout.value) == (heir.file, heir.layout.value) {
-            heir.source.trust.needs_movement or not each.source.trust.needs_movement
+            (heir.source.trust.needs_movement or not each.source.trust.needs_movement)
+              and (heir.source.trust.is_outvoted() or not each.source.trust.is_outvoted())
           }
         }
       }
