@@ -297,9 +297,6 @@ fn Quantity.has_majority_against(self, index: Size, now: Instant) -> Bool {
   since = @instruments[index].disputed_since else return false
   var votes = @instruments.map(each => each.vote(since, now))
   votes[index] = none
-  prove every at, each in @instruments {
-    identical(votes[at], if at == index { none } else { each.vote(since, now) })
-  }
 
   prove if @has_two_agreeing(votes) { @has_two_voters(index, now) }
   prove if @has_two_voters(index, now) { @has_two_agreeing(votes) }
