@@ -1,9 +1,9 @@
 # Notes
 
 ## Open questions about the spec
-- Should a source whose counter restarted with the machine still be an outvoted source's peer? It's
-  `counter_back`, so today it isn't one until it's trusted again. So if a reboot restarts the counters,
-  an outvoted source that's the first to make its good updates gets back, however wrong it is.
+- Has a source frozen if it stays out of range past its calm period? Those updates count as steady, so
+  today it has, though it's named `out_of_range`. It then needs new values for each good update, which
+  can keep a mended probe out for a while in still weather.
 
 ## Rules that must always hold
 1. A new date on an old reading never makes it younger, and never earns its source any trust.
@@ -21,6 +21,10 @@
 10. No stop or reboot lets an outvoted source back while two peers agree with each other and none
     agrees with it.
 11. Whether anyone reads the log makes no difference to what's published.
+12. Wavering never makes a reading younger, never restarts a calm period, and never brings a frozen
+    source back.
+13. No reading that's shown is outside its source's range.
+14. Setting `noise` never delays the catching of a loop.
 
 ## Other rules that a user would notice
 - Nobody can tell a calm from the start of a freeze, so a steady value's age counts from when it first
@@ -41,6 +45,16 @@
   watcher waits for `max_silence`.
 - Values are compared by what they are, so 1.0 is 1, and an object's order doesn't matter. A number
   that's written as a whole one keeps all its digits, and any other is rounded to a 64-bit float.
+  That goes for `min` and `max` too.
+- A value only wavers if its `details` are those of the reading, whatever came out of range in between.
+- A wavering update is named `looping` or `counter_stuck` ahead of `frozen`, and `frozen` ahead of any
+  other fault. Past its calm period the source needs new values, whichever is named.
+- Values out of range are no part of a loop, and like any other fault they keep that update from being
+  `outvoted`. A file that's left with one becomes `silent` or `rewritten`. After a reboot or new limits,
+  it's `rebooted` or `unproven` until its next update.
+- A value that new settings make the reading leaves the calm period running. If there was no reading to
+  replace, its age and its calm period count from when that value appeared.
+- A reading that isn't a number is dropped when its source is given a `min` or a `max`.
 - A counter may skip ahead, and may wrap to 0 from 255, 65,535 or 4,294,967,295.
 - Without `never_repeats`, a repeat of only two values has to be 16 changes long to be a loop, and one
   of 128 always is. A repeat that's longer than any that ended by chance isn't a good update.
@@ -51,8 +65,8 @@
   and needs new values. Its age then counts from when the old ones first appeared, with a `+`.
 - An instrument only helps to outvote another if it has moved since their dispute began. If its
   reading has a `+`, that takes two changes.
-- A source that's still outvoted is nobody's peer, even if its latest fault is `silent`, `rebooted` or
-  `unproven`. Otherwise two that were wrong together would let each other back after a stop.
+- A source that's still outvoted is nobody's peer, even if its latest fault is `silent`, `rebooted`,
+  `counter_back` or `unproven`. Otherwise two that were wrong together would let each other back.
 - An outvoted source's update is held against what its peers have written by the same look. If it earns
   nothing, the source keeps the good updates that it had. It stays outvoted through a new config, if
   its `file` and `value` are the same.
