@@ -115,7 +115,7 @@ aren't a repeat, and have their `calm`.
 From being outvoted until it's trusted again, through any stop, reboot or later fault, a source earns
 nothing by an update while two of its peers agree with each other and none agrees with it. Its peers are
 the quantity's other sources whose updates aren't overdue, and that are trusted or only `silent`,
-`rebooted` or `unproven`. They needn't have moved.
+`rebooted`, `counter_back` or `unproven`. They needn't have moved.
 
 ## Limits
 - Without `never_repeats`, the first few steps of a loop can't be told from chance, so until it's caught
@@ -124,7 +124,7 @@ the quantity's other sources whose updates aren't overdue, and that are trusted 
 - After a freeze, values needn't be unseen to count, unless the source has `never_repeats`. So a mast
   that's frozen at 4 is live again once it reads 0, 4 and 0.
 - With fewer than two peers, an outvoted source earns its way back as any other does, however wrong it
-  is. That's so if the others never return, or have a fault such as a counter that a reboot set back.
+  is. That's so if the others never return, or have a fault such as `rewritten` or `old_file`.
 - Two sources that are stuck within the tolerance of each other don't give way to a third. So two iced
   anemometers show a live 0 for their whole calm period.
 - Changing `details` starts the age again with a `+`, and a loop has to be caught again.

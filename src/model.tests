@@ -195,7 +195,7 @@ fn Judge.may_vote(self, since: Instant) -> Bool {
 
 fn Judge.is_peer(self, now: Instant) -> Bool {
   if @changes.is_empty() or @is_late(now) or @is_outvoted { return false }
-  @is_live() or @fault is "silent" | "rebooted" | "unproven"
+  @is_live() or @fault is "silent" | "rebooted" | "counter_back" | "unproven"
 }
 
 pub data Panel { judges: List<Judge>, clocks: Clocks, time: Instant = 0s }

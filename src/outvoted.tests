@@ -62,6 +62,25 @@ test "an outvoted source stays out after a long stop or a reboot, until it agree
   }
 }
 
+test "nor does it get back when a power cut restarts every counter" {
+  var tower = outvoted()
+  tower.pass(30m)
+  if each(false, true) { tower.reboot() }
+  tower.restart_counters()
+  tower.restart()
+  for minute in 0..20 {
+    tower.blow([tower.near(111.0)])
+    expect tower.source().updates_needed == 3
+    tower.write_each([none, tower.near(11.0), tower.near(11.0)])
+    tower.look()
+    expect if minute < 3 {
+      tower.source(1).fault == "counter_back" and not tower.quantity().is_live
+    } else {
+      tower.quantity().is_live and tower.quantity().source == "b"
+    }
+  }
+}
+
 test "peers that never return can't keep it out" {
   var tower = outvoted()
   tower.pass(30m)
@@ -123,7 +142,7 @@ fn SourceReport.is_peer(self) -> Bool {
   patience = min((@rhythm_seconds else 10m) * 3 + 1s, 10m)
   @last_update_seconds is some(since)
     and since <= patience
-    and (@fault else "trusted") is "trusted" | "silent" | "rebooted" | "unproven"
+    and (@fault else "trusted") is "trusted" | "silent" | "rebooted" | "counter_back" | "unproven"
 }
 
 fn SourceReport.agrees_with(self, other: SourceReport) -> Bool {
@@ -159,6 +178,7 @@ fn play(seed: Int, count: Size) -> Int {
       } else {
         tower.pass([10s, 2m, 4m, 30m][rng.below(4)])
         if rng.below(2) == 0 { tower.reboot() }
+        if rng.below(2) == 0 { tower.restart_counters() }
         tower.write_each(values)
         tower.restart()
       }

@@ -314,7 +314,7 @@ spec fn Instrument.counts_as_peer(self, now: Instant) -> Bool {
   trust = @source.trust
   now - @source.heard <= @source.patience()
     and not trust.is_outvoted()
-    and (trust.owed == 0 or trust.fault is :silent(_) | :rebooted | :unproven)
+    and (trust.owed == 0 or trust.fault is :silent(_) | :rebooted | :counter_back(_, _) | :unproven)
 }
 
 // Says whether two peers agree, neither of which was still outvoted in `before`.

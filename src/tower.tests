@@ -14,6 +14,7 @@ pub data Tower {
   station: Station,
   files: Map<Text, (Text, Moment)> = Map(),
   count: Int = 0,
+  counted_from: Int = 0,
 }
 
 pub fn Tower.new(config: Str) -> Tower {
@@ -42,6 +43,8 @@ pub fn Tower.reboot(edit self) {
   @clocks = Clocks { ..@clocks, boot_id: "after {@clocks.boot_id}", since_boot: 0s }
 }
 
+pub fn Tower.restart_counters(edit self) { @counted_from = @count + 1 }
+
 pub fn Tower.watch_for_a_minute(edit self) {
   for _ in 0..15 {
     @pass(4s)
@@ -52,7 +55,7 @@ pub fn Tower.watch_for_a_minute(edit self) {
 // Writes these fields of a JSON object, and a rising count as `n`.
 pub fn Tower.write(edit self, file: Str, fields: Str) {
   @count += 1
-  @files[file] = ("\{{fields},\"n\":{@count}}", @clocks.wall)
+  @files[file] = ("\{{fields},\"n\":{@count - @counted_from}}", @clocks.wall)
 }
 
 pub fn Tower.look(edit self) {

@@ -53,7 +53,8 @@ pub fn Trust.is_outvoted(self) -> Bool { @owed > 0 and (@fault is :outvoted or @
 
 // Says whether it's trusted, or only has to show that it's live.
 pub fn Trust.is_in_good_standing(self) -> Bool {
-  @is_trusted() or (@fault is :silent(_) | :rebooted | :unproven and not @is_outvoted())
+  @is_trusted()
+    or (@fault is :silent(_) | :rebooted | :counter_back(_, _) | :unproven and not @is_outvoted())
 }
 
 pub fn Trust.record(edit self, verdict: Verdict, recovery: Recovery) {
