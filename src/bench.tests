@@ -62,6 +62,6 @@ pub fn Bench.fault(self) -> Fault? {
   if @source.trust.is_trusted() { none } else { @source.trust.fault }
 }
 
-pub fn Bench.reading(self) -> Reading { @source.latest?.reading else panic("nothing was written") }
+pub fn Bench.reading(self) -> Reading { @source.reading() else panic("nothing was written") }
 
 pub fn Bench.age(self) -> Duration { @reading().age(@time) }

@@ -1,6 +1,6 @@
 // Picks the best reading of one quantity, such as the wind, from the instruments that measure it.
 import ./sample { Layout, Sample, Unreadable, Value }
-import ./source { Dissent, Latest, Rules, Source }
+import ./source { Dissent, Reading, Rules, Source }
 import ./timeline { Instant, Now, shortest_absence }
 
 pub data Instrument {
@@ -62,7 +62,7 @@ spec fn Instrument.doubts_unseen_values(
 ) -> Bool {
   is_new = before.source.latest?.sighting.sample.fingerprint != sample.fingerprint
   if is_new and before.trouble is not none and now - before.last_read >= 5s {
-    @source.latest?.reading.is_dated == false
+    @source.reading()?.is_dated == false
   }
 }
 
@@ -159,8 +159,8 @@ spec fn Quantity.has_heeded_peers(
   is_free = not @has_two_peers(self, now.instant) or any index, other in @instruments {
     other.counts_as_peer(now.instant)
       and not before.instruments[index].source.trust.is_outvoted()
-      and other.source.latest is some(theirs)
-      and not @differ(theirs.reading.value, sample.value)
+      and other.source.reading() is some(theirs)
+      and not @differ(theirs.value, sample.value)
   }
 
   (if is_opposed { after.source.trust.owed >= earlier.trust.owed })
@@ -210,28 +210,28 @@ pub fn Quantity.has_news(self, findings: [Finding]) -> Bool {
 }
 
 // What another live instrument of the same quantity reads.
-pub data Witness { name: Text, latest: Latest }
+pub data Witness { name: Text, reading: Reading }
 
 fn Quantity.witnesses(self, index: Size, now: Instant) -> List<Witness> {
   claim every witness in result {
     any other, each in @instruments {
       other != index
         and each.source.is_live(now)
-        and identical(each.source.latest, some(witness.latest))
+        and identical(each.source.reading(), some(witness.reading))
     }
   }
 
   claim every other, each in @instruments {
     if other != index and each.source.is_live(now) {
-      any witness in result { identical(each.source.latest, some(witness.latest)) }
+      any witness in result { identical(each.source.reading(), some(witness.reading)) }
     }
   }
 
   var witnesses = List<Witness>()
   for other, instrument in @instruments {
     if other == index or not instrument.source.is_live(now) { continue }
-    latest = instrument.source.latest else panic("a live source has a reading")
-    witnesses.push(Witness { name: instrument.name, latest })
+    reading = instrument.source.reading() else panic("a live source has a reading")
+    witnesses.push(Witness { name: instrument.name, reading })
   }
 
   witnesses
@@ -247,14 +247,14 @@ fn Quantity.differ(self, first: Value, second: Value) -> Bool {
 
 // Returns the other live instruments that disagree with a value from the one at `index`.
 pub fn Quantity.dissenters(self, index: Size, value: Value, now: Instant) -> List<Witness> {
-  @witnesses(index, now).filter(witness => @differ(witness.latest.reading.value, value))
+  @witnesses(index, now).filter(witness => @differ(witness.reading.value, value))
 }
 
 spec fn Quantity.agrees_with_none(self, subject: Size, value: Value, now: Instant) -> Bool {
   (any index, other in @instruments { index != subject and other.source.is_live(now) })
     and every index, other in @instruments {
       if index != subject and other.source.is_live(now) {
-        other.source.latest is some(theirs) and @differ(theirs.reading.value, value)
+        other.source.reading() is some(theirs) and @differ(theirs.value, value)
       }
     }
 }
@@ -284,11 +284,7 @@ spec fn Quantity.has_two_voters(self, subject: Size, now: Instant) -> Bool {
 // Only instruments that have been seen to move since the dispute began get a vote. Otherwise two
 // that had iced up together would outvote the one that still turns.
 fn Instrument.vote(self, since: Instant, now: Instant) -> Value? {
-  if @source.is_live(now) and @source.has_moved(since) {
-    @source.latest?.reading.value
-  } else {
-    none
-  }
+  if @source.is_live(now) and @source.has_moved(since) { @source.reading()?.value } else { none }
 }
 
 fn Quantity.has_majority_against(self, index: Size, now: Instant) -> Bool {
@@ -326,17 +322,17 @@ spec fn Quantity.has_two_peers(self, before: Quantity, now: Instant) -> Bool {
         and other.counts_as_peer(now)
         and not before.instruments[first].source.trust.is_outvoted()
         and not before.instruments[second].source.trust.is_outvoted()
-        and one.source.latest is some(a)
-        and other.source.latest is some(b)
-        and not @differ(a.reading.value, b.reading.value)
+        and one.source.reading() is some(a)
+        and other.source.reading() is some(b)
+        and not @differ(a.value, b.value)
     }
   }
 }
 
 spec fn Quantity.differs_from_peers(self, subject: Size, value: Value, now: Instant) -> Bool {
   every index, other in @instruments {
-    if index != subject and other.counts_as_peer(now) and other.source.latest is some(theirs) {
-      @differ(theirs.reading.value, value)
+    if index != subject and other.counts_as_peer(now) and other.source.reading() is some(theirs) {
+      @differ(theirs.value, value)
     }
   }
 }
@@ -352,10 +348,7 @@ fn Quantity.is_held_back(self, index: Size, value: Value, now: Instant) -> Bool 
   if not @instruments[index].source.trust.is_outvoted() { return false }
   peers = @instruments.map(each => each.value_as_peer(now))
   prove every at, each in @instruments {
-    identical(
-      peers[at],
-      if each.counts_as_peer(now) { each.source.latest?.reading.value } else { none },
-    )
+    identical(peers[at], if each.counts_as_peer(now) { each.source.reading()?.value } else { none })
   }
 
   prove @has_two_agreeing(peers) == @has_two_peers(self, now)
@@ -364,7 +357,7 @@ fn Quantity.is_held_back(self, index: Size, value: Value, now: Instant) -> Bool 
 }
 
 fn Instrument.value_as_peer(self, now: Instant) -> Value? {
-  if @source.is_peer(now) { @source.latest?.reading.value } else { none }
+  if @source.is_peer(now) { @source.reading()?.value } else { none }
 }
 
 // Says whether an instrument has stood still for several beats, and agrees with no other, while
@@ -379,12 +372,13 @@ pub fn Quantity.is_left_behind(self, index: Size, now: Instant) -> Bool {
 
   instrument = @instruments[index]
   latest = instrument.source.latest else return false
+  reading = latest.reading else return false
 
   // If it was steady before the dispute began, one move shows that the other has left it. If not,
   // it may have measured a real change, so the other has to keep moving.
   was_steady_first = latest.changed < (instrument.disputed_since else now)
   now - latest.changed > instrument.source.patience()
-    and @is_disputed(index, latest.reading.value, now)
+    and @is_disputed(index, reading.value, now)
     and @instruments.any(other => {
       other.source.is_live(now)
         and other.source.latest is some(theirs)
@@ -399,8 +393,9 @@ spec fn Instrument.changed(self) -> Instant { @source.latest?.changed else 0s }
 pub spec fn Quantity.is_stuck_alone(self, subject: Size, now: Instant) -> Bool {
   source = @instruments[subject].source
   latest = source.latest else return false
+  reading = latest.reading else return false
   now - latest.changed > source.patience()
-    and @agrees_with_none(subject, latest.reading.value, now)
+    and @agrees_with_none(subject, reading.value, now)
     and (any other in @instruments {
       other.source.is_live(now)
         and other.source.latest is some(theirs)
@@ -411,9 +406,9 @@ pub spec fn Quantity.is_stuck_alone(self, subject: Size, now: Instant) -> Bool {
 
 // Returns the index of the instrument to show. If none is live, it has the youngest reading.
 pub fn Quantity.best(self, now: Instant) -> Size? {
-  claim (result is none) == @instruments.all(each => each.source.latest is none)
+  claim (result is none) == @instruments.all(each => each.source.reading() is none)
   claim if result is some(index) {
-    index < @instruments.size and @instruments[index].source.latest is not none
+    index < @instruments.size and @instruments[index].source.reading() is not none
   }
 
   // A live source is never passed over for one that isn't.
@@ -444,10 +439,10 @@ fn Quantity.best_live(self, now: Instant) -> Size? {
 fn Quantity.youngest(self) -> Size? {
   var youngest: Size? = none, measured = 0s
   for index, instrument in @instruments {
-    latest = instrument.source.latest else continue
-    if youngest is none or latest.reading.measured > measured {
+    reading = instrument.source.reading() else continue
+    if youngest is none or reading.measured > measured {
       youngest = index
-      measured = latest.reading.measured
+      measured = reading.measured
     }
   }
 

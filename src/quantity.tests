@@ -24,7 +24,7 @@ fn Site.write(edit self, values: [Int?]) {
 fn Site.shown(self) -> Text {
   index = @wind.best(@time) else return "nothing"
   source = @wind.instruments[index].source
-  reading = source.latest?.reading else panic("the best source has a reading")
+  reading = source.reading() else panic("the best source has a reading")
   warning = if source.is_live(@time) { "" } else { ", not live" }
   "{reading.value} from {index}, {reading.age(@time)} old{warning}"
 }

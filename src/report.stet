@@ -75,7 +75,7 @@ pub fn Report.of(station: Station, is_watching: Bool) -> Report {
 fn aged_reading(source: Source, now: Now) -> AgedReading? {
   claim shows_reading(result, source, now)
 
-  reading = try source.latest?.reading
+  reading = try source.reading()
   age = reading.age(now.instant)
   AgedReading {
     value: reading.value,
@@ -117,8 +117,8 @@ fn remarks_on_choice(quantity: Quantity, index: Size, now: Instant) -> List<Text
     remarks.push("{passed_over.name} {why}")
   }
 
-  latest = quantity.instruments[index].source.latest else panic("a live source has a reading")
-  for witness in quantity.dissenters(index, latest.reading.value, now) {
+  reading = quantity.instruments[index].source.reading() else panic("a live source has a reading")
+  for witness in quantity.dissenters(index, reading.value, now) {
     remarks.push("{witness.name} disagrees")
   }
 

@@ -16,7 +16,7 @@ spec fn QuantityReport.tells_of(self, quantity: Quantity, now: Now) -> Bool {
     and @sources.size == instruments.size
     and (every index, each in @sources { each.tells_of(instruments[index], now) })
     and @is_live == instruments.any(each => each.source.is_live(now.instant))
-    and (@reading is none) == instruments.all(each => each.source.latest is none)
+    and (@reading is none) == instruments.all(each => each.source.reading() is none)
     and if @reading is none { @source is none } else { @names_its_source(quantity, now) }
 }
 
@@ -41,12 +41,12 @@ spec fn SourceReport.tells_of(self, instrument: Instrument, now: Now) -> Bool {
 }
 
 spec fn shows_reading(reading: AgedReading?, source: Source, now: Now) -> Bool {
-  latest = source.latest else return reading is none
+  recorded = source.reading() else return reading is none
   reading is some(shown)
-    and identical(shown.value, latest.reading.value)
-    and shown.age_seconds == now.instant - latest.reading.measured
+    and identical(shown.value, recorded.value)
+    and shown.age_seconds == now.instant - recorded.measured
     and shows_date(shown.measured_at, now.wall - shown.age_seconds)
-    and shown.may_be_older == not latest.reading.is_dated
+    and shown.may_be_older == not recorded.is_dated
 }
 
 // A date is shown as it is, or as the nearer end of the years 0 to 9999 if it's outside them.

@@ -1,5 +1,5 @@
 // Judges one source from the samples that are found in its file. It uses no ports.
-part source_steps
+part source_steps, source_upgrade
 
 import bytes { Bytes }
 import ./evidence { Sighting }
@@ -27,6 +27,7 @@ pub data Rules {
 
 pub data Reading {
   value: Value,
+  fingerprint: u64,   // of the sample that it came in
   measured: Instant,  // when these values first appeared
   is_dated: Bool,     // false if they may be older, as when they were there before the watcher was
 }
@@ -35,12 +36,19 @@ pub fn Reading.age(self, now: Instant) -> Duration { now - @measured }
 
 pub data Latest {
   sighting: Sighting,
-  reading: Reading,
-  changed: Instant,  // when the watcher saw the values change, which starts a calm period
+  appeared: Instant,  // when the sighting's values first appeared, even if they aren't the reading
+  reading: Reading?,
+  changed: Instant,  // when the watcher saw the reading change, which starts a calm period
 }
 
 fn Latest.came_stale(self, rules: Rules) -> Bool {
-  @changed - @reading.measured > rules.clock_slack
+  @reading is some(reading) and @changed - reading.measured > rules.clock_slack
+}
+
+fn Latest.backdate(edit self, first_seen: Instant) {
+  edit reading = @reading else return
+  reading.measured = min(reading.measured, first_seen)
+  reading.is_dated = false
 }
 
 // What related instruments make of a sample.
@@ -66,6 +74,7 @@ pub type Source {
   // A trusted source's last update came within its calm period, and its values came fresh.
   claim if @trust.is_trusted() {
     @latest is some(latest)
+      and latest.reading is not none
       and @heard - latest.changed <= @rules.calm
       and not latest.came_stale(@rules)
   }
@@ -81,6 +90,8 @@ pub fn Source.new(
   Source { rules, trust: Trust.new(rules.recovery, needs_movement, was_outvoted), heard: now }
 }
 
+pub fn Source.reading(self) -> Reading? { @latest?.reading }
+
 // Trust that was earned under other rules has to be earned again.
 pub fn Source.set_rules(edit self, rules: Rules) {
   claim @rules == rules and @keeps_record(old self)
@@ -95,10 +106,7 @@ pub fn Source.set_rules(edit self, rules: Rules) {
   // Values that passed for chance under the old rules are a replay under these.
   if is_newly_strict and @history.gone_back_to() is some(first_seen) {
     @trust.require_movement()
-    if edit @latest is some(latest) {
-      latest.reading.measured = min(latest.reading.measured, first_seen)
-      latest.reading.is_dated = false
-    }
+    if edit @latest is some(latest) { latest.backdate(first_seen) }
   }
 }
 
@@ -117,7 +125,9 @@ pub fn Source.note_reboot(edit self) {
   claim @trust.owed == @rules.recovery
 
   @trust.record(:bad(:rebooted), @rules.recovery)
-  if edit @latest is some(latest) { latest.reading.is_dated = false }
+  if edit @latest is some(latest) and edit latest.reading is some(reading) {
+    reading.is_dated = false
+  }
 }
 
 pub fn Source.note_unread(edit self) { @was_unwatched = true }
@@ -131,7 +141,7 @@ pub fn Source.patience(self) -> Duration { @rhythm.patience(@rules.max_silence) 
 
 // Values that can't be dated may be from before `since`, unless they follow another change since.
 pub fn Source.has_moved(self, since: Instant) -> Bool {
-  (@latest is some(latest) and latest.reading.is_dated and latest.changed > since)
+  (@latest is some(latest) and latest.reading?.is_dated == true and latest.changed > since)
     or @changes.count(changed => changed > since) >= 2
 }
 
@@ -151,8 +161,8 @@ pub fn Source.is_live(self, now: Instant) -> Bool {
   claim if result {
     @trust.is_trusted()
       and now - @heard <= @rules.max_silence
-      and @latest is some(latest)
-      and now - latest.reading.measured <= @rules.calm + @rules.max_silence + @rules.clock_slack
+      and @reading() is some(reading)
+      and now - reading.measured <= @rules.calm + @rules.max_silence + @rules.clock_slack
   }
 
   @trust.is_trusted() and not @is_overdue(now)
@@ -205,10 +215,12 @@ fn Source.compare(edit self, sighting: Sighting, before: Latest, dissent: Dissen
 
 // The first sample proves nothing, since a dead instrument leaves a file behind too.
 fn Source.begin(edit self, sighting: Sighting) {
-  _ = @history.add_change(sighting.sample.fingerprint, sighting.measured())
+  (fingerprint, measured) = (sighting.sample.fingerprint, sighting.measured())
+  _ = @history.add_change(fingerprint, measured)
   fault = sighting.fault(none, @rules.clock_slack)
-  reading = Reading { value: sighting.sample.value, measured: sighting.measured(), is_dated: false }
-  @accept(Latest { sighting, reading, changed: sighting.at.instant }, unless(fault, :inconclusive))
+  reading = Reading { value: sighting.sample.value, fingerprint, measured, is_dated: false }
+  latest = Latest { sighting, appeared: measured, reading, changed: sighting.at.instant }
+  @accept(latest, unless(fault, :inconclusive))
 }
 
 fn Source.take_change(edit self, sighting: Sighting, before: Latest, dissent: Dissent) {
@@ -231,6 +243,7 @@ fn Source.take_change(edit self, sighting: Sighting, before: Latest, dissent: Di
   is_replay = is_sure_replay or (is_in_doubt and repeat.likelihood is not :ordinary)
   reading = Reading {
     value: sighting.sample.value,
+    fingerprint,
     measured: if is_replay { repeat.first_seen } else { sighting.measured() },
     // Values that come with a fault, in an unusual repeat or after a silence may be ones that the
     // program had kept. And if the file went unread, this may not be the first write that had them.
@@ -241,7 +254,7 @@ fn Source.take_change(edit self, sighting: Sighting, before: Latest, dissent: Di
   }
 
   verdict = @weigh(unless(fault, if is_replay { :inconclusive } else { :moved }), dissent)
-  @accept(Latest { sighting, reading, changed: now }, verdict)
+  @accept(Latest { sighting, appeared: reading.measured, reading, changed: now }, verdict)
 }
 
 fn Source.take_steady(edit self, sighting: Sighting, before: Latest, dissent: Dissent) {

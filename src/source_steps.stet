@@ -8,9 +8,9 @@ pub spec fn Source.hides_no_replay(self) -> Bool {
     and if @rules.never_repeats and @history.gone_back_to() is some(first_seen) {
       @owes_all()
         and @trust.needs_movement
-        and @latest is some(latest)
-        and latest.reading.measured <= first_seen
-        and not latest.reading.is_dated
+        and @reading() is some(reading)
+        and reading.measured <= first_seen
+        and not reading.is_dated
     }
 }
 
@@ -44,8 +44,9 @@ spec fn Source.exposed_replay(self, before: Source) -> Instant? {
 
 spec fn Source.keeps_reading(self, before: Source) -> Bool {
   earlier = before.latest else return @latest is none
-  measured = min(earlier.reading.measured, @exposed_replay(before) else earlier.reading.measured)
-  undated = Latest { ..earlier, reading: Reading { ..earlier.reading, measured, is_dated: false } }
+  reading = earlier.reading else return identical(@latest, before.latest)
+  measured = min(reading.measured, @exposed_replay(before) else reading.measured)
+  undated = Latest { ..earlier, reading: Reading { ..reading, measured, is_dated: false } }
   @latest is some(after) and (identical(after, earlier) or identical(after, undated))
 }
 
@@ -94,7 +95,7 @@ spec fn Source.has_true_age(self, before: Source, sighting: Sighting) -> Bool {
 
   // New values are just as old as the dates on and in their file say. Only a distrusted source's
   // may be older, and then they're dated from when it first gave them.
-  reading = after.reading
+  reading = after.reading else return false
   is_replay = not @trust.is_trusted()
     and not reading.is_dated
     and before.history.first_seen(fingerprint) == reading.measured
@@ -156,11 +157,11 @@ spec fn Source.has_caught_return(self, before: Source, sighting: Sighting) -> Bo
   if @rules.never_repeats and fingerprint != earlier.sighting.sample.fingerprint {
     @owes_all()
       and @trust.needs_movement
-      and @latest is some(after)
-      and after.reading.measured <= first
-      and not after.reading.is_dated
+      and @reading() is some(reading)
+      and reading.measured <= first
+      and not reading.is_dated
       and @trust.fault is :looping(_, age)
-      and age == sighting.at.instant - after.reading.measured
+      and age == sighting.at.instant - reading.measured
   }
 }
 

@@ -25,7 +25,7 @@ fn running() -> Station {
 
 fn Station.source(self) -> Source { @quantities[0].instruments[0].source }
 
-fn Station.reading(self) -> Reading { @source().latest?.reading else panic("there's a reading") }
+fn Station.reading(self) -> Reading { @source().reading() else panic("there's a reading") }
 
 fn Station.age(self) -> Duration { @reading().age(@timeline.instant) }
 

@@ -25,7 +25,7 @@ spec fn has_only_waited(
     and source.rules == before.source.rules
     and source.keeps_record(before.source)
     and if from.has_rebooted(to.clocks) {
-      source.owes_all() and source.latest?.reading.is_dated != true and source.knows_of_absence()
+      source.owes_all() and source.reading()?.is_dated != true and source.knows_of_absence()
     } else {
       source.trust.is_trusted() == before.source.is_live(to.instant)
         and if to.instant - from.instant >= 5s { source.knows_of_absence() }

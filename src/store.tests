@@ -25,7 +25,8 @@ fn earlier_station() -> Station {
 test "a memory from an earlier version keeps its records" {
   source = earlier_station().quantities[0].instruments[0].source
   expect source.trust.fault is :frozen(_) and source.trust.owed == 3
-  expect source.latest?.reading.value == Value.of(44.0)
+  expect source.reading()?.value == Value.of(44.0)
+  expect source.reading()?.fingerprint == source.latest?.sighting.sample.fingerprint
 }
 
 test "a memory reads back as it was saved, and not with a bit flipped or its end lost" {
