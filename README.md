@@ -90,15 +90,22 @@ field's name steps into a nested object.
 | `max_silence` | The longest wait for an update, whatever rhythm is learned | `10m` |
 | `recovery` | How many good updates a distrusted source needs, at least 2 | `3` |
 | `never_repeats` | Whether going back to earlier values is always a replay, true or false | `false` |
+| `min`, `max` | The least and the most that it can really measure | none |
 
 Set `never_repeats` for a source whose `value` and `details` together never come back while it works,
 such as a camera with its frame's hash in `details`. Leave it off for a coarse instrument, such as a
 humidity in whole percents, which it could keep out for good.
 
+Set `min` and `max` to keep an error code, such as a humidity of -999, from being published. A value
+outside them never becomes a reading, so the source keeps its last one, growing older, or has none. For
+every other rule it's a steady update, so the calm period runs on, and coming back to the old reading
+is no change.
+
 ## Why a source is distrusted
 | Fault | What was seen |
 |-|-|
 | `unproven`, `rebooted` | The source or its settings are new, or the machine has restarted |
+| `out_of_range` | A value below `min` or above `max`. It's named ahead of any other fault of that update |
 | `frozen` | Updates with the same values, for longer than `calm` |
 | `looping` | An exact repeat of earlier changes, at least 6 longer than twice its longest chance repeat. With `never_repeats`, any change to values that it has given before |
 | `silent` | No update for three of its usual gaps and a second, or for `max_silence` |

@@ -2,7 +2,7 @@
 import json { Json }
 import time
 import ./quantity { Instrument, Quantity }
-import ./sample { Layout }
+import ./sample { Layout, Value }
 import ./source { Period, Rules }
 import ./trust { Recovery }
 
@@ -31,12 +31,15 @@ data SourceEntry is Json {
   clock_slack: Span = Span { period: 2m },
   recovery: Recovery = 3,
   never_repeats: Bool = false,
+  min: Amount?,
+  max: Amount?,
 }
   // A field that advances by itself would make every frozen reading look new.
   where are_distinct([value] + details + [counter, clock].filter_map(field => field)),
     "uses one field in two ways",
     not details.any(detail => is_inside(counter, detail) or is_inside(clock, detail)),
-    "uses one field in two ways, since a detail holds its counter or its clock"
+    "uses one field in two ways, since a detail holds its counter or its clock",
+    are_in_order(min, max), "has a min that's above its max"
 
 type Name = Text where is_name(it), "can't be blank or have control characters"
 
@@ -44,6 +47,7 @@ type Name = Text where is_name(it), "can't be blank or have control characters"
 type Label = Name where not it.contains("/"), "can't have a slash"
 type FileName = Text where is_plain_path(it), "must be a path below the instruments' folder"
 type Tolerance = F64 where it >= 0.0, "can't be negative"
+type Amount = json.Number where Value.parse_number(it.source) is not none, "is too large"
 
 data Span { period: Period }
 
@@ -69,6 +73,13 @@ fn is_inside(field: Text?, object: Str) -> Bool {
 
 fn are_distinct(names: [Text]) -> Bool { Set.of(names).size == names.size }
 
+// A setting is read just as an instrument's value is, so the same digits are the same number.
+fn value_of(setting: json.Number?) -> Value? { Value.parse_number(try setting?.source) }
+
+fn are_in_order(low: json.Number?, high: json.Number?) -> Bool {
+  if value_of(low) is some(a) and value_of(high) is some(b) { a.is_at_most(b) } else { true }
+}
+
 // Returns the quantities, with sources that have yet to be heard from.
 pub fn parse(contents: [u8]) -> List<Quantity> {
   json.decode_strict<Config>(contents).quantities.map(entry => Quantity {
@@ -82,13 +93,23 @@ pub fn parse(contents: [u8]) -> List<Quantity> {
 fn QuantityEntry.is_numeric(self) -> Bool { @unit is not none or @tolerance is not none }
 
 fn SourceEntry.instrument(self, is_numeric: Bool) -> Instrument {
-  layout = Layout { value: @value, is_numeric, details: @details, counter: @counter, clock: @clock }
+  has_bounds = @min is not none or @max is not none
+  layout = Layout {
+    value: @value,
+    is_numeric: is_numeric or has_bounds,
+    details: @details,
+    counter: @counter,
+    clock: @clock,
+  }
+
   rules = Rules {
     calm: @calm.period,
     max_silence: @max_silence.period,
     clock_slack: @clock_slack.period,
     recovery: @recovery,
     never_repeats: @never_repeats,
+    min: value_of(@min),
+    max: value_of(@max),
   }
 
   Instrument.new(@name, @file, layout, rules, 0s)

@@ -79,3 +79,13 @@ test "a config is refused just if a new count or date would pass for new values"
   verdict = source_refusal("\"calm\":\"1m\",\"{role}\":\"{advancing}\",\"details\":[\"{detail}\"]")
   expect (verdict == "accepted") == (hashes[0] == hashes[1])
 }
+
+test "a range that makes no sense is refused, and named" {
+  (fields, name) = each(
+    (`"min":5,"max":4`, "min that's above its max"),
+    (`"min":"0"`, ".min"),
+    (`"max":true`, ".max"),
+    (`"max":1e999`, ".max"),
+  )
+  expect source_refusal(`"calm":"1m",` + fields).contains(name)
+}

@@ -29,6 +29,7 @@ pub table fault_name(fault: Fault) -> Str {
   :clock_back(_)         => "clock_back"
   :clock_crawls(_, _, _) => "clock_crawls"
   :outvoted              => "outvoted"
+  :out_of_range(_, _)    => "out_of_range"
 }
 
 fn evidence_for(fault: Fault, instrument: Instrument) -> Text {
@@ -54,6 +55,8 @@ fn evidence_for(fault: Fault, instrument: Instrument) -> Text {
     :clock_crawls(advance, length, lag) =>
       "its clock advanced {span(advance)} in {span(length)}, and fell {span(lag)} behind"
     :outvoted => "related instruments agreed with each other, and not with it"
+    :out_of_range(value, :min(limit)) => "it gave {value}, which is below its min of {limit}"
+    :out_of_range(value, :max(limit)) => "it gave {value}, which is above its max of {limit}"
   }
 }
 

@@ -563,3 +563,14 @@ test "a clock from before the year 0 is a missed update" with scenarios {
       .contains("can't use mast: t isn't an RFC 3339 time or seconds since 1970")
   })
 }
+
+test "status exits with 1 if every sample has been out of range" with scenarios {
+  with_machine(() => {
+    write_file("lookout.json", wind_config.replace(`"calm"`, `"min":0,"max":100,"calm"`))
+    process = start_command(watch_command)
+    var programs = Programs {}
+    programs.run(1, stuck_at: 101)
+    expect status().exit_code == 1 and wind_row() == "wind - - NOT LIVE -"
+    expect process.stderr().contains("wind/mast: distrusted, out_of_range (it gave 101")
+  })
+}

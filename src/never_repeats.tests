@@ -36,16 +36,6 @@ fn Tower.set_never_repeats(edit self) {
   @restart()
 }
 
-// Returns the source's state and age, such as "looping, needs 3, 8m+".
-fn Tower.state(self) -> Text {
-  source = @source()
-  reading = source.reading else panic("it has written")
-  expect reading.age_seconds == reading.age_seconds.round_down(1m)
-  age = "{reading.age_seconds / 1m}m{if reading.may_be_older { "+" } else { "" }}"
-  fault = source.fault else return "live, {age}"
-  "{fault}, needs {source.updates_needed}, {age}"
-}
-
 test "a source has to earn trust again when the setting is turned on or off" {
   var tower = Tower.new(humidity_config)
   tower.measure([40, 41, 42, 43])

@@ -103,10 +103,11 @@ pub fn Quantity.look(edit self, index: Size, finding: Finding, now: Now) {
 
   match finding {
     :found(sample) => {
-      is_disputed = @is_disputed(index, sample.value, now.instant)
+      reading = @instruments[index].source.value_after(sample, now)
+      is_disputed = reading is some(value) and @is_disputed(index, value, now.instant)
       dissent: Dissent = if is_disputed and @has_majority_against(index, now.instant) {
         :contradicted
-      } else if @is_held_back(index, sample.value, now.instant) {
+      } else if reading is some(value) and @is_held_back(index, value, now.instant) {
         :held_back
       } else {
         :unopposed

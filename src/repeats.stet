@@ -44,7 +44,7 @@ pub History is Bytes
 
 pub fn History.new() -> History { History {} }
 
-pub spec fn History.latest_values(self) -> u64? { @changes.last()?.fingerprint }
+pub fn History.latest_values(self) -> u64? { @changes.last()?.fingerprint }
 
 pub fn History.add_steady(edit self) { @waited += 1 }
 

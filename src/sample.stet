@@ -28,6 +28,11 @@ pub fn Value.float(self) -> F64? {
   if self is :number(number) { number.float() } else { none }
 }
 
+// This is exact even for whole numbers that a float would round. It's false of a text.
+pub fn Value.is_at_most(self, other: Value) -> Bool {
+  self is :number(a) and other is :number(b) and a.compare(b) is some(order) and order <= 0
+}
+
 // Says where a source's fields are in its file. A dot in a name steps into a nested object.
 pub data Layout {
   value: Text,
@@ -87,19 +92,21 @@ fn field(root: json.Node, name: Str) -> json.Node {
 }
 
 // Adding zero turns -0 into 0.
-fn finite_number(node: json.Node) -> F64? {
-  :number(digits) = node.value() else return none
+fn finite_number(digits: Str) -> F64? {
   number = try digits.to_float()
   if number.is_finite() { number + 0.0 } else { none }
 }
 
 // Returns a number in one form, however it was spelled. A whole number keeps all its digits, since
 // a float has no room for a 64-bit hash.
-fn number_of(node: json.Node) -> Value? {
-  :number(written) = node.value() else return none
-  rounded = try finite_number(node)
+pub fn Value.parse_number(written: Str) -> Value? {
+  rounded = try finite_number(written)
   is_whole = written.trim_prefix("-").bytes.all(byte => byte.is_digit())
   if is_whole and rounded != 0.0 { :number(try json.Number.of(written)) } else { Value.of(rounded) }
+}
+
+fn number_of(node: json.Node) -> Value? {
+  if node.value() is :number(written) { Value.parse_number(written) } else { none }
 }
 
 fn read_value(root: json.Node, layout: Layout) -> Value {
@@ -150,7 +157,8 @@ fn read_stamp(root: json.Node, name: Str) -> Moment {
 
 fn stamp_of(node: json.Node) -> Moment? {
   if node.as_text() is some(text) { return time.parse(text) }
-  since_1970 = try Duration.from_float_seconds(try finite_number(node))
+  :number(seconds) = node.value() else return none
+  since_1970 = try Duration.from_float_seconds(try finite_number(seconds))
   stamp = try Moment.checked_from_micros(since_1970.micros())
   if stamp >= first_date { stamp } else { none }
 }

@@ -23,7 +23,20 @@ pub data Rules {
   clock_slack: Period,  // how far a file's dates may be from this machine's
   recovery: Recovery,
   never_repeats: Bool = false,  // whether only a replay could bring back earlier values
+  min: Value? = none,
+  max: Value? = none,
 }
+
+fn Rules.range_fault(self, value: Value) -> Fault? {
+  if @min is some(low) and not low.is_at_most(value) { return :out_of_range(value, :min(low)) }
+  if @max is some(high) and not value.is_at_most(high) { return :out_of_range(value, :max(high)) }
+  none
+}
+
+fn Rules.is_in_range(self, value: Value) -> Bool { @range_fault(value) is none }
+
+// Says whether they make the same readings of the same values.
+pub fn Rules.has_same_bounds(self, other: Rules) -> Bool { @min == other.min and @max == other.max }
 
 pub data Reading {
   value: Value,
@@ -43,6 +56,18 @@ pub data Latest {
 
 fn Latest.came_stale(self, rules: Rules) -> Bool {
   @reading is some(reading) and @changed - reading.measured > rules.clock_slack
+}
+
+// Returns what's known after a sighting that leaves the reading as it is.
+fn Latest.followed_by(self, sighting: Sighting) -> Latest {
+  is_same = sighting.sample.fingerprint == @sighting.sample.fingerprint
+  Latest { ..self, sighting, appeared: if is_same { @appeared } else { sighting.measured() } }
+}
+
+// Says whether the sighting's values should take the reading's place.
+fn Latest.has_new_values(self, rules: Rules) -> Bool {
+  sample = @sighting.sample
+  rules.is_in_range(sample.value) and @reading?.fingerprint != sample.fingerprint
 }
 
 fn Latest.backdate(edit self, first_seen: Instant) {
@@ -100,14 +125,36 @@ pub fn Source.set_rules(edit self, rules: Rules) {
 
   if rules == @rules { return }
   is_newly_strict = rules.never_repeats and not @rules.never_repeats
+  has_new_bounds = not rules.has_same_bounds(@rules)
   @rules = rules
   @trust.record(:bad(:unproven), rules.recovery)
+  if has_new_bounds { @review_reading() }
 
-  // Values that passed for chance under the old rules are a replay under these.
-  if is_newly_strict and @history.gone_back_to() is some(first_seen) {
+  // Values that passed for chance, or were out of range, under the old rules may now be a replay.
+  may_be_exposed = is_newly_strict or (rules.never_repeats and has_new_bounds)
+  if may_be_exposed and @history.gone_back_to() is some(first_seen) {
     @trust.require_movement()
     if edit @latest is some(latest) { latest.backdate(first_seen) }
   }
+}
+
+// Holds the reading, and the last values that were given, against new bounds.
+fn Source.review_reading(edit self) {
+  proved require not @trust.is_trusted()
+
+  edit latest = @latest else return
+  replaced = copy latest.reading
+  if replaced is some(reading) and not @rules.is_in_range(reading.value) { latest.reading = none }
+
+  Sample { value, fingerprint, .. } = latest.sighting.sample
+  if @rules.is_in_range(value) and @history.latest_values() != fingerprint {
+    _ = @history.add_change(fingerprint, latest.appeared)
+  }
+
+  if not latest.has_new_values(@rules) { return }
+  measured = replaced?.measured else latest.appeared
+  latest.reading = Reading { value, fingerprint, measured, is_dated: false }
+  if replaced is none { latest.changed = max(latest.changed, measured) }
 }
 
 // Another counter or clock can't be compared with the last one, and has vouched for nothing yet.
@@ -186,6 +233,17 @@ pub fn Source.tick(edit self, now: Instant) {
   @trust.record(:bad(fault), @rules.recovery)
 }
 
+// Returns what its reading would be after a look at `sample`.
+pub fn Source.value_after(self, sample: Sample, now: Now) -> Value? {
+  if @is_new(Sighting { sample, at: now }) { sample.value } else { @reading()?.value }
+}
+
+fn Source.is_new(self, sighting: Sighting) -> Bool {
+  latest = @latest else return @rules.is_in_range(sighting.sample.value)
+  sighting.sample.fingerprint != latest.sighting.sample.fingerprint
+    and latest.followed_by(sighting).has_new_values(@rules)
+}
+
 // Takes in what the file holds now. Finding the same sample again only lets time pass.
 pub fn Source.look(edit self, sample: Sample, now: Now, dissent: Dissent = :unopposed) {
   claim @follows_look(old self, sample, now)
@@ -202,24 +260,34 @@ pub fn Source.look(edit self, sample: Sample, now: Now, dissent: Dissent = :unop
 fn Source.compare(edit self, sighting: Sighting, before: Latest, dissent: Dissent) {
   proved require identical(@latest, some(before))
 
-  sample = sighting.sample
-  if sample.fingerprint != before.sighting.sample.fingerprint {
+  (sample, last) = (sighting.sample, before.sighting.sample)
+
+  // Coming back from out of range to the values that it had is no change.
+  is_return = not @rules.is_in_range(last.value)
+    and @rules.is_in_range(sample.value)
+    and @history.latest_values() == sample.fingerprint
+  has_other_values = sample.fingerprint != last.fingerprint and not is_return
+  if @is_new(sighting) {
     @take_change(sighting, before, dissent)
-  } else if evidence.is_update(sample, before.sighting.sample) {
+  } else if has_other_values or evidence.is_update(sample, last) {
     @take_steady(sighting, before, dissent)
-  } else if sample != before.sighting.sample {
-    @latest = Latest { ..before, sighting }
+  } else if sample != last {
+    @latest = before.followed_by(sighting)
     @rewrites += 1
   }
 }
 
 // The first sample proves nothing, since a dead instrument leaves a file behind too.
 fn Source.begin(edit self, sighting: Sighting) {
-  (fingerprint, measured) = (sighting.sample.fingerprint, sighting.measured())
-  _ = @history.add_change(fingerprint, measured)
-  fault = sighting.fault(none, @rules.clock_slack)
-  reading = Reading { value: sighting.sample.value, fingerprint, measured, is_dated: false }
-  latest = Latest { sighting, appeared: measured, reading, changed: sighting.at.instant }
+  Sample { value, fingerprint, .. } = sighting.sample
+  measured = sighting.measured()
+  var latest = Latest { sighting, appeared: measured, reading: none, changed: sighting.at.instant }
+  if @rules.is_in_range(value) {
+    _ = @history.add_change(fingerprint, measured)
+    latest.reading = Reading { value, fingerprint, measured, is_dated: false }
+  }
+
+  fault = @rules.range_fault(value) else sighting.fault(none, @rules.clock_slack)
   @accept(latest, unless(fault, :inconclusive))
 }
 
@@ -262,17 +330,18 @@ fn Source.take_steady(edit self, sighting: Sighting, before: Latest, dissent: Di
 
   @history.add_steady()
   span = sighting.at.instant - before.changed
-  fault: Fault? = if span > @rules.calm {
-    :frozen(span)
-  } else {
-    sighting.fault(before.sighting, @rules.clock_slack)
-  }
+  is_frozen = span > @rules.calm
+  fault: Fault? = @rules.range_fault(sighting.sample.value)
+    else if is_frozen { :frozen(span) } else { sighting.fault(before.sighting, @rules.clock_slack) }
+
+  // It has frozen even if another fault is named.
+  if is_frozen { @trust.require_movement() }
 
   is_counted = sighting.sample.counter is not none
     and before.sighting.sample.counter is not none
     and not before.came_stale(@rules)
   verdict = @weigh(unless(fault, if is_counted { :counted } else { :inconclusive }), dissent)
-  @accept(Latest { ..before, sighting }, verdict)
+  @accept(before.followed_by(sighting), verdict)
 }
 
 // Adds what related instruments say to the source's own evidence.

@@ -74,3 +74,49 @@ fn Tower.find(self, instrument: Instrument) -> Finding {
 pub fn Tower.quantity(self) -> QuantityReport { Report.of(@station, true).quantities[0] }
 
 pub fn Tower.source(self, index: Size = 0) -> SourceReport { @quantity().sources[index] }
+
+// Returns the source's state and age, such as "looping, needs 3, 8m+".
+pub fn Tower.state(self) -> Text {
+  source = @source()
+  reading = source.reading else panic("it has written")
+  expect reading.age_seconds == reading.age_seconds.round_down(1m)
+  age = "{reading.age_seconds / 1m}m{if reading.may_be_older { "+" } else { "" }}"
+  fault = source.fault else return "live, {age}"
+  "{fault}, needs {source.updates_needed}, {age}"
+}
+
+// Returns one quantity with the sources a, b and so on. Each setting has a comma after it.
+pub fn config_with(settings: [Str], tolerance: Int? = none) -> Text {
+  sources = List.filled_by(settings.size, index => {
+    `{SETTINGS"name":"NAME","file":"NAME","value":"v","counter":"n","calm":"630s"}`
+      .replace("NAME", "abc"[index..=index])
+      .replace("SETTINGS", settings[index])
+  })
+
+  compared = if tolerance is some(amount) { "\"tolerance\":{amount}," } else { "" }
+  `{"quantities":[{"name":"wind",` + compared + `"sources":[` + sources.join(",") + "]}]}"
+}
+
+// Has a, b and so on write these values, at the next minute.
+pub fn Tower.give_each(edit self, values: [F64], detail: Int = 0) {
+  @watch_for_a_minute()
+  for index, value in values { @write("abc"[index..=index], "\"v\":{value},\"d\":{detail}") }
+  @look()
+}
+
+// Has a write these values, one a minute.
+pub fn Tower.give(edit self, values: [F64], detail: Int = 0) {
+  for value in values { @give_each([value], detail) }
+}
+
+pub fn Tower.restart_with(edit self, settings: Str) {
+  @config = config_with([settings])
+  @restart()
+}
+
+// Returns the first source's reading and state, such as "40: live, 5m".
+pub fn Tower.summary(self) -> Text {
+  source = @source()
+  reading = source.reading else return "no reading: {source.fault else "live"}"
+  "{reading.value}: {@state()}"
+}

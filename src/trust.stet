@@ -1,8 +1,11 @@
 // How a source loses trust, and how it earns it back.
 import bytes { Bytes }
+import ./sample { Value }
 
 // How many good updates a distrusted source needs. One is never "several".
 pub type Recovery = Int where 2 <= it, "must be at least 2"
+
+pub type Limit = min(Value) | max(Value)
 
 // Why a source is distrusted.
 pub type Fault =
@@ -20,6 +23,7 @@ pub type Fault =
   | clock_back(step: Duration)
   | clock_crawls(advance: Duration, span: Duration, lag: Duration)
   | outvoted  // Related instruments agree with each other, and not with it.
+  | out_of_range(value: Value, broken: Limit)
 
 // What one update says about its source.
 pub type Verdict =
