@@ -66,8 +66,8 @@ The status and `readings.json` then show the spare, with a remark such as `mast 
 Giving way costs a source no trust, and never gets it called frozen within its calm period.
 
 Nobody can always tell which of two instruments is right, so the rule has a limit: **a failed
-instrument whose values still waver isn't displaced by a single spare.** It's shown, with a remark such
-as `roof disagrees`.
+instrument whose values waver by more than its `noise` isn't displaced by a single spare.** It's shown,
+with a remark such as `roof disagrees`.
 
 ## The config
 See [example/lookout.json](example/lookout.json). It's read when the watcher starts. A quantity has a
@@ -90,23 +90,37 @@ field's name steps into a nested object.
 | `max_silence` | The longest wait for an update, whatever rhythm is learned | `10m` |
 | `recovery` | How many good updates a distrusted source needs, at least 2 | `3` |
 | `never_repeats` | Whether going back to earlier values is always a replay, true or false | `false` |
+| `noise` | How far its value may waver while it measures nothing. It can't go with `never_repeats` | none |
 | `min`, `max` | The least and the most that it can really measure | none |
 
 Set `never_repeats` for a source whose `value` and `details` together never come back while it works,
 such as a camera with its frame's hash in `details`. Leave it off for a coarse instrument, such as a
 humidity in whole percents, which it could keep out for good.
 
+Set `noise` for an instrument whose value still wavers when it's dead, as iced cups' does. A value wavers
+if it's no more than `noise` from the source's reading, with the same `details`. That counts as steady,
+so the reading keeps its value and grows older, and sources are compared by their readings. Any other
+value is new, so a slow drift adds up. Loops and `counter_stuck` are still judged on exact values.
+
+To choose `noise`, hold the instrument still, and take the whole spread of what it gives, from lowest to
+highest, since the reading may be at either end. For cups that give 0.0 to 0.2, that's 0.2. Keep it well
+under what real weather changes by within `calm`, or a working instrument will be called frozen.
+
 Set `min` and `max` to keep an error code, such as a humidity of -999, from being published. A value
 outside them never becomes a reading, so the source keeps its last one, growing older, or has none. For
 every other rule it's a steady update, so the calm period runs on, and coming back to the old reading
 is no change.
+
+With `noise`, `min` or `max`, a source's value has to be a number. If you change one of them, it has to
+earn trust again, and a reading outside the new range is dropped. If its last value is no longer
+wavering or out of range, that becomes the reading, with a `+` and the age of any that it replaces.
 
 ## Why a source is distrusted
 | Fault | What was seen |
 |-|-|
 | `unproven`, `rebooted` | The source or its settings are new, or the machine has restarted |
 | `out_of_range` | A value below `min` or above `max`. It's named ahead of any other fault of that update |
-| `frozen` | Updates with the same values, for longer than `calm` |
+| `frozen` | Updates with the same or only wavering values, for longer than `calm` |
 | `looping` | An exact repeat of earlier changes, at least 6 longer than twice its longest chance repeat. With `never_repeats`, any change to values that it has given before |
 | `silent` | No update for three of its usual gaps and a second, or for `max_silence` |
 | `rewritten` | The same, while the file was touched or saved with its counter or clock stuck |
@@ -125,6 +139,8 @@ the quantity's other sources whose updates aren't overdue, and that are trusted 
 `rebooted`, `counter_back` or `unproven`. They needn't have moved.
 
 ## Limits
+- **A dead instrument that wavers by more than its `noise` still passes for live.** So does one whose
+  `details` waver at all.
 - Without `never_repeats`, the first few steps of a loop can't be told from chance, so until it's caught
   they're shown as live and new. They get a `+` once the repeat is longer than any that the source has
   made by chance. **A loop that keeps skipping steps can pass for chance again, and be live.**

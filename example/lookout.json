@@ -5,7 +5,7 @@
       "unit": "km/h",
       "tolerance": 15,
       "sources": [
-        {"name": "mast", "file": "mast.json", "value": "wind.speed", "counter": "seq", "clock": "time", "calm": "8s"},
+        {"name": "mast", "file": "mast.json", "value": "wind.speed", "counter": "seq", "clock": "time", "calm": "8s", "noise": 0.2},
         {"name": "roof", "file": "roof.json", "value": "speed", "counter": "seq", "calm": "8s"}
       ]
     },
@@ -13,7 +13,7 @@
       "name": "humidity",
       "unit": "%",
       "sources": [
-        {"name": "mast", "file": "mast.json", "value": "humidity", "counter": "seq", "clock": "time", "calm": "2h"}
+        {"name": "mast", "file": "mast.json", "value": "humidity", "counter": "seq", "clock": "time", "calm": "2h", "min": 0, "max": 100}
       ]
     },
     {

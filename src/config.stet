@@ -31,6 +31,7 @@ data SourceEntry is Json {
   clock_slack: Span = Span { period: 2m },
   recovery: Recovery = 3,
   never_repeats: Bool = false,
+  noise: Noise?,
   min: Amount?,
   max: Amount?,
 }
@@ -39,7 +40,8 @@ data SourceEntry is Json {
     "uses one field in two ways",
     not details.any(detail => is_inside(counter, detail) or is_inside(clock, detail)),
     "uses one field in two ways, since a detail holds its counter or its clock",
-    are_in_order(min, max), "has a min that's above its max"
+    are_in_order(min, max), "has a min that's above its max",
+    noise is none or not never_repeats, "can't have both noise and never_repeats"
 
 type Name = Text where is_name(it), "can't be blank or have control characters"
 
@@ -48,6 +50,7 @@ type Label = Name where not it.contains("/"), "can't have a slash"
 type FileName = Text where is_plain_path(it), "must be a path below the instruments' folder"
 type Tolerance = F64 where it >= 0.0, "can't be negative"
 type Amount = json.Number where Value.parse_number(it.source) is not none, "is too large"
+type Noise = Amount where it.float() is some(noise) and noise >= 0.0, "can't be negative"
 
 data Span { period: Period }
 
@@ -93,13 +96,14 @@ pub fn parse(contents: [u8]) -> List<Quantity> {
 fn QuantityEntry.is_numeric(self) -> Bool { @unit is not none or @tolerance is not none }
 
 fn SourceEntry.instrument(self, is_numeric: Bool) -> Instrument {
-  has_bounds = @min is not none or @max is not none
+  has_bounds = @noise is not none or @min is not none or @max is not none
   layout = Layout {
     value: @value,
     is_numeric: is_numeric or has_bounds,
     details: @details,
     counter: @counter,
     clock: @clock,
+    spells_details: has_bounds,
   }
 
   rules = Rules {
@@ -108,6 +112,7 @@ fn SourceEntry.instrument(self, is_numeric: Bool) -> Instrument {
     clock_slack: @clock_slack.period,
     recovery: @recovery,
     never_repeats: @never_repeats,
+    noise: value_of(@noise),
     min: value_of(@min),
     max: value_of(@max),
   }

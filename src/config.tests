@@ -80,8 +80,12 @@ test "a config is refused just if a new count or date would pass for new values"
   expect (verdict == "accepted") == (hashes[0] == hashes[1])
 }
 
-test "a range that makes no sense is refused, and named" {
+test "a noise or a range that makes no sense is refused, and named" {
   (fields, name) = each(
+    (`"noise":-1`, `.noise": can't be negative`),
+    (`"noise":"0.2"`, ".noise"),
+    (`"noise":0.2,"never_repeats":true`, "noise and never_repeats"),
+    (`"noise":0,"never_repeats":true`, "noise and never_repeats"),
     (`"min":5,"max":4`, "min that's above its max"),
     (`"min":"0"`, ".min"),
     (`"max":true`, ".max"),

@@ -1,6 +1,6 @@
 // Puts into words why a source is or isn't trusted.
 import ./quantity { Instrument }
-import ./source { Source }
+import ./source { Rules, Source }
 import ./timeline { Instant }
 import ./trust { Fault }
 
@@ -32,11 +32,17 @@ pub table fault_name(fault: Fault) -> Str {
   :out_of_range(_, _)    => "out_of_range"
 }
 
+fn steady_within(rules: Rules) -> Text? { rules.noise.map(noise => "steady within {noise}") }
+
 fn evidence_for(fault: Fault, instrument: Instrument) -> Text {
   match fault {
     :unproven => "it hasn't yet shown that it's live"
     :rebooted => "it hasn't shown that it's live since the machine restarted"
-    :frozen(length) => "its values were frozen for {span(length)}, past its calm period of {span(instrument.source.rules.calm)}"
+    :frozen(length) => {
+      rules = instrument.source.rules
+      state = steady_within(rules) else "frozen"
+      "its values were {state} for {span(length)}, past its calm period of {span(rules.calm)}"
+    }
     :looping(_, age) if instrument.source.rules.never_repeats =>
       "it went back to values first seen {span(age)} earlier"
     :looping(changes, age) =>
@@ -85,8 +91,9 @@ pub fn instrument(subject: Instrument, now: Instant) -> List<Text> {
 
     remarks.push(way_back(source))
   } else if source.latest is some(latest) and latest.changed < source.heard {
+    state = steady_within(source.rules) else "steady"
     remarks.push(
-      "steady for {span(now - latest.changed)}, with a calm period of {span(source.rules.calm)}"
+      "{state} for {span(now - latest.changed)}, with a calm period of {span(source.rules.calm)}"
     )
   }
 

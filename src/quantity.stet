@@ -1,5 +1,5 @@
 // Picks the best reading of one quantity, such as the wind, from the instruments that measure it.
-import ./sample { Layout, Sample, Unreadable, Value }
+import ./sample { Layout, Sample, Unreadable, Value, are_apart }
 import ./source { Dissent, Reading, Rules, Source }
 import ./timeline { Instant, Now, shortest_absence }
 
@@ -35,7 +35,8 @@ pub type Finding = found(Sample) | unreadable(Unreadable)
 
 pub fn Instrument.is_news(self, finding: Finding) -> Bool {
   match finding {
-    :found(sample) => @trouble is not none or @source.latest?.sighting.sample != sample
+    :found(sample) =>
+      @trouble is not none or @source.latest?.sighting.sample != sample.as_remembered()
     :unreadable(problem) => @trouble != problem.reason
   }
 }
@@ -238,12 +239,11 @@ fn Quantity.witnesses(self, index: Size, now: Instant) -> List<Witness> {
   witnesses
 }
 
-// The margin covers the rounding of decimals, by which 16.1 - 6.1 is a little over 10.
 fn Quantity.differ(self, first: Value, second: Value) -> Bool {
   @tolerance is some(tolerance)
     and first.float() is some(a)
     and second.float() is some(b)
-    and (a - b).abs() - tolerance > 4.0 * F64.epsilon() * max(a.abs(), b.abs())
+    and are_apart(a, b, tolerance)
 }
 
 // Returns the other live instruments that disagree with a value from the one at `index`.

@@ -28,6 +28,11 @@ pub fn Value.float(self) -> F64? {
   if self is :number(number) { number.float() } else { none }
 }
 
+// The margin covers the rounding of decimals, by which 16.1 - 6.1 is a little over 10.
+pub fn are_apart(a: F64, b: F64, allowed: F64) -> Bool {
+  (a - b).abs() - allowed > 4.0 * F64.epsilon() * max(a.abs(), b.abs())
+}
+
 // This is exact even for whole numbers that a float would round. It's false of a text.
 pub fn Value.is_at_most(self, other: Value) -> Bool {
   self is :number(a) and other is :number(b) and a.compare(b) is some(order) and order <= 0
@@ -40,6 +45,7 @@ pub data Layout {
   details: List<Text> = [],  // other measured fields, which show life while the value is steady
   counter: Text? = none,
   clock: Text? = none,
+  spells_details: Bool = false,  // whether a sample needs them as text, as well as in its hash
 }
 
 pub fn Layout.has_same_checks(self, other: Layout) -> Bool {
@@ -58,9 +64,20 @@ pub data Sample {
   // date can't make an old measurement look new.
   fingerprint: u64,
   counter: Int?,
-  stamp: Moment?,    // the date inside the file
-  modified: Moment,  // the date on the file
+  stamp: Moment?,      // the date inside the file
+  modified: Moment,    // the date on the file
+  details: Text = "",  // as they were hashed, if the layout spells them
 }
+
+// Says whether it would have this fingerprint if it had this value.
+pub fn Sample.has_details_of(self, value: Value, fingerprint: u64) -> Bool {
+  fingerprint_of(value, @details) == fingerprint
+}
+
+// Details may be as large as a file, so only their hash is remembered.
+pub fn Sample.as_remembered(self) -> Sample { Sample { ..self, details: "" } }
+
+fn fingerprint_of(value: Value, details: Str) -> u64 { xxh.xxh64(json.quote("{value}") + details) }
 
 pub data Unreadable { reason: Text }
 
@@ -69,18 +86,19 @@ pub fn parse(contents: [u8], modified: Moment, layout: Layout) -> Sample {
   root = document.root()
   value = read_value(root, layout)
 
-  var measured = json.quote("{value}")
+  var details = ""
   for name in layout.details {
-    measured.push(',')
-    add_detail(edit measured, field(root, name))
+    details.push(',')
+    add_detail(edit details, field(root, name))
   }
 
   Sample {
     value,
-    fingerprint: xxh.xxh64(measured),
+    fingerprint: fingerprint_of(value, details),
     counter: if layout.counter is some(name) { read_counter(root, name) } else { none },
     stamp: if layout.clock is some(name) { read_stamp(root, name) } else { none },
     modified,
+    details: if layout.spells_details { details } else { "" },
   }
 }
 

@@ -5,7 +5,7 @@ import bytes { Bytes }
 import ./evidence { Sighting }
 import ./repeats { History }
 import ./rhythm { Rhythm }
-import ./sample { Sample, Value }
+import ./sample { Sample, Value, are_apart }
 import ./timeline { Instant, Now }
 import ./trust { Fault, Recovery, Trust, Verdict }
 
@@ -23,6 +23,7 @@ pub data Rules {
   clock_slack: Period,  // how far a file's dates may be from this machine's
   recovery: Recovery,
   never_repeats: Bool = false,  // whether only a replay could bring back earlier values
+  noise: Value? = none,         // how far a value may be from the reading, and only waver
   min: Value? = none,
   max: Value? = none,
 }
@@ -35,8 +36,17 @@ fn Rules.range_fault(self, value: Value) -> Fault? {
 
 fn Rules.is_in_range(self, value: Value) -> Bool { @range_fault(value) is none }
 
+fn Rules.is_within_noise(self, first: Value, second: Value) -> Bool {
+  @noise?.float() is some(noise)
+    and first.float() is some(a)
+    and second.float() is some(b)
+    and not are_apart(a, b, noise)
+}
+
 // Says whether they make the same readings of the same values.
-pub fn Rules.has_same_bounds(self, other: Rules) -> Bool { @min == other.min and @max == other.max }
+pub fn Rules.has_same_bounds(self, other: Rules) -> Bool {
+  @noise == other.noise and @min == other.min and @max == other.max
+}
 
 pub data Reading {
   value: Value,
@@ -52,6 +62,7 @@ pub data Latest {
   appeared: Instant,  // when the sighting's values first appeared, even if they aren't the reading
   reading: Reading?,
   changed: Instant,  // when the watcher saw the reading change, which starts a calm period
+  has_same_details: Bool = true,  // whether the sighting's details are the reading's
 }
 
 fn Latest.came_stale(self, rules: Rules) -> Bool {
@@ -60,14 +71,28 @@ fn Latest.came_stale(self, rules: Rules) -> Bool {
 
 // Returns what's known after a sighting that leaves the reading as it is.
 fn Latest.followed_by(self, sighting: Sighting) -> Latest {
-  is_same = sighting.sample.fingerprint == @sighting.sample.fingerprint
-  Latest { ..self, sighting, appeared: if is_same { @appeared } else { sighting.measured() } }
+  sample = sighting.sample
+  is_same = sample.fingerprint == @sighting.sample.fingerprint
+  Latest {
+    ..self,
+    sighting,
+    appeared: if is_same { @appeared } else { sighting.measured() },
+    has_same_details: @reading is some(reading)
+      and sample.has_details_of(reading.value, reading.fingerprint),
+  }
 }
 
 // Says whether the sighting's values should take the reading's place.
 fn Latest.has_new_values(self, rules: Rules) -> Bool {
   sample = @sighting.sample
-  rules.is_in_range(sample.value) and @reading?.fingerprint != sample.fingerprint
+  if not rules.is_in_range(sample.value) { return false }
+  reading = @reading else return true
+  wavers = @has_same_details and rules.is_within_noise(sample.value, reading.value)
+  sample.fingerprint != reading.fingerprint and not wavers
+}
+
+fn Latest.as_remembered(self) -> Latest {
+  Latest { ..self, sighting: Sighting { ..@sighting, sample: @sighting.sample.as_remembered() } }
 }
 
 fn Latest.backdate(edit self, first_seen: Instant) {
@@ -270,9 +295,10 @@ fn Source.compare(edit self, sighting: Sighting, before: Latest, dissent: Dissen
   if @is_new(sighting) {
     @take_change(sighting, before, dissent)
   } else if has_other_values or evidence.is_update(sample, last) {
-    @take_steady(sighting, before, dissent)
-  } else if sample != last {
-    @latest = before.followed_by(sighting)
+    has_wavered = has_other_values and @rules.is_in_range(sample.value)
+    @take_steady(sighting, before, has_wavered, dissent)
+  } else if sample.as_remembered() != last {
+    @latest = before.followed_by(sighting).as_remembered()
     @rewrites += 1
   }
 }
@@ -325,23 +351,44 @@ fn Source.take_change(edit self, sighting: Sighting, before: Latest, dissent: Di
   @accept(Latest { sighting, appeared: reading.measured, reading, changed: now }, verdict)
 }
 
-fn Source.take_steady(edit self, sighting: Sighting, before: Latest, dissent: Dissent) {
+// Takes in an update that leaves the reading's value as it is: the same, wavering or out of range.
+fn Source.take_steady(
+  edit self,
+  sighting: Sighting,
+  before: Latest,
+  has_wavered: Bool,
+  dissent: Dissent,
+) {
   proved require identical(@latest, some(before))
 
-  @history.add_steady()
-  span = sighting.at.instant - before.changed
-  is_frozen = span > @rules.calm
-  fault: Fault? = @rules.range_fault(sighting.sample.value)
-    else if is_frozen { :frozen(span) } else { sighting.fault(before.sighting, @rules.clock_slack) }
-
-  // It has frozen even if another fault is named.
-  if is_frozen { @trust.require_movement() }
-
-  is_counted = sighting.sample.counter is not none
+  now = sighting.at.instant
+  var latest = before.followed_by(sighting)
+  var fault = sighting.fault(before.sighting, @rules.clock_slack)
+  var is_counted = sighting.sample.counter is not none
     and before.sighting.sample.counter is not none
     and not before.came_stale(@rules)
+
+  // Each fault that's found from here on is named ahead of those before it.
+  if now - before.changed > @rules.calm {
+    @trust.require_movement()
+    if fault is not some(:counter_stuck(_)) { fault = :frozen(now - before.changed) }
+  }
+
+  // Loops are judged on exact values.
+  if has_wavered {
+    repeat = @history.add_change(sighting.sample.fingerprint, sighting.measured())
+    if repeat.likelihood is not :ordinary { is_counted = false }
+    if repeat.likelihood is :looping and before.reading is some(reading) {
+      fault = :looping(repeat.length, now - repeat.first_seen)
+      latest.backdate(@history.first_seen(reading.fingerprint) else reading.measured)
+    }
+  } else {
+    @history.add_steady()
+  }
+
+  fault = @rules.range_fault(sighting.sample.value) else fault
   verdict = @weigh(unless(fault, if is_counted { :counted } else { :inconclusive }), dissent)
-  @accept(before.followed_by(sighting), verdict)
+  @accept(latest, verdict)
 }
 
 // Adds what related instruments say to the source's own evidence.
@@ -365,7 +412,7 @@ fn Source.accept(edit self, take latest: Latest, verdict: Verdict) {
   now = latest.sighting.at.instant
   is_late = @is_overdue(now)
   if @latest is not none { @rhythm.learn(now - @heard) }
-  @latest = latest
+  @latest = latest.as_remembered()
   @heard = now
   @rewrites = 0
   if verdict is :bad(_) or not is_late { @trust.record(verdict, @rules.recovery) }
