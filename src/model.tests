@@ -8,13 +8,27 @@ import ./timeline { Clocks, Instant, Now }
 
 const tolerance = 10.0
 
-data Change { value: Value, waited: Int, seen: Instant, dated: Instant }
+data Change { values: Text, waited: Int, dated: Instant }
+
+fn values_of(sample: Sample) -> Text { "{sample.value} {sample.details}" }
+
+fn date_of(sample: Sample, now: Now) -> Instant {
+  written = [now.wall, sample.modified, sample.stamp else now.wall].sorted()[0]
+  now.instant - (now.wall - written)
+}
+
+// The stories that have bounds only use numbers that a float holds exactly.
+fn number(value: Value) -> F64 { value.float() else panic("the stories only have numbers") }
 
 pub data Judge {
   rules: Rules,
   file: (Sample, Now)? = none,  // what the file last held, and when that was first seen
   updates: List<Instant> = [],
-  changes: List<Change> = [],  // starting with the first sample
+  changes: List<Change> = [],  // of its exact values in range, starting with the first
+  reading: Sample? = none,
+  moves: List<Instant> = [],  // when an update gave it a new reading
+  calm_from: Instant = 0s,
+  appeared: Instant = 0s,  // the date that the file's present values first had
   waited: Int = 0,
   measured: Instant = 0s,
   may_be_older: Bool = true,
@@ -53,21 +67,53 @@ pub fn Judge.distrust(edit self, fault: Str) {
 
 fn Judge.is_late(self, now: Instant) -> Bool { now - (@updates.last() else 0s) > @patience() }
 
-fn Judge.last_change(self) -> read Change { @changes[@changes.size - 1] }
+fn Judge.allows(self, sample: Sample) -> Bool {
+  is_low = @rules.min is some(low) and number(sample.value) < number(low)
+  is_high = @rules.max is some(high) and number(sample.value) > number(high)
+  not is_low and not is_high
+}
 
-// Returns the dates that its present values have come with, oldest first.
-fn Judge.laps(self) -> List<Instant> {
-  @changes.filter(change => change.value == @last_change().value).map(each => each.dated).sorted()
+fn Judge.is_new(self, sample: Sample) -> Bool {
+  if not @allows(sample) { return false }
+  reading = @reading else return true
+  distance = (number(sample.value) - number(reading.value)).abs()
+  sample.details != reading.details or distance > (@rules.noise?.float() else 0.0)
+}
+
+fn Judge.is_change(self, sample: Sample) -> Bool {
+  @allows(sample) and @changes.last()?.values != values_of(sample)
+}
+
+// Returns the dates that these values have come with, oldest first.
+fn Judge.laps(self, values: Str) -> List<Instant> {
+  @changes.filter(change => change.values == values).map(each => each.dated).sorted()
+}
+
+fn Judge.date_from_first(edit self, values: Str) {
+  @measured = min(@measured, @laps(values)[0])
+  @may_be_older = true
 }
 
 pub fn Judge.set_rules(edit self, rules: Rules) {
   if rules == @rules { return }
   @rules = rules
   @distrust("unproven")
-  if rules.never_repeats and @laps().size > 1 {
-    @needs_new_values = true
-    @measured = @laps()[0]
+  (last, _) = copy @file else return
+  had_reading = @reading is not none
+  if @reading is some(reading) and not @allows(reading) { @reading = none }
+  if @is_change(last) { _ = @add_change(last, @appeared) }
+  if @is_new(last) {
+    @reading = last
     @may_be_older = true
+    if not had_reading {
+      @measured = @appeared
+      @calm_from = max(@calm_from, @appeared)
+    }
+  }
+
+  if rules.never_repeats and @changes.last() is some(change) and @laps(change.values).size > 1 {
+    @needs_new_values = true
+    @date_from_first(change.values)
   }
 }
 
@@ -97,25 +143,22 @@ fn Judge.ends_with_repeat(self, length: Size) -> Bool {
   any start in 0..last {
     every at in 0..length {
       @changes[start + at].waited == @changes[last + at].waited
-        and @changes[start + at].value == @changes[last + at].value
+        and @changes[start + at].values == @changes[last + at].values
     }
   }
 }
 
 type Novelty = believable | suspect | looping
 
-fn Judge.add_change(edit self, sample: Sample, now: Now) -> Novelty {
-  written = [now.wall, sample.modified, sample.stamp else now.wall].sorted()[0]
-  dated = now.instant - (now.wall - written)
-  is_familiar = @changes.any(change => change.value == sample.value)
-  @changes.push(Change { value: sample.value, waited: @waited, seen: now.instant, dated })
+fn Judge.add_change(edit self, sample: Sample, dated: Instant) -> Novelty {
+  is_familiar = @changes.any(change => change.values == values_of(sample))
+  @changes.push(Change { values: values_of(sample), waited: @waited, dated })
   @waited = 0
-  @measured = dated
 
   var length: Size = 0
   while @ends_with_repeat(length + 1) { length += 1 }
   if length <= @open_repeat { @chance_record = max(@chance_record, @open_repeat) }
-  values = Set.of(@changes.last_items(length).map(change => "{change.value}"))
+  values = Set.of(@changes.last_items(length).map(change => change.values))
   if length >= 128 or length - 2 * @chance_record >= if values.size > 2 { 6 } else { 16 } {
     @open_repeat = 0
     @loop_broke_at = @changes.size
@@ -135,19 +178,39 @@ fn Judge.update(edit self, sample: Sample, now: Now, is_contradicted: Bool, is_o
   var fault = @counter_fault(sample) else @date_fault(sample, now)
   var is_good = not is_contradicted and not @is_late(now.instant)
   if @is_outvoted and is_opposed { is_good = false }
-  if sample.value == @last_change().value {
-    @waited += 1
-    if now.instant - @last_change().seen > @rules.calm { fault = "frozen" }
-    came_stale = @last_change().seen - @measured > @rules.clock_slack
+  if not @is_new(sample) {
+    if now.instant - @calm_from > @rules.calm {
+      @needs_new_values = true
+      if fault != "counter_stuck" { fault = "frozen" }
+    }
+
+    came_stale = @calm_from - @measured > @rules.clock_slack
     if sample.counter is none or @needs_new_values or came_stale { is_good = false }
+    if @is_change(sample) and copy @reading is some(reading) {
+      novelty = @add_change(sample, date_of(sample, now))
+      if novelty is not :believable { is_good = false }
+      if novelty is :looping {
+        fault = "looping"
+        @date_from_first(values_of(reading))
+      }
+    } else {
+      @waited += 1
+    }
+
+    if not @allows(sample) { fault = "out_of_range" }
   } else {
-    novelty = @add_change(sample, now)
-    is_banned = @rules.never_repeats and @laps().size > 1
+    @reading = sample
+    @moves.push(now.instant)
+    @calm_from = now.instant
+    @measured = date_of(sample, now)
+    novelty = @add_change(sample, @measured)
+    is_banned = @rules.never_repeats and @laps(values_of(sample)).size > 1
     if novelty is :looping or is_banned { fault = "looping" }
     @may_be_older =
       fault is not none or novelty is not :believable or @is_late(now.instant) or @was_away
     if is_banned or (novelty is not :believable and (fault is not none or not @is_live())) {
-      @measured = @laps()[0]
+      @measured = @laps(values_of(sample))[0]
+      @appeared = @measured
       is_good = false
     }
   }
@@ -166,7 +229,10 @@ fn Judge.update(edit self, sample: Sample, now: Now, is_contradicted: Bool, is_o
 fn Judge.look(edit self, sample: Sample, now: Now, is_contradicted: Bool, is_opposed: Bool) {
   if @file is some((before, _)) {
     if sample == before { return }
-    @is_rewritten = sample.value == before.value
+    is_same = values_of(sample) == values_of(before)
+    if not is_same { @appeared = date_of(sample, now) }
+    is_back = @allows(sample) and not @is_change(sample) and not @is_new(sample)
+    @is_rewritten = (is_same or is_back)
       and if sample.counter is none {
         sample.stamp is not none and sample.stamp == before.stamp
       } else {
@@ -175,8 +241,17 @@ fn Judge.look(edit self, sample: Sample, now: Now, is_contradicted: Bool, is_opp
 
     if not @is_rewritten { @update(sample, now, is_contradicted, is_opposed) }
   } else {
-    _ = @add_change(sample, now)
+    @appeared = date_of(sample, now)
+    @calm_from = now.instant
     if @date_fault(sample, now) is some(fault) { @distrust(fault) }
+    if @allows(sample) {
+      @reading = sample
+      @measured = @appeared
+      _ = @add_change(sample, @appeared)
+    } else {
+      @distrust("out_of_range")
+    }
+
     @updates.push(now.instant)
   }
 
@@ -190,11 +265,11 @@ fn Judge.note_read(edit self, finding: Finding, now: Instant) {
 }
 
 fn Judge.may_vote(self, since: Instant) -> Bool {
-  @changes[1..].count(change => change.seen > since) >= if @may_be_older { 2 } else { 1 }
+  @moves.count(moved => moved > since) >= if @may_be_older { 2 } else { 1 }
 }
 
 fn Judge.is_peer(self, now: Instant) -> Bool {
-  if @changes.is_empty() or @is_late(now) or @is_outvoted { return false }
+  if @is_late(now) or @is_outvoted { return false }
   @is_live() or @fault is "silent" | "rebooted" | "counter_back" | "unproven"
 }
 
@@ -234,6 +309,10 @@ fn agree(first: Value, second: Value) -> Bool {
   first.float() is some(a) and second.float() is some(b) and a - tolerance <= b <= a + tolerance
 }
 
+fn agrees_with_none(reading: Value?, others: [Value]) -> Bool {
+  reading is some(value) and not others.any(other => agree(other, value))
+}
+
 fn two_agree(values: [Value]) -> Bool {
   any second in 0..values.size { values[..second].any(first => agree(first, values[second])) }
 }
@@ -249,16 +328,17 @@ pub fn Panel.look(edit self, index: Size, finding: Finding) {
   since = @judges[index].disputed_since else @time
   var others = List<Value>(), votes = List<Value>(), peers = List<Value>()
   for other, judge in @judges {
-    if other != index and judge.is_peer(@time) { peers.push(judge.last_change().value) }
+    theirs = judge.reading?.value else continue
+    if other != index and judge.is_peer(@time) { peers.push(theirs) }
     if other == index or not judge.is_live() { continue }
-    others.push(judge.last_change().value)
-    if judge.may_vote(since) { votes.push(judge.last_change().value) }
+    others.push(theirs)
+    if judge.may_vote(since) { votes.push(theirs) }
   }
 
-  is_disputed = not others.is_empty() and not others.any(other => agree(other, sample.value))
-  is_opposed = two_agree(peers) and not peers.any(peer => agree(peer, sample.value))
-
   edit judge = @judges[index]
+  ours = if judge.is_new(sample) { some(sample.value) } else { judge.reading?.value }
+  is_disputed = not others.is_empty() and agrees_with_none(ours, others)
+  is_opposed = two_agree(peers) and agrees_with_none(ours, peers)
   judge.disputed_since = if is_disputed { since } else { none }
   now = Now { instant: @time, wall: @clocks.wall }
   judge.look(sample, now, is_disputed and two_agree(votes), is_opposed)
@@ -274,7 +354,7 @@ pub fn Panel.check(self, report: QuantityReport) {
     expect source.fault == if judge.is_live() { none } else { some(judge.fault) }
     expect source.is_trusted == judge.is_live() and source.updates_needed == judge.owed()
     expect source.last_update_seconds == judge.updates.last().map(update => @time - update)
-    expect source.reading?.value == judge.changes.last()?.value
+    expect source.reading?.value == judge.reading?.value
     reading = source.reading else continue
     expect reading.age_seconds == @time - judge.measured
     expect reading.may_be_older == judge.may_be_older
