@@ -189,7 +189,7 @@ fn Judge.update(edit self, sample: Sample, now: Now, is_contradicted: Bool, is_o
     if @is_change(sample) and copy @reading is some(reading) {
       novelty = @add_change(sample, date_of(sample, now))
       if novelty is not :believable { is_good = false }
-      if novelty is :looping {
+      if novelty is :looping or @rules.never_repeats {
         fault = "looping"
         @date_from_first(values_of(reading))
       }

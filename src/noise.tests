@@ -127,6 +127,13 @@ test "a value that a new range allows only wavers if it had the reading's detail
   expect tower.summary() == outcome
 }
 
+test "once noise has given way to never_repeats, wavering back to the reading is a replay" {
+  var tower = having_given([38.0, 39.0, 40.0, 40.1, -999.0], noisy + `"min":0,`)
+  tower.restart_with(`"min":0,"never_repeats":true,`)
+  tower.give([40.0; 4])
+  expect tower.summary() == "40: looping, needs 3, 6m+"
+}
+
 // A memory from before there was `noise`. Its source has the detail 0, and has just read 0.1.
 const earlier_memory = """
   gnMc3WmhBN8wOl7J3rLyQXHgoQc1A98wFzIHR9BJPrap/RsAHE4OQWGKNgNYGy8nZ1EeocnIrstj7BnybfeDcl3FebKugkQU

@@ -101,13 +101,15 @@ test "a new range can't make a source that never repeats live on values that it 
   expect tower.summary() == "120: unproven, needs 3, 6m+"
 }
 
-test "a text is in no range" {
+test "a text is in no range, but the number that it spells is, and is as old" {
   var tower = Tower.new(config_with([""]))
-  tower.write("a", `"v":"ERR"`)
+  tower.write("a", `"v":"40"`)
   tower.look()
   tower.restart_with(each(`"min":0,`, `"max":100,`))
   expect tower.summary() == "no reading: unproven"
   expect tower.source().remarks[0] == "can't use a: v isn't a number"
+  tower.give([40.0; 4])
+  expect tower.summary() == "40: live, 4m+"
 }
 
 test "a limit is in range however it's spelled, and the next number isn't" {

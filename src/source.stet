@@ -3,7 +3,7 @@ part source_steps, source_upgrade
 
 import bytes { Bytes }
 import ./evidence { Sighting }
-import ./repeats { History }
+import ./repeats { History, Repeat }
 import ./rhythm { Rhythm }
 import ./sample { Sample, Value, are_apart }
 import ./timeline { Instant, Now }
@@ -265,7 +265,7 @@ pub fn Source.value_after(self, sample: Sample, now: Now) -> Value? {
 
 fn Source.is_new(self, sighting: Sighting) -> Bool {
   latest = @latest else return @rules.is_in_range(sighting.sample.value)
-  sighting.sample.fingerprint != latest.sighting.sample.fingerprint
+  (latest.reading is none or sighting.sample.fingerprint != latest.sighting.sample.fingerprint)
     and latest.followed_by(sighting).has_new_values(@rules)
 }
 
@@ -288,10 +288,9 @@ fn Source.compare(edit self, sighting: Sighting, before: Latest, dissent: Dissen
   (sample, last) = (sighting.sample, before.sighting.sample)
 
   // Coming back from out of range to the values that it had is no change.
-  is_return = not @rules.is_in_range(last.value)
-    and @rules.is_in_range(sample.value)
-    and @history.latest_values() == sample.fingerprint
-  has_other_values = sample.fingerprint != last.fingerprint and not is_return
+  is_back = @rules.is_in_range(sample.value) and not @rules.is_in_range(last.value)
+  previous: u64? = if is_back { @history.latest_values() } else { last.fingerprint }
+  has_other_values = previous != sample.fingerprint
   if @is_new(sighting) {
     @take_change(sighting, before, dissent)
   } else if has_other_values or evidence.is_update(sample, last) {
@@ -317,15 +316,21 @@ fn Source.begin(edit self, sighting: Sighting) {
   @accept(latest, unless(fault, :inconclusive))
 }
 
+// With `never_repeats`, any return to earlier values is a loop.
+fn Source.add_to_history(edit self, sighting: Sighting) -> Repeat {
+  fingerprint = sighting.sample.fingerprint
+  is_sure_replay = @rules.never_repeats and @history.first_seen(fingerprint) is not none
+  repeat = @history.add_change(fingerprint, sighting.measured())
+  if is_sure_replay { Repeat { ..repeat, likelihood: :looping } } else { repeat }
+}
+
 fn Source.take_change(edit self, sighting: Sighting, before: Latest, dissent: Dissent) {
   now = sighting.at.instant
   @changes.push(now)
   if @changes.size > changes_to_keep_moving { _ = @changes.remove(0) }
 
-  fingerprint = sighting.sample.fingerprint
-  is_sure_replay = @rules.never_repeats and @history.first_seen(fingerprint) is not none
-  repeat = @history.add_change(fingerprint, sighting.measured())
-  fault: Fault? = if is_sure_replay or repeat.likelihood is :looping {
+  repeat = @add_to_history(sighting)
+  fault: Fault? = if repeat.likelihood is :looping {
     :looping(repeat.length, now - repeat.first_seen)
   } else {
     sighting.fault(before.sighting, @rules.clock_slack)
@@ -334,10 +339,10 @@ fn Source.take_change(edit self, sighting: Sighting, before: Latest, dissent: Di
   // What may be the start of a loop doesn't cost a source its trust. But a source that's already in
   // doubt earns nothing by it, and the values are dated from the first time that it gave them.
   is_in_doubt = fault is not none or not @trust.is_trusted()
-  is_replay = is_sure_replay or (is_in_doubt and repeat.likelihood is not :ordinary)
+  is_replay = is_in_doubt and repeat.likelihood is not :ordinary
   reading = Reading {
     value: sighting.sample.value,
-    fingerprint,
+    fingerprint: sighting.sample.fingerprint,
     measured: if is_replay { repeat.first_seen } else { sighting.measured() },
     // Values that come with a fault, in an unusual repeat or after a silence may be ones that the
     // program had kept. And if the file went unread, this may not be the first write that had them.
@@ -376,7 +381,7 @@ fn Source.take_steady(
 
   // Loops are judged on exact values.
   if has_wavered {
-    repeat = @history.add_change(sighting.sample.fingerprint, sighting.measured())
+    repeat = @add_to_history(sighting)
     if repeat.likelihood is not :ordinary { is_counted = false }
     if repeat.likelihood is :looping and before.reading is some(reading) {
       fault = :looping(repeat.length, now - repeat.first_seen)
