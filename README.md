@@ -158,7 +158,13 @@ The proofs are about the steps that the watcher takes on the whole station, for 
 Their terms are in src/source_steps.stet, src/station_steps.stet and src/report_truth.stet.
 
 Proved of each look at the files:
-- While a source's values stay the same, no date or counter changes when they count as measured.
+- Values that stay the same, waver or are out of range leave a source's reading and its calm period as
+  they are, whatever date or counter comes with them. Only a loop redates that reading, and it's then no
+  younger, with a `+`. Below, any other values are called new.
+- An update that's out of range is named `out_of_range`. One that has no new values after the calm period
+  leaves the source owing its whole `recovery`, in new values.
+- Whatever its `noise`, each exact change in range goes to the search for loops, and one that it finds is
+  named `looping` at once. That it's the very update that it would be without `noise` is only tested.
 - New values are exactly as old as the oldest date on or in their file, or new if those are in the
   future. Only a distrusted source's can be older. They then have a `+`, and the date that the same
   values came with before. A first sample has a `+` too, as do new values that are found after the
@@ -169,23 +175,28 @@ Proved of each look at the files:
   earn nothing. An update that's late, is dated outside the slack (a modification time may be ahead),
   or has a count that stuck or fell starts the count again.
 - An undisputed update with none of those faults, and whose clock didn't go back, does pay one off if
-  its values are new to the source. It costs nothing if they're steady within `calm`.
+  its values are new to the source. It costs nothing if they're steady within `calm`, or waver to a
+  value that it hasn't given before.
 - The exception is an outvoted source. Until it's trusted again, it earns nothing by a look that ends with
   two peers that agree, and none that agrees with it. A peer that only got back from being outvoted in
   the same look may count or not.
-- With `never_repeats`, a change to values that are remembered is `looping`, and they're at least as old
-  as their first appearance, with a `+`. The source earns nothing until it has other values. That 2,048
-  changes are remembered is only tested.
-- A source is never found frozen within `calm` of the last change to its values.
+- With `never_repeats`, a change to values that are in range and remembered is `looping`, and they're at
+  least as old as their first appearance, with a `+`. The source earns nothing until it has other values.
+  That 2,048 changes are remembered is only tested.
+- A source is never found frozen within `calm` of its last new values.
 - A source is only outvoted if no other live source agrees with it, and two that have moved agree with
   each other. What counts as having moved, and the three updates that it takes, are only tested.
-- Each change of values counts toward a spare's three, and nothing else does.
+- Each update with new values counts toward a spare's three, and nothing else does.
 
 Proved of a restart, a reboot and a new config, against what `memory` holds:
 - A source with the same names, `file`, `value` and `details` has the same reading, no younger and with
   any `+` that it had. It owes no less than it did, or else the whole of its `recovery`. It isn't live
-  unless it was, and it's still outvoted if it was. Only turning `never_repeats` on can redate it. Finding
-  that it's on values that it has gone back to at that time is only tested.
+  unless it was, and it's still outvoted if it was. Only `never_repeats` can redate it, as it's turned on
+  or the range changes. Finding that it's on values that it has gone back to at that time is only tested.
+- The exception is a new `noise`, `min` or `max`. A reading that's now out of range is dropped. A last
+  value that's now neither wavering nor out of range becomes the reading, with a `+`, and no younger than
+  the one that it replaces. Its age if there was none, and remembering whether it had the reading's
+  `details`, are only tested.
 - A renamed source gets a record of the same `file`, `value` and `details`. Which one, if there are
   several, is only tested. **If one of those is new, the source has no record,** and owes its whole
   `recovery`. But new `details` don't let a counter vouch for a value that had frozen or looped, and
@@ -196,6 +207,7 @@ Proved of a restart, a reboot and a new config, against what `memory` holds:
 
 Proved of a report:
 - Every reading in it has the age that's recorded for it, and every source that isn't live has a fault.
+- No reading in it is outside its source's range.
 - Its times are within the years 0 to 9999, and exact unless they'd be outside them.
 - A live reading's source is trusted, and was seen to update within `max_silence`. The reading's age is
   no more than `calm`, `max_silence` and `clock_slack` together.
@@ -216,13 +228,15 @@ Proved of the commands:
   the lock and every quantity is live.
 
 Only tested: reading the files, the clocks and the config, the hash that says whether values are the
-same, whether two readings agree, learning rhythms and so what's late, catching loops and clocks that go
-back, which fault is named, the rest of the order among trusted sources, the printed text and JSON, when
-`memory` is saved, that it reads back unless it's damaged, and that an unread log holds nothing up.
+same, comparing numbers with a tolerance, a noise or a range, learning rhythms and so what's late,
+catching loops and clocks that go back, which other fault is named, the rest of the order among trusted
+sources, the printed text and JSON, when `memory` is saved, that it reads back unless it's damaged, that
+an earlier version's opens, and that an unread log holds nothing up.
 
 Drawn stories check each source's trust and age against a separate model (src/model.tests). Some have
 one source with loops, bad clocks, files with no counter or clock, restarts, reboots, new configs and
 changes of date, and are also checked against what really happened. Others have two or three sources
-that disagree. Further stories take an outvoted source, and one that never repeats, through stops and
-reboots. There are also simulated crashes and disk faults, and the built program is run on real files,
-pipes and signals. Indexes and arithmetic are checked at run time.
+that disagree. Further stories take an outvoted source, one that never repeats, and ones with a noise and
+a range, through stops and reboots. There are also simulated crashes and disk faults, and
+the built program is run on real files, pipes and signals. Indexes and arithmetic are checked at
+run time.

@@ -40,6 +40,7 @@ pub spec fn Sighting.is_sound(self, before: Sighting?, slack: Duration) -> Bool 
 // Returns what's wrong with an update, if anything. Its dates may be off by `slack`.
 pub fn Sighting.fault(self, before: Sighting?, slack: Duration) -> Fault? {
   claim if result is none { @is_sound(before, slack) }
+  claim result is not some(:frozen(_) | :looping(_, _) | :outvoted)
 
   // A sound update has no fault, unless its clock went back.
   claim if result is not none and @is_sound(before, slack) {

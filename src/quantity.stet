@@ -61,7 +61,7 @@ spec fn Instrument.doubts_unseen_values(
   sample: Sample,
   now: Instant,
 ) -> Bool {
-  is_new = before.source.latest?.sighting.sample.fingerprint != sample.fingerprint
+  is_new = before.source.finds_new(sample)
   if is_new and before.trouble is not none and now - before.last_read >= 5s {
     @source.reading()?.is_dated == false
   }
@@ -77,15 +77,19 @@ pub fn Quantity.look(edit self, index: Size, finding: Finding, now: Now) {
   }
 
   claim @instruments[index].follows_look(old @instruments[index], finding, now)
-  claim if finding is :found(sample) {
+
+  // Instruments are compared by their readings.
+  claim if finding is :found(_) {
     (@instruments[index].disputed_since is not none)
-      == (old self).agrees_with_none(index, sample.value, now.instant)
+      == (@instruments[index].source.reading() is some(ours)
+        and (old self).agrees_with_none(index, ours.value, now.instant))
   }
 
   // One instrument's word never outvotes another's.
   claim if @instruments[index].source.fault_since(old @instruments[index].source) == :outvoted {
-    finding is :found(sample)
-      and (old self).agrees_with_none(index, sample.value, now.instant)
+    finding is :found(_)
+      and @instruments[index].source.reading() is some(ours)
+      and (old self).agrees_with_none(index, ours.value, now.instant)
       and (old self).has_two_voters(index, now.instant)
   }
 
@@ -95,7 +99,8 @@ pub fn Quantity.look(edit self, index: Size, finding: Finding, now: Now) {
     (before, after) = (old @instruments[index].source, @instruments[index])
     if before.trust.is_outvoted()
         and (old self).has_two_peers(old self, now.instant)
-        and (old self).differs_from_peers(index, sample.value, now.instant) {
+        and after.source.reading() is some(ours)
+        and (old self).differs_from_peers(index, ours.value, now.instant) {
       after.source.trust.owed >= before.trust.owed
     } else if after.disputed_since is none {
       after.source.has_had_its_due(before, sample, now)
@@ -156,13 +161,14 @@ spec fn Quantity.has_heeded_peers(
   :found(sample) = finding else return true
   (earlier, after) = (before.instruments[subject].source, @instruments[subject])
   if not earlier.trust.is_outvoted() { return true }
+  ours = after.source.reading() else return true
   is_opposed =
-    @has_two_peers(before, now.instant) and @differs_from_peers(subject, sample.value, now.instant)
+    @has_two_peers(before, now.instant) and @differs_from_peers(subject, ours.value, now.instant)
   is_free = not @has_two_peers(self, now.instant) or any index, other in @instruments {
     other.counts_as_peer(now.instant)
       and not before.instruments[index].source.trust.is_outvoted()
       and other.source.reading() is some(theirs)
-      and not @differ(theirs.value, sample.value)
+      and not @differ(theirs.value, ours.value)
   }
 
   (if is_opposed { after.source.trust.owed >= earlier.trust.owed })
@@ -203,7 +209,24 @@ pub fn Quantity.look_at_each(edit self, findings: [Finding], now: Now) {
 
     invariant every at in 0..index { @has_heeded_peers(at, old self, findings[at], now) }
 
-    if goes_last[index] { @look(index, finding, now) }
+    if goes_last[index] {
+      spec earlier = self
+      prove not earlier.instruments[index].counts_as_peer(now.instant)
+      @look(index, finding, now)
+
+      // It was no peer, so its look can only add one.
+      prove if @has_two_peers(old self, now.instant) {
+        earlier.has_two_peers(old self, now.instant)
+      }
+
+      prove if earlier.has_two_peers(old self, now.instant) {
+        earlier.has_two_peers(earlier, now.instant)
+      }
+
+      prove if earlier.has_two_peers(earlier, now.instant) { @has_two_peers(self, now.instant) }
+      prove @has_heeded_peers(index, old self, finding, now)
+      prove every at in 0..index { @has_heeded_peers(at, old self, findings[at], now) }
+    }
   }
 }
 

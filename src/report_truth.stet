@@ -44,6 +44,7 @@ spec fn shows_reading(reading: AgedReading?, source: Source, now: Now) -> Bool {
   recorded = source.reading() else return reading is none
   reading is some(shown)
     and identical(shown.value, recorded.value)
+    and source.rules.allows(shown.value)
     and shown.age_seconds == now.instant - recorded.measured
     and shows_date(shown.measured_at, now.wall - shown.age_seconds)
     and shown.may_be_older == not recorded.is_dated
@@ -89,10 +90,17 @@ pub proof fn restart_freshens_nothing(
     before.is_trusted and clocks.boot_id == saved.timeline.clocks.boot_id
   }
 
+  // Only a new noise or range changes its value, and it's only dropped if it's out of range.
+  spec rules = wanted.source.rules
+  spec has_same_bounds =
+    rules.has_same_bounds(saved.quantities[was.0].instruments[was.1].source.rules)
   claim if before.reading is some(earlier) {
-    after.reading is some(later)
-      and identical(later.value, earlier.value)
-      and later.age_seconds >= earlier.age_seconds
-      and (later.may_be_older or not earlier.may_be_older)
+    if after.reading is some(later) {
+      (identical(later.value, earlier.value) or (later.may_be_older and not has_same_bounds))
+        and later.age_seconds >= earlier.age_seconds
+        and (later.may_be_older or not earlier.may_be_older)
+    } else {
+      not has_same_bounds and not rules.allows(earlier.value)
+    }
   }
 }

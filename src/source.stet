@@ -26,9 +26,15 @@ pub data Rules {
   noise: Value? = none,         // how far a value may be from the reading, and only waver
   min: Value? = none,
   max: Value? = none,
-}
+} where noise is none or not never_repeats
 
 fn Rules.range_fault(self, value: Value) -> Fault? {
+  claim if @allows(value) {
+    result is none
+  } else {
+    result is some(:out_of_range(given, _)) and given == value
+  }
+
   if @min is some(low) and not low.is_at_most(value) { return :out_of_range(value, :min(low)) }
   if @max is some(high) and not value.is_at_most(high) { return :out_of_range(value, :max(high)) }
   none
@@ -91,6 +97,22 @@ fn Latest.has_new_values(self, rules: Rules) -> Bool {
   sample.fingerprint != reading.fingerprint and not wavers
 }
 
+// Holds the reading, and the last values that were given, against new bounds.
+fn Latest.review(edit self, rules: Rules, edit history: History) {
+  replaced = copy @reading
+  if replaced is some(reading) and not rules.is_in_range(reading.value) { @reading = none }
+
+  Sample { value, fingerprint, .. } = @sighting.sample
+  if rules.is_in_range(value) and history.latest_values() != fingerprint {
+    _ = history.add_change(fingerprint, @appeared)
+  }
+
+  if not @has_new_values(rules) { return }
+  measured = replaced?.measured else @appeared
+  @reading = Reading { value, fingerprint, measured, is_dated: false }
+  if replaced is none { @changed = max(@changed, measured) }
+}
+
 fn Latest.as_remembered(self) -> Latest {
   Latest { ..self, sighting: Sighting { ..@sighting, sample: @sighting.sample.as_remembered() } }
 }
@@ -120,6 +142,7 @@ pub type Source {
   changes: List<Instant> = [],  // when the watcher saw the last few changes to its values
 }
   claim @trust.owed <= @rules.recovery
+  claim if @latest is some(latest) { latest.keeps_to_range(@rules) }
 
   // A trusted source's last update came within its calm period, and its values came fresh.
   claim if @trust.is_trusted() {
@@ -145,7 +168,10 @@ pub fn Source.reading(self) -> Reading? { @latest?.reading }
 // Trust that was earned under other rules has to be earned again.
 pub fn Source.set_rules(edit self, rules: Rules) {
   claim @rules == rules and @keeps_record(old self)
-  claim if @exposed_replay(old self) is none { identical(@latest, old @latest) }
+  claim if rules.has_same_bounds(old @rules) and @exposed_replay(old self) is none {
+    identical(@latest, old @latest)
+  }
+
   claim if rules == old @rules { @trust == old @trust } else { @trust.owed == rules.recovery }
 
   if rules == @rules { return }
@@ -153,7 +179,7 @@ pub fn Source.set_rules(edit self, rules: Rules) {
   has_new_bounds = not rules.has_same_bounds(@rules)
   @rules = rules
   @trust.record(:bad(:unproven), rules.recovery)
-  if has_new_bounds { @review_reading() }
+  if has_new_bounds and edit @latest is some(latest) { latest.review(rules, edit @history) }
 
   // Values that passed for chance, or were out of range, under the old rules may now be a replay.
   may_be_exposed = is_newly_strict or (rules.never_repeats and has_new_bounds)
@@ -161,25 +187,6 @@ pub fn Source.set_rules(edit self, rules: Rules) {
     @trust.require_movement()
     if edit @latest is some(latest) { latest.backdate(first_seen) }
   }
-}
-
-// Holds the reading, and the last values that were given, against new bounds.
-fn Source.review_reading(edit self) {
-  proved require not @trust.is_trusted()
-
-  edit latest = @latest else return
-  replaced = copy latest.reading
-  if replaced is some(reading) and not @rules.is_in_range(reading.value) { latest.reading = none }
-
-  Sample { value, fingerprint, .. } = latest.sighting.sample
-  if @rules.is_in_range(value) and @history.latest_values() != fingerprint {
-    _ = @history.add_change(fingerprint, latest.appeared)
-  }
-
-  if not latest.has_new_values(@rules) { return }
-  measured = replaced?.measured else latest.appeared
-  latest.reading = Reading { value, fingerprint, measured, is_dated: false }
-  if replaced is none { latest.changed = max(latest.changed, measured) }
 }
 
 // Another counter or clock can't be compared with the last one, and has vouched for nothing yet.
@@ -264,16 +271,19 @@ pub fn Source.value_after(self, sample: Sample, now: Now) -> Value? {
 }
 
 fn Source.is_new(self, sighting: Sighting) -> Bool {
+  claim result == @finds_new(sighting.sample)
+
   latest = @latest else return @rules.is_in_range(sighting.sample.value)
-  (latest.reading is none or sighting.sample.fingerprint != latest.sighting.sample.fingerprint)
-    and latest.followed_by(sighting).has_new_values(@rules)
+  last = latest.sighting.sample
+  is_unchanged = sighting.sample.fingerprint == last.fingerprint and @rules.is_in_range(last.value)
+  not is_unchanged and latest.followed_by(sighting).has_new_values(@rules)
 }
 
 // Takes in what the file holds now. Finding the same sample again only lets time pass.
 pub fn Source.look(edit self, sample: Sample, now: Now, dissent: Dissent = :unopposed) {
   claim @follows_look(old self, sample, now)
-  claim if dissent is :unopposed { @has_had_its_due(old self, sample, now) }
-  claim if @fault_since(old self) == :outvoted { dissent is :contradicted }
+  claim @has_heeded(dissent, old self, sample, now)
+  claim @reading()?.value == (old self).value_after(sample, now)
 
   @tick(now.instant)
   sighting = Sighting { sample, at: now }
@@ -284,6 +294,7 @@ pub fn Source.look(edit self, sample: Sample, now: Now, dissent: Dissent = :unop
 
 fn Source.compare(edit self, sighting: Sighting, before: Latest, dissent: Dissent) {
   proved require identical(@latest, some(before))
+  proved require if @is_overdue(sighting.at.instant) { @owes_all() }
 
   (sample, last) = (sighting.sample, before.sighting.sample)
 
@@ -325,6 +336,12 @@ fn Source.add_to_history(edit self, sighting: Sighting) -> Repeat {
 }
 
 fn Source.take_change(edit self, sighting: Sighting, before: Latest, dissent: Dissent) {
+  proved require identical(@latest, some(before)), @finds_new(sighting.sample)
+  proved require if @is_overdue(sighting.at.instant) { @owes_all() }
+
+  claim @follows_look(old self, sighting.sample, sighting.at)
+  claim @has_heeded(dissent, old self, sighting.sample, sighting.at)
+
   now = sighting.at.instant
   @changes.push(now)
   if @changes.size > changes_to_keep_moving { _ = @changes.remove(0) }
@@ -364,7 +381,12 @@ fn Source.take_steady(
   has_wavered: Bool,
   dissent: Dissent,
 ) {
-  proved require identical(@latest, some(before))
+  proved require identical(@latest, some(before)), not @finds_new(sighting.sample)
+  proved require @is_updated_by(sighting.sample), has_wavered == @finds_change(sighting.sample)
+  proved require if @is_overdue(sighting.at.instant) { @owes_all() }
+
+  claim @follows_look(old self, sighting.sample, sighting.at)
+  claim @has_heeded(dissent, old self, sighting.sample, sighting.at)
 
   now = sighting.at.instant
   var latest = before.followed_by(sighting)
@@ -394,6 +416,18 @@ fn Source.take_steady(
   fault = @rules.range_fault(sighting.sample.value) else fault
   verdict = @weigh(unless(fault, if is_counted { :counted } else { :inconclusive }), dissent)
   @accept(latest, verdict)
+  prove if dissent is :unopposed { @has_had_its_due(old self, sighting.sample, sighting.at) }
+  prove if @fault_since(old self) == :outvoted { dissent is :contradicted }
+  prove @has_true_age(old self, sighting)
+  prove @recalls_true_dates(old self, sighting)
+  prove @has_earned_its_trust(old self, sighting)
+  prove @remembers_freeze(old self)
+  prove if (old self).hides_no_replay() { @hides_no_replay() }
+  prove @remembers_vote(old self)
+  prove @has_caught_return(old self, sighting)
+  prove @has_had_its_calm(old self, sighting)
+  prove @has_heeded_bounds(old self, sighting)
+  prove @has_caught_loop(old self, sighting)
 }
 
 // Adds what related instruments say to the source's own evidence.
@@ -408,6 +442,7 @@ fn unless(fault: Fault?, verdict: Verdict) -> Verdict {
 }
 
 fn Source.accept(edit self, take latest: Latest, verdict: Verdict) {
+  proved require latest.keeps_to_range(@rules), verdict is :bad(_) or latest.reading is not none
   proved require verdict is :bad(_) or latest.sighting.at.instant - latest.changed <= @rules.calm
   proved require if latest.came_stale(@rules) {
     verdict is :bad(_) or (verdict is :inconclusive and not @trust.is_trusted())

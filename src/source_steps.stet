@@ -1,21 +1,66 @@
 // What one step may do to a source. Each layer, up to the station, claims these of its sources.
 part of source
 
+pub spec fn Rules.allows(self, value: Value) -> Bool {
+  (if @min is some(low) { low.is_at_most(value) })
+    and if @max is some(high) { value.is_at_most(high) }
+}
+
+// A reading is in range, and there's only none while the last value isn't.
+spec fn Latest.keeps_to_range(self, rules: Rules) -> Bool {
+  if @reading is some(reading) {
+    rules.allows(reading.value)
+  } else {
+    not rules.allows(@sighting.sample.value)
+  }
+}
+
+spec fn Source.only_wavers(self, sample: Sample) -> Bool {
+  @reading() is some(reading)
+    and @rules.is_within_noise(sample.value, reading.value)
+    and sample.has_details_of(reading.value, reading.fingerprint)
+}
+
+// Values are new if they're in range, and neither stay at a reading nor waver around it.
+pub spec fn Source.finds_new(self, sample: Sample) -> Bool {
+  @rules.allows(sample.value)
+    and if @reading() is some(reading) {
+      reading.fingerprint != sample.fingerprint
+        and not (@latest?.sighting.sample is some(last)
+          and last.fingerprint == sample.fingerprint
+          and @rules.allows(last.value))
+        and not @only_wavers(sample)
+    }
+}
+
+// Says whether values in range aren't exactly the last that were. Its `noise` has no say in this.
+spec fn Source.finds_change(self, sample: Sample) -> Bool {
+  last = @latest?.sighting.sample else return false
+  @rules.allows(sample.value)
+    and if @rules.allows(last.value) {
+      last.fingerprint != sample.fingerprint
+    } else {
+      @history.latest_values() != sample.fingerprint
+    }
+}
+
 // What holds of a source from its start, since every step keeps it. With `never_repeats`, it has
 // earned nothing while it's on values that it has gone back to, and they look no younger for it.
 pub spec fn Source.hides_no_replay(self) -> Bool {
-  @history.latest_values() == @latest?.sighting.sample.fingerprint
+  last = @latest?.sighting.sample else return @history.latest_values() is none
+  (if @rules.allows(last.value) { @history.latest_values() == last.fingerprint })
     and if @rules.never_repeats and @history.gone_back_to() is some(first_seen) {
       @owes_all()
         and @trust.needs_movement
-        and @reading() is some(reading)
-        and reading.measured <= first_seen
-        and not reading.is_dated
+        and if @reading() is some(reading) {
+          reading.measured <= first_seen and not reading.is_dated
+        }
     }
 }
 
 // Says whether a step that reads no file has kept what was known of `before`. It may cost trust, or
-// add a `+` to the age, but it earns nothing and finds nothing frozen. It only redates a replay.
+// add a `+` to the age, but it earns nothing and finds nothing frozen. It only redates a replay,
+// and only new bounds change the reading.
 pub spec fn Source.keeps_record(self, before: Source) -> Bool {
   @keeps_reading(before)
     and (if before.hides_no_replay() { @hides_no_replay() })
@@ -23,7 +68,11 @@ pub spec fn Source.keeps_record(self, before: Source) -> Bool {
     and @rhythm == before.rhythm
     and @changes == before.changes
     and (every values: u64 {
-      @history.first_seen(values) == before.history.first_seen(values)
+      if @rules.has_same_bounds(before.rules)
+          or before.latest?.sighting.sample.fingerprint != values {
+        @history.first_seen(values) == before.history.first_seen(values)
+          or (not @rules.has_same_bounds(before.rules) and @history.first_seen(values) is none)
+      }
     })
     and (@was_unwatched or not before.was_unwatched)
     and @trust.needs_movement
@@ -32,22 +81,43 @@ pub spec fn Source.keeps_record(self, before: Source) -> Bool {
     and (@trust == before.trust or (@owes_all() and @trust.fault is not :frozen(_)))
 }
 
-// Returns when its values first appeared, if it's only a new `never_repeats` that makes them a
+// Returns when its values first appeared, if a new `never_repeats` or new bounds find them a
 // replay.
 spec fn Source.exposed_replay(self, before: Source) -> Instant? {
-  if @rules.never_repeats and not before.rules.never_repeats {
-    before.history.gone_back_to()
-  } else {
-    none
-  }
+  if not @rules.never_repeats { return none }
+  if not @rules.has_same_bounds(before.rules) { return @history.gone_back_to() }
+  if before.rules.never_repeats { none } else { before.history.gone_back_to() }
 }
 
 spec fn Source.keeps_reading(self, before: Source) -> Bool {
-  earlier = before.latest else return @latest is none
-  reading = earlier.reading else return identical(@latest, before.latest)
+  saved = before.latest else return @latest is none
+  earlier = if @rules.has_same_bounds(before.rules) {
+    saved
+  } else {
+    saved.under_new_bounds(@rules)
+  }
+
+  reading = earlier.reading else return identical(@latest, some(earlier))
   measured = min(reading.measured, @exposed_replay(before) else reading.measured)
   undated = Latest { ..earlier, reading: Reading { ..reading, measured, is_dated: false } }
   @latest is some(after) and (identical(after, earlier) or identical(after, undated))
+}
+
+// A reading that's out of range is dropped. The last value takes its place and its age, unless that
+// is out of range too, or steady.
+spec fn Latest.under_new_bounds(self, rules: Rules) -> Latest {
+  Sample { value, fingerprint, .. } = @sighting.sample
+  is_kept = @reading is some(reading) and rules.allows(reading.value)
+  if not rules.allows(value) {
+    return if is_kept { self } else { Latest { ..self, reading: none } }
+  }
+
+  heir = Reading { value, fingerprint, measured: @appeared, is_dated: false }
+  reading = @reading else return Latest { ..self, reading: heir, changed: max(@changed, @appeared) }
+  is_steady = fingerprint == reading.fingerprint
+    or (@has_same_details and rules.is_within_noise(value, reading.value))
+  if is_kept and is_steady { return self }
+  Latest { ..self, reading: Reading { ..heir, measured: reading.measured } }
 }
 
 // Returns the source without its last count, or the last date inside its file.
@@ -77,8 +147,10 @@ pub spec fn Source.follows_look(self, before: Source, sample: Sample, now: Now) 
     and @remembers_freeze(before)
     and (if before.hides_no_replay() { @hides_no_replay() })
     and @remembers_vote(before)
+    and @has_caught_loop(before, sighting)
     and @has_caught_return(before, sighting)
     and @has_had_its_calm(before, sighting)
+    and @has_heeded_bounds(before, sighting)
     and @has_heard_only_updates(before, sighting)
     and @has_counted_change(before, sighting)
 }
@@ -88,9 +160,13 @@ spec fn Source.has_true_age(self, before: Source, sighting: Sighting) -> Bool {
   fingerprint = sighting.sample.fingerprint
   if after.sighting.sample.fingerprint != fingerprint { return false }
 
-  // Old values keep their age, whatever dates and counters come with them.
-  if before.latest is some(earlier) and earlier.sighting.sample.fingerprint == fingerprint {
-    return identical(after.reading, earlier.reading) and after.changed == earlier.changed
+  // Old, wavering and out-of-range values leave the reading and its calm period as they are,
+  // whatever dates and counters come with them. Only a loop redates it.
+  if not before.finds_new(sighting.sample) {
+    earlier = before.latest else return after.reading is none
+    return after.changed == earlier.changed
+      and (identical(after.reading, earlier.reading)
+        or (before.finds_change(sighting.sample) and @has_dated_loop(before)))
   }
 
   // New values are just as old as the dates on and in their file say. Only a distrusted source's
@@ -104,6 +180,14 @@ spec fn Source.has_true_age(self, before: Source, sighting: Sighting) -> Bool {
     and reading.measured <= sighting.measured()
     and (reading.measured == sighting.measured() or is_replay)
     and (if before.latest is none or before.was_unwatched { not reading.is_dated })
+}
+
+spec fn Source.has_dated_loop(self, before: Source) -> Bool {
+  reading = before.reading() else return false
+  measured = min(reading.measured, @history.first_seen(reading.fingerprint) else reading.measured)
+  @owes_all()
+    and @trust.fault is :looping(_, _)
+    and identical(@reading(), some(Reading { ..reading, measured, is_dated: false }))
 }
 
 // The date that a replay would get is one that those values really came with.
@@ -122,7 +206,6 @@ spec fn Source.has_earned_its_trust(self, before: Source, sighting: Sighting) ->
   if @trust.fault != before.trust.fault { return false }
   earlier = before.latest else return @trust.owed == before.trust.owed
   sample = sighting.sample
-  has_new_values = sample.fingerprint != earlier.sighting.sample.fingerprint
   has_new_count = sample.counter is some(count)
     and earlier.sighting.sample.counter is some(last)
     and count != last
@@ -132,8 +215,8 @@ spec fn Source.has_earned_its_trust(self, before: Source, sighting: Sighting) ->
   is_sound = sighting.is_sound(earlier.sighting, @rules.clock_slack)
   if before.is_updated_by(sample) and not is_sound { return false }
 
-  // New dates alone earn nothing, and nor does a counter after a freeze or a loop.
-  may_earn = has_new_values or (has_new_count and not before.trust.needs_movement)
+  // New dates or wavering alone earn nothing, and nor does a counter after a freeze or a loop.
+  may_earn = before.finds_new(sample) or (has_new_count and not before.trust.needs_movement)
   @trust.owed == before.trust.owed or (may_earn and @trust.owed == before.trust.owed - 1)
 }
 
@@ -149,34 +232,60 @@ spec fn Source.remembers_vote(self, before: Source) -> Bool {
   @trust.is_outvoted() == (has_lost_vote and not @trust.is_trusted())
 }
 
+// Whatever its `noise`, each exact change is remembered, and one that makes a loop is named so.
+spec fn Source.has_caught_loop(self, before: Source, sighting: Sighting) -> Bool {
+  if not before.finds_change(sighting.sample) { return true }
+  var history = copy before.history
+  repeat = history.add_change(sighting.sample.fingerprint, sighting.measured())
+  identical(@history, history)
+    and if repeat.likelihood is :looping { @owes_all() and @trust.fault is :looping(_, _) }
+}
+
 // With `never_repeats`, a change to any values that are remembered is a loop.
 spec fn Source.has_caught_return(self, before: Source, sighting: Sighting) -> Bool {
-  earlier = before.latest else return true
-  fingerprint = sighting.sample.fingerprint
-  first = before.history.first_seen(fingerprint) else return true
-  if @rules.never_repeats and fingerprint != earlier.sighting.sample.fingerprint {
+  first = before.history.first_seen(sighting.sample.fingerprint) else return true
+  if @rules.never_repeats and before.finds_change(sighting.sample) {
     @owes_all()
       and @trust.needs_movement
       and @reading() is some(reading)
       and reading.measured <= first
       and not reading.is_dated
       and @trust.fault is :looping(_, age)
-      and age == sighting.at.instant - reading.measured
+      and if before.finds_new(sighting.sample) { age == sighting.at.instant - reading.measured }
   }
 }
 
 spec fn Source.has_had_its_calm(self, before: Source, sighting: Sighting) -> Bool {
   if @fault_since(before) is some(:frozen(_)) {
     before.latest is some(earlier)
-      and sighting.sample.fingerprint == earlier.sighting.sample.fingerprint
+      and not before.finds_new(sighting.sample)
       and sighting.at.instant - earlier.changed > @rules.calm
   }
+}
+
+// An update that's out of range is named so, whatever else is wrong with it. And one that has no
+// new values after the calm period leaves the source needing them, however it wavers.
+spec fn Source.has_heeded_bounds(self, before: Source, sighting: Sighting) -> Bool {
+  sample = sighting.sample
+  if not before.is_updated_by(sample) { return true }
+  is_past_calm =
+    before.latest is some(earlier) and sighting.at.instant - earlier.changed > @rules.calm
+  (if is_past_calm and not before.finds_new(sample) { @owes_all() and @trust.needs_movement })
+    and if not @rules.allows(sample.value) {
+      @owes_all() and @trust.fault is :out_of_range(value, _) and value == sample.value
+    }
 }
 
 // A date can't make up for a stuck counter, nor a modification time for a stuck clock.
 spec fn Source.is_updated_by(self, sample: Sample) -> Bool {
   earlier = @latest?.sighting.sample else return true
-  sample.fingerprint != earlier.fingerprint or match (sample.counter, sample.stamp) {
+  has_other_values = if @rules.allows(sample.value) {
+    @finds_change(sample) or @finds_new(sample)
+  } else {
+    sample.fingerprint != earlier.fingerprint
+  }
+
+  has_other_values or match (sample.counter, sample.stamp) {
     (some(count), _) => earlier.counter != count
     (none, some(stamp)) => earlier.stamp != stamp
     (none, none) => earlier.modified != sample.modified
@@ -187,13 +296,28 @@ spec fn Source.has_heard_only_updates(self, before: Source, sighting: Sighting) 
   @heard == if before.is_updated_by(sighting.sample) { sighting.at.instant } else { before.heard }
 }
 
-// Each change of values is counted toward moving, and nothing else is.
+// Each change of reading is counted toward moving, and nothing else is.
 spec fn Source.has_counted_change(self, before: Source, sighting: Sighting) -> Bool {
-  if before.latest is some(earlier)
-      and sighting.sample.fingerprint != earlier.sighting.sample.fingerprint {
+  if before.latest is not none and before.finds_new(sighting.sample) {
     @changes.last_items(3) == (before.changes + [sighting.at.instant]).last_items(3)
   } else {
     @changes == before.changes
+  }
+}
+
+// A source earns nothing while related instruments are against it, and is only outvoted by them.
+spec fn Source.has_heeded(
+  self,
+  dissent: Dissent,
+  before: Source,
+  sample: Sample,
+  now: Now,
+) -> Bool {
+  if @fault_since(before) == :outvoted and dissent is not :contradicted { return false }
+  if dissent is :unopposed {
+    @has_had_its_due(before, sample, now)
+  } else {
+    @trust.owed >= before.trust.owed
   }
 }
 
@@ -203,13 +327,16 @@ spec fn Source.has_counted_change(self, before: Source, sighting: Sighting) -> B
 pub spec fn Source.has_had_its_due(self, before: Source, sample: Sample, now: Now) -> Bool {
   earlier = before.latest else return true
   is_good = Sighting { sample, at: now }.is_sound(earlier.sighting, @rules.clock_slack)
+    and @rules.allows(sample.value)
     and not before.is_overdue(now.instant)
     and if sample.stamp is some(stamp) { stamp >= (earlier.sighting.sample.stamp else stamp) }
   if not is_good { return true }
 
-  if sample.fingerprint == earlier.sighting.sample.fingerprint {
+  // Values that it has given before may be a loop.
+  is_unseen = before.history.first_seen(sample.fingerprint) is none
+  if before.finds_new(sample) {
+    if is_unseen { @trust.owed == max(before.trust.owed - 1, 0) }
+  } else if is_unseen or not before.finds_change(sample) {
     if now.instant - earlier.changed <= @rules.calm { @trust.owed <= before.trust.owed }
-  } else if before.history.first_seen(sample.fingerprint) is none {
-    @trust.owed == max(before.trust.owed - 1, 0)
   }
 }
