@@ -318,7 +318,6 @@ fn Quantity.has_majority_against(self, index: Size, now: Instant) -> Bool {
   var votes = @instruments.map(each => each.vote(since, now))
   votes[index] = none
 
-  prove if @has_two_agreeing(votes) { @has_two_voters(index, now) }
   prove if @has_two_voters(index, now) { @has_two_agreeing(votes) }
   @has_two_agreeing(votes)
 }
