@@ -181,8 +181,8 @@ Proved of each look at the files:
   two peers that agree, and none that agrees with it. A peer that only got back from being outvoted in
   the same look may count or not.
 - With `never_repeats`, a change to values that are in range and remembered is `looping`, and they're at
-  least as old as their first appearance, with a `+`. The source earns nothing until it has other values.
-  That 2,048 changes are remembered is only tested.
+  least as old as their first appearance, with a `+`. The source earns nothing until it has other
+  values. That 2,048 changes are remembered is only tested.
 - A source is never found frozen within `calm` of its last new values.
 - A source is only outvoted if no other live source agrees with it, and two that have moved agree with
   each other. What counts as having moved, and the three updates that it takes, are only tested.

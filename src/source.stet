@@ -416,6 +416,8 @@ fn Source.take_steady(
   fault = @rules.range_fault(sighting.sample.value) else fault
   verdict = @weigh(unless(fault, if is_counted { :counted } else { :inconclusive }), dissent)
   @accept(latest, verdict)
+
+  // The claims are too large to prove in one search, so these take them a part at a time.
   prove if dissent is :unopposed { @has_had_its_due(old self, sighting.sample, sighting.at) }
   prove if @fault_since(old self) == :outvoted { dissent is :contradicted }
   prove @has_true_age(old self, sighting)
