@@ -1,9 +1,7 @@
 # Notes
 
 ## Open questions about the spec
-- Has a source frozen if it stays out of range past its calm period? Those updates count as steady, so
-  today it has, though it's named `out_of_range`. It then needs new values for each good update, which
-  can keep a mended probe out for a while in still weather.
+None.
 
 ## Rules that must always hold
 1. A new date on an old reading never makes it younger, and never earns its source any trust.
@@ -25,6 +23,9 @@
     source back.
 13. No reading that's shown is outside its source's range.
 14. Setting `noise` never delays the catching of a loop.
+15. Every reading that's shown is corrected exactly once, by the settings that the watcher last started
+    with.
+16. A source that has never had a `scale` or an `offset` is shown and judged by its values as they are.
 
 ## Other rules that a user would notice
 - Nobody can tell a calm from the start of a freeze, so a steady value's age counts from when it first
@@ -54,7 +55,13 @@
   it's `rebooted` or `unproven` until its next update.
 - A value that new settings make the reading leaves the calm period running. If there was no reading to
   replace, its age and its calm period count from when that value appeared.
-- A reading that isn't a number is dropped when its source is given a `min` or a `max`.
+- A reading that isn't a number is dropped when its source is given a `min`, a `max`, a `scale` or an
+  `offset`. So is one whose new correction is too large for a float.
+- Whether values are the same, for a freeze, a loop or a stuck counter, is judged before they're
+  corrected. So two that round to the same millionth are still a change, unless they're within `noise`.
+- A correction is worked out in 64-bit floats, so a whole number beyond 2^53 loses its last digits.
+- A `scale` of 1 or an `offset` of 0 still asks for a number, and rounds it. Writing one out beside the
+  other setting is no change of limits. A `null` for either is refused.
 - A counter may skip ahead, and may wrap to 0 from 255, 65,535 or 4,294,967,295.
 - Without `never_repeats`, a repeat of only two values has to be 16 changes long to be a loop, and one
   of 128 always is. A repeat that's longer than any that ended by chance isn't a good update.
@@ -84,7 +91,7 @@
 - A full disk, or an instruments' folder that's missing, is logged and doesn't stop the watcher.
 - A watcher that's stopping gives its log a second to be read, and any lines that are left are lost.
 - `status` only knows what `memory` holds. While that can't be saved, it shows each source as it last
-  was, growing older, and then as `silent`.
+  was, with the correction that it had then, growing older, and then as `silent`.
 - An update is timed from when the watcher saw it, so a first sample was updated `0s ago`, whatever its
   age.
 - A state folder that's removed or replaced is made, locked and filled again within about 5 seconds. If

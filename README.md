@@ -109,7 +109,8 @@ under what real weather changes by within `calm`, or a working instrument will b
 Set `min` and `max` to keep an error code, such as a humidity of -999, from being published. A value
 outside them never becomes a reading, so the source keeps its last one, growing older, or has none. For
 every other rule it's a steady update, so the calm period runs on, and coming back to the old reading
-is no change.
+is no change. A source that stays out of range past its calm period needs new values to get back, as
+one that froze does. That can keep a mended probe out for a while in still weather.
 
 With `noise`, `min` or `max`, a source's value has to be a number. If you change one of them, it has to
 earn trust again, and a reading outside the new range is dropped. If its last value is no longer
