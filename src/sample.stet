@@ -38,6 +38,15 @@ pub fn Value.is_at_most(self, other: Value) -> Bool {
   self is :number(a) and other is :number(b) and a.compare(b) is some(order) and order <= 0
 }
 
+// Turns what an instrument gives into its quantity's unit.
+pub data Correction { scale: Value, offset: Value }
+
+// Rounds to the nearest millionth. Returns none for a text, or if a float can't hold the result.
+pub fn Correction.apply(self, given: Value) -> Value? {
+  unrounded = (try given.float()).mul_add(try @scale.float(), try @offset.float())
+  if unrounded.is_finite() { Value.parse_number(unrounded.to_fixed(6)) } else { none }
+}
+
 // Says where a source's fields are in its file. A dot in a name steps into a nested object.
 pub data Layout {
   value: Text,

@@ -116,3 +116,38 @@ test "a clock can be read from the start of the year 0, and no earlier" {
   expect (refusal(`{"wind":{"speed":1},"seq":1,"time":` + stamp + "}", wind()) == "accepted")
     == is_read
 }
+
+fn corrected(given: Str, scale: Str, offset: Str) -> Text? {
+  [some(value), some(factor), some(shift)] =
+    [given, scale, offset].map(written => Value.parse_number(written)) else panic("they're numbers")
+  Correction { scale: factor, offset: shift }.apply(value)?.text()
+}
+
+test "a correction is rounded to the nearest millionth, with no minus sign on 0" {
+  expect corrected("10.4", "3.6", "0") == "37.44"
+  expect corrected("70", "0.5555555556", "-17.7777777778") == "21.111111"
+  expect corrected("0.0000016", "1", "0") == "0.000002"
+  expect corrected("0.0000016", "-1", "0") == "-0.000002"
+  expect corrected("-0.0001", "0.001", "0") == "0"
+  expect corrected("0", "-1", "0") == "0"
+}
+
+test "a correction only fails for a text, or if its result is too large" {
+  expect corrected("1e308", each("10", "-10"), "0") is none
+  expect corrected("1e308", "1", "1e308") is none
+  expect corrected("1e308", "1", "0") == Value.of(1e308).text()
+  expect corrected("1e308", "2", "-1e308") == Value.of(1e308).text()
+  expect Correction { scale: Value.of(1.0), offset: Value.of(0.0) }.apply(:text("40")) is none
+}
+
+test "a correction is within half a millionth of exact decimal arithmetic, and has six places" (
+  given: i16,
+  scale: i16,
+  offset: i32,
+) {
+  // In units of 1e-8, since the value and the scale each have four places.
+  exact = Int(given) * Int(scale) + Int(offset)
+  found = corrected("{given}e-4", "{scale}e-4", "{offset}e-8")?.to_float() else panic("it's small")
+  millionths = (found * 1e6).round().to_int() else panic("it's small")
+  expect (millionths * 100 - exact).abs() <= 50 and found == "{millionths}e-6".to_float()
+}
