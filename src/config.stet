@@ -2,7 +2,7 @@
 import json { Json }
 import time
 import ./quantity { Instrument, Quantity }
-import ./sample { Layout, Value }
+import ./sample { Correction, Layout, Value }
 import ./source { Period, Rules }
 import ./trust { Recovery }
 
@@ -34,6 +34,8 @@ data SourceEntry is Json {
   noise: Noise?,
   min: Amount?,
   max: Amount?,
+  scale: Scale??,  // A null is told from a missing setting, since it isn't a number.
+  offset: Amount??,
 }
   // A field that advances by itself would make every frozen reading look new.
   where are_distinct([value] + details + [counter, clock].filter_map(field => field)),
@@ -41,7 +43,9 @@ data SourceEntry is Json {
     not details.any(detail => is_inside(counter, detail) or is_inside(clock, detail)),
     "uses one field in two ways, since a detail holds its counter or its clock",
     are_in_order(min, max), "has a min that's above its max",
-    noise is none or not never_repeats, "can't have both noise and never_repeats"
+    noise is none or not never_repeats, "can't have both noise and never_repeats",
+    scale is not some(none), "has a scale that isn't a number",
+    offset is not some(none), "has an offset that isn't a number"
 
 type Name = Text where is_name(it), "can't be blank or have control characters"
 
@@ -51,6 +55,7 @@ type FileName = Text where is_plain_path(it), "must be a path below the instrume
 type Tolerance = F64 where it >= 0.0, "can't be negative"
 type Amount = json.Number where Value.parse_number(it.source) is not none, "is too large"
 type Noise = Amount where it.float() is some(noise) and noise >= 0.0, "can't be negative"
+type Scale = Amount where it.float() != 0.0, "can't be 0"
 
 data Span { period: Period }
 
@@ -95,11 +100,18 @@ pub fn parse(contents: [u8]) -> List<Quantity> {
 
 fn QuantityEntry.is_numeric(self) -> Bool { @unit is not none or @tolerance is not none }
 
+fn SourceEntry.correction(self) -> Correction? {
+  (scale, offset) = (value_of(@scale else none), value_of(@offset else none))
+  if scale is none and offset is none { return none }
+  Correction { scale: scale else Value.of(1.0), offset: offset else Value.of(0.0) }
+}
+
 fn SourceEntry.instrument(self, is_numeric: Bool) -> Instrument {
   has_bounds = @noise is not none or @min is not none or @max is not none
+  correction = @correction()
   layout = Layout {
     value: @value,
-    is_numeric: is_numeric or has_bounds,
+    is_numeric: is_numeric or has_bounds or correction is not none,
     details: @details,
     counter: @counter,
     clock: @clock,
@@ -115,6 +127,7 @@ fn SourceEntry.instrument(self, is_numeric: Bool) -> Instrument {
     noise: value_of(@noise),
     min: value_of(@min),
     max: value_of(@max),
+    correction,
   }
 
   Instrument.new(@name, @file, layout, rules, 0s)

@@ -93,3 +93,18 @@ test "a noise or a range that makes no sense is refused, and named" {
   )
   expect source_refusal(`"calm":"1m",` + fields).contains(name)
 }
+
+test "a scale of 0, or a scale or an offset that isn't a number, is refused and named" {
+  (fields, name) = each(
+    (`"scale":0`, `.scale": can't be 0`),
+    (`"scale":-0.0`, `.scale": can't be 0`),
+    (`"scale":1e-999`, `.scale": can't be 0`),
+    (`"scale":1e999`, ".scale"),
+    (`"scale":"3.6"`, ".scale"),
+    (`"scale":null`, "scale that isn't a number"),
+    (`"offset":true`, ".offset"),
+    (`"offset":-1e999`, ".offset"),
+    (`"offset":null`, "offset that isn't a number"),
+  )
+  expect source_refusal(`"calm":"1m",` + fields).contains(name)
+}

@@ -4,7 +4,7 @@ import file_watch { TreeWatch }
 import io
 import tasks
 import ./quantity { Finding }
-import ./sample { Layout, Unreadable }
+import ./sample { Correction, Layout, Unreadable }
 
 // A summary is a few hundred bytes. This keeps a runaway program from stalling the watcher.
 const max_file_bytes = 1 << 20
@@ -26,9 +26,9 @@ pub fn Inbox.open(folder: Path) -> Inbox {
   inbox
 }
 
-pub fn Inbox.read(self, file: Str, layout: Layout) -> Finding {
+pub fn Inbox.read(self, file: Str, layout: Layout, correction: Correction?) -> Finding {
   path = @folder.inside(file) else return :unreadable(Unreadable { reason: "its name is invalid" })
-  :found(read_sample(path, layout)) catch failure {
+  :found(read_sample(path, layout, correction)) catch failure {
     match failure {
       Unreadable(problem) => :unreadable(problem)
       io.Error(error) => :unreadable(Unreadable { reason: "{error.reason}" })
@@ -38,10 +38,10 @@ pub fn Inbox.read(self, file: Str, layout: Layout) -> Finding {
 
 // The contents and the date come from one open file, so a rename can't mix two versions. Opening
 // only regular files keeps a named pipe from hanging the watcher.
-fn read_sample(path: Path, layout: Layout) -> sample.Sample {
+fn read_sample(path: Path, layout: Layout, correction: Correction?) -> sample.Sample {
   file = file_details.open_regular_file(path)
   (contents, stat) = file.fail_if_changed(() => (file.read_all(max_file_bytes), file.stat()))
-  sample.parse(contents, stat.modified.moment(), layout)
+  sample.parse(contents, stat.modified.moment(), layout, correction)
 }
 
 // Returns once one of the files has been written, or it's time to poll them.

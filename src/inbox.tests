@@ -14,7 +14,7 @@ fn opened() -> Inbox {
 }
 
 fn trouble(inbox: Inbox, file: Str) -> Text? {
-  if inbox.read(file, Layout { value: "v" }) is :unreadable(problem) {
+  if inbox.read(file, Layout { value: "v" }, none) is :unreadable(problem) {
     problem.reason
   } else {
     none
@@ -42,7 +42,7 @@ test "a file is read, or else the reason is given" {
   inbox = opened()
   io.save("in/tower/a", `{"v":3}`)
   io.save("in/huge", " ".repeat(max_file_bytes) + "1")
-  expect inbox.read("tower/a", Layout { value: "v" }) is :found(found)
+  expect inbox.read("tower/a", Layout { value: "v" }, none) is :found(found)
     and found.value == Value.of(3.0)
   expect trouble(inbox, "b") == "no such file or folder"
   expect trouble(inbox, "tower") == "it's a folder"

@@ -68,7 +68,7 @@ pub fn Layout.has_same_values(self, other: Layout) -> Bool {
 }
 
 pub data Sample {
-  value: Value,
+  value: Value,  // as the instrument gave it, so that a new correction can't pass for a change
   // A hash of the value and the details. It leaves out every other field, so that an uptime or a
   // date can't make an old measurement look new.
   fingerprint: u64,
@@ -90,10 +90,19 @@ fn fingerprint_of(value: Value, details: Str) -> u64 { xxh.xxh64(json.quote("{va
 
 pub data Unreadable { reason: Text }
 
-pub fn parse(contents: [u8], modified: Moment, layout: Layout) -> Sample {
+// The value isn't corrected here, but it's refused if it couldn't be.
+pub fn parse(
+  contents: [u8],
+  modified: Moment,
+  layout: Layout,
+  correction: Correction? = none,
+) -> Sample {
   document = json.parse(contents) catch _ { fail Unreadable { reason: "it isn't valid JSON" } }
   root = document.root()
   value = read_value(root, layout)
+  if correction is some(wanted) and wanted.apply(value) is none {
+    fail Unreadable { reason: "{layout.value} is too large once it's corrected" }
+  }
 
   var details = ""
   for name in layout.details {

@@ -5,7 +5,7 @@ import bytes { Bytes }
 import ./evidence { Sighting }
 import ./repeats { History, Repeat }
 import ./rhythm { Rhythm }
-import ./sample { Sample, Value, are_apart }
+import ./sample { Correction, Sample, Value, are_apart }
 import ./timeline { Instant, Now }
 import ./trust { Fault, Recovery, Trust, Verdict }
 
@@ -26,7 +26,16 @@ pub data Rules {
   noise: Value? = none,         // how far a value may be from the reading, and only waver
   min: Value? = none,
   max: Value? = none,
+  correction: Correction? = none,  // noise, min and max are held against corrected values
 } where noise is none or not never_repeats
+
+fn Rules.try_correct(self, given: Value) -> Value? {
+  if @correction is some(correction) { correction.apply(given) } else { given }
+}
+
+fn Rules.correct(self, given: Value) -> Value {
+  @try_correct(given) else panic("a value that can't be corrected is a missed update")
+}
 
 fn Rules.range_fault(self, value: Value) -> Fault? {
   claim if @allows(value) {
@@ -40,7 +49,10 @@ fn Rules.range_fault(self, value: Value) -> Fault? {
   none
 }
 
-fn Rules.is_in_range(self, value: Value) -> Bool { @range_fault(value) is none }
+// Says whether a value that the instrument gave is in range, once it's corrected.
+fn Rules.admits(self, given: Value) -> Bool {
+  @try_correct(given) is some(value) and @range_fault(value) is none
+}
 
 fn Rules.is_within_noise(self, first: Value, second: Value) -> Bool {
   @noise?.float() is some(noise)
@@ -51,14 +63,26 @@ fn Rules.is_within_noise(self, first: Value, second: Value) -> Bool {
 
 // Says whether they make the same readings of the same values.
 pub fn Rules.has_same_bounds(self, other: Rules) -> Bool {
-  @noise == other.noise and @min == other.min and @max == other.max
+  @noise == other.noise
+    and @min == other.min
+    and @max == other.max
+    and @correction == other.correction
 }
 
 pub data Reading {
   value: Value,
-  fingerprint: u64,   // of the sample that it came in
+  fingerprint: u64,  // of the sample that it came in
   measured: Instant,  // when these values first appeared
-  is_dated: Bool,     // false if they may be older, as when they were there before the watcher was
+  is_dated: Bool,  // false if they may be older, as when they were there before the watcher was
+  uncorrected: Value? = none,  // what the instrument gave, if the source has a correction
+}
+
+pub fn Reading.given(self) -> Value { @uncorrected else @value }
+
+// This starts from what the instrument gave, so it replaces any earlier correction.
+fn Reading.corrected_by(self, rules: Rules) -> Reading {
+  uncorrected: Value? = if rules.correction is none { none } else { @given() }
+  Reading { ..self, value: rules.correct(@given()), uncorrected }
 }
 
 pub fn Reading.age(self, now: Instant) -> Duration { now - @measured }
@@ -84,32 +108,34 @@ fn Latest.followed_by(self, sighting: Sighting) -> Latest {
     sighting,
     appeared: if is_same { @appeared } else { sighting.measured() },
     has_same_details: @reading is some(reading)
-      and sample.has_details_of(reading.value, reading.fingerprint),
+      and sample.has_details_of(reading.given(), reading.fingerprint),
   }
 }
 
 // Says whether the sighting's values should take the reading's place.
 fn Latest.has_new_values(self, rules: Rules) -> Bool {
   sample = @sighting.sample
-  if not rules.is_in_range(sample.value) { return false }
+  if not rules.admits(sample.value) { return false }
   reading = @reading else return true
-  wavers = @has_same_details and rules.is_within_noise(sample.value, reading.value)
+  wavers = @has_same_details and rules.is_within_noise(rules.correct(sample.value), reading.value)
   sample.fingerprint != reading.fingerprint and not wavers
 }
 
-// Holds the reading, and the last values that were given, against new bounds.
+// Holds the reading, and the last values that were given, against new bounds or a new correction.
 fn Latest.review(edit self, rules: Rules, edit history: History) {
   replaced = copy @reading
-  if replaced is some(reading) and not rules.is_in_range(reading.value) { @reading = none }
+  if replaced is some(reading) {
+    @reading = if rules.admits(reading.given()) { reading.corrected_by(rules) } else { none }
+  }
 
   Sample { value, fingerprint, .. } = @sighting.sample
-  if rules.is_in_range(value) and history.latest_values() != fingerprint {
+  if rules.admits(value) and history.latest_values() != fingerprint {
     _ = history.add_change(fingerprint, @appeared)
   }
 
   if not @has_new_values(rules) { return }
   measured = replaced?.measured else @appeared
-  @reading = Reading { value, fingerprint, measured, is_dated: false }
+  @reading = Reading { value, fingerprint, measured, is_dated: false }.corrected_by(rules)
   if replaced is none { @changed = max(@changed, measured) }
 }
 
@@ -267,15 +293,19 @@ pub fn Source.tick(edit self, now: Instant) {
 
 // Returns what its reading would be after a look at `sample`.
 pub fn Source.value_after(self, sample: Sample, now: Now) -> Value? {
-  if @is_new(Sighting { sample, at: now }) { sample.value } else { @reading()?.value }
+  if @is_new(Sighting { sample, at: now }) {
+    @rules.correct(sample.value)
+  } else {
+    @reading()?.value
+  }
 }
 
 fn Source.is_new(self, sighting: Sighting) -> Bool {
   claim result == @finds_new(sighting.sample)
 
-  latest = @latest else return @rules.is_in_range(sighting.sample.value)
+  latest = @latest else return @rules.admits(sighting.sample.value)
   last = latest.sighting.sample
-  is_unchanged = sighting.sample.fingerprint == last.fingerprint and @rules.is_in_range(last.value)
+  is_unchanged = sighting.sample.fingerprint == last.fingerprint and @rules.admits(last.value)
   not is_unchanged and latest.followed_by(sighting).has_new_values(@rules)
 }
 
@@ -299,13 +329,13 @@ fn Source.compare(edit self, sighting: Sighting, before: Latest, dissent: Dissen
   (sample, last) = (sighting.sample, before.sighting.sample)
 
   // Coming back from out of range to the values that it had is no change.
-  is_back = @rules.is_in_range(sample.value) and not @rules.is_in_range(last.value)
+  is_back = @rules.admits(sample.value) and not @rules.admits(last.value)
   previous: u64? = if is_back { @history.latest_values() } else { last.fingerprint }
   has_other_values = previous != sample.fingerprint
   if @is_new(sighting) {
     @take_change(sighting, before, dissent)
   } else if has_other_values or evidence.is_update(sample, last) {
-    has_wavered = has_other_values and @rules.is_in_range(sample.value)
+    has_wavered = has_other_values and @rules.admits(sample.value)
     @take_steady(sighting, before, has_wavered, dissent)
   } else if sample.as_remembered() != last {
     @latest = before.followed_by(sighting).as_remembered()
@@ -318,12 +348,12 @@ fn Source.begin(edit self, sighting: Sighting) {
   Sample { value, fingerprint, .. } = sighting.sample
   measured = sighting.measured()
   var latest = Latest { sighting, appeared: measured, reading: none, changed: sighting.at.instant }
-  if @rules.is_in_range(value) {
+  if @rules.admits(value) {
     _ = @history.add_change(fingerprint, measured)
-    latest.reading = Reading { value, fingerprint, measured, is_dated: false }
+    latest.reading = Reading { value, fingerprint, measured, is_dated: false }.corrected_by(@rules)
   }
 
-  fault = @rules.range_fault(value) else sighting.fault(none, @rules.clock_slack)
+  fault = @rules.range_fault(@rules.correct(value)) else sighting.fault(none, @rules.clock_slack)
   @accept(latest, unless(fault, :inconclusive))
 }
 
@@ -367,7 +397,7 @@ fn Source.take_change(edit self, sighting: Sighting, before: Latest, dissent: Di
       and repeat.likelihood is :ordinary
       and not @is_overdue(now)
       and not @was_unwatched,
-  }
+  }.corrected_by(@rules)
 
   verdict = @weigh(unless(fault, if is_replay { :inconclusive } else { :moved }), dissent)
   @accept(Latest { sighting, appeared: reading.measured, reading, changed: now }, verdict)
@@ -413,7 +443,7 @@ fn Source.take_steady(
     @history.add_steady()
   }
 
-  fault = @rules.range_fault(sighting.sample.value) else fault
+  fault = @rules.range_fault(@rules.correct(sighting.sample.value)) else fault
   verdict = @weigh(unless(fault, if is_counted { :counted } else { :inconclusive }), dissent)
   @accept(latest, verdict)
 

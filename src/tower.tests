@@ -67,7 +67,11 @@ pub fn Tower.look(edit self) {
 fn Tower.find(self, instrument: Instrument) -> Finding {
   (text, modified) =
     @files.get(instrument.file) else return :unreadable(Unreadable { reason: "it's missing" })
-  :found(sample.parse(text, modified, instrument.layout)) catch problem { :unreadable(problem) }
+  :found(
+    sample.parse(text, modified, instrument.layout, instrument.source.rules.correction)
+  ) catch problem {
+    :unreadable(problem)
+  }
 }
 
 // Returns the report on the first quantity.

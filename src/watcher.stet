@@ -91,7 +91,9 @@ fn Watcher.go_round(edit self) {
 
   started = machine.clocks().since_boot
   findings = @station.quantities.map(quantity => {
-    quantity.instruments.map(each => @inbox.read(each.file, each.layout))
+    quantity.instruments.map(
+      each => @inbox.read(each.file, each.layout, each.source.rules.correction)
+    )
   })
 
   // The clocks are read after the files, so that no file seems to come from the future.

@@ -1,0 +1,111 @@
+// What the settings `scale` and `offset` do, as a reader of the report sees it.
+import ./sample { Value }
+import ./tower { Tower, config_with }
+
+fn having_given(values: [F64], settings: Str) -> Tower {
+  var tower = Tower.new(config_with([settings]))
+  tower.give(values)
+  tower
+}
+
+fn Tower.give_json(edit self, value: Str) {
+  @watch_for_a_minute()
+  @write("a", "\"v\":{value}")
+  @look()
+}
+
+test "a spare in m/s agrees with a mast in km/h, and stands in for it" {
+  var tower = Tower.new(config_with(["", `"scale":3.6,`], tolerance: 10))
+  for minute, spare in [8.0, 9.0, 9.5, 10.0] { tower.give_each([F64(30 + 2 * minute), spare]) }
+  expect tower.quantity().source == "a" and tower.quantity().remarks.is_empty()
+  expect tower.source(1).is_trusted and tower.source(1).reading?.value == Value.of(36.0)
+  for spare in [10.1, 10.2, 10.3, 10.4] {
+    tower.watch_for_a_minute()
+    tower.write("b", "\"v\":{spare}")
+    tower.look()
+  }
+
+  expect tower.source().fault == "silent"
+  expect tower.quantity().is_live and tower.quantity().source == "b"
+  expect tower.quantity().reading?.value.text() == "37.44"
+}
+
+test "sources that give the same numbers disagree if their corrections do" {
+  var tower = Tower.new(config_with([`"scale":3.6,`, "", ""], tolerance: 10))
+  for minute in 0..=3 { tower.give_each([F64(10 + minute); 3]) }
+  expect tower.quantity().remarks == ["b disagrees", "c disagrees"]
+  for minute in 4..=7 { tower.give_each([F64(10 + minute); 3]) }
+  expect tower.source().fault == "outvoted"
+}
+
+test "a reading is its value times the scale, plus the offset" {
+  celsius = `"scale":0.5555555556,"offset":-17.7777777778,`
+  (settings, values, readings) = each<(Str, List<F64>, Str)>(
+    (celsius, [68.0, 32.0, 70.0], "20 0 21.111111"),
+    (`"scale":-1,"offset":100,`, [30.0], "70"),
+    (`"scale":0.001,`, [-0.0001], "0"),
+    (`"scale":1,`, [0.1234567], "0.123457"),
+    (`"offset":0,`, [0.1234567], "0.123457"),
+    ("", [0.1234567], "0.1234567"),
+  )
+  var tower = Tower.new(config_with([settings])), shown = List<Text>()
+  for value in values {
+    tower.give([value])
+    shown.push(tower.source().reading?.value.text() else "none")
+  }
+
+  expect shown.join(" ") == readings
+}
+
+test "the range is held against the corrected value, which its remark gives" {
+  settings = `"scale":0.1,"min":0,"max":100,`
+  var tower = having_given([970.0, 980.0, 990.0, 1000.0], settings)
+  expect tower.summary() == "100: live, 0m"
+  tower.give([1001.0])
+  expect tower.summary() == "100: out_of_range, needs 3, 1m"
+  expect tower.source().remarks[0] == "it gave 100.1, which is above its max of 100"
+  expect having_given([-5.0], settings).source().remarks[0]
+    == "it gave -0.5, which is below its min of 0"
+}
+
+test "the noise is held against the corrected value, and details aren't corrected" {
+  settings = `"scale":3.6,"noise":0.4,` + each("", `"details":["d"],`)
+  var tower = having_given([5.0, 6.0, 7.0, 10.0, 10.1], settings)
+  expect tower.summary() == "36: live, 1m"
+  tower.give([10.2])
+  expect tower.summary() == "36.72: live, 0m"
+}
+
+test "two values that round to the same millionth are a change, unless they're within the noise" {
+  (noise, outcome) = each(("", "0: live, 0m"), (`"noise":0,`, "0: live, 3m+"))
+  expect having_given([1.0, 2.0, 3.0, 4.0], `"scale":1e-9,` + noise).summary() == outcome
+}
+
+test "a value that's too large to correct is a missed update, as a text is" {
+  var tower = having_given([1.0, 2.0, 3.0, 4.0], `"scale":10,`)
+  tower.give_json("1e308")
+  expect tower.summary() == "40: live, 1m"
+  expect tower.source().remarks == ["can't use a: v is too large once it's corrected"]
+  tower.give_json(`"ERR"`)
+  expect tower.summary() == "40: live, 2m"
+  expect tower.source().remarks == ["can't use a: v isn't a number"]
+}
+
+test "a restart corrects nothing again, and doesn't hide a freeze" {
+  var tower = having_given([20.0, 21.0, 22.0, 23.0, 23.0, 23.0], `"offset":-2,`)
+  tower.restart()
+  tower.give([23.0])
+  expect tower.summary() == "21: live, 3m"
+  tower.give([23.0; 8])
+  expect tower.summary() == "21: frozen, needs 3, 11m"
+}
+
+test "a new offset shows at once, and the source has to earn trust again" {
+  var tower = having_given([20.0, 21.0, 22.0, 23.0], "")
+  tower.pass(1m)
+  tower.write("a", `"v":30`)
+  tower.restart_with(`"offset":-2,`)
+  expect tower.summary() == "28: unproven, needs 2, 0m+"
+  tower.give([32.0, 34.0, 36.0])
+  expect tower.summary() == "34: live, 0m"
+}
