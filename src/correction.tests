@@ -1,5 +1,7 @@
 // What the settings `scale` and `offset` do, as a reader of the report sees it.
+import codec
 import ./sample { Value }
+import ./store
 import ./tower { Tower, config_with }
 
 fn having_given(values: [F64], settings: Str) -> Tower {
@@ -108,4 +110,110 @@ test "a new offset shows at once, and the source has to earn trust again" {
   expect tower.summary() == "28: unproven, needs 2, 0m+"
   tower.give([32.0, 34.0, 36.0])
   expect tower.summary() == "34: live, 0m"
+}
+
+test "each new correction replaces the last, and keeps the age, even if the file has gone" {
+  var tower = having_given([1.0, 2.0, 3.0, 4.1234567, 4.1234567], `"scale":1e-9,`)
+  if each(false, true) { tower.files.clear() }
+  for (settings, reading) in [
+    (`"scale":10,`, "41.234567"),
+    (`"offset":-2,`, "2.123457"),
+    ("", "4.1234567"),
+  ] {
+    tower.restart_with(settings)
+    expect tower.summary() == "{reading}: unproven, needs 3, 1m"
+  }
+}
+
+test "the same correction in other words costs no trust" {
+  var tower = having_given([1.0, 2.0, 3.0, 4.0], `"scale":10,`)
+  tower.restart_with(each(`"scale":1e1,`, `"scale":10.0,"offset":-0,`))
+  expect tower.summary() == "40: live, 0m"
+}
+
+test "a new correction is no new value for a frozen source" {
+  var tower = having_given([1.0, 2.0, 3.0] + [4.0; 12], "")
+  tower.restart_with(`"offset":5,`)
+  expect tower.summary() == "9: unproven, needs 3, 11m"
+  tower.give([4.0; 3])
+  expect tower.summary() == "9: frozen, needs 3, 14m"
+}
+
+test "a source that never repeats is held to the values that it gave, and not to its readings" {
+  strict = `"never_repeats":true,`
+  var tower = having_given([1.0, 2.0, 3.0, 4.0], strict)
+  tower.restart_with(strict + `"offset":-4,`)
+  tower.give([5.0, 6.0, 7.0])
+  expect tower.summary() == "3: live, 0m"
+  tower.give([2.0])
+  expect tower.summary() == "-2: looping, needs 3, 6m+"
+}
+
+test "a new correction may put a value out of range, into range or beyond the noise" {
+  bounds = `"noise":0.5,"max":100,`
+  (last, correction, outcome) = each(
+    (99.25, `"offset":-2,`, "97: unproven, needs 3, 1m"),
+    (99.25, `"offset":2,`, "no reading: unproven"),
+    (99.25, `"scale":-4,`, "-397: unproven, needs 3, 1m+"),
+    (101.0, `"offset":-2,`, "99: unproven, needs 3, 1m+"),
+  )
+  var tower = having_given([96.0, 97.0, 98.0, 99.0, last], bounds)
+  tower.restart_with(bounds + correction)
+  expect tower.summary() == outcome
+  tower.restart()
+  expect tower.summary() == outcome
+}
+
+test "a reading that can't be corrected is dropped, and is no younger if the correction goes" {
+  var tower = Tower.new(config_with([""]))
+  tower.give_json(each("1e308", `"ERR"`))
+  before = tower.source().reading?.value else panic("it has written")
+  tower.watch_for_a_minute()
+  tower.restart_with(`"scale":10,`)
+  expect tower.summary() == "no reading: unproven"
+  expect tower.source().remarks[0].starts_with("can't use a: ")
+  tower.restart_with("")
+  expect tower.summary() == "{before}: unproven, needs 3, 1m+"
+}
+
+test "a last value that can't be corrected leaves the reading as it is" {
+  var tower = having_given([1.0, 2.0, 3.0, 4.0, 1e308], `"max":100,`)
+  tower.restart_with(`"scale":10,`)
+  expect tower.summary() == "40: unproven, needs 3, 1m"
+  tower.give([4.0; 3])
+  expect tower.summary() == "40: live, 4m"
+}
+
+test "a source that takes over another's record has its own correction" {
+  var tower = having_given([1.0, 2.0, 3.0, 4.0], `"scale":10,`)
+  tower.config = config_with([`"scale":10,`, `"offset":1,`, ""])
+    .replace(`"file":"b"`, `"file":"a"`)
+    .replace(`"file":"c"`, `"file":"a"`)
+  tower.restart()
+  expect tower.quantity().sources.filter_map(each => each.reading?.value.text()) == ["40", "5", "4"]
+}
+
+// A memory from before there were corrections. Its source reads 10, and has just wavered to 10.1.
+const earlier_memory = """
+  Gt+mG/y8QyaCcxzdaaEE3zA6XsnesvJEd2luZOChBzUD3zAXMgdH0Ek+tqn9GwCj4RFBYYo2A1gbLydnUR6hyciuy2PsGfJt
+  94YAAHJdhGrFeV6Psq4CgkQUrUKGxg2PQpSRwqp33vf+4AXBdmvBMuFEMTAuMUAeACN6OhdlBh+Eh9Kasfm+5IIzitrhHgAj
+  ejoXZQYbAKPhEQGEYRqUkU2a9/4bABxODsF2a8Ey4UIxMAEfHPvqmGm7XysbAKPhERsAHE4OAIjGJOcxuzRzX5WG2Iyr4X/8
+  GwAOJwcbgAmNJcF2a8Ey4UMxMDAbAEbDI8F2a8Ey4UMwLjLgAwAAhKdIeEwfu7P8AMBeaQAAgZ4i6gQAh5MDAIeTAwCHkwMA
+  h5MDhLxnH3u8x2PsAOAApQS8Z4W1E7j3/gAbAIeTAwAfuV/u761qPAwAGwAOJwcAHy/wnkQIGO+XABsAlboKAB9y1rddqIvr
+  5wAbABxODgAfHPvqmGm7XysAGwCj4REAH4SH0pqx+b7k6gMADicHAJW6CgAcTg4bAKPhEQDg4Ib5GoMsj0KUkfSpwqrgAUFu
+  QXYBYEFh4IIp2trhg8tcM4r7wBsAR3XoHgAjejoXZQZFZmlyc3QbAKPhEQ==
+  """
+
+test "a reading that an earlier version saved is corrected at once, or left as it is" {
+  (correction, outcome) = each(
+    ("", "10: live, 1m"),
+    (`"offset":-2,`, "8: unproven, needs 3, 1m"),
+    (`"scale":3.6,`, "36.36: unproven, needs 3, 1m+"),
+  )
+  saved = codec.from_base64(earlier_memory.replace("\n", "")) else panic("it's base64")
+  station = store.decode(saved) else panic("it still opens")
+  config = config_with([`"noise":0.2,"max":100,` + correction])
+  var tower = Tower { config, clocks: station.timeline.clocks, station }
+  tower.restart()
+  expect tower.summary() == outcome
 }

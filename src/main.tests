@@ -574,3 +574,40 @@ test "status exits with 1 if every sample has been out of range" with scenarios 
     expect process.stderr().contains("wind/mast: distrusted, out_of_range (it gave 101")
   })
 }
+
+fn with_mast_setting(setting: Str) -> Text {
+  wind_config.replace(`"name":"mast",`, `"name":"mast",` + setting + ",")
+}
+
+test "a new scale is published and in the status as soon as the watcher has started"
+    with scenarios {
+  with_machine(() => {
+    first = start_command(watch_command)
+    var programs = Programs {}
+    programs.run(4)
+    first.signal(:term)
+    expect first.wait_for_exit(1s) == 0
+    write_file("lookout.json", with_mast_setting(`"scale":10`))
+    _second = start_command(watch_command)
+    wait(100ms)
+    expect status().stdout.words().list().join(" ").contains("wind/mast 40 km/h 10s")
+    expect read_file("state/readings.json") is some(text) and text.contains(`"value":40,`)
+    expect published() == "104 from roof, live"
+    programs.run(3)
+    expect published() == "70 from mast, live" and wind_row() == "wind 70 km/h 10s live mast"
+
+    write_file("in/mast", `{"v":1e308,"n":8,"t":0}`)
+    wait(2s)
+    expect status().stdout.contains("can't use mast: v is too large once it's corrected")
+    expect published() == "70 from mast, live"
+  })
+}
+
+test "a scale or an offset that's wrong stops the watcher from starting" with scenarios {
+  (name, setting) = each(("scale", "0"), ("scale", `"3.6"`), ("offset", "true"))
+  with_machine(() => {
+    write_file("lookout.json", with_mast_setting("\"{name}\":{setting}"))
+    refused = run_command(watch_command)
+    expect refused.exit_code == 2 and refused.stderr.contains("sources[0].{name}")
+  })
+}

@@ -6,12 +6,23 @@ pub spec fn Rules.allows(self, value: Value) -> Bool {
     and if @max is some(high) { value.is_at_most(high) }
 }
 
-// A reading is in range, and there's only none while the last value isn't.
+// Says whether `value` is what the instrument gave, corrected once, or as it is with no correction.
+pub spec fn Rules.turns(self, given: Value, value: Value) -> Bool {
+  if @correction is some(correction) { correction.apply(given) == value } else { given == value }
+}
+
+// Says whether a value that the instrument gave can be corrected, and is then in range.
+pub spec fn Rules.allows_given(self, given: Value) -> Bool {
+  correction = @correction else return @allows(given)
+  correction.apply(given) is some(value) and @allows(value)
+}
+
+// A reading is corrected and in range, and there's only none while the last value can't be both.
 spec fn Latest.keeps_to_range(self, rules: Rules) -> Bool {
   if @reading is some(reading) {
-    rules.allows(reading.value)
+    rules.turns(reading.given(), reading.value) and rules.allows(reading.value)
   } else {
-    not rules.allows(@sighting.sample.value)
+    not rules.allows_given(@sighting.sample.value)
   }
 }
 
