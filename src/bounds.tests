@@ -1,5 +1,5 @@
-// Plays drawn stories on sources with a noise and a range, through stops, reboots and new settings.
-// Each report is held against the model, and against the harm that the settings mustn't do.
+// Plays drawn stories on sources with a noise, a range and a correction, through stops, reboots and
+// new settings. Each report is held against the model, and against the harm that they mustn't do.
 import random
 import ./config
 import ./model { Judge, Panel }
@@ -23,8 +23,9 @@ data Probe {
   low: Int? = 0,
   high: Int? = 100,
   never_repeats: Bool = false,
+  correction: Text = "",
+  error_code: Text = "101",  // besides -999
   level: Int = 50,
-  value: Int = 50,
   detail: Int = 0,
   count: Int = 0,
 }
@@ -36,8 +37,20 @@ fn Probe.draw_settings(edit self, edit rng: random.Rng) {
   @never_repeats = @noise is none and rng.below(2) == 0
 }
 
+fn Probe.draw_correction(edit self, edit rng: random.Rng) {
+  @error_code = ["101", "1e308"][rng.below(2)]
+  @correction = [
+    "",
+    `"offset":-2,`,
+    `"scale":0.5,"offset":25,`,
+    `"scale":2,"offset":-50,`,
+    `"scale":-1,"offset":100,`,
+    `"scale":4,`,
+  ][rng.below(6)]
+}
+
 fn Probe.settings(self) -> Text {
-  var settings = "\"details\":[\"d\"],\"never_repeats\":{@never_repeats},"
+  var settings = "\"details\":[\"d\"],\"never_repeats\":{@never_repeats},{@correction}"
   for (name, setting) in [("noise", @noise), ("min", @low), ("max", @high)] {
     if setting is some(amount) { settings.add("\"{name}\":{amount},") }
   }
@@ -50,7 +63,7 @@ fn Probe.write(edit self, behavior: Behavior, edit rng: random.Rng) -> Text? {
   if behavior is :moving { @level = 35 + rng.below(30) }
   if behavior is :drifting { @level += 1 }
   if behavior is :detailing { @detail += 1 }
-  @value = match behavior {
+  value = match behavior {
     :silent => return none
     :wavering => @level + rng.below(3)
     :erring => [-999, -999, 101][rng.below(3)]
@@ -61,7 +74,8 @@ fn Probe.write(edit self, behavior: Behavior, edit rng: random.Rng) -> Text? {
 
   if behavior is not :uncounted { @count += 1 }
   detail = @detail + if behavior is :erring { rng.below(2) } else { 0 }
-  "\{\"v\":{@value},\"d\":{detail},\"n\":{@count}}"
+  written = if behavior is :erring and value == 101 { @error_code } else { "{value}" }
+  "\{\"v\":{written},\"d\":{detail},\"n\":{@count}}"
 }
 
 fn config_of(probes: [Probe]) -> Text {
@@ -74,14 +88,21 @@ data Story {
   probes: List<Probe>,
   tower: Tower,
   panel: Panel,
+  recalibrates: Bool,
   faults: Set<Text> = Set(),
 }
 
-fn Story.new(seed: Int, count: Size) -> Story {
+fn Story.new(seed: Int, count: Size, recalibrates: Bool) -> Story {
   probes = List.filled(count, Probe {})
   tower = Tower.new(config_of(probes))
   judges = config.parse(tower.config)[0].instruments.map(each => Judge { rules: each.source.rules })
-  Story { rng: random.new(seed), probes, tower, panel: Panel { judges, clocks: tower.clocks } }
+  Story {
+    rng: random.new(seed),
+    probes,
+    tower,
+    panel: Panel { judges, clocks: tower.clocks },
+    recalibrates,
+  }
 }
 
 // Shows the model the files that the watcher has just looked at.
@@ -108,6 +129,7 @@ fn Story.restart(edit self) {
   if @rng.below(3) == 0 { @tower.reboot() }
   for edit probe in @probes {
     if @rng.below(2) == 0 { probe.draw_settings(edit @rng) }
+    if @recalibrates and @rng.below(2) == 0 { probe.draw_correction(edit @rng) }
     if @rng.below(4) == 0 { probe.count = 0 }
   }
 
@@ -130,8 +152,8 @@ fn SourceReport.is_no_younger_than(self, before: SourceReport) -> Bool {
 }
 
 // Returns every fault that the story showed.
-fn play(seed: Int, count: Size) -> Set<Text> {
-  var story = Story.new(seed, count)
+fn play(seed: Int, count: Size, recalibrates: Bool = false) -> Set<Text> {
+  var story = Story.new(seed, count, recalibrates)
   for _ in 0..16 {
     if story.rng.below(3) == 0 { story.restart() }
     behaviors = List.filled_by(count, _ => Behavior.all.get(story.rng.below(12)) else :drifting)
@@ -157,9 +179,14 @@ test "whatever the instruments and their settings do, each reading and verdict i
   for count in [1, 3] { _ = play(seed, count) }
 }
 
+test "however they're recalibrated, each reading and verdict is the right one" (seed: Int) {
+  for count in [1, 3] { _ = play(seed, count, recalibrates: true) }
+}
+
 test "the stories reach each fault that the settings bear on" {
+  recalibrates = each(false, true)
   var faults = Set<Text>()
-  for seed in 0..20 { faults.add_all(play(seed, 3)) }
+  for seed in 0..20 { faults.add_all(play(seed, 3, recalibrates)) }
   expect faults.keys().sorted().join(" ")
     == "counter_back counter_stuck frozen looping out_of_range outvoted rebooted rewritten silent "
       + "unproven"

@@ -2,7 +2,7 @@
 // It sees only the files and the clocks, and has to stay free of the code that it checks.
 import ./quantity { Finding }
 import ./report { QuantityReport }
-import ./sample { Sample, Value }
+import ./sample { Sample, Unreadable, Value }
 import ./source { Rules }
 import ./timeline { Clocks, Instant, Now }
 
@@ -67,17 +67,29 @@ pub fn Judge.distrust(edit self, fault: Str) {
 
 fn Judge.is_late(self, now: Instant) -> Bool { now - (@updates.last() else 0s) > @patience() }
 
+fn Judge.corrected(self, sample: Sample) -> Value? {
+  correction = @rules.correction else return sample.value
+  exact = number(sample.value) * number(correction.scale) + number(correction.offset)
+  if not exact.is_finite() { return none }
+  whole = exact.floor()
+  Value.of(whole + ((exact - whole) * 1e6).round() / 1e6 + 0.0)
+}
+
+fn Judge.shown(self) -> Value? { @corrected(try @reading) }
+
 fn Judge.allows(self, sample: Sample) -> Bool {
-  is_low = @rules.min is some(low) and number(sample.value) < number(low)
-  is_high = @rules.max is some(high) and number(sample.value) > number(high)
+  value = @corrected(sample) else return false
+  is_low = @rules.min is some(low) and number(value) < number(low)
+  is_high = @rules.max is some(high) and number(value) > number(high)
   not is_low and not is_high
 }
 
 fn Judge.is_new(self, sample: Sample) -> Bool {
   if not @allows(sample) { return false }
   reading = @reading else return true
-  distance = (number(sample.value) - number(reading.value)).abs()
-  sample.details != reading.details or distance > (@rules.noise?.float() else 0.0)
+  noise = @rules.noise else return values_of(sample) != values_of(reading)
+  (some(value), some(shown)) = (@corrected(sample), @shown()) else panic("both are in range")
+  sample.details != reading.details or (number(value) - number(shown)).abs() > number(noise)
 }
 
 fn Judge.is_change(self, sample: Sample) -> Bool {
@@ -323,12 +335,16 @@ pub fn Panel.order(self) -> List<Size> {
 }
 
 pub fn Panel.look(edit self, index: Size, finding: Finding) {
+  if finding is :found(sample) and @judges[index].corrected(sample) is none {
+    return @look(index, :unreadable(Unreadable { reason: "it's too large" }))
+  }
+
   @judges[index].note_read(finding, @time)
   :found(sample) = finding else return
   since = @judges[index].disputed_since else @time
   var others = List<Value>(), votes = List<Value>(), peers = List<Value>()
   for other, judge in @judges {
-    theirs = judge.reading?.value else continue
+    theirs = judge.shown() else continue
     if other != index and judge.is_peer(@time) { peers.push(theirs) }
     if other == index or not judge.is_live() { continue }
     others.push(theirs)
@@ -336,7 +352,7 @@ pub fn Panel.look(edit self, index: Size, finding: Finding) {
   }
 
   edit judge = @judges[index]
-  ours = if judge.is_new(sample) { some(sample.value) } else { judge.reading?.value }
+  ours = if judge.is_new(sample) { judge.corrected(sample) } else { judge.shown() }
   is_disputed = not others.is_empty() and agrees_with_none(ours, others)
   is_opposed = two_agree(peers) and agrees_with_none(ours, peers)
   judge.disputed_since = if is_disputed { since } else { none }
@@ -354,7 +370,7 @@ pub fn Panel.check(self, report: QuantityReport) {
     expect source.fault == if judge.is_live() { none } else { some(judge.fault) }
     expect source.is_trusted == judge.is_live() and source.updates_needed == judge.owed()
     expect source.last_update_seconds == judge.updates.last().map(update => @time - update)
-    expect source.reading?.value == judge.reading?.value
+    expect source.reading?.value == judge.shown()
     reading = source.reading else continue
     expect reading.age_seconds == @time - judge.measured
     expect reading.may_be_older == judge.may_be_older
