@@ -44,6 +44,7 @@ spec fn shows_reading(reading: AgedReading?, source: Source, now: Now) -> Bool {
   recorded = source.reading() else return reading is none
   reading is some(shown)
     and identical(shown.value, recorded.value)
+    and source.rules.turns(recorded.given(), shown.value)
     and source.rules.allows(shown.value)
     and shown.age_seconds == now.instant - recorded.measured
     and shows_date(shown.measured_at, now.wall - shown.age_seconds)
@@ -90,17 +91,27 @@ pub proof fn restart_freshens_nothing(
     before.is_trusted and clocks.boot_id == saved.timeline.clocks.boot_id
   }
 
-  // Only a new noise or range changes its value, and it's only dropped if it's out of range.
+  // Only a new noise, range or correction changes its value, and it's only dropped if it's out of
+  // range, or can't be corrected.
   spec rules = wanted.source.rules
-  spec has_same_bounds =
-    rules.has_same_bounds(saved.quantities[was.0].instruments[was.1].source.rules)
-  claim if before.reading is some(earlier) {
+  spec source = saved.quantities[was.0].instruments[was.1].source
+  spec has_same_bounds = rules.has_same_bounds(source.rules)
+  claim (before.reading is none) == (source.reading() is none)
+  claim if before.reading is some(earlier) and source.reading() is some(recorded) {
     if after.reading is some(later) {
-      (identical(later.value, earlier.value) or (later.may_be_older and not has_same_bounds))
+      (rules.turns(recorded.given(), later.value) or later.may_be_older)
+        and (if has_same_bounds { identical(later.value, earlier.value) })
         and later.age_seconds >= earlier.age_seconds
         and (later.may_be_older or not earlier.may_be_older)
     } else {
-      not has_same_bounds and not rules.allows(earlier.value)
+      not has_same_bounds and not rules.allows_given(recorded.given())
     }
+  }
+
+  // Whatever corrections it had before, it shows the new one, applied once to what the instrument
+  // gave: for its reading, or in its last sample.
+  claim if after.reading is some(later) {
+    (source.reading() is some(recorded) and rules.turns(recorded.given(), later.value))
+      or (source.latest is some(latest) and rules.turns(latest.sighting.sample.value, later.value))
   }
 }

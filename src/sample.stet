@@ -43,8 +43,13 @@ pub data Correction { scale: Value, offset: Value }
 
 // Rounds to the nearest millionth. Returns none for a text, or if a float can't hold the result.
 pub fn Correction.apply(self, given: Value) -> Value? {
+  // Source's claim calls this as a memory is read.
+  claim never panics
+  claim terminates
+
   unrounded = (try given.float()).mul_add(try @scale.float(), try @offset.float())
-  if unrounded.is_finite() { Value.parse_number(unrounded.to_fixed(6)) } else { none }
+  rounded = try finite_number(unrounded.to_fixed(6))
+  :number(try json.Number.of("{rounded}"))
 }
 
 // Says where a source's fields are in its file. A dot in a name steps into a nested object.

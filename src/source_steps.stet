@@ -28,18 +28,19 @@ spec fn Latest.keeps_to_range(self, rules: Rules) -> Bool {
 
 spec fn Source.only_wavers(self, sample: Sample) -> Bool {
   @reading() is some(reading)
-    and @rules.is_within_noise(sample.value, reading.value)
-    and sample.has_details_of(reading.value, reading.fingerprint)
+    and @rules.try_correct(sample.value) is some(value)
+    and @rules.is_within_noise(value, reading.value)
+    and sample.has_details_of(reading.given(), reading.fingerprint)
 }
 
 // Values are new if they're in range, and neither stay at a reading nor waver around it.
 pub spec fn Source.finds_new(self, sample: Sample) -> Bool {
-  @rules.allows(sample.value)
+  @rules.allows_given(sample.value)
     and if @reading() is some(reading) {
       reading.fingerprint != sample.fingerprint
         and not (@latest?.sighting.sample is some(last)
           and last.fingerprint == sample.fingerprint
-          and @rules.allows(last.value))
+          and @rules.allows_given(last.value))
         and not @only_wavers(sample)
     }
 }
@@ -47,8 +48,8 @@ pub spec fn Source.finds_new(self, sample: Sample) -> Bool {
 // Says whether values in range aren't exactly the last that were. Its `noise` has no say in this.
 spec fn Source.finds_change(self, sample: Sample) -> Bool {
   last = @latest?.sighting.sample else return false
-  @rules.allows(sample.value)
-    and if @rules.allows(last.value) {
+  @rules.allows_given(sample.value)
+    and if @rules.allows_given(last.value) {
       last.fingerprint != sample.fingerprint
     } else {
       @history.latest_values() != sample.fingerprint
@@ -59,7 +60,7 @@ spec fn Source.finds_change(self, sample: Sample) -> Bool {
 // earned nothing while it's on values that it has gone back to, and they look no younger for it.
 pub spec fn Source.hides_no_replay(self) -> Bool {
   last = @latest?.sighting.sample else return @history.latest_values() is none
-  (if @rules.allows(last.value) { @history.latest_values() == last.fingerprint })
+  (if @rules.allows_given(last.value) { @history.latest_values() == last.fingerprint })
     and if @rules.never_repeats and @history.gone_back_to() is some(first_seen) {
       @owes_all()
         and @trust.needs_movement
@@ -71,7 +72,7 @@ pub spec fn Source.hides_no_replay(self) -> Bool {
 
 // Says whether a step that reads no file has kept what was known of `before`. It may cost trust, or
 // add a `+` to the age, but it earns nothing and finds nothing frozen. It only redates a replay,
-// and only new bounds change the reading.
+// and only new bounds or a new correction change the reading.
 pub spec fn Source.keeps_record(self, before: Source) -> Bool {
   @keeps_reading(before)
     and (if before.hides_no_replay() { @hides_no_replay() })
@@ -114,20 +115,25 @@ spec fn Source.keeps_reading(self, before: Source) -> Bool {
   @latest is some(after) and (identical(after, earlier) or identical(after, undated))
 }
 
+// Returns it corrected afresh from what the instrument gave, or none if it's then out of range.
+spec fn Reading.under(self, rules: Rules) -> Reading? {
+  value = try rules.try_correct(@given())
+  if not rules.allows(value) { return none }
+  Reading { ..self, value, uncorrected: if rules.correction is none { none } else { @given() } }
+}
+
 // A reading that's out of range is dropped. The last value takes its place and its age, unless that
 // is out of range too, or steady.
 spec fn Latest.under_new_bounds(self, rules: Rules) -> Latest {
   Sample { value, fingerprint, .. } = @sighting.sample
-  is_kept = @reading is some(reading) and rules.allows(reading.value)
-  if not rules.allows(value) {
-    return if is_kept { self } else { Latest { ..self, reading: none } }
-  }
-
-  heir = Reading { value, fingerprint, measured: @appeared, is_dated: false }
+  kept = @reading?.under(rules)
+  heir = Reading { value, fingerprint, measured: @appeared, is_dated: false }.under(rules)
+    else return Latest { ..self, reading: kept }
   reading = @reading else return Latest { ..self, reading: heir, changed: max(@changed, @appeared) }
-  is_steady = fingerprint == reading.fingerprint
-    or (@has_same_details and rules.is_within_noise(value, reading.value))
-  if is_kept and is_steady { return self }
+  is_steady = kept is some(corrected)
+    and (fingerprint == reading.fingerprint
+      or (@has_same_details and rules.is_within_noise(heir.value, corrected.value)))
+  if is_steady { return Latest { ..self, reading: kept } }
   Latest { ..self, reading: Reading { ..heir, measured: reading.measured } }
 }
 
@@ -186,7 +192,7 @@ spec fn Source.has_true_age(self, before: Source, sighting: Sighting) -> Bool {
   is_replay = not @trust.is_trusted()
     and not reading.is_dated
     and before.history.first_seen(fingerprint) == reading.measured
-  identical(reading.value, sighting.sample.value)
+  identical(reading.given(), sighting.sample.value)
     and after.changed == sighting.at.instant
     and reading.measured <= sighting.measured()
     and (reading.measured == sighting.measured() or is_replay)
@@ -282,15 +288,15 @@ spec fn Source.has_heeded_bounds(self, before: Source, sighting: Sighting) -> Bo
   is_past_calm =
     before.latest is some(earlier) and sighting.at.instant - earlier.changed > @rules.calm
   (if is_past_calm and not before.finds_new(sample) { @owes_all() and @trust.needs_movement })
-    and if not @rules.allows(sample.value) {
-      @owes_all() and @trust.fault is :out_of_range(value, _) and value == sample.value
+    and if not @rules.allows_given(sample.value) {
+      @owes_all() and @trust.fault is :out_of_range(value, _) and @rules.turns(sample.value, value)
     }
 }
 
 // A date can't make up for a stuck counter, nor a modification time for a stuck clock.
 spec fn Source.is_updated_by(self, sample: Sample) -> Bool {
   earlier = @latest?.sighting.sample else return true
-  has_other_values = if @rules.allows(sample.value) {
+  has_other_values = if @rules.allows_given(sample.value) {
     @finds_change(sample) or @finds_new(sample)
   } else {
     sample.fingerprint != earlier.fingerprint
@@ -338,7 +344,7 @@ spec fn Source.has_heeded(
 pub spec fn Source.has_had_its_due(self, before: Source, sample: Sample, now: Now) -> Bool {
   earlier = before.latest else return true
   is_good = Sighting { sample, at: now }.is_sound(earlier.sighting, @rules.clock_slack)
-    and @rules.allows(sample.value)
+    and @rules.allows_given(sample.value)
     and not before.is_overdue(now.instant)
     and if sample.stamp is some(stamp) { stamp >= (earlier.sighting.sample.stamp else stamp) }
   if not is_good { return true }
