@@ -92,6 +92,8 @@ field's name steps into a nested object.
 | `never_repeats` | Whether going back to earlier values is always a replay, true or false | `false` |
 | `noise` | How far its value may waver while it measures nothing. It can't go with `never_repeats` | none |
 | `min`, `max` | The least and the most that it can really measure | none |
+| `scale` | What to multiply its value by. It may be negative, but not 0 | `1` |
+| `offset` | What to add to its value, after the scale | `0` |
 
 Set `never_repeats` for a source whose `value` and `details` together never come back while it works,
 such as a camera with its frame's hash in `details`. Leave it off for a coarse instrument, such as a
@@ -112,9 +114,22 @@ every other rule it's a steady update, so the calm period runs on, and coming ba
 is no change. A source that stays out of range past its calm period needs new values to get back, as
 one that froze does. That can keep a mended probe out for a while in still weather.
 
-With `noise`, `min` or `max`, a source's value has to be a number. If you change one of them, it has to
-earn trust again, and a reading outside the new range is dropped. If its last value is no longer
-wavering or out of range, that becomes the reading, with a `+` and the age of any that it replaces.
+Set `scale` and `offset` to put a source in its quantity's unit, or to take out a known error. A spare
+anemometer that writes m/s stands in for a mast in km/h like this, and its 10.3 then reads 37.08:
+
+    {"name": "roof", "file": "roof.json", "value": "speed", "calm": "20m", "scale": 3.6}
+
+For a humidity probe that reads 2 too high, set `"offset": -2`. The corrected value is the number times
+`scale`, plus `offset`, rounded to the nearest millionth. It's what the status, `readings.json` and the
+remarks give, and what's held against `tolerance`, `noise`, `min` and `max`, so give those in the
+quantity's unit. `details` aren't corrected. A value whose correction is too large for a 64-bit float is
+a missed update. To recalibrate, edit the config and restart the watcher. The reading is corrected
+afresh as soon as it has started, and keeps its age.
+
+With `noise`, `min`, `max`, `scale` or `offset`, a source's value has to be a number. If you change one
+of them, it has to earn trust again, and a reading that's now out of range is dropped. If its last value
+is no longer wavering or out of range, that becomes the reading, with a `+` and the age of any that it
+replaces.
 
 ## Why a source is distrusted
 | Fault | What was seen |
@@ -198,6 +213,9 @@ Proved of a restart, a reboot and a new config, against what `memory` holds:
   value that's now neither wavering nor out of range becomes the reading, with a `+`, and no younger than
   the one that it replaces. Its age if there was none, and remembering whether it had the reading's
   `details`, are only tested.
+- A new `scale` or `offset` is the same exception, and also drops a reading that it can't correct. Any
+  reading that's left is the new correction of a value that the instrument gave, whatever corrections
+  came before.
 - A renamed source gets a record of the same `file`, `value` and `details`. Which one, if there are
   several, is only tested. **If one of those is new, the source has no record,** and owes its whole
   `recovery`. But new `details` don't let a counter vouch for a value that had frozen or looped, and
@@ -209,6 +227,9 @@ Proved of a restart, a reboot and a new config, against what `memory` holds:
 Proved of a report:
 - Every reading in it has the age that's recorded for it, and every source that isn't live has a fault.
 - No reading in it is outside its source's range.
+- Every reading in it is what its instrument gave, corrected once by the source's `scale` and `offset`,
+  or just as it was given if there are none. The arithmetic and its rounding are only tested, and so is
+  that a value too large to correct is a missed update.
 - Its times are within the years 0 to 9999, and exact unless they'd be outside them.
 - A live reading's source is trusted, and was seen to update within `max_silence`. The reading's age is
   no more than `calm`, `max_silence` and `clock_slack` together.

@@ -5,6 +5,7 @@ set -eu
 source_in() { echo '{"name":"'"$1"'","file":"'"$1"'","value":"v","calm":"1h"}'; }
 sources="$(source_in largest),$(source_in oversized)"
 for index in $(seq 200); do sources="$sources,$(source_in "$index")"; done
+sources="$sources"',{"name":"doubled","file":"largest","value":"v","calm":"1h","scale":2,"offset":0.5}'
 echo '{"quantities":[{"name":"wind","tolerance":5,"sources":['"$sources"']}]}' > lookout.json
 
 # write_padded NAME VALUE SIZE
@@ -24,8 +25,9 @@ for value in $(seq 100); do
   for index in $(seq 200); do echo "{\"v\":$value}" > "in/$index"; done
   sleep 0.5
   "$PROGRAM" status --state state > out 2>&1 || true
-  if [ "$(grep -c ' trusted$' out)" = 201 ]; then
+  if [ "$(grep -c ' trusted$' out)" = 202 ]; then
     grep -q "can't use oversized: it's too large" out
+    grep -q '^wind/doubled  *[0-9]*[02468]\.5 ' out
     exit 0
   fi
 done
