@@ -184,6 +184,14 @@ test "a last value that can't be corrected leaves the reading as it is" {
   expect tower.summary() == "40: live, 4m"
 }
 
+test "an update that was too large for the old correction is as old as its file under the new" {
+  var tower = having_given([1.0, 2.0, 3.0, 4.0, 1e308], `"scale":10,`)
+  tower.watch_for_a_minute()
+  expect tower.summary() == "40: live, 2m"
+  tower.restart_with(`"scale":-1,`)
+  expect tower.summary() == "-1e+308: unproven, needs 2, 1m+"
+}
+
 test "a source that takes over another's record has its own correction" {
   var tower = having_given([1.0, 2.0, 3.0, 4.0], `"scale":10,`)
   tower.config = config_with([`"scale":10,`, `"offset":1,`, ""])
