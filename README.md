@@ -208,7 +208,8 @@ Proved of a restart, a reboot and a new config, against what `memory` holds:
 - A source with the same names, `file`, `value` and `details` has the same reading, no younger and with
   any `+` that it had. It owes no less than it did, or else the whole of its `recovery`. It isn't live
   unless it was, and it's still outvoted if it was. Only `never_repeats` can redate it, as it's turned on
-  or the range changes. Finding that it's on values that it has gone back to at that time is only tested.
+  or the range or correction changes. Finding that it's on values that it has gone back to at that time
+  is only tested.
 - The exception is a new `noise`, `min` or `max`. A reading that's now out of range is dropped. A last
   value that's now neither wavering nor out of range becomes the reading, with a `+`, and no younger than
   the one that it replaces. Its age if there was none, and remembering whether it had the reading's
@@ -258,7 +259,7 @@ an earlier version's opens, and that an unread log holds nothing up.
 Drawn stories check each source's trust and age against a separate model (src/model.tests). Some have
 one source with loops, bad clocks, files with no counter or clock, restarts, reboots, new configs and
 changes of date, and are also checked against what really happened. Others have two or three sources
-that disagree. Further stories take an outvoted source, one that never repeats, and ones with a noise and
-a range, through stops and reboots. There are also simulated crashes and disk faults, and
-the built program is run on real files, pipes and signals. Indexes and arithmetic are checked at
-run time.
+that disagree. Further stories take an outvoted source, one that never repeats, and ones with a noise, a
+range and a changing correction, through stops and reboots. There are also simulated crashes and
+disk faults, and the built program is run on real files, pipes and signals. Indexes and arithmetic are
+checked at run time.
