@@ -171,90 +171,106 @@ the quantity's other sources whose updates aren't overdue, and that are trusted 
 
 ## What's proved, and what's tested
 The proofs are about the steps that the watcher takes on the whole station, for every source in it.
-Their terms are in src/source_steps.stet, src/station_steps.stet and src/report_truth.stet.
+Their terms are in src/source_steps.stet, src/station_steps.stet and src/report_truth.stet. They don't
+rule out a crash. Below, values are *new* unless they stay the same, waver or are out of range.
 
-Proved of each look at the files:
-- Values that stay the same, waver or are out of range leave a source's reading and its calm period as
-  they are, whatever date or counter comes with them. Only a loop redates that reading, and it's then no
-  younger, with a `+`. Below, any other values are called new.
-- An update that's out of range is named `out_of_range`. One that has no new values after the calm period
-  leaves the source owing its whole `recovery`, in new values.
-- Whatever its `noise`, each exact change in range goes to the search for loops, and one that it finds is
-  named `looping` at once. That it's the very update that it would be without `noise` is only tested.
-- New values are exactly as old as the oldest date on or in their file, or new if those are in the
-  future. Only a distrusted source's can be older. They then have a `+`, and the date that the same
-  values came with before. A first sample has a `+` too, as do new values that are found after the
-  watcher was away, or their file was unreadable, for 5 seconds. The `+` after a hung read of another
-  file, or on a suspected replay, is only tested, and so is that other readings have none.
-- A source that loses trust owes `recovery` good updates, and a look pays off at most one. That takes
-  new values, or a new count if it hasn't frozen or looped since it was last trusted. New dates alone
-  earn nothing. An update that's late, is dated outside the slack (a modification time may be ahead),
-  or has a count that stuck or fell starts the count again.
-- An undisputed update with none of those faults, and whose clock didn't go back, does pay one off if
-  its values are new to the source. It costs nothing if they're steady within `calm`, or waver to a
-  value that it hasn't given before.
-- The exception is an outvoted source. Until it's trusted again, it earns nothing by a look that ends with
-  two peers that agree, and none that agrees with it. A peer that only got back from being outvoted in
-  the same look may count or not.
-- With `never_repeats`, a change to values that are in range and remembered is `looping`, and they're at
-  least as old as their first appearance, with a `+`. The source earns nothing until it has other
-  values. That 2,048 changes are remembered is only tested.
-- A source is never found frozen within `calm` of its last new values.
+Proved of a reading's age:
+- Values that aren't new leave a source's reading and its calm period as they are, whatever date or
+  counter comes with them. Only a loop redates that reading, and it's then no younger, with a `+`.
+- New values are exactly as old as the oldest date on or in their file, or 0s if that's in the future.
+  Only a distrusted source's can be older. They then have a `+`, and the date that the same values came
+  with before.
+- A first sample has a `+`. So do new values that are found after the watcher was away, or their file
+  was unreadable, for 5 seconds. The `+` after a hung read of another file, or on a suspected replay, is
+  only tested, and so is that other readings have none.
+- Until a reboot, setting the date doesn't move the clock that ages are measured on. That clock never
+  goes back.
+
+Proved of losing trust:
+- An update that's out of range is named `out_of_range`.
+- After the calm period, an update with no new values leaves the source owing its whole `recovery`, in
+  new values. A source is never found frozen within `calm` of its last new values.
+- Whatever a source's `noise`, each exact change in range is searched for a loop, and a loop that's
+  found is named `looping` at once. That it's found as soon as it would be without `noise` is only
+  tested.
+- With `never_repeats`, a change to remembered values that are in range is `looping`. They're at least
+  as old as their first appearance, with a `+`, and the source earns nothing until it has other values.
+  That 2,048 changes are remembered is only tested.
 - A source is only outvoted if no other live source agrees with it, and two that have moved agree with
-  each other. What counts as having moved, and the three updates that it takes, are only tested.
-- Each update with new values counts toward a spare's three, and nothing else does.
+  each other. What counts as having moved, and that three such updates do outvote it, are only tested.
 
-Proved of a restart, a reboot and a new config, against what `memory` holds:
-- A source with the same names, `file`, `value` and `details` has the same reading, no younger and with
-  any `+` that it had. It owes no less than it did, or else the whole of its `recovery`. It isn't live
-  unless it was, and it's still outvoted if it was. Only `never_repeats` can redate it, as it's turned on
-  or the range or correction changes. Finding that it's on values that it has gone back to at that time
-  is only tested.
-- The exception is a new `noise`, `min` or `max`. A reading that's now out of range is dropped. A last
-  value that's now neither wavering nor out of range becomes the reading, with a `+`, and no younger than
-  the one that it replaces. Its age if there was none, and remembering whether it had the reading's
-  `details`, are only tested.
-- A new `scale` or `offset` is the same exception, and also drops a reading that it can't correct. Any
-  reading that's left is the new correction of a value that the instrument gave, whatever corrections
-  came before.
+Proved of earning it back:
+- A source that loses trust owes `recovery` good updates, and each look at its file pays off at most
+  one. That takes new values, or a new count if it hasn't frozen or looped since it was last trusted.
+  New dates alone earn nothing.
+- It owes them all again after an update that's late, is dated outside `clock_slack`, or has a count
+  that stuck or fell. A modification time may be ahead, and a count may wrap.
+- Values that it has never given before do pay one off, if they're new, and the update has none of those
+  faults, has no clock that went back, and isn't disputed by every other live source. Such an update
+  costs nothing within `calm` if it's steady, or wavers to a value that it hasn't given before. That a
+  counter earns trust on steady values is only tested.
+- The exception is an outvoted source. Until it's trusted again, it earns nothing by a look that ends
+  with two peers that agree, and none that agrees with it. A peer that only got back from being outvoted
+  in the same look may count or not. **A stop can still let it back,** by leaving it without two peers,
+  as when slow ones are found with an `old_file`.
+
+Proved of one restart, with or without a reboot or a new config, against what `memory` holds:
+- A source with the same names, `file`, `value` and `details` owes no less than it did, or else its
+  whole `recovery`. It isn't live unless it was, and it's still outvoted if it was. After a reboot, or a
+  change to any of its other settings, it owes its whole `recovery`.
+- With the same `noise`, `min`, `max`, `scale` and `offset`, it has the same reading, no younger and
+  with any `+` that it had.
+- If one of those five has changed, its reading is corrected afresh from what the instrument gave, or
+  dropped if it's now out of range or can't be corrected. A last value that's now neither wavering nor
+  out of range becomes the reading, with a `+`, and no younger than the one that it replaces.
+  Remembering whether that value had the reading's `details` is only tested.
+- **A dropped reading's age is forgotten.** The next reading may look younger and start another calm
+  period, even if the instrument has only wavered. How it's dated by a later config is only tested.
+- Only `never_repeats` can redate a reading, as it's turned on or the range or correction changes.
+  Noticing then that the source has gone back to earlier values is only tested.
 - A renamed source gets a record of the same `file`, `value` and `details`. Which one, if there are
-  several, is only tested. **If one of those is new, the source has no record,** and owes its whole
-  `recovery`. But new `details` don't let a counter vouch for a value that had frozen or looped, and
-  one that was outvoted stays so.
-- After a reboot, or a change of its limits, `counter` or `clock`, a source owes its whole `recovery`.
-- Until a reboot, setting the date doesn't move the clock that ages are measured on, and that clock
-  never goes back.
+  several, is only tested.
+- **A source has no record if its `file`, `value` or `details` weren't in the last config,** as when it
+  was left out or misspelled there. It owes its whole `recovery`. But changing `details` doesn't let a
+  counter vouch for a value that had frozen or looped, and one that was outvoted stays so.
 
 Proved of a report:
-- Every reading in it has the age that's recorded for it, and every source that isn't live has a fault.
-- No reading in it is outside its source's range.
+- Every reading in it has the age that's recorded for it, and is within its source's range.
 - Every reading in it is what its instrument gave, corrected once by the source's `scale` and `offset`,
   or just as it was given if there are none. The arithmetic and its rounding are only tested, and so is
   that a value too large to correct is a missed update.
 - Its times are within the years 0 to 9999, and exact unless they'd be outside them.
 - A live reading's source is trusted, and was seen to update within `max_silence`. The reading's age is
-  no more than `calm`, `max_silence` and `clock_slack` together.
-- It calls a quantity live just when one of its sources is, and then has a live source's reading. It
-  has a reading whenever any source does.
-- It never shows a source that has stood still for too long, and agrees with no other live source,
-  while one of those has kept moving. That holds whatever it reads, and however the disagreement
-  began. The thresholds (how long, how far apart and three changes) are only tested.
+  no more than `calm`, `max_silence` and `clock_slack` together. Every source that isn't live has a
+  fault.
+- It calls a quantity live just when one of its sources is, and then has a live source's reading. It has
+  a reading whenever any source does.
+- A source gives way if it has stood still for too long, and agrees with no other live source, while one
+  of those has kept moving. That holds whatever it reads, and however the disagreement began. Each
+  update with new values, after a spare's first sample, counts toward its keeping moving, and nothing
+  else does. The thresholds (how long, how far apart and three changes) are only tested.
+- **It isn't proved that a source only gives way when it should,** or when one change is enough.
+  [REVIEWS.md](REVIEWS.md) has two cases where it gives way wrongly.
 
 Proved of the commands:
 - `watch` starts afresh only if `memory` is missing or damaged. Each round reads the clocks before it
   judges the files, and publishes and saves just the outcome. It tries to save any news before it
   publishes it. What counts as news is only tested.
-- `watch` only publishes or saves after finding that it holds the state folder's lock, or taking it.
-  Noticing that the folder was replaced is only tested. It only says that another watcher is running
-  if the lock keeps readers out too.
-- `status` brings `memory` up to the present before it reports. It only exits with 0 if a watcher holds
-  the lock and every quantity is live.
+- `watch` only publishes or saves after finding that it holds the state folder's lock, or taking it. It
+  only gives up on a locked folder after finding that another watcher has it.
+- `status` brings `memory` up to the present before it reports. It only exits with 0 if it finds a
+  watcher running and every quantity live. **It knows only what was last saved,** so while `memory`
+  can't be saved, it can show a live reading with an earlier config's `scale` and `offset`.
 
-Only tested: reading the files, the clocks and the config, the hash that says whether values are the
-same, comparing numbers with a tolerance, a noise or a range, learning rhythms and so what's late,
-catching loops and clocks that go back, which other fault is named, the rest of the order among trusted
-sources, the printed text and JSON, when `memory` is saved, that it reads back unless it's damaged, that
-an earlier version's opens, and that an unread log holds nothing up.
+Only tested:
+- Reading the files, the clocks and the config, and the hash that says whether values are the same.
+- Comparing numbers with a tolerance, a noise or a range.
+- Learning rhythms, and so what's late.
+- Catching loops and clocks that go back, and naming any fault that isn't named above.
+- The order of preference among trusted sources, and the printed text and JSON.
+- When `memory` is saved, that it reads back unless it's damaged, and that an earlier version's opens.
+- Telling from the lock whether a watcher is running, and noticing that the state folder was replaced.
+- That an unread log holds nothing up.
 
 Drawn stories check each source's trust and age against a separate model (src/model.tests). Some have
 one source with loops, bad clocks, files with no counter or clock, restarts, reboots, new configs and
