@@ -67,3 +67,85 @@ README.md or NOTES.md allows each of these, but they could hurt a user. I saw ea
 5. Two limits that the owner has settled are as they were. Two anemometers stuck at 0 show a live 0 over
    a third that climbs to 44. Without `never_repeats`, a caught loop that skips one step in seven was
    live for 134 of 158 updates.
+
+## 2027-01-08, of 96b86d8
+The code is as it was at the review above, so I looked where that didn't, with the same defaults. I ran
+the built program on real files, with a second or less for each minute, and played bugs 1 to 4 in minutes
+through `Tower`. Reboots, changes of date and hung reads were only simulated.
+
+Tried with no fault found:
+- A reboot that keeps the date, the date set an hour either way under a running watcher, and the date set
+  back under a stopped one.
+- A read that hangs for five minutes, a save that does, and a real `fsync` held up for 12 seconds.
+- Going on from the `memory` of five earlier builds, each with a frozen, a looping and a steady source.
+- A byte order mark, bad UTF-8, doubled keys, one text escaped in two ways, extreme counts and
+  modification times, and a detail with 100,000 members.
+
+### Bugs, worst first
+**1. A loop whose steps take an uneven time isn't caught, and its old values are shown as live and new.**
+- Input: a replays 11, 17, 13, 19 and 15, always in that order, and skips none. Each value stays for one
+  minute or two, by the toss of a coin.
+- Right answer: `looping` from its third lap on, as it is when each stays for two minutes. README.md
+  calls a loop "an exact repeat of earlier changes", and rule 6 of NOTES.md says that one doesn't stay
+  live.
+- What it did: it was live for 1,437 of 1,440 minutes. After 191 laps it read 19, with age 0s and no `+`.
+  In the built program it was live at 297 of 300 checks, where `status` exited with 0.
+- A little jitter is enough. A replay that steps every 85 to 95 seconds was live for 1,269 of 1,440
+  minutes. At exactly 90 seconds, it was live for 20.
+- Error codes do it too, though NOTES.md says that they're "no part of a loop". With a `min` of 0, and
+  -999 put in before a random eighth of its steps, a caught loop was live at 211 of 300 checks.
+- A test in src/repeats.tests has "the same values at another pace are no loop", but neither README.md
+  nor NOTES.md says so. `never_repeats` does catch it.
+
+**2. Touching its file makes a caught loop live again.**
+- Input: a has no counter or clock. It gives 11, 17, 13, 19 and 15 in turn, one a minute from minute 0,
+  and is caught at minute 10. Its file is given a `touch` half a minute after minutes 20 and 23.
+- Right answer: at minute 26 it's `looping`, and reads 17 with age 25m+, as it does untouched. By SPEC.md,
+  "a new modification time alone never makes a reading fresh", and by rule 1 it earns no trust.
+- What it did: at minute 26 it showed a live 17, with age 0s and no `+`, and `status` exited with 0. It
+  was live until minute 34. With a touch after a random fifth of its writes, it was live from minute 58 to
+  the end of the run, at minute 119.
+
+**3. A source gives way after one change of its spare, though it wasn't steady when they began to
+disagree.** Unlike the two cases above, this needs no stop and no new spare.
+- Input: the tolerance is 10, and a and b are fields of one file. Both give 17, 18, 19 and 20 at minutes
+  0 to 3. At minute 4, a gives 28 and b gives 15. From minute 5, a stays at 28 and b at 14.
+- Right answer: 28 from a, with `b disagrees`. The disagreement began with the write that changed a, so by
+  README.md b needs three changes, and it has made one. That's what is shown if b has a file of its own,
+  which is written just before a's.
+- What it did: from minute 8, it showed `14 km/h  live  b (a has stood still; a disagrees)`, and `status`
+  exited with 0.
+
+**4. Setting the date forward while the watcher is stopped ages a new reading, and keeps its source out.**
+- Input: a gives 22, 21, 20 and 19 at minutes 0 to 3, and 18 from minute 4. The watcher is stopped from
+  10 seconds before minute 4 until 20 seconds after it. At 10 seconds after it, the date is set an hour
+  ahead. There's no reboot.
+- Right answer: at minute 35, a live 18 with an age of about 31m, as it is if the watcher isn't stopped.
+  Rule 4 promises the true age "whatever happens to the watcher or the date", and README.md says that an
+  age only relies on the date across a reboot.
+- What it did: it showed `18  1h00m+  NOT LIVE` at once, and `18  1h31m+  NOT LIVE` at minute 35, after 30
+  more updates with a rising counter. It waits for new values. README.md's proved rule that new values are
+  as old as their file's date allows this, so the two disagree.
+
+**5. A text stays the reading, and live, once its quantity is given a `unit` and a `tolerance`.**
+- Input: a's quantity has neither. a gives 1, 2, 3 and 4, and then "ERR" from minute 4. Just after that,
+  the watcher is restarted with a unit of km/h and a tolerance of 10.
+- Right answer: no reading, as when a source is given a `min`. README.md says that "with either, its
+  values have to be numbers".
+- What it did: it showed `ERR km/h  live` for three more minutes, and `status` exited with 0. Then a was
+  `silent`, and `readings.json` still had `"value":"ERR"` under that unit.
+
+### For the owner to decide
+README.md or NOTES.md allows each of these, but they could hurt a user. I saw each one.
+1. **Should a counter alone make a reading live after a reboot that lost the date?** A source read 18, and
+   the machine was off for three days. It started on its old date, which was put right two minutes later,
+   and the source went on giving 18. It was live with age 6m+. With the date kept, it was `frozen`, with
+   age 3d+. A machine with no clock battery would do this after any long power cut.
+2. **Should one return to an earlier value keep a working source out for as long as it's steady?** A new
+   humidity probe gives 18, 19, 20 and 18, and stays at 18 with a rising counter. After 50 minutes it was
+   still `unproven`, and needed new values. With 21 in place of the second 18, it's live from minute 3.
+3. **Should these ordinary files be usable?** Each is a missed update every time, with a remark:
+   - one with `NaN` in a field that no source reads, as Python writes for a failed sensor, which loses
+     every source in that file
+   - one with a detail of `null`, such as a smoke's bearing when there's no smoke
+   - one whose field has a dot in its name, such as `pm2.5`, which no config can name
