@@ -47,3 +47,73 @@ test "two values in turn at an uneven pace are no loop, and nor is a daily rise 
     }
   }
 }
+
+// A logger that replays a lap at no steady pace, while its file and the watcher are disturbed.
+data Logger { tower: Tower, rng: random.Rng, lap: List<F64>, steps: Int = 0 }
+
+// Its lap has `count` different values, of which some may come twice.
+fn Logger.new(seed: Int, count: Int) -> Logger {
+  var rng = random.new(seed), lap = List.filled_by(count, index => F64(10 + index))
+  for _ in 0..rng.below(3) {
+    (at, value) = (1 + rng.below(lap.size - 1), F64(10 + rng.below(count)))
+    if lap[at - 1] != value and lap[at] != value { lap.insert(at, value) }
+  }
+
+  config = config_with([`"min":0,` + ["", `"noise":1,`][rng.below(2)]]).replace("630s", "1h")
+  tower = Tower.new(if rng.below(2) == 0 { config } else { config.replace(`"counter":"n",`, "") })
+  Logger { tower, rng, lap }
+}
+
+fn Logger.due(self) -> F64 { @lap[@steps % @lap.size] }
+
+fn Logger.step(edit self) {
+  @tower.give([@due()])
+  @steps += 1
+}
+
+// Does something between two steps that leaves their order as it is.
+fn Logger.dawdle(edit self) {
+  match @rng.below(6) {
+    0 | 1 => @tower.give([@lap[(@steps - 1) % @lap.size]])
+    2 => @tower.give([-999.0])
+    3 => @tower.touch("a")
+    4 => @tower.restart()
+    else => {
+      @tower.pass([10s, 20m][@rng.below(2)])
+      if @rng.below(2) == 0 { @tower.reboot() }
+      @tower.restart()
+    }
+  }
+}
+
+test "a lap of five values or more is a loop by its third time, whatever comes between its steps" (
+  seed: Int,
+) {
+  var logger = Logger.new(seed, 5 + seed.floor_mod(4))
+  logger.tower.give(List.filled_by(logger.rng.below(5), index => F64(50 + 5 * index)))
+  for step in 1..=5 * logger.lap.size {
+    logger.step()
+    expect if step >= 3 * logger.lap.size { logger.tower.source().fault == "looping" }
+    for _ in 0..logger.rng.below(3) { logger.dawdle() }
+  }
+}
+
+test "four values or fewer are no loop in any order, if their pace never repeats" (seed: Int) {
+  var logger = Logger.new(seed, 2 + seed.floor_mod(3))
+  for minutes in 1..=4 * logger.lap.size {
+    logger.tower.give(List.filled(minutes, logger.due()))
+    logger.steps += 1
+    expect logger.tower.source().fault != "looping"
+  }
+}
+
+test "the three laps have to come within 24 hours" {
+  (last_stay, fault) = each<(Int, Text?)>((1349, "looping"), (1350, none))
+  var tower = lone_source(calm: "48h")
+  for step in 0..14 {
+    tower.give(List.filled(if step < 13 { 1 + step } else { last_stay }, the_loop[step % 5]))
+  }
+
+  tower.give([15.0])
+  expect tower.source().fault == fault
+}

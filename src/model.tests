@@ -8,7 +8,7 @@ import ./timeline { Clocks, Instant, Now }
 
 const tolerance = 10.0
 
-data Change { values: Text, waited: Int, dated: Instant }
+data Change { values: Text, waited: Int, dated: Instant, seen: Instant }
 
 fn values_of(sample: Sample) -> Text { "{sample.value} {sample.details}" }
 
@@ -110,10 +110,10 @@ pub fn Judge.set_rules(edit self, rules: Rules) {
   if rules == @rules { return }
   @rules = rules
   @distrust("unproven")
-  (last, _) = copy @file else return
+  (last, then) = copy @file else return
   had_reading = @reading is not none
   if @reading is some(reading) and not @allows(reading) { @reading = none }
-  if @is_change(last) { _ = @add_change(last, @appeared) }
+  if @is_change(last) { _ = @add_change(last, @appeared, then.instant) }
   if @is_new(last) {
     @reading = last
     @may_be_older = true
@@ -160,18 +160,27 @@ fn Judge.ends_with_repeat(self, length: Size) -> Bool {
   }
 }
 
+fn Judge.ends_with_three_laps(self, now: Instant) -> Bool {
+  of_today = @changes.filter(change => now - change.seen <= 24h).map(change => change.values)
+  any size in 1..=of_today.size / 3 {
+    lap = of_today.last_items(size)
+    of_today.last_items(3 * size) == lap + lap + lap and Set.of(lap).size >= 5
+  }
+}
+
 type Novelty = believable | suspect | looping
 
-fn Judge.add_change(edit self, sample: Sample, dated: Instant) -> Novelty {
+fn Judge.add_change(edit self, sample: Sample, dated: Instant, seen: Instant) -> Novelty {
   is_familiar = @changes.any(change => change.values == values_of(sample))
-  @changes.push(Change { values: values_of(sample), waited: @waited, dated })
+  @changes.push(Change { values: values_of(sample), waited: @waited, dated, seen })
   @waited = 0
 
   var length: Size = 0
   while @ends_with_repeat(length + 1) { length += 1 }
   if length <= @open_repeat { @chance_record = max(@chance_record, @open_repeat) }
   values = Set.of(@changes.last_items(length).map(change => change.values))
-  if length >= 128 or length - 2 * @chance_record >= if values.size > 2 { 6 } else { 16 } {
+  is_replay = length >= 128 or length - 2 * @chance_record >= if values.size > 2 { 6 } else { 16 }
+  if is_replay or @ends_with_three_laps(seen) {
     @open_repeat = 0
     @loop_broke_at = @changes.size
     return :looping
@@ -199,7 +208,7 @@ fn Judge.update(edit self, sample: Sample, now: Now, is_contradicted: Bool, is_o
     came_stale = @calm_from - @measured > @rules.clock_slack
     if sample.counter is none or @needs_new_values or came_stale { is_good = false }
     if @is_change(sample) and copy @reading is some(reading) {
-      novelty = @add_change(sample, date_of(sample, now))
+      novelty = @add_change(sample, date_of(sample, now), now.instant)
       if novelty is not :believable { is_good = false }
       if novelty is :looping or @rules.never_repeats {
         fault = "looping"
@@ -215,7 +224,7 @@ fn Judge.update(edit self, sample: Sample, now: Now, is_contradicted: Bool, is_o
     @moves.push(now.instant)
     @calm_from = now.instant
     @measured = date_of(sample, now)
-    novelty = @add_change(sample, @measured)
+    novelty = @add_change(sample, @measured, now.instant)
     is_banned = @rules.never_repeats and @laps(values_of(sample)).size > 1
     if novelty is :looping or is_banned { fault = "looping" }
     @may_be_older =
@@ -259,7 +268,7 @@ fn Judge.look(edit self, sample: Sample, now: Now, is_contradicted: Bool, is_opp
     if @allows(sample) {
       @reading = sample
       @measured = @appeared
-      _ = @add_change(sample, @appeared)
+      _ = @add_change(sample, @appeared, now.instant)
     } else {
       @distrust("out_of_range")
     }

@@ -45,17 +45,27 @@ pub fn Tower.reboot(edit self) {
 
 pub fn Tower.restart_counters(edit self) { @counted_from = @count + 1 }
 
-pub fn Tower.watch_for_a_minute(edit self) {
-  for _ in 0..15 {
-    @pass(4s)
+pub fn Tower.watch_for(edit self, span: Duration) {
+  end = @clocks.wall + span
+  while @clocks.wall < end {
+    @pass(min(4s, end - @clocks.wall))
     @look()
   }
 }
+
+pub fn Tower.watch_for_a_minute(edit self) { @watch_for(1m) }
 
 // Writes these fields of a JSON object, and a rising count as `n`.
 pub fn Tower.write(edit self, file: Str, fields: Str) {
   @count += 1
   @files[file] = ("\{{fields},\"n\":{@count - @counted_from}}", @clocks.wall)
+}
+
+// Gives a file a new modification time, half a minute later.
+pub fn Tower.touch(edit self, file: Str) {
+  @watch_for(30s)
+  @files[file] = (@files[file].0, @clocks.wall)
+  @look()
 }
 
 pub fn Tower.look(edit self) {
