@@ -65,6 +65,9 @@ None.
 - A counter may skip ahead, and may wrap to 0 from 255, 65,535 or 4,294,967,295.
 - Without `never_repeats`, a repeat of only two values has to be 16 changes long to be a loop, and one
   of 128 always is. A repeat that's longer than any that ended by chance isn't a good update.
+- A lap may have a value more than once. Three laps are timed from when the watcher saw the first one's
+  first value to when it saw the third one's last. A change that an earlier version saved is timed from
+  when its values first appeared.
 - A loop that skips some steps, or that the watcher misses some of, is still suspected. So the first
   two changes after a loop aren't good updates if the source has had those values before, and nor is
   a repeat that runs on from there.

@@ -137,7 +137,7 @@ replaces.
 | `unproven`, `rebooted` | The source or its settings are new, or the machine has restarted |
 | `out_of_range` | A value below `min` or above `max`. It's named ahead of any other fault of that update |
 | `frozen` | Updates with the same or only wavering values, for longer than `calm` |
-| `looping` | An exact repeat of earlier changes, at least 6 longer than twice its longest chance repeat. With `never_repeats`, any change to values that it has given before |
+| `looping` | An exact repeat of earlier changes, at least 6 longer than twice its longest chance repeat. Or three laps in a row, at any pace, of five or more different values. With `never_repeats`, any change to values that it has given before |
 | `silent` | No update for three of its usual gaps and a second, or for `max_silence` |
 | `rewritten` | The same, while the file was touched or saved with its counter or clock stuck |
 | `counter_stuck`, `counter_back` | New values under the same count, or a count that fell |
@@ -145,9 +145,12 @@ replaces.
 | `clock_back` | A date that went back, when this machine's didn't |
 | `outvoted` | Three updates in a row that no trusted source agrees with, while two agree with each other |
 
-Loops are looked for in a source's last 2,048 changes. With `never_repeats`, values that it goes back to
-are `looping` at once, and their age counts from their first appearance, with a `+`. Steady values
-aren't a repeat, and have their `calm`.
+Loops are looked for in a source's last 2,048 changes. An exact repeat has the same number of steady
+updates between its changes. For three laps, only the order of the changes counts, whatever steady
+updates, touches or values out of range come between them, but all three have to come within 24 hours.
+
+With `never_repeats`, values that a source goes back to are `looping` at once, and their age counts from
+their first appearance, with a `+`. Steady values aren't a repeat, and have their `calm`.
 
 From being outvoted until it's trusted again, through any stop, reboot or later fault, a source earns
 nothing by an update while two of its peers agree with each other and none agrees with it. Its peers are
@@ -160,6 +163,8 @@ the quantity's other sources whose updates aren't overdue, and that are trusted 
 - Without `never_repeats`, the first few steps of a loop can't be told from chance, so until it's caught
   they're shown as live and new. They get a `+` once the repeat is longer than any that the source has
   made by chance. **A loop that keeps skipping steps can pass for chance again, and be live.**
+- **Without `never_repeats`, an uneven loop can go uncaught if it has fewer than five values,** or if
+  three laps take more than 24 hours or 2,048 changes. A working instrument may do just the same.
 - After a freeze, values needn't be unseen to count, unless the source has `never_repeats`. So a mast
   that's frozen at 4 is live again once it reads 0, 4 and 0.
 - With fewer than two peers, an outvoted source earns its way back as any other does, however wrong it

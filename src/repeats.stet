@@ -4,6 +4,9 @@
 // A coarse instrument that wavers between 41 and 42 makes long repeats by chance, and a camera's
 // frame hash makes none. So each source is measured against its own record: the longest repeat that
 // ended by itself. A repeat that's twice as long, and a little more, is a loop.
+//
+// Pace is no guide to a logger whose steps are uneven. So three laps of the same values in the same
+// order are a loop too, if there are too many values for chance, and it's too quick for weather.
 import bytes { Bytes }
 import ./timeline { Instant }
 
@@ -14,14 +17,19 @@ const shortest_loop = 6
 const shortest_flicker = 16
 const longest_compared = 128
 
+const laps_in_a_loop = 3
+const fewest_values_in_a_lap = 5
+const slowest_loop = 24h  // for all of its laps
+
 // After some updates are missed, the pace of this many changes is unknown.
 const unpaced_changes = 2
 
 type Change {
   fingerprint: u64,
-  waited: Int,           // how many steady updates came just before it
-  first_seen: Instant,   // when these values were first measured, even if that change is forgotten
-  ended_by_chance: Int,  // the length of the repeat that this change broke, unless that was a loop
+  waited: Int,            // how many steady updates came just before it
+  first_seen: Instant,    // when these values were first measured, even if that change is forgotten
+  ended_by_chance: Int,   // the length of the repeat that this change broke, unless that was a loop
+  seen: Instant? = none,  // when the watcher saw it, which an earlier version didn't keep
 }
 
 pub type Likelihood =
@@ -56,7 +64,7 @@ pub fn History.note_absence(edit self) {
 }
 
 // Remembers new values, and returns the repeat that they extend, whose length may be 0.
-pub fn History.add_change(edit self, fingerprint: u64, measured: Instant) -> Repeat {
+pub fn History.add_change(edit self, fingerprint: u64, measured: Instant, seen: Instant) -> Repeat {
   claim result.first_seen == min((old self).first_seen(fingerprint) else measured, measured)
   claim @first_seen(fingerprint) == result.first_seen
 
@@ -77,17 +85,21 @@ pub fn History.add_change(edit self, fingerprint: u64, measured: Instant) -> Rep
 
   earlier = @first_seen(fingerprint)
   first_seen = min(earlier else measured, measured)
-  @changes.push(Change { fingerprint, waited: @waited, first_seen, ended_by_chance: 0 })
+  @changes.push(Change { fingerprint, waited: @waited, first_seen, ended_by_chance: 0, seen })
   length = longest_repeat(@changes)
   if length <= @open_repeat { @changes[@changes.size - 1].ended_by_chance = @open_repeat }
 
   @since_loop = if earlier is none { none } else { @follow_loop(length) }
-  likelihood = @likelihood(length)
-  if likelihood is :looping { @since_loop = 0 }
+  var repeat = Repeat { length, likelihood: @likelihood(length), first_seen }
+  if repeat.likelihood is not :looping and find_lap(@changes, seen - slowest_loop) is some(size) {
+    repeat = Repeat { length: (laps_in_a_loop - 1) * size, likelihood: :looping, first_seen }
+  }
+
+  if repeat.likelihood is :looping { @since_loop = 0 }
   @waited = 0
-  @open_repeat = if likelihood is :looping { 0 } else { length }
+  @open_repeat = if repeat.likelihood is :looping { 0 } else { length }
   if @changes.size > changes_kept { _ = @changes.remove(0) }
-  Repeat { length, likelihood, first_seen }
+  repeat
 }
 
 // Returns when these values were first measured, or none if they aren't remembered.
@@ -140,6 +152,31 @@ fn longest_repeat(changes: [Change]) -> Int {
 
   longest
 }
+
+// Returns the size of a lap that the last changes have gone round three times, from `since` on.
+fn find_lap(changes: [Change], since: Instant) -> Size? {
+  var values = Set<u64>()
+  for size in 1..=changes.size / laps_in_a_loop {
+    values.add(changes[changes.size - size].fingerprint)
+    laps = changes.last_items(laps_in_a_loop * size)
+    if values.size >= fewest_values_in_a_lap
+        and laps[0].came_since(since)
+        and goes_round(laps, size) {
+      return size
+    }
+  }
+
+  none
+}
+
+fn goes_round(changes: [Change], lap_size: Size) -> Bool {
+  every at in lap_size..changes.size {
+    changes[at].fingerprint == changes[at - lap_size].fingerprint
+  }
+}
+
+// No change comes before its values were first measured.
+fn Change.came_since(self, since: Instant) -> Bool { (@seen else @first_seen) >= since }
 
 fn Change.matches(self, other: Change) -> Bool {
   @fingerprint == other.fingerprint and @waited == other.waited

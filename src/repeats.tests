@@ -9,7 +9,7 @@ fn Feed.loops_in(edit self, values: [Int]) -> Int {
     @time += 1m
     if @last == value {
       @history.add_steady()
-    } else if @history.add_change(u64(value), @time).likelihood is :looping {
+    } else if @history.add_change(u64(value), @time, @time).likelihood is :looping {
       found += 1
     }
 
@@ -61,10 +61,10 @@ test "a replay of an older stretch is found" {
 test "a loop is still dated from its first lap when that has been forgotten" {
   var feed = Feed {}
   expect feed.loops_in(List.filled_by(2100, index => index % 50)) == 2100 - 55
-  expect feed.history.add_change(0, feed.time).first_seen == 1m
+  expect feed.history.add_change(0, feed.time, feed.time).first_seen == 1m
 }
 
-test "the same values at another pace are no loop" {
+test "a second lap at another pace is no loop" {
   var feed = Feed {}
   expect feed.loops_in(counting(20) + counting(20).flat_map(value => [value, value])) == 0
 }

@@ -130,7 +130,7 @@ fn Latest.review(edit self, rules: Rules, edit history: History) {
 
   Sample { value, fingerprint, .. } = @sighting.sample
   if rules.admits(value) and history.latest_values() != fingerprint {
-    _ = history.add_change(fingerprint, @appeared)
+    _ = history.add_change(fingerprint, @appeared, @sighting.at.instant)
   }
 
   if not @has_new_values(rules) { return }
@@ -349,7 +349,7 @@ fn Source.begin(edit self, sighting: Sighting) {
   measured = sighting.measured()
   var latest = Latest { sighting, appeared: measured, reading: none, changed: sighting.at.instant }
   if @rules.admits(value) {
-    _ = @history.add_change(fingerprint, measured)
+    _ = @history.add_change(fingerprint, measured, sighting.at.instant)
     latest.reading = Reading { value, fingerprint, measured, is_dated: false }.corrected_by(@rules)
   }
 
@@ -361,7 +361,7 @@ fn Source.begin(edit self, sighting: Sighting) {
 fn Source.add_to_history(edit self, sighting: Sighting) -> Repeat {
   fingerprint = sighting.sample.fingerprint
   is_sure_replay = @rules.never_repeats and @history.first_seen(fingerprint) is not none
-  repeat = @history.add_change(fingerprint, sighting.measured())
+  repeat = @history.add_change(fingerprint, sighting.measured(), sighting.at.instant)
   if is_sure_replay { Repeat { ..repeat, likelihood: :looping } } else { repeat }
 }
 

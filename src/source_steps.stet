@@ -253,7 +253,7 @@ spec fn Source.remembers_vote(self, before: Source) -> Bool {
 spec fn Source.has_caught_loop(self, before: Source, sighting: Sighting) -> Bool {
   if not before.finds_change(sighting.sample) { return true }
   var history = copy before.history
-  repeat = history.add_change(sighting.sample.fingerprint, sighting.measured())
+  repeat = history.add_change(sighting.sample.fingerprint, sighting.measured(), sighting.at.instant)
   identical(@history, history)
     and if repeat.likelihood is :looping { @owes_all() and @trust.fault is :looping(_, _) }
 }
