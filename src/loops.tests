@@ -48,6 +48,39 @@ test "two values in turn at an uneven pace are no loop, and nor is a daily rise 
   }
 }
 
+test "touching its file doesn't make a caught loop live, however few values it has" {
+  (size, caught_at, summary) =
+    each((5, 10, "17: looping, needs 3, 25m+"), (3, 8, "13: looping, needs 3, 24m+"))
+  var tower = Tower.new(config_with([""]).replace(`"counter":"n",`, "").replace("630s", "1h"))
+  for minute in 0..=40 {
+    is_touched = minute is 21 | 24
+    if is_touched { tower.touch("a") }
+    expect if minute > caught_at { not tower.quantity().is_live }
+    tower.watch_for(if is_touched { 30s } else { 1m })
+    tower.write("a", "\"v\":{the_loop[minute % size]}")
+    tower.look()
+    expect (tower.source().fault == "looping") == (minute >= caught_at)
+    expect if minute == 26 { tower.summary() == summary }
+  }
+}
+
+test "nor do error codes between its steps" {
+  (size, caught_at) = each((5, 10), (3, 8))
+  var tower = lone_source(`"min":0,`), steps = 0
+  for minute in 0..=50 {
+    if minute is 16 | 19 | 24 | 32 {
+      tower.give([-999.0])
+      expect tower.source().fault == "out_of_range"
+    } else {
+      tower.give([the_loop[steps % size]])
+      steps += 1
+      expect (tower.source().fault == "looping") == (minute >= caught_at)
+    }
+
+    expect if minute >= caught_at { not tower.quantity().is_live }
+  }
+}
+
 // A logger that replays a lap at no steady pace, while its file and the watcher are disturbed.
 data Logger { tower: Tower, rng: random.Rng, lap: List<F64>, steps: Int = 0 }
 
