@@ -99,6 +99,8 @@ fn Logger.new(seed: Int, count: Int) -> Logger {
 
 fn Logger.due(self) -> F64 { @lap[@steps % @lap.size] }
 
+fn Logger.given(self) -> F64 { @lap[(@steps - 1) % @lap.size] }
+
 fn Logger.step(edit self) {
   @tower.give([@due()])
   @steps += 1
@@ -107,7 +109,7 @@ fn Logger.step(edit self) {
 // Does something between two steps that leaves their order as it is.
 fn Logger.dawdle(edit self) {
   match @rng.below(6) {
-    0 | 1 => @tower.give([@lap[(@steps - 1) % @lap.size]])
+    0 | 1 => @tower.give([@given()])
     2 => @tower.give([-999.0])
     3 => @tower.touch("a")
     4 => @tower.restart()
@@ -149,4 +151,84 @@ test "the three laps have to come within 24 hours" {
 
   tower.give([15.0])
   expect tower.source().fault == fault
+}
+
+// Plays it at an even pace until it's caught, perhaps after an earlier spell that ended.
+fn Logger.get_caught(edit self) {
+  if @rng.below(2) == 0 {
+    for _ in 0..@lap.size + @rng.below(3 * @lap.size) { @step() }
+    @tower.give([50.0, 55.0, 60.0, 65.0])
+    @steps += @rng.below(@lap.size)
+  }
+
+  while @tower.source().fault != "looping" {
+    expect @steps < 200
+    @step()
+  }
+}
+
+// Takes some steps that the watcher can't see.
+fn Logger.step_unseen(edit self) {
+  missed = 1 + @rng.below(2 * @lap.size)
+  @tower.pass(1m * missed)
+  @steps += missed
+  @tower.restart()
+}
+
+test "a caught loop earns nothing and only grows older while it keeps its order" (seed: Int) {
+  var logger = Logger.new(seed, 2 + seed.floor_mod(5))
+  logger.get_caught()
+  caught = logger.tower.clocks.wall
+  for _ in 0..8 * logger.lap.size {
+    for _ in 0..logger.rng.below(3) {
+      logger.dawdle()
+      expect logger.tower.source().updates_needed == 3
+    }
+
+    if logger.rng.below(6) == 0 { logger.step_unseen() }
+    logger.step()
+    source = logger.tower.source()
+    expect source.updates_needed == 3 and not logger.tower.quantity().is_live
+    expect source.reading is some(reading)
+      and reading.measured_at <= caught
+      and reading.may_be_older
+  }
+}
+
+test "a skipped step doesn't end a loop, if a whole lap comes before the next" (seed: Int) {
+  var logger = Logger.new(seed, 3 + seed.floor_mod(2))
+  while logger.tower.source().fault != "looping" { logger.step() }
+  for _ in 0..6 {
+    logger.steps += 1
+    for _ in 0..3 * logger.lap.size {
+      logger.step()
+      logger.tower.give(List.filled(logger.rng.below(3), logger.given()))
+      expect logger.tower.source().updates_needed == 3
+    }
+  }
+}
+
+test "a coarse instrument that has looped gets back, though it only wavers among the same values" (
+  seed: Int,
+) {
+  var tower = lone_source(), rng = random.new(seed)
+  wavering = List.filled_by(300, _ => F64(41 + rng.below(3)))
+  tower.give(wavering[..60])
+  for minute in 0..240 {
+    if tower.source().fault != "looping" { tower.give([wavering[minute % 60]]) }
+  }
+
+  expect tower.source().fault == "looping"
+  for value in wavering[60..] {
+    tower.give([value])
+    if tower.quantity().is_live { return }
+  }
+
+  expect tower.quantity().is_live
+}
+
+test "a loop is over once it has been left, so two of its values in order are only suspected" {
+  var tower = lone_source()
+  tower.give(the_loop + the_loop + [11.0, 30.0, 31.0, 32.0, 11.0, 17.0])
+  expect tower.summary() == "17: live, 0m+"
 }

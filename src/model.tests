@@ -20,6 +20,32 @@ fn date_of(sample: Sample, now: Now) -> Instant {
 // The stories that have bounds only use numbers that a float holds exactly.
 fn number(value: Value) -> F64 { value.float() else panic("the stories only have numbers") }
 
+// A loop that has been caught.
+data Circuit {
+  lap: List<Text>,
+  run: List<Text>,  // the values since it last broke its order, or the watcher was away
+  kept: Int = 0,    // the changes in order since it last broke it
+  breaks: Int = 0,  // since it last went round in order
+}
+
+fn Circuit.fits(self, run: [Text]) -> Bool {
+  any start in 0..@lap.size {
+    every at, values in run { @lap[(start + at) % @lap.size] == values }
+  }
+}
+
+fn Circuit.keeps_order(edit self, values: Str) -> Bool {
+  @run.push(values)
+  if not @fits(@run) {
+    self = Circuit { lap: @lap, run: [values], breaks: @breaks + 1 }
+    return false
+  }
+
+  @kept += 1
+  if @kept >= @lap.size { @breaks = 0 }
+  true
+}
+
 pub data Judge {
   rules: Rules,
   file: (Sample, Now)? = none,  // what the file last held, and when that was first seen
@@ -43,6 +69,7 @@ pub data Judge {
   chance_record: Int = 0,
   open_repeat: Int = 0,
   loop_broke_at: Int? = none,  // how many changes there were by then
+  circuit: Circuit? = none,
   disputed_since: Instant? = none,
   contradicted: List<Bool> = [],  // for each update
 }
@@ -150,22 +177,46 @@ fn Judge.counter_fault(self, sample: Sample) -> Text? {
   if step == 0 { "counter_stuck" } else if step < 0 { "counter_back" } else { none }
 }
 
-fn Judge.ends_with_repeat(self, length: Size) -> Bool {
+// Returns how long before now the last changes first came, counted in changes.
+fn Judge.distance_of_repeat(self, length: Size) -> Size? {
   last = @changes.size - length
-  any start in 0..last {
-    every at in 0..length {
+  for start in 0..last {
+    is_same = every at in 0..length {
       @changes[start + at].waited == @changes[last + at].waited
         and @changes[start + at].values == @changes[last + at].values
     }
+
+    if is_same { return last - start }
   }
+
+  none
 }
 
-fn Judge.ends_with_three_laps(self, now: Instant) -> Bool {
-  of_today = @changes.filter(change => now - change.seen <= 24h).map(change => change.values)
-  any size in 1..=of_today.size / 3 {
-    lap = of_today.last_items(size)
-    of_today.last_items(3 * size) == lap + lap + lap and Set.of(lap).size >= 5
+// Any three laps will do for a source that's already in a loop.
+fn Judge.size_of_three_laps(self, now: Instant) -> Size? {
+  is_caught = @circuit is not none
+  recent = @changes.filter(each => is_caught or now - each.seen <= 24h).map(each => each.values)
+  for size in 1..=recent.size / 3 {
+    lap = recent.last_items(size)
+    is_varied = Set.of(lap).size >= if is_caught { 2 } else { 5 }
+    if is_varied and recent.last_items(3 * size) == lap + lap + lap { return size }
   }
+
+  none
+}
+
+// Says whether its last change keeps to a loop's order, or shows a new loop.
+fn Judge.is_in_loop(edit self, replay_distance: Size?) -> Bool {
+  last = @changes[@changes.size - 1]
+  if edit @circuit is some(circuit) and circuit.keeps_order(last.values) { return true }
+  if (@size_of_three_laps(last.seen) else replay_distance) is some(size) {
+    lap = @changes.last_items(size).map(change => change.values)
+    @circuit = Circuit { lap, run: lap }
+    return true
+  }
+
+  if @circuit?.breaks == 3 { @circuit = none }
+  false
 }
 
 type Novelty = believable | suspect | looping
@@ -176,11 +227,11 @@ fn Judge.add_change(edit self, sample: Sample, dated: Instant, seen: Instant) ->
   @waited = 0
 
   var length: Size = 0
-  while @ends_with_repeat(length + 1) { length += 1 }
+  while @distance_of_repeat(length + 1) is not none { length += 1 }
   if length <= @open_repeat { @chance_record = max(@chance_record, @open_repeat) }
   values = Set.of(@changes.last_items(length).map(change => change.values))
   is_replay = length >= 128 or length - 2 * @chance_record >= if values.size > 2 { 6 } else { 16 }
-  if is_replay or @ends_with_three_laps(seen) {
+  if @is_in_loop(if is_replay { @distance_of_repeat(length) } else { none }) {
     @open_repeat = 0
     @loop_broke_at = @changes.size
     return :looping
@@ -314,6 +365,7 @@ pub fn Panel.advance(edit self, clocks: Clocks) {
 
     if has_rebooted or passed >= 5s {
       judge.was_away = true
+      if edit judge.circuit is some(circuit) and circuit.fits(circuit.run) { circuit.run = [] }
       if judge.loop_broke_at is not none {
         judge.loop_broke_at = judge.changes.size
         judge.open_repeat = 0
