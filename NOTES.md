@@ -26,6 +26,9 @@ None.
 15. Every reading that's shown is corrected exactly once, by the settings that the watcher last started
     with.
 16. A source that has never had a `scale` or an `offset` is shown and judged by its values as they are.
+17. A caught loop is never live while it keeps its order, at any pace, whatever touches its file.
+18. An instrument that wavers among four values or fewer is first called `looping` only for an exact
+    repeat at the same pace, or by `never_repeats`.
 
 ## Other rules that a user would notice
 - Nobody can tell a calm from the start of a freeze, so a steady value's age counts from when it first
@@ -71,6 +74,12 @@ None.
 - A loop that skips some steps, or that the watcher misses some of, is still suspected. So the first
   two changes after a loop aren't good updates if the source has had those values before, and nor is
   a repeat that runs on from there.
+- A caught loop's order is that of its lap. For a replay of an older stretch, the lap is everything
+  since that stretch. The order is forgotten at the third change that breaks it with no whole lap in
+  order between them. Until then, it's taken up again from wherever a break lands, and three laps of any
+  other order take its place. After a stop, it may go on from any of its values.
+- A return that only `never_repeats` catches has no order, so it isn't held against a source once the
+  setting is turned off.
 - If a source is on values that it has gone back to when it's given `never_repeats`, it's `unproven`,
   and needs new values. Its age then counts from when the old ones first appeared, with a `+`.
 - An instrument only helps to outvote another if it has moved since their dispute began. If its

@@ -137,7 +137,7 @@ replaces.
 | `unproven`, `rebooted` | The source or its settings are new, or the machine has restarted |
 | `out_of_range` | A value below `min` or above `max`. It's named ahead of any other fault of that update |
 | `frozen` | Updates with the same or only wavering values, for longer than `calm` |
-| `looping` | An exact repeat of earlier changes, at least 6 longer than twice its longest chance repeat. Or three laps in a row, at any pace, of five or more different values. With `never_repeats`, any change to values that it has given before |
+| `looping` | An exact repeat of earlier changes, at least 6 longer than twice its longest chance repeat. Or three laps in a row, at any pace, of five or more different values. After either, any change that keeps to that loop's order. With `never_repeats`, any change to values that it has given before |
 | `silent` | No update for three of its usual gaps and a second, or for `max_silence` |
 | `rewritten` | The same, while the file was touched or saved with its counter or clock stuck |
 | `counter_stuck`, `counter_back` | New values under the same count, or a count that fell |
@@ -148,6 +148,10 @@ replaces.
 Loops are looked for in a source's last 2,048 changes. An exact repeat has the same number of steady
 updates between its changes. For three laps, only the order of the changes counts, whatever steady
 updates, touches or values out of range come between them, but all three have to come within 24 hours.
+
+Once a loop is caught, every change that keeps to its order is `looping` too, at any pace, however few
+values it has, and through any stop or reboot. So an instrument that's caught taking turns between two
+values needs others to get back.
 
 With `never_repeats`, values that a source goes back to are `looping` at once, and their age counts from
 their first appearance, with a `+`. Steady values aren't a repeat, and have their `calm`.

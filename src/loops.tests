@@ -220,8 +220,7 @@ test "a coarse instrument that has looped gets back, though it only wavers among
 
   expect tower.source().fault == "looping"
   for value in wavering[60..] {
-    tower.give([value])
-    if tower.quantity().is_live { return }
+    if not tower.quantity().is_live { tower.give([value]) }
   }
 
   expect tower.quantity().is_live
@@ -231,4 +230,25 @@ test "a loop is over once it has been left, so two of its values in order are on
   var tower = lone_source()
   tower.give(the_loop + the_loop + [11.0, 30.0, 31.0, 32.0, 11.0, 17.0])
   expect tower.summary() == "17: live, 0m+"
+}
+
+// A memory from before laps were kept. Its source has just been caught on 11, 17 and 13.
+const earlier_memory = """
+  gnMc3WmhBN8wOl7J3rLyRHdpbmTgoQc1A98wFzIHR9BJPrap/RsAvy8gQWGKNgNYGy8nZ1EeocnIrstj7BnybfeGAAByXYRq
+  xXlej7KuAoJEFK1ChsYNj0KUkcKqd973/uAJwXZrwTLhQjEzQB4AP8hIF2UGH8jweGvX4CtxgjOK2uEeAD/ISBdlBhsAvy8g
+  AYVhGpSRTZph5vf+GwCVugrBdmvBMuFCMTMA4B/I8Hhr1+ArcRsAlboKGwC/LyAAicYk5zG7NFU+c1+VhtiMq+F//BsADicH
+  GwCkk9bg4BsARsMj4OADAACEp0h4TB+7s/wBwr7sBhsAKnUVAAOBniLqCACHkwMAh5MDAIeTAwCHkwMAh5MDAIeTAwCHkwMA
+  h5MDhLxnH3u8x2PsAAAAqQS8Z4W1E7j3/gAbAIeTAwAf6R8A+LoB8ZcAGwAOJwcAHw2WEHSRH6F+ABsAlboKAB/I8Hhr1+Ar
+  cQAbAIeTAwAf6R8A+LoB8ZcAGwAOJwcAHw2WEHSRH6F+ABsAlboKAB/I8Hhr1+ArcQAbAIeTAwAf6R8A+LoB8ZcAGwAOJwcA
+  Hw2WEHSRH6F+ABsAlboKAB/I8Hhr1+ArceoDALEIGQA4nBwAvy8gGwC/LyAA4OCG+RqDLI9ClJH0qcKq4ABBbkF2AGBBYeCC
+  Kdra4YPLXDOK+8AbAGPD9h4AP8hIF2UGRWZpcnN0GwC/LyA=
+  """
+
+test "a loop that an earlier version caught stays caught at another pace" {
+  var tower = Tower.from_memory(earlier_memory, lone_source().config, count: 9)
+  tower.restart()
+  for minutes in 2..10 {
+    tower.give(List.filled(minutes, the_loop[(minutes - 2) % 3]))
+    expect tower.source().fault == "looping" and tower.source().updates_needed == 3
+  }
 }

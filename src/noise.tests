@@ -1,6 +1,4 @@
 // What the setting `noise` does, as a reader of the report sees it.
-import codec
-import ./store
 import ./tower { Tower, config_with }
 
 const noisy = `"noise":0.2,`
@@ -146,10 +144,7 @@ const earlier_memory = """
 
 test "a value wavers around a reading that an earlier version saved, if its details are the same" {
   (detail, outcome) = each((0, "0.1: unproven, needs 2, 1m"), (1, "0.2: unproven, needs 2, 0m+"))
-  saved = codec.from_base64(earlier_memory.replace("\n", "")) else panic("it's base64")
-  station = store.decode(saved) else panic("it still opens")
-  config = config_with([noisy + detailed])
-  var tower = Tower { config, clocks: station.timeline.clocks, station, count: 5 }
+  var tower = Tower.from_memory(earlier_memory, config_with([noisy + detailed]), count: 5)
   tower.pass(1m)
   tower.write("a", "\"v\":0.2,\"d\":{detail}")
   tower.restart()

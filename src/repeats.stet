@@ -7,7 +7,9 @@
 //
 // Pace is no guide to a logger whose steps are uneven. So three laps of the same values in the same
 // order are a loop too, if there are too many values for chance, and it's too quick for weather.
+// And once a loop is caught, its order is remembered until the source has left it.
 import bytes { Bytes }
+import ./lap { Lap }
 import ./timeline { Instant }
 
 const changes_kept = 2048  // This is more than a day of changes, at one a minute.
@@ -45,6 +47,7 @@ pub type History {
   waited: Int = 0,
   open_repeat: Int = 0,     // the length of the repeat that's under way, or 0 if it's a loop
   since_loop: Int? = none,  // the changes since a loop broke, while it may still be going round
+  caught: Lap? = none,
 }
 
 pub Change is Bytes
@@ -58,6 +61,7 @@ pub fn History.add_steady(edit self) { @waited += 1 }
 
 // A loop that's broken by the watcher's absence hasn't ended, by chance or otherwise.
 pub fn History.note_absence(edit self) {
+  if edit @caught is some(lap) { lap.note_absence() }
   if @since_loop is none { return }
   @since_loop = 0
   @open_repeat = 0
@@ -83,16 +87,20 @@ pub fn History.add_change(edit self, fingerprint: u64, measured: Instant, seen: 
     }
   }
 
+  // An earlier version didn't keep the lap of a loop that it had caught.
+  if @caught is none and @since_loop == 0 { @caught = @replayed_lap(longest_repeat(@changes)) }
+
   earlier = @first_seen(fingerprint)
   first_seen = min(earlier else measured, measured)
   @changes.push(Change { fingerprint, waited: @waited, first_seen, ended_by_chance: 0, seen })
-  length = longest_repeat(@changes)
+  echo = longest_repeat(@changes)
+  length = echo.length
   if length <= @open_repeat { @changes[@changes.size - 1].ended_by_chance = @open_repeat }
 
   @since_loop = if earlier is none { none } else { @follow_loop(length) }
   var repeat = Repeat { length, likelihood: @likelihood(length), first_seen }
-  if repeat.likelihood is not :looping and find_lap(@changes, seen - slowest_loop) is some(size) {
-    repeat = Repeat { length: (laps_in_a_loop - 1) * size, likelihood: :looping, first_seen }
+  if @follow_order(fingerprint, echo, seen) is some(kept) and repeat.likelihood is not :looping {
+    repeat = Repeat { length: kept, likelihood: :looping, first_seen }
   }
 
   if repeat.likelihood is :looping { @since_loop = 0 }
@@ -100,6 +108,44 @@ pub fn History.add_change(edit self, fingerprint: u64, measured: Instant, seen: 
   @open_repeat = if repeat.likelihood is :looping { 0 } else { length }
   if @changes.size > changes_kept { _ = @changes.remove(0) }
   repeat
+}
+
+// If the last change keeps to a caught loop's order or shows a new loop, returns how many in a row
+// have been that loop's.
+fn History.follow_order(edit self, fingerprint: u64, echo: Echo, seen: Instant) -> Int? {
+  if edit @caught is some(lap) and lap.follow(fingerprint) { return lap.kept }
+  if (@repeated_lap(seen) else @replayed_lap(echo)) is some(lap) {
+    @caught = lap
+    return lap.kept
+  }
+
+  if @caught?.is_left() == true { @caught = none }
+  none
+}
+
+// Returns all that has come since the first time of a repeat, if that's long enough to be a loop.
+fn History.replayed_lap(self, echo: Echo) -> Lap? {
+  if @likelihood(echo.length) is :looping { @last_lap(echo.distance, echo.length) } else { none }
+}
+
+// Returns a lap that the last changes have gone round three times. Any will do for a source that's
+// already caught, whose lap may have come from an earlier spell of the same loop.
+fn History.repeated_lap(self, now: Instant) -> Lap? {
+  var values = Set<u64>()
+  for size in 1..=@changes.size / laps_in_a_loop {
+    values.add(@changes[@changes.size - size].fingerprint)
+    laps = @changes.last_items(laps_in_a_loop * size)
+    is_telling = values.size >= fewest_values_in_a_lap and laps[0].came_since(now - slowest_loop)
+    if (is_telling or @caught is not none) and goes_round(laps, size) {
+      return @last_lap(size, laps.size - size)
+    }
+  }
+
+  none
+}
+
+fn History.last_lap(self, size: Size, kept: Int) -> Lap {
+  Lap.new(@changes.last_items(size).map(change => change.fingerprint), kept)
 }
 
 // Returns when these values were first measured, or none if they aren't remembered.
@@ -129,16 +175,18 @@ fn History.likelihood(self, length: Int) -> Likelihood {
   if length > record or @since_loop is not none { :suspect } else { :ordinary }
 }
 
-// Returns how many of the last changes also came earlier, in the same order. The two runs may
-// overlap, as they do once a short loop has gone round twice.
-fn longest_repeat(changes: [Change]) -> Int {
-  claim result >= 0
-  claim if result > 0 {
+// The last `length` changes also came `distance` changes earlier.
+data Echo { length: Size, distance: Size }
+
+// The two runs may overlap, as they do once a short loop has gone round twice. Of several that are
+// as long, it returns the earliest.
+fn longest_repeat(changes: [Change]) -> Echo {
+  claim if result.length > 0 {
     any at in 0..changes.size - 1 { changes[at].matches(changes[changes.size - 1]) }
   }
 
   last = changes.size - 1
-  var longest = 0
+  var longest = Echo { length: 0, distance: 0 }
   for end in 0..last {
     var length = 0
     while length <= end
@@ -147,26 +195,10 @@ fn longest_repeat(changes: [Change]) -> Int {
       length += 1
     }
 
-    longest = max(longest, length)
+    if length > longest.length { longest = Echo { length, distance: last - end } }
   }
 
   longest
-}
-
-// Returns the size of a lap that the last changes have gone round three times, from `since` on.
-fn find_lap(changes: [Change], since: Instant) -> Size? {
-  var values = Set<u64>()
-  for size in 1..=changes.size / laps_in_a_loop {
-    values.add(changes[changes.size - size].fingerprint)
-    laps = changes.last_items(laps_in_a_loop * size)
-    if values.size >= fewest_values_in_a_lap
-        and laps[0].came_since(since)
-        and goes_round(laps, size) {
-      return size
-    }
-  }
-
-  none
 }
 
 fn goes_round(changes: [Change], lap_size: Size) -> Bool {

@@ -1,11 +1,13 @@
 // A helper for tests: a whole station that's run from a config and its files' text, with no ports.
 import bytes
+import codec
 import ./bench { at }
 import ./config
 import ./quantity { Finding, Instrument }
 import ./report { QuantityReport, Report, SourceReport }
 import ./sample { Unreadable }
 import ./station { Station }
+import ./store
 import ./timeline { Clocks }
 
 pub data Tower {
@@ -22,6 +24,13 @@ pub fn Tower.new(config: Str) -> Tower {
   var tower = Tower { config, clocks, station: Station.new(clocks) }
   tower.restart()
   tower
+}
+
+// Returns a watcher that has stopped, with a memory in base64, after `count` writes.
+pub fn Tower.from_memory(memory: Str, config: Str, count: Int) -> Tower {
+  saved = codec.from_base64(memory.replace("\n", "")) else panic("it's base64")
+  station = store.decode(saved) else panic("it still opens")
+  Tower { config, clocks: station.timeline.clocks, station, count }
 }
 
 // Starts the watcher from its memory, with whatever the config is now.

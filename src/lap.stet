@@ -1,0 +1,48 @@
+// Follows a source round a loop that it has been caught in, by the order of its values alone.
+import bytes { Bytes }
+
+// A loop may skip a step, or have one garbled. But a coarse instrument that has been mended keeps
+// to parts of the order by chance, so it has to be able to leave without giving other values.
+const breaks_to_leave = 3
+
+pub type Lap {
+  values: List<u64>,       // fingerprints, of which some may come more than once
+  places: List<Size>,      // where in them the source may be now
+  pub readonly kept: Int,  // how many changes in a row have been in this order
+  breaks: Int = 0,         // how many haven't, since it last went all the way round
+}
+
+pub Lap is Bytes
+
+// The source is at the last of the values.
+pub fn Lap.new(take values: List<u64>, kept: Int) -> Lap {
+  require not values.is_empty()
+
+  Lap { places: [values.size - 1], values, kept }
+}
+
+pub fn Lap.is_left(self) -> Bool { @breaks >= breaks_to_leave }
+
+// Takes in a change, and returns whether it keeps to the order.
+pub fn Lap.follow(edit self, fingerprint: u64) -> Bool {
+  @places = @places.map(place => @after(place)).filter(place => @values[place] == fingerprint)
+  if @places.is_empty() {
+    @places = @every_place().filter(place => @values[place] == fingerprint)
+    @kept = 1
+    @breaks += 1
+    return false
+  }
+
+  @kept += 1
+  if @kept > @values.size { @breaks = 0 }
+  true
+}
+
+// A source that was on the lap may have gone any way round it while the watcher was away.
+pub fn Lap.note_absence(edit self) {
+  if not @places.is_empty() { @places = @every_place() }
+}
+
+fn Lap.after(self, place: Size) -> Size { (place + 1) % @values.size }
+
+fn Lap.every_place(self) -> List<Size> { List.filled_by<Size>(@values.size, place => place) }
