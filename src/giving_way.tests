@@ -1,0 +1,50 @@
+// When one change of a spare is enough, through late files, stops, reboots and new configs.
+import ./tower { Tower, config_with }
+
+fn compared(count: Size = 2, tolerance: Int? = 10) -> Text {
+  config_with(List.filled<Str>(count, ""), tolerance).replace("630s", "1h")
+}
+
+// Returns two sources that have both given these values.
+fn agreeing_on(values: [F64], config: Str = compared()) -> Tower {
+  var tower = Tower.new(config)
+  for value in values { tower.give_each([value, value]) }
+  tower
+}
+
+fn Tower.shown(self) -> Text {
+  wind = @quantity()
+  expect wind.is_live
+  reading = wind.reading else panic("a live quantity has a reading")
+  (["{reading.value} from {wind.source else "nothing"}"] + wind.remarks).join("; ")
+}
+
+fn from_b(value: Int) -> Text { "{value} from b; a has stood still; a disagrees" }
+
+test "a steady source doesn't give way to a new or late spare until that has changed three times" {
+  var tower = Tower.new(compared(each(1, 2)))
+  tower.give([37.0, 38.0, 39.0, 40.0, 40.0])
+  if tower.config != compared() {
+    tower.config = compared()
+    tower.restart()
+  }
+
+  for minute in 5..=22 {
+    tower.give_each([40.0, F64(max(minute - 20, 0))])
+    expect tower.shown() == if minute < 8 { "40 from a" } else { "40 from a; b disagrees" }
+  }
+
+  tower.give_each([40.0, 3.0])
+  expect tower.shown() == from_b(3)
+}
+
+test "a spare's first sample isn't even the one change that's enough after an agreement" {
+  var tower = agreeing_on([37.0, 38.0, 39.0, 40.0], compared(3))
+  for minute in 4..=20 {
+    tower.watch_for_a_minute()
+    tower.write("a", `"v":40`)
+    tower.write("c", `"v":0`)
+    tower.look()
+    expect tower.shown() == if minute < 7 { "40 from a" } else { "40 from a; c disagrees" }
+  }
+}
