@@ -48,3 +48,28 @@ test "a spare's first sample isn't even the one change that's enough after an ag
     expect tower.shown() == if minute < 7 { "40 from a" } else { "40 from a; c disagrees" }
   }
 }
+
+test "one change isn't enough if both moved apart in the same write" {
+  (a, b) = (`"file":"a","value":"v"`, `"file":"b","value":"v"`)
+  config = compared().replace(a, `"file":"f","value":"a"`).replace(b, `"file":"f","value":"b"`)
+  var tower = Tower.new(config)
+  for minute in 0..=20 {
+    (ours, theirs) = match minute {
+      0..=3 => (17 + minute, 17 + minute)
+      4 => (28, 15)
+      else => (28, 14)
+    }
+
+    tower.watch_for_a_minute()
+    tower.write("f", "\"a\":{ours},\"b\":{theirs}")
+    tower.look()
+    expect if minute >= 4 { tower.shown() == "28 from a; b disagrees" }
+  }
+}
+
+test "nor is it for a second source, behind one that gives way" {
+  var tower = Tower.new(compared(3))
+  for value in 17..=20 { tower.give_each([90.0, F64(value), F64(value)]) }
+  for c in [15.0, 14.0, 14.0, 14.0, 14.0, 14.0] { tower.give_each([90.0, 28.0, c]) }
+  expect tower.shown() == "28 from b; a has stood still; a disagrees; c disagrees"
+}
