@@ -73,3 +73,35 @@ test "nor is it for a second source, behind one that gives way" {
   for c in [15.0, 14.0, 14.0, 14.0, 14.0, 14.0] { tower.give_each([90.0, 28.0, c]) }
   expect tower.shown() == "28 from b; a has stood still; a disagrees; c disagrees"
 }
+
+// Has both write these values for minutes 10 to 20. The watcher is stopped for the first five.
+fn Tower.stop_and_go_on(edit self, a: F64, b: F64, has_rebooted: Bool) {
+  for _ in 10..=15 {
+    @pass(1m)
+    @write("a", "\"v\":{a}")
+    @write("b", "\"v\":{b}")
+  }
+
+  if has_rebooted { @reboot() }
+  @restart()
+  for _ in 16..=20 { @give_each([a, b]) }
+}
+
+test "a stop or a reboot doesn't make one change enough" {
+  var tower = agreeing_on([1.0, 2.0, 3.0, 4.0])
+  for minute in 4..=9 {
+    tower.give_each([50.0, if minute == 4 { 4.0 } else { 3.0 }])
+  }
+
+  expect tower.shown() == "50 from a; b disagrees"
+  tower.stop_and_go_on(50.0, 3.0, has_rebooted: each(false, true))
+  expect tower.shown() == "50 from a; b disagrees"
+}
+
+test "nor does it make one change too few" {
+  var tower = agreeing_on([17.0, 18.0, 19.0, 20.0, 20.0, 20.0])
+  for _ in 6..=9 { tower.give_each([20.0, 40.0]) }
+  expect tower.shown() == from_b(40)
+  tower.stop_and_go_on(20.0, 40.0, has_rebooted: each(false, true))
+  expect tower.shown() == from_b(40)
+}
