@@ -115,6 +115,7 @@ fn Story.check(edit self) {
   }
 
   report = @tower.quantity()
+  @panel.compare()
   @panel.check(report)
   for index, source in report.sources {
     if source.fault is some(fault) { @faults.add(fault) }

@@ -1,4 +1,5 @@
 // When one change of a spare is enough, through late files, stops, reboots and new configs.
+import random
 import ./tower { Tower, config_with }
 
 fn compared(count: Size = 2, tolerance: Int? = 10) -> Text {
@@ -104,4 +105,37 @@ test "nor does it make one change too few" {
   expect tower.shown() == from_b(40)
   tower.stop_and_go_on(20.0, 40.0, has_rebooted: each(false, true))
   expect tower.shown() == from_b(40)
+}
+
+test "whenever sources start or stop, one that nothing has agreed with outlasts two changes" (
+  seed: Int,
+) {
+  var tower = Tower.new(compared(3)), rng = random.new(seed)
+  starts = [0, rng.below(10), rng.below(10)]
+  var levels = [100, 0, 5], changes = [0, 0, 0]
+  for minute in 0..30 {
+    tower.pass(1m)
+    for index in 0..3 {
+      if minute < starts[index] or (index > 0 and rng.below(5) == 0) { continue }
+      if index == 0 and minute < 4 { levels[0] += 1 }
+      if index > 0 and minute > starts[index] and changes[index] < 2 and rng.below(6) == 0 {
+        levels[index] += 1
+        changes[index] += 1
+      }
+
+      tower.write("abc"[index..=index], "\"v\":{levels[index]}")
+    }
+
+    match rng.below(12) {
+      0 => tower.restart()
+      1 => {
+        tower.reboot()
+        tower.restart()
+      }
+      2 => tower.pass(4m)
+      else => tower.look()
+    }
+
+    expect if tower.source().is_trusted { tower.quantity().source == "a" }
+  }
 }

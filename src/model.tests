@@ -1,5 +1,5 @@
-// A slow, plain model of the rules on trust and age in README.md and NOTES.md, for one quantity.
-// It sees only the files and the clocks, and has to stay free of the code that it checks.
+// A slow, plain model of the rules on trust, age and giving way in README.md and NOTES.md, for one
+// quantity. It sees only the files and the clocks, and has to stay free of the code that it checks.
 import ./quantity { Finding }
 import ./report { QuantityReport }
 import ./sample { Sample, Unreadable, Value }
@@ -71,6 +71,7 @@ pub data Judge {
   loop_broke_at: Int? = none,  // how many changes there were by then
   circuit: Circuit? = none,
   disputed_since: Instant? = none,
+  was_agreed_with: Bool = false,  // since it got its present reading
   contradicted: List<Bool> = [],  // for each update
 }
 
@@ -143,6 +144,7 @@ pub fn Judge.set_rules(edit self, rules: Rules) {
   if @is_change(last) { _ = @add_change(last, @appeared, then.instant) }
   if @is_new(last) {
     @reading = last
+    @was_agreed_with = false
     @may_be_older = true
     if not had_reading {
       @measured = @appeared
@@ -272,6 +274,7 @@ fn Judge.update(edit self, sample: Sample, now: Now, is_contradicted: Bool, is_o
     if not @allows(sample) { fault = "out_of_range" }
   } else {
     @reading = sample
+    @was_agreed_with = false
     @moves.push(now.instant)
     @calm_from = now.instant
     @measured = date_of(sample, now)
@@ -422,10 +425,41 @@ pub fn Panel.look(edit self, index: Size, finding: Finding) {
   judge.was_away = false
 }
 
+fn Panel.live_besides(self, index: Size) -> List<Judge> {
+  (@judges[..index] + @judges[index + 1..]).filter(judge => judge.is_live())
+}
+
+fn Panel.is_agreed_with(self, index: Size) -> Bool {
+  others = @live_besides(index).filter_map(judge => judge.shown())
+  @judges[index].is_live() and not agrees_with_none(@judges[index].shown(), others)
+}
+
+// Changes that are seen together are one moment, so this comes after every file's look.
+pub fn Panel.compare(edit self) {
+  for index in 0..@judges.size {
+    if @is_agreed_with(index) { @judges[index].was_agreed_with = true }
+  }
+}
+
+fn Panel.gives_way(self, index: Size) -> Bool {
+  judge = @judges[index]
+  needed = if judge.was_agreed_with { 1 } else { 3 }
+  @time - judge.calm_from > judge.patience()
+    and not @is_agreed_with(index)
+    and @live_besides(index).any(spare => spare.moves.count(at => at > judge.calm_from) >= needed)
+}
+
 // Expects the report to say of each source just what the model does.
 pub fn Panel.check(self, report: QuantityReport) {
   expect report.is_live == @judges.any(judge => judge.is_live())
   expect report.sources.size == @judges.size
+  for index, judge in @judges {
+    if judge.is_live() and not @gives_way(index) {
+      expect report.source == report.sources[index].name
+      break
+    }
+  }
+
   for index, judge in @judges {
     source = report.sources[index]
     expect source.fault == if judge.is_live() { none } else { some(judge.fault) }

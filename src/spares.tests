@@ -53,6 +53,7 @@ fn Lookout.look(edit self, time: Instant) {
   _ = @station.look([@files])
   @panel.advance(clocks(time))
   for index, file in @files { @panel.look(index, file) }
+  @panel.compare()
 }
 
 fn Lookout.wind(self) -> QuantityReport { Report.of(@station, true).quantities[0] }
@@ -129,11 +130,13 @@ test "a new spare's first reading isn't one of its three changes" {
   expect lookout.shown() == from_roof(30)
 }
 
-test "a disagreement only begins when there's a live spare, so then the mast was steady first" {
+test "a new spare needs three changes against a mast that nothing has agreed with" {
   var lookout = played(10, _ => 0, _ => 30)
   lookout.station.quantities[0].instruments[1].source = Source.new(usual_rules(), 10m)
   for roof in [31.0, 32.0, 33.0, 33.0] { lookout.write([0.0, roof]) }
-  expect lookout.shown() == from_roof(33)
+  expect lookout.shown() == from_mast(0)
+  lookout.write([0.0, 34.0])
+  expect lookout.shown() == from_roof(34)
 }
 
 test "a mast whose values still waver isn't displaced by a single spare" {
@@ -157,7 +160,7 @@ fn any_behavior(edit rng: random.Rng) -> Behavior {
 data Diary {
   value: Int = 30,
   changes: List<Instant> = [2m, 3m, 4m, 5m],
-  was_undisputed: Bool = true,  // at some time since its last change
+  was_agreed_with: Bool = true,  // at some time since its last change
 }
 
 fn Diary.changed(self) -> Instant { @changes.last() else panic("it starts with changes") }
@@ -181,7 +184,7 @@ fn Model.is_disputed(self, index: Size) -> Bool {
 
 fn Model.gives_way(self, index: Size) -> Bool {
   diary = @diaries[index]
-  needed = if diary.was_undisputed { 1 } else { 3 }
+  needed = if diary.was_agreed_with { 1 } else { 3 }
   @now() - diary.changed() > @judge(index).patience()
     and @is_disputed(index)
     and @live()
@@ -196,12 +199,16 @@ fn Model.go_round(edit self, time: Instant, values: [Int?]) {
       @lookout.files[index] = @lookout.file_with(F64(value))
       diary = @diaries[index]
       if value != diary.value {
-        @diaries[index] = Diary { value, changes: diary.changes + [time], was_undisputed: false }
+        @diaries[index] = Diary { value, changes: diary.changes + [time], was_agreed_with: false }
       }
     }
 
-    if not @is_disputed(index) { @diaries[index].was_undisputed = true }
     @lookout.panel.look(index, @lookout.files[index])
+  }
+
+  @lookout.panel.compare()
+  for index in @live() {
+    if @live().size > 1 and not @is_disputed(index) { @diaries[index].was_agreed_with = true }
   }
 
   @lookout.station.advance(clocks(time))
