@@ -29,15 +29,20 @@ None.
 17. A caught loop is never live while it keeps its order, at any pace, whatever touches its file.
 18. An instrument that wavers among four values or fewer is first called `looping` only for an exact
     repeat at the same pace, or by `never_repeats`.
+19. A source never gives way unless README.md's rule says that it does.
 
 ## Other rules that a user would notice
 - Nobody can tell a calm from the start of a freeze, so a steady value's age counts from when it first
   appeared, even while the counter advances. The time since the last update is shown beside it.
 - Related instruments never get a source called frozen. But within its calm period, two moving
   instruments that agree can outvote it, and it gives way to a spare by README.md's rule.
-- Changes count toward giving way as the watcher sees them. A source's first sample isn't one of the
-  three, and nor is a change that's seen in the same look as the steady source's last. If `memory` has
-  no times for a source's changes, as one from an earlier version doesn't, its next change is the first.
+- Changes count toward giving way as the watcher sees them. One that's seen in the same look as the
+  steady source's last doesn't count. A first reading does, if it follows a sample that was out of range.
+  If `memory` has no times for a source's changes, as one from an earlier version doesn't, its next
+  change is the first.
+- Sources only agree, for giving way, if they're numbers within a `tolerance`. An agreement lasts through
+  a new config, unless that replaces or drops the reading. A `memory` from an earlier version has none,
+  so a spare needs three changes until one is seen.
 - The first sample of a new source, and the update that ends a silence, aren't good updates.
 - Steady values are a good update only if the counter advanced. They never are after a freeze or a
   loop, or if they were already older than `clock_slack` when they were found.

@@ -60,7 +60,11 @@ disagreement began:
   `max_silence` if that's shorter.
 - Every other live source differs from it by more than the tolerance.
 - One of them has changed its values at least three times since this source last did. Once is enough
-  if this source was already steady when the disagreement began.
+  if, since it last changed, this source has been seen live and agreeing with another live source.
+
+Changes that are seen together are one moment, whichever source is listed first, and a spare's first
+sample is never a change. A stop, a reboot or a silence neither supplies an agreement nor takes it away.
+So a spare needs three changes against a source that nothing has agreed with, however late it became live.
 
 The status and `readings.json` then show the spare, with a remark such as `mast has stood still`.
 Giving way costs a source no trust, and never gets it called frozen within its calm period.

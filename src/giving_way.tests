@@ -107,6 +107,53 @@ test "nor does it make one change too few" {
   expect tower.shown() == from_b(40)
 }
 
+test "sources that weren't being compared haven't agreed" {
+  var tower = agreeing_on([17.0, 18.0, 19.0, 20.0], compared(tolerance: none))
+  for _ in 0..5 { tower.give_each([20.0, 40.0]) }
+  tower.config = compared()
+  tower.restart()
+  expect tower.shown() == "20 from a; b disagrees"
+}
+
+test "an agreement doesn't pass to a reading that new settings bring in, or come back after it" {
+  var tower =
+    agreeing_on([17.0, 18.0, 19.0, 20.0], compared().replace(`"name":"a"`, `"max":90,"name":"a"`))
+  tower.give_each([99.0, 40.0])
+  value = each(99, 20)
+  tower.pass(1m)
+  tower.write("a", "\"v\":{value}")
+  tower.config = compared()
+  tower.restart()
+  for _ in 0..6 { tower.give_each([F64(value), 41.0]) }
+  expect tower.shown() == "{value} from a; b disagrees"
+}
+
+// A memory from before agreement was kept, in which 28 had wrongly given way to 14.
+const earlier_memory = """
+  gnMc3WmhBN8wOl7J3rLyRHdpbmTiAAAAAAAAJECiBzUD3zAXMgdH0Ek+tqn9GwBGwyNBYYo2A1gbLydnUR6hyciuy2PsGfJt
+  94YAAHJdhGrFeV6Psq4CgkQUrUKGxg2PQpSRwqp33vf+4BPBdmvBMuFCMjhAHgDGW0wXZQYfGlhogsLH6s+CM4ra4R4AxltM
+  F2UGGwBGwyMBhWEalJFNmmHm9/4bAKPhEcF2a8Ey4UIyOAHgHxpYaILCx+rPGwCj4REbAKPhEQCJxiTnMbs0VT5zX5WG2Iyr
+  4X/8GwAOJwcbAKST1uDgGwBGwyPg4AMAAISnSHhMH7uz/ADAXmkAAIGeIuoJAIeTAwCHkwMAh5MDAIeTAwCHkwMAh5MDAIeT
+  AwCHkwMAh5MDhLxnH3u8x2PsBeAApQS8Z4W1E7j3/gAbAIeTAwAfDZYQdJEfoX4AGwAOJwcAH6JxhF9Oyua2ABsAlboKAB+H
+  yif6MP29fAAbABxODgAfnik/1hzfEyYAGwCj4REAHxpYaILCx+rP6gMAlboKABxODgCj4REbAEbDIwDgGwCsHhKG+RqDLI9C
+  lJH0qcKq4ABBbkF2AWBBYRsARsMjQWKKNgNYGy8nZ1EeocnIrstj7BnybfeGAAByXYRqxXlej7KuAoJEFK1ChsYNj0KUkcKq
+  d973/uAUwXZrwTLhQjE0QB4AxltMF2UGH+kOsymymeP3gjOK2uEeAMZbTBdlBhsARsMjAYVhGpSRTZph5vf+GwAqdRXBdmvB
+  MuFCMTQB4B/pDrMpspnj9xsAKnUVGwAqdRUAicYk5zG7NFU+c1+VhtiMq+F//BsADicHGwCkk9bg4BsARsMj4OADAACEp0h4
+  TB+7s/wAwF5pAACBniLqCQCHkwMAh5MDAIeTAwCHkwMAh5MDAIeTAwCHkwMAh5MDAIeTA4S8Zx97vMdj7ATgAKYEvGeFtRO4
+  9/4AGwCHkwMAHw2WEHSRH6F+ABsADicHAB+icYRfTsrmtgAbAJW6CgAfh8on+jD9vXwAGwAcTg4AH54pP9Yc3xMmABsAo+ER
+  AB+W7mgwe8CrBAAbACp1FQAf6Q6zKbKZ4/fqAwAcTg4Ao+ERACp1FRsARsMjAOAbAKPhEYb5GoMsj0KUkfSpwqrgAEFuQXYB
+  YEFi4IIp2trhg8tcM4r7wBsA6lb6HgDGW0wXZQZFZmlyc3QbAEbDIw==
+  """
+
+test "an earlier version's memory opens, with no agreement and all of a spare's changes" {
+  var tower = Tower.from_memory(earlier_memory, compared(), count: 20)
+  tower.restart()
+  tower.give_each([28.0, 13.0])
+  expect tower.shown() == "28 from a; b disagrees"
+  tower.give_each([28.0, 12.0])
+  expect tower.shown() == from_b(12)
+}
+
 test "whenever sources start or stop, one that nothing has agreed with outlasts two changes" (
   seed: Int,
 ) {

@@ -1,6 +1,6 @@
 // Picks the best reading of one quantity, such as the wind, from the instruments that measure it.
 import ./sample { Layout, Sample, Unreadable, Value, are_apart }
-import ./source { Dissent, Reading, Rules, Source }
+import ./source { Dissent, Reading, Rules, Source, changes_to_keep_moving }
 import ./timeline { Instant, Now, shortest_absence }
 
 pub data Instrument {
@@ -8,9 +8,10 @@ pub data Instrument {
   file: Text,
   layout: Layout,
   source: Source,
-  trouble: Text? = none,            // why the file can't be read at present
-  last_read: Instant = 0s,          // when it last could be
+  trouble: Text? = none,  // why the file can't be read at present
+  last_read: Instant = 0s,  // when it last could be
   disputed_since: Instant? = none,  // when it began to write values that no other agrees with
+  agreed_on: u64? = none,  // the fingerprint of its reading, once another has agreed with that
 }
 
 pub fn Instrument.new(
@@ -21,6 +22,11 @@ pub fn Instrument.new(
   now: Instant,
 ) -> Instrument {
   Instrument { name, file, layout, source: Source.new(rules, now) }
+}
+
+// Says whether, since it last changed, it has been seen live and agreeing with another that was.
+pub fn Instrument.was_agreed_with(self) -> Bool {
+  @source.reading() is some(reading) and @agreed_on == reading.fingerprint
 }
 
 pub data Quantity {
@@ -177,9 +183,29 @@ spec fn Quantity.has_heeded_peers(
     }
 }
 
-// Takes in a finding for each instrument in turn. The outvoted ones go last, since after a stop
-// their peers seem overdue until their own files have been looked at.
-pub fn Quantity.look_at_each(edit self, findings: [Finding], now: Now) {
+// Takes in a finding for each instrument. They're one moment, so agreement is only judged once all
+// are in, and no new value is held against another's old one.
+pub fn Quantity.take_in(edit self, findings: [Finding], now: Now) {
+  proved require findings.size == @instruments.size
+  claim @follows_looks(old self, findings, now)
+
+  agreed_before =
+    @instruments.map(each => if each.was_agreed_with() { each.agreed_on } else { none })
+  @look_at_each(findings, now)
+  is_agreed_now = List.filled_by(findings.size, index => @is_agreed_with(index, now.instant))
+  for index, edit each in @instruments {
+    present = each.source.reading()?.fingerprint
+    each.agreed_on = if is_agreed_now[index] or agreed_before[index] == present {
+      present
+    } else {
+      none
+    }
+  }
+}
+
+// Looks at each in turn. The outvoted ones go last, since after a stop their peers seem overdue
+// until their own files have been looked at.
+fn Quantity.look_at_each(edit self, findings: [Finding], now: Now) {
   proved require findings.size == @instruments.size
   claim @follows_looks(old self, findings, now)
 
@@ -267,6 +293,21 @@ fn Quantity.differ(self, first: Value, second: Value) -> Bool {
     and first.float() is some(a)
     and second.float() is some(b)
     and are_apart(a, b, tolerance)
+}
+
+// Readings that can't be compared don't differ, but nor do they agree.
+fn Quantity.agree(self, first: Value, second: Value) -> Bool {
+  @tolerance is not none
+    and first.float() is not none
+    and second.float() is not none
+    and not @differ(first, second)
+}
+
+fn Quantity.is_agreed_with(self, index: Size, now: Instant) -> Bool {
+  source = @instruments[index].source
+  source.is_live(now)
+    and source.reading() is some(ours)
+    and @witnesses(index, now).any(witness => @agree(witness.reading.value, ours.value))
 }
 
 // Returns the other live instruments that disagree with a value from the one at `index`.
@@ -397,16 +438,16 @@ pub fn Quantity.is_left_behind(self, index: Size, now: Instant) -> Bool {
   latest = instrument.source.latest else return false
   reading = latest.reading else return false
 
-  // If it was steady before the dispute began, one move shows that the other has left it. If not,
-  // it may have measured a real change, so the other has to keep moving.
-  was_steady_first = latest.changed < (instrument.disputed_since else now)
+  // If its reading was once agreed with, one move shows that the other has left it. If not, it may
+  // have measured a real change, so the other has to keep moving.
+  needed = if instrument.was_agreed_with() { 1 } else { changes_to_keep_moving }
   now - latest.changed > instrument.source.patience()
     and @is_disputed(index, reading.value, now)
     and @instruments.any(other => {
       other.source.is_live(now)
         and other.source.latest is some(theirs)
         and theirs.changed > latest.changed
-        and (was_steady_first or other.source.has_kept_moving(since: latest.changed))
+        and other.source.changes_since(latest.changed) >= needed
     })
 }
 
@@ -423,7 +464,7 @@ pub spec fn Quantity.is_stuck_alone(self, subject: Size, now: Instant) -> Bool {
       other.source.is_live(now)
         and other.source.latest is some(theirs)
         and theirs.changed > latest.changed
-        and other.source.has_kept_moving(since: latest.changed)
+        and other.source.changes_since(latest.changed) >= 3
     })
 }
 

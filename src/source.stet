@@ -13,7 +13,7 @@ import ./trust { Fault, Recovery, Trust, Verdict }
 const updates_to_outvote = 3
 
 // A failed instrument may twitch, so one change doesn't show that a source keeps moving.
-const changes_to_keep_moving = 3
+pub const changes_to_keep_moving = 3
 
 pub type Period = Duration where it >= 0s
 
@@ -247,11 +247,12 @@ pub fn Source.patience(self) -> Duration { @rhythm.patience(@rules.max_silence) 
 // Values that can't be dated may be from before `since`, unless they follow another change since.
 pub fn Source.has_moved(self, since: Instant) -> Bool {
   (@latest is some(latest) and latest.reading?.is_dated == true and latest.changed > since)
-    or @changes.count(changed => changed > since) >= 2
+    or @changes_since(since) >= 2
 }
 
-pub fn Source.has_kept_moving(self, since: Instant) -> Bool {
-  @changes.count(changed => changed > since) >= changes_to_keep_moving
+// Counts no further than `changes_to_keep_moving`. A first sample is no change.
+pub fn Source.changes_since(self, since: Instant) -> Int {
+  @changes.count(changed => changed > since)
 }
 
 // Says whether a counter can't help the source back, since it has no fresh values to vouch for.

@@ -50,7 +50,7 @@ pub fn Station.look(edit self, findings: [List<Finding>]) -> Bool {
   now = @timeline.now()
   for position, edit quantity in @quantities {
     if quantity.has_news(findings[position]) { has_news = true }
-    quantity.look_at_each(findings[position], now)
+    quantity.take_in(findings[position], now)
   }
 
   has_news
