@@ -23,8 +23,12 @@ pub fn Lap.new(take values: List<u64>, kept: Int) -> Lap {
 
 pub fn Lap.is_left(self) -> Bool { @breaks >= breaks_to_leave }
 
+pub spec fn Lap.has(self, fingerprint: u64) -> Bool { @values.has(fingerprint) }
+
 // Takes in a change, and returns whether it keeps to the order.
 pub fn Lap.follow(edit self, fingerprint: u64) -> Bool {
+  claim @values == old @values and if result { @has(fingerprint) }
+
   @places = @places.map(place => @after(place)).filter(place => @values[place] == fingerprint)
   if @places.is_empty() {
     @places = @every_place().filter(place => @values[place] == fingerprint)

@@ -56,7 +56,8 @@ pub spec fn Instrument.follows_look(self, before: Instrument, finding: Finding, 
       })
       and @last_read == now.instant
       and @doubts_unseen_values(before, sample, now.instant)
-    :unreadable(problem) => identical(self, Instrument { ..before, trouble: problem.reason })
+    :unreadable(problem) =>
+      identical(self, Instrument { ..before, trouble: problem.reason, agreed_on: @agreed_on })
   }
 }
 
@@ -183,23 +184,73 @@ spec fn Quantity.has_heeded_peers(
     }
 }
 
+// An instrument has been agreed with just if it is as a look ends, or had been and hasn't changed.
+pub spec fn Quantity.has_noted_agreements(
+  self,
+  before: Quantity,
+  findings: [Finding],
+  now: Instant,
+) -> Bool {
+  @instruments.size == before.instruments.size == findings.size
+    and every index, each in @instruments {
+      earlier = before.instruments[index]
+      has_changed = findings[index] is :found(sample) and earlier.source.finds_new(sample)
+      each.was_agreed_with()
+        == (@has_live_ally(index, now) or (earlier.was_agreed_with() and not has_changed))
+    }
+}
+
+spec fn Quantity.has_live_ally(self, subject: Size, now: Instant) -> Bool {
+  source = @instruments[subject].source
+  source.is_live(now) and source.reading() is some(ours) and any index, other in @instruments {
+    index != subject
+      and other.source.is_live(now)
+      and other.source.reading() is some(theirs)
+      and @agree(theirs.value, ours.value)
+  }
+}
+
 // Takes in a finding for each instrument. They're one moment, so agreement is only judged once all
 // are in, and no new value is held against another's old one.
 pub fn Quantity.take_in(edit self, findings: [Finding], now: Now) {
   proved require findings.size == @instruments.size
   claim @follows_looks(old self, findings, now)
+  claim @has_noted_agreements(old self, findings, now.instant)
 
   agreed_before =
     @instruments.map(each => if each.was_agreed_with() { each.agreed_on } else { none })
   @look_at_each(findings, now)
-  is_agreed_now = List.filled_by(findings.size, index => @is_agreed_with(index, now.instant))
+  spec looked = self
+  @note_agreements(agreed_before, now.instant)
+
+  prove every index, each in @instruments {
+    each.follows_look((old @instruments)[index], findings[index], now)
+  }
+
+  prove @has_two_peers(old self, now.instant) == looked.has_two_peers(old self, now.instant)
+  prove @has_two_peers(self, now.instant) == looked.has_two_peers(looked, now.instant)
+  prove every index in 0..findings.size { @has_heeded_peers(index, old self, findings[index], now) }
+  prove every index in 0..findings.size {
+    @has_live_ally(index, now.instant) == looked.has_live_ally(index, now.instant)
+  }
+}
+
+// `earlier` has the fingerprint of each reading that had been agreed with before this look.
+fn Quantity.note_agreements(edit self, earlier: [u64?], now: Instant) {
+  proved require earlier.size == @instruments.size
+  claim identical(self, Quantity { ..old self, instruments: @instruments })
+  claim @instruments.size == old @instruments.size
+  claim every index, each in @instruments {
+    identical(each, Instrument { ..(old @instruments)[index], agreed_on: each.agreed_on })
+      and each.was_agreed_with()
+        == ((old self).has_live_ally(index, now)
+          or (each.source.reading() is some(reading) and earlier[index] == reading.fingerprint))
+  }
+
+  is_agreed = List.filled_by(earlier.size, index => @is_agreed_with(index, now))
   for index, edit each in @instruments {
     present = each.source.reading()?.fingerprint
-    each.agreed_on = if is_agreed_now[index] or agreed_before[index] == present {
-      present
-    } else {
-      none
-    }
+    each.agreed_on = if is_agreed[index] or earlier[index] == present { present } else { none }
   }
 }
 
@@ -304,6 +355,8 @@ fn Quantity.agree(self, first: Value, second: Value) -> Bool {
 }
 
 fn Quantity.is_agreed_with(self, index: Size, now: Instant) -> Bool {
+  claim result == @has_live_ally(index, now)
+
   source = @instruments[index].source
   source.is_live(now)
     and source.reading() is some(ours)
@@ -427,6 +480,7 @@ fn Instrument.value_as_peer(self, now: Instant) -> Value? {
 // Says whether an instrument has stood still for several beats, and agrees with no other, while
 // another has moved. Its calm period keeps it trusted, but their readings are the better ones.
 pub fn Quantity.is_left_behind(self, index: Size, now: Instant) -> Bool {
+  claim result == @gives_way(index, now)
   claim if @is_stuck_alone(index, now) { result }
   claim if result {
     any other in @instruments {
@@ -452,6 +506,29 @@ pub fn Quantity.is_left_behind(self, index: Size, now: Instant) -> Bool {
 }
 
 spec fn Instrument.changed(self) -> Instant { @source.latest?.changed else 0s }
+
+// README.md's rule.
+pub spec fn Quantity.gives_way(self, subject: Size, now: Instant) -> Bool {
+  instrument = @instruments[subject]
+  latest = instrument.source.latest else return false
+  reading = latest.reading else return false
+  now - latest.changed > instrument.source.patience()
+    and @agrees_with_none(subject, reading.value, now)
+    and any other in @instruments {
+      changes = other.source.changes_since(latest.changed)
+      other.source.is_live(now)
+        and other.source.latest is some(theirs)
+        and theirs.changed > latest.changed
+        and (changes >= 3 or (changes >= 1 and instrument.was_agreed_with()))
+    }
+}
+
+// Says whether it's the first live instrument that doesn't give way.
+pub spec fn Quantity.is_first_choice(self, subject: Size, now: Instant) -> Bool {
+  not @gives_way(subject, now) and every index, each in @instruments {
+    if index < subject and each.source.is_live(now) { @gives_way(index, now) }
+  }
+}
 
 // An instrument that mustn't be shown, whatever it reads and however its dispute began.
 pub spec fn Quantity.is_stuck_alone(self, subject: Size, now: Instant) -> Bool {
@@ -480,14 +557,16 @@ pub fn Quantity.best(self, now: Instant) -> Size? {
     @instruments[index].source.is_live(now)
   }
 
-  claim if result is some(index) { not @is_stuck_alone(index, now) }
+  claim if result is some(index) {
+    not @is_stuck_alone(index, now) and @is_first_choice(index, now)
+  }
 
   @best_live(now) else @youngest()
 }
 
 fn Quantity.best_live(self, now: Instant) -> Size? {
   claim if result is some(index) {
-    index < @instruments.size and not @is_stuck_alone(index, now)
+    index < @instruments.size and not @is_stuck_alone(index, now) and @is_first_choice(index, now)
   }
 
   for index, instrument in @instruments {

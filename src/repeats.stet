@@ -73,7 +73,7 @@ pub fn History.add_change(edit self, fingerprint: u64, measured: Instant, seen: 
   claim @first_seen(fingerprint) == result.first_seen
 
   // Values that a source has never given are never suspected.
-  claim if (old self).first_seen(fingerprint) is none { result.likelihood is :ordinary }
+  claim if not (old self).remembers(fingerprint) { result.likelihood is :ordinary }
 
   claim @latest_values() == fingerprint
   claim if @gone_back_to() is some(first) {
@@ -131,6 +131,12 @@ fn History.replayed_lap(self, echo: Echo) -> Lap? {
 // Returns a lap that the last changes have gone round three times. Any will do for a source that's
 // already caught, whose lap may have come from an earlier spell of the same loop.
 fn History.repeated_lap(self, now: Instant) -> Lap? {
+  claim if result is not none {
+    any at in 0..@changes.size - 1 {
+      @changes[at].fingerprint == @changes[@changes.size - 1].fingerprint
+    }
+  }
+
   var values = Set<u64>()
   for size in 1..=@changes.size / laps_in_a_loop {
     values.add(@changes[@changes.size - size].fingerprint)
@@ -145,12 +151,21 @@ fn History.repeated_lap(self, now: Instant) -> Lap? {
 }
 
 fn History.last_lap(self, size: Size, kept: Int) -> Lap {
+  claim every values: u64 {
+    if result.has(values) { @first_seen(values) is not none }
+  }
+
   Lap.new(@changes.last_items(size).map(change => change.fingerprint), kept)
 }
 
 // Returns when these values were first measured, or none if they aren't remembered.
 pub fn History.first_seen(self, fingerprint: u64) -> Instant? {
   @changes.last_where(change => change.fingerprint == fingerprint)?.first_seen
+}
+
+// A long lap may have values that are no longer among the last changes.
+pub spec fn History.remembers(self, fingerprint: u64) -> Bool {
+  @first_seen(fingerprint) is not none or (@caught is some(lap) and lap.has(fingerprint))
 }
 
 // Returns when the latest values were first measured, if an earlier change had them too.

@@ -88,3 +88,12 @@ test "a repeat of 128 changes is a loop, whatever the record" {
 
   expect feed.loops_in(counting(128)) == 1
 }
+
+test "a long loop is followed over steps that were missed a lap ago, and so have been forgotten" {
+  var feed = Feed {}
+  expect feed.loops_in(counting(1440) + counting(100)) == 95
+  feed.history.note_absence()
+  expect feed.loops_in(counting(1440)[110..]) == 1330
+  expect feed.loops_in(counting(100)) == 100 and feed.history.first_seen(100) is none
+  expect feed.loops_in(counting(1440)[100..]) == 1340
+}

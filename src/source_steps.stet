@@ -193,6 +193,7 @@ spec fn Source.has_true_age(self, before: Source, sighting: Sighting) -> Bool {
     and not reading.is_dated
     and before.history.first_seen(fingerprint) == reading.measured
   identical(reading.given(), sighting.sample.value)
+    and reading.fingerprint == fingerprint
     and after.changed == sighting.at.instant
     and reading.measured <= sighting.measured()
     and (reading.measured == sighting.measured() or is_replay)
@@ -350,7 +351,7 @@ pub spec fn Source.has_had_its_due(self, before: Source, sample: Sample, now: No
   if not is_good { return true }
 
   // Values that it has given before may be a loop.
-  is_unseen = before.history.first_seen(sample.fingerprint) is none
+  is_unseen = not before.history.remembers(sample.fingerprint)
   if before.finds_new(sample) {
     if is_unseen { @trust.owed == max(before.trust.owed - 1, 0) }
   } else if is_unseen or not before.finds_change(sample) {

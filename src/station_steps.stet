@@ -47,7 +47,9 @@ pub spec fn Station.follows_look(self, before: Station, findings: [List<Finding>
   @timeline == before.timeline
     and @quantities.size == before.quantities.size == findings.size
     and every position, quantity in @quantities {
-      quantity.follows_looks(before.quantities[position], findings[position], @timeline.now())
+      earlier = before.quantities[position]
+      quantity.follows_looks(earlier, findings[position], @timeline.now())
+        and quantity.has_noted_agreements(earlier, findings[position], @timeline.instant)
     }
 }
 
