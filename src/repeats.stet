@@ -75,6 +75,11 @@ pub fn History.add_change(edit self, fingerprint: u64, measured: Instant, seen: 
   // Values that a source has never given are never suspected.
   claim if not (old self).remembers(fingerprint) { result.likelihood is :ordinary }
 
+  // A change that keeps to a caught loop's order is a loop, and so will the next such change be.
+  claim if old @caught is some(before) and before.expects(fingerprint) {
+    result.likelihood is :looping and @caught is some(lap) and lap.goes_on_from(before, fingerprint)
+  }
+
   claim @latest_values() == fingerprint
   claim if @gone_back_to() is some(first) {
     first == result.first_seen and (old self).first_seen(fingerprint) is not none
@@ -161,6 +166,10 @@ fn History.last_lap(self, size: Size, kept: Int) -> Lap {
 // Returns when these values were first measured, or none if they aren't remembered.
 pub fn History.first_seen(self, fingerprint: u64) -> Instant? {
   @changes.last_where(change => change.fingerprint == fingerprint)?.first_seen
+}
+
+pub spec fn History.keeps_loop_of(self, before: History) -> Bool {
+  if before.caught is some(earlier) { @caught is some(lap) and lap.stays_at(earlier) }
 }
 
 // A long lap may have values that are no longer among the last changes.

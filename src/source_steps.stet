@@ -86,6 +86,7 @@ pub spec fn Source.keeps_record(self, before: Source) -> Bool {
           or (not @rules.has_same_bounds(before.rules) and @history.first_seen(values) is none)
       }
     })
+    and (if @rules.has_same_bounds(before.rules) { @history.keeps_loop_of(before.history) })
     and (@was_unwatched or not before.was_unwatched)
     and @trust.needs_movement
       == (before.trust.needs_movement or @exposed_replay(before) is not none)
@@ -165,6 +166,7 @@ pub spec fn Source.follows_look(self, before: Source, sample: Sample, now: Now) 
     and (if before.hides_no_replay() { @hides_no_replay() })
     and @remembers_vote(before)
     and @has_caught_loop(before, sighting)
+    and @remembers_loop(before, sighting.sample)
     and @has_caught_return(before, sighting)
     and @has_had_its_calm(before, sighting)
     and @has_heeded_bounds(before, sighting)
@@ -257,6 +259,13 @@ spec fn Source.has_caught_loop(self, before: Source, sighting: Sighting) -> Bool
   repeat = history.add_change(sighting.sample.fingerprint, sighting.measured(), sighting.at.instant)
   identical(@history, history)
     and if repeat.likelihood is :looping { @owes_all() and @trust.fault is :looping(_, _) }
+}
+
+// No steady update, touch or value out of range makes it lose its place in a caught loop.
+spec fn Source.remembers_loop(self, before: Source, sample: Sample) -> Bool {
+  if not before.finds_change(sample) and not before.finds_new(sample) {
+    @history.keeps_loop_of(before.history)
+  }
 }
 
 // With `never_repeats`, a change to any values that are remembered is a loop.
