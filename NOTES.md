@@ -4,27 +4,37 @@
 None.
 
 ## Rules that must always hold
+Each *limit* here is one that the owner has accepted, and that README.md gives.
+
 1. A new date on an old reading never makes it younger, and never earns its source any trust.
 2. Steady values aren't called frozen within their source's calm period.
 3. A distrusted source needs several good updates to return, and any fault starts the count again.
 4. Every reading that's shown carries its true age, whatever happens to the watcher or the date.
+   *Limits:* a date that's set forward while the watcher is stopped can make it too old. A reboot that
+   loses the date, or a config that clears its record or drops it, can make it too young, with a `+`.
 5. A reading is only called live if its source is trusted, and a trusted spare is never passed over
-   for a distrusted source.
+   for a distrusted source. *Limits:* a working source can be distrusted, if it writes in bursts, stays on
+   a value that it went back to, has a file that can't be used, or was aged by a change of date. And a
+   text stays live for a while after its quantity is given a `unit` or a `tolerance`.
 6. A source that has frozen, looped or gone quiet doesn't stay live, and the watcher says why.
+   *Limits:* a loop can pass for live if it keeps skipping steps, or is uneven and either slow or of fewer
+   than five values. So can a frozen value, for another calm period, after a config that cleared its
+   record. One that would have been found frozen can too, after a reboot that lost the date.
 7. A source that stands still, and agrees with no other, gives way to a live spare that keeps moving,
-   whatever value it stuck at.
+   whatever value it stuck at. *Limit:* two that are stuck together agree, so neither gives way.
 8. Giving way costs a source no trust, and never gets it called frozen within its calm period.
 9. A source with `never_repeats` is never live on values that it has gone back to, and they never look
    younger for it.
 10. No stop or reboot lets an outvoted source back while two peers agree with each other and none
-    agrees with it.
+    agrees with it. *Limit:* a stop can leave it without two peers, if slow ones are found with an
+    `old_file`.
 11. Whether anyone reads the log makes no difference to what's published.
 12. Wavering never makes a reading younger, never restarts a calm period, and never brings a frozen
-    source back.
+    source back. *Limit:* once a config has dropped its reading, the next starts both age and calm afresh.
 13. No reading that's shown is outside its source's range.
 14. Setting `noise` never delays the catching of a loop.
 15. Every reading that's shown is corrected exactly once, by the settings that the watcher last started
-    with.
+    with. *Limit:* while `memory` can't be saved, `status` has the settings that it was last saved with.
 16. A source that has never had a `scale` or an `offset` is shown and judged by its values as they are.
 17. A caught loop is never live while it keeps its order, at any pace, whatever touches its file.
 18. An instrument that wavers among four values or fewer is first called `looping` only for an exact
@@ -107,8 +117,6 @@ None.
   as unproven. One from an earlier version, with no checksum, is still read.
 - A full disk, or an instruments' folder that's missing, is logged and doesn't stop the watcher.
 - A watcher that's stopping gives its log a second to be read, and any lines that are left are lost.
-- `status` only knows what `memory` holds. While that can't be saved, it shows each source as it last
-  was, with the correction that it had then, growing older, and then as `silent`.
 - An update is timed from when the watcher saw it, so a first sample was updated `0s ago`, whatever its
   age.
 - A state folder that's removed or replaced is made, locked and filled again within about 5 seconds. If

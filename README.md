@@ -166,6 +166,7 @@ the quantity's other sources whose updates aren't overdue, and that are trusted 
 `rebooted`, `counter_back` or `unproven`. They needn't have moved.
 
 ## Limits
+Of dead instruments and loops:
 - **A dead instrument that wavers by more than its `noise` still passes for live.** So does one whose
   `details` waver at all.
 - Without `never_repeats`, the first few steps of a loop can't be told from chance, so until it's caught
@@ -176,11 +177,38 @@ the quantity's other sources whose updates aren't overdue, and that are trusted 
 - After a freeze, values needn't be unseen to count, unless the source has `never_repeats`. So a mast
   that's frozen at 4 is live again once it reads 0, 4 and 0.
 - With fewer than two peers, an outvoted source earns its way back as any other does, however wrong it
-  is. That's so if the others never return, or have a fault such as `rewritten` or `old_file`.
+  is. That's so if the others never return, or have a fault such as `rewritten` or `old_file`. **So a stop
+  of the watcher can let it back,** if its peers write so seldom that their files are then found old.
 - Two sources that are stuck within the tolerance of each other don't give way to a third. So two iced
   anemometers show a live 0 for their whole calm period.
+
+Of working instruments that are kept out:
+- A distrusted source that goes back to an earlier value may be starting a loop, and may need new values.
+  So a new probe that gives 18, 19, 20 and 18 is `unproven` for as long as it stays at 18.
+- A program that writes in bursts is given the rhythm of its bursts, and so is `silent` between them. No
+  setting lengthens the wait.
+- A file can't be used if it has `NaN` in any field, even one that no source reads, or `null` for a
+  detail. Nor can a config name a field that has a dot in its name, such as `pm2.5`.
+
+Of the date:
+- If the date is set forward while the watcher is stopped, a value that was written just before that looks
+  older by as much. Its source is then kept out until its value changes.
+- **After a reboot that loses the date, a counter can make a days-old value live again,** with a short age
+  and a `+`. Putting the date right doesn't mend that age.
+
+Of a new config:
 - Changing `details` starts the age again with a `+`, and a loop has to be caught again.
+- **A mistake in the config can clear what was known of a dead instrument,** even once it's undone. A
+  frozen source that's restarted with its `value` misspelled has no record, so its counter can make the
+  same value live. And a range or a correction that drops a reading starts its age and calm period again.
+- Giving a quantity a `unit` or a `tolerance` doesn't drop a reading that's a text. So `ERR` stays live
+  until its source is `silent`, and stays the reading until a number comes.
+
+Of the state folder:
 - A disk that hangs stops the watcher, and its readings expire. That includes a disk that its log is on.
+- `status` doesn't warn when `memory` can't be saved. It shows what was last saved, perhaps live and with
+  an earlier config's correction, and later calls a working source `silent`. The log says why, and
+  `readings.json` is right as long as it can be written.
 
 ## What's proved, and what's tested
 The proofs are about the steps that the watcher takes on the whole station, for every source in it.

@@ -1,4 +1,6 @@
 # Reviews
+Nothing here is still open. The second review's bugs 4 and 5, and both reviews' questions, are limits in
+README.md. The other bugs are fixed.
 
 ## 2027-01-08, of acf26ec
 I ran the built program on real files, with a second for each minute, and played both bugs again in
