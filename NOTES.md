@@ -7,15 +7,17 @@ None.
 Each *limit* here is one that the owner has accepted, and that README.md gives.
 
 1. A new date on an old reading never makes it younger, and never earns its source any trust.
+   *Limit:* a source whose record a config has cleared starts again from its file's date.
 2. Steady values aren't called frozen within their source's calm period.
 3. A distrusted source needs several good updates to return, and any fault starts the count again.
+   *Limits:* a working source can stay out, if it writes in bursts, stays on a value that it went back to,
+   has a file that can't be used, or was aged by a change of date.
 4. Every reading that's shown carries its true age, whatever happens to the watcher or the date.
    *Limits:* a date that's set forward while the watcher is stopped can make it too old. A reboot that
    loses the date, or a config that clears its record or drops it, can make it too young, with a `+`.
 5. A reading is only called live if its source is trusted, and a trusted spare is never passed over
-   for a distrusted source. *Limits:* a working source can be distrusted, if it writes in bursts, stays on
-   a value that it went back to, has a file that can't be used, or was aged by a change of date. And a
-   text stays live for a while after its quantity is given a `unit` or a `tolerance`.
+   for a distrusted source. *Limit:* while `memory` can't be saved, `status` goes by the trust that was
+   last saved.
 6. A source that has frozen, looped or gone quiet doesn't stay live, and the watcher says why.
    *Limits:* a loop can pass for live if it keeps skipping steps, or is uneven and either slow or of fewer
    than five values. So can a frozen value, for another calm period, after a config that cleared its
@@ -37,6 +39,7 @@ Each *limit* here is one that the owner has accepted, and that README.md gives.
     with. *Limit:* while `memory` can't be saved, `status` has the settings that it was last saved with.
 16. A source that has never had a `scale` or an `offset` is shown and judged by its values as they are.
 17. A caught loop is never live while it keeps its order, at any pace, whatever touches its file.
+    *Limit:* it has to be caught again after a config that changes its `details` or clears its record.
 18. An instrument that wavers among four values or fewer is first called `looping` only for an exact
     repeat at the same pace, or by `never_repeats`.
 19. A source never gives way unless README.md's rule says that it does.
@@ -74,7 +77,7 @@ Each *limit* here is one that the owner has accepted, and that README.md gives.
 - A value that new settings make the reading leaves the calm period running. If there was no reading to
   replace, its age and its calm period count from when that value appeared.
 - A reading that isn't a number is dropped when its source is given a `min`, a `max`, a `scale` or an
-  `offset`. So is one whose new correction is too large for a float.
+  `offset`. So is one whose new correction is too large for a float. A `unit` or a `tolerance` drops none.
 - Whether values are the same, for a freeze, a loop or a stuck counter, is judged before they're
   corrected. So two that round to the same millionth are still a change, unless they're within `noise`.
 - A correction is worked out in 64-bit floats, so a whole number beyond 2^53 loses its last digits.
