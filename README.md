@@ -234,6 +234,10 @@ Proved of losing trust:
 - Whatever a source's `noise`, each exact change in range is searched for a loop, and a loop that's
   found is named `looping` at once. That it's found as soon as it would be without `noise` is only
   tested.
+- Once a loop's lap is remembered, a change to the values that come next in it is `looping`, and so on
+  round it. No steady update, touch, value out of range, stop or reboot loses its place, and nor does a
+  config with the same `noise`, range and correction. Finding the lap is only tested. So are following it
+  over steps that were skipped or missed, and when it's forgotten.
 - With `never_repeats`, a change to remembered values that are in range is `looping`. They're at least
   as old as their first appearance, with a `+`, and the source earns nothing until it has other values.
   That 2,048 changes are remembered is only tested.
@@ -286,12 +290,16 @@ Proved of a report:
   fault.
 - It calls a quantity live just when one of its sources is, and then has a live source's reading. It has
   a reading whenever any source does.
-- A source gives way if it has stood still for too long, and agrees with no other live source, while one
-  of those has kept moving. That holds whatever it reads, and however the disagreement began. Each
-  update with new values, after a spare's first sample, counts toward its keeping moving, and nothing
-  else does. The thresholds (how long, how far apart and three changes) are only tested.
-- **It isn't proved that a source only gives way when it should,** or when one change is enough.
-  [REVIEWS.md](REVIEWS.md) has two cases where it gives way wrongly.
+
+Proved of giving way:
+- A live quantity shows its first live source that doesn't give way. A source gives way just when it has
+  stood still for too long, and agrees with no other live source, while one of those has changed three
+  times since, or once if the source has been agreed with. How long is too long, how far apart is too
+  far, and counting the changes since a given time are only tested.
+- A source has been agreed with just if, as a look at all the files ends, it's live and agrees with
+  another live source, or it had been agreed with and has no new values. Time, a stop and a reboot don't
+  alter that. Whether a new config drops an agreement along with its reading is only tested.
+- Each update with new values, after a spare's first sample, counts as a change, and nothing else does.
 
 Proved of the commands:
 - `watch` starts afresh only if `memory` is missing or damaged. Each round reads the clocks before it
@@ -308,15 +316,16 @@ Only tested:
 - Comparing numbers with a tolerance, a noise or a range.
 - Learning rhythms, and so what's late.
 - Catching loops and clocks that go back, and naming any fault that isn't named above.
-- The order of preference among trusted sources, and the printed text and JSON.
+- Which reading is shown when none is live, and the printed text and JSON.
 - When `memory` is saved, that it reads back unless it's damaged, and that an earlier version's opens.
 - Telling from the lock whether a watcher is running, and noticing that the state folder was replaced.
 - That an unread log holds nothing up.
 
-Drawn stories check each source's trust and age against a separate model (src/model.tests). Some have
-one source with loops, bad clocks, files with no counter or clock, restarts, reboots, new configs and
-changes of date, and are also checked against what really happened. Others have two or three sources
-that disagree. Further stories take an outvoted source, one that never repeats, and ones with a noise, a
-range and a changing correction, through stops and reboots. There are also simulated crashes and
+Drawn stories check each source's trust and age, and which is shown, against a separate model
+(src/model.tests). Some have one source with loops, bad clocks, files with no counter or clock,
+restarts, reboots, new configs and changes of date, and are also checked against what really happened.
+Others have two or three sources that disagree. Further stories take an outvoted source, one that never
+repeats, and ones with a noise, a range and a changing correction, through stops and reboots. Others
+replay loops at an uneven pace, through touches and error codes. There are also simulated crashes and
 disk faults, and the built program is run on real files, pipes and signals. Indexes and arithmetic are
 checked at run time.
