@@ -223,6 +223,7 @@ pub fn Quantity.take_in(edit self, findings: [Finding], now: Now) {
   spec looked = self
   @note_agreements(agreed_before, now.instant)
 
+  // Noting agreements changes nothing that the other claims read.
   prove every index, each in @instruments {
     each.follows_look((old @instruments)[index], findings[index], now)
   }

@@ -47,7 +47,7 @@ pub type History {
   waited: Int = 0,
   open_repeat: Int = 0,     // the length of the repeat that's under way, or 0 if it's a loop
   since_loop: Int? = none,  // the changes since a loop broke, while it may still be going round
-  caught: Lap? = none,
+  caught: Lap? = none,      // the loop that the source is in, until it has left it
 }
 
 pub Change is Bytes
