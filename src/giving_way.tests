@@ -50,6 +50,14 @@ test "a spare's first sample isn't even the one change that's enough after an ag
   }
 }
 
+test "a spare's first reading is a change if it follows a sample that was out of range" {
+  (first, shown) = each((-999.0, from_b(2)), (0.0, "40 from a; b disagrees"))
+  var tower = Tower.new(compared().replace(`"name":"b"`, `"min":0,"name":"b"`))
+  tower.give([37.0, 38.0, 39.0, 40.0, 40.0])
+  for spare in [first, 0.0, 1.0, 2.0] { tower.give_each([40.0, spare]) }
+  expect tower.shown() == shown
+}
+
 test "one change isn't enough if both moved apart in the same write" {
   (a, b) = (`"file":"a","value":"v"`, `"file":"b","value":"v"`)
   config = compared().replace(a, `"file":"f","value":"a"`).replace(b, `"file":"f","value":"b"`)

@@ -232,6 +232,19 @@ test "a loop is over once it has been left, so two of its values in order are on
   expect tower.summary() == "17: live, 0m+"
 }
 
+test "a caught loop that's broken by another value is taken up again where it lands" {
+  var tower = lone_source()
+  tower.give(the_loop + the_loop + [11.0])
+  expect tower.source().fault == "looping"
+  for value in [30.0, 13.0] {
+    tower.give([value])
+    expect tower.source().updates_needed == 2
+  }
+
+  tower.give([19.0])
+  expect tower.summary() == "19: looping, needs 3, 10m+"
+}
+
 // A memory from before laps were kept. Its source has just been caught on 11, 17 and 13.
 const earlier_memory = """
   gnMc3WmhBN8wOl7J3rLyRHdpbmTgoQc1A98wFzIHR9BJPrap/RsAvy8gQWGKNgNYGy8nZ1EeocnIrstj7BnybfeGAAByXYRq

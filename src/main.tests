@@ -157,6 +157,21 @@ test "status shows the true age when the watcher has been killed, whatever the d
   })
 }
 
+test "a watcher that's interrupted or hung up on stops cleanly, and says so" with scenarios {
+  signal = each(unix.SignalKind.int, :hup)
+  with_machine(() => {
+    process = start_command(watch_command)
+    var programs = Programs {}
+    programs.run(4)
+    process.signal(signal)
+    expect process.wait_for_exit(1s) == 0
+    expect read_file("state/readings.json") is some(text) and text.contains(`"is_watching":false`)
+    expect status().exit_code == 1 and status().stdout.starts_with("THE WATCHER ISN'T RUNNING")
+    as_json = run_command("status --state state --json")
+    expect as_json.exit_code == 1 and as_json.stdout.contains(`"is_watching":false`)
+  })
+}
+
 test "restarting the watcher neither clears a freeze nor costs a good source its trust"
     with scenarios {
   with_machine(() => {
