@@ -482,7 +482,6 @@ fn Instrument.value_as_peer(self, now: Instant) -> Value? {
 // another has moved. Its calm period keeps it trusted, but their readings are the better ones.
 pub fn Quantity.is_left_behind(self, index: Size, now: Instant) -> Bool {
   claim result == @gives_way(index, now)
-  claim if @is_stuck_alone(index, now) { result }
   claim if result {
     any other in @instruments {
       other.source.is_live(now) and other.changed() > @instruments[index].changed()
@@ -531,21 +530,6 @@ pub spec fn Quantity.is_first_choice(self, subject: Size, now: Instant) -> Bool 
   }
 }
 
-// An instrument that mustn't be shown, whatever it reads and however its dispute began.
-pub spec fn Quantity.is_stuck_alone(self, subject: Size, now: Instant) -> Bool {
-  source = @instruments[subject].source
-  latest = source.latest else return false
-  reading = latest.reading else return false
-  now - latest.changed > source.patience()
-    and @agrees_with_none(subject, reading.value, now)
-    and (any other in @instruments {
-      other.source.is_live(now)
-        and other.source.latest is some(theirs)
-        and theirs.changed > latest.changed
-        and other.source.changes_since(latest.changed) >= 3
-    })
-}
-
 // Returns the index of the instrument to show. If none is live, it has the youngest reading.
 pub fn Quantity.best(self, now: Instant) -> Size? {
   claim (result is none) == @instruments.all(each => each.source.reading() is none)
@@ -558,17 +542,13 @@ pub fn Quantity.best(self, now: Instant) -> Size? {
     @instruments[index].source.is_live(now)
   }
 
-  claim if result is some(index) {
-    not @is_stuck_alone(index, now) and @is_first_choice(index, now)
-  }
+  claim if result is some(index) { @is_first_choice(index, now) }
 
   @best_live(now) else @youngest()
 }
 
 fn Quantity.best_live(self, now: Instant) -> Size? {
-  claim if result is some(index) {
-    index < @instruments.size and not @is_stuck_alone(index, now) and @is_first_choice(index, now)
-  }
+  claim if result is some(index) { index < @instruments.size and @is_first_choice(index, now) }
 
   for index, instrument in @instruments {
     if instrument.source.is_live(now) and not @is_left_behind(index, now) { return index }

@@ -20,14 +20,13 @@ spec fn QuantityReport.tells_of(self, quantity: Quantity, now: Now) -> Bool {
     and if @reading is none { @source is none } else { @names_its_source(quantity, now) }
 }
 
-// The reading is that of the source it names. That source is live if the quantity is, and isn't
-// stuck while another keeps moving. Any live source that's listed before it gives way.
+// The reading is that of the source it names. That source is live if the quantity is, and doesn't
+// give way. Any live source that's listed before it does.
 spec fn QuantityReport.names_its_source(self, quantity: Quantity, now: Now) -> Bool {
   any index, each in quantity.instruments {
     @source == each.name
       and shows_reading(@reading, each.source, now)
       and @is_live == each.source.is_live(now.instant)
-      and not quantity.is_stuck_alone(index, now.instant)
       and quantity.is_first_choice(index, now.instant)
   }
 }
