@@ -429,7 +429,7 @@ fn Panel.live_besides(self, index: Size) -> List<Judge> {
   (@judges[..index] + @judges[index + 1..]).filter(judge => judge.is_live())
 }
 
-fn Panel.is_agreed_with(self, index: Size) -> Bool {
+fn Panel.has_live_ally(self, index: Size) -> Bool {
   others = @live_besides(index).filter_map(judge => judge.shown())
   @judges[index].is_live() and not agrees_with_none(@judges[index].shown(), others)
 }
@@ -437,7 +437,7 @@ fn Panel.is_agreed_with(self, index: Size) -> Bool {
 // Changes that are seen together are one moment, so this comes after every file's look.
 pub fn Panel.compare(edit self) {
   for index in 0..@judges.size {
-    if @is_agreed_with(index) { @judges[index].was_agreed_with = true }
+    if @has_live_ally(index) { @judges[index].was_agreed_with = true }
   }
 }
 
@@ -445,7 +445,7 @@ fn Panel.gives_way(self, index: Size) -> Bool {
   judge = @judges[index]
   needed = if judge.was_agreed_with { 1 } else { 3 }
   @time - judge.calm_from > judge.patience()
-    and not @is_agreed_with(index)
+    and not @has_live_ally(index)
     and @live_besides(index).any(spare => spare.moves.count(at => at > judge.calm_from) >= needed)
 }
 

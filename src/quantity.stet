@@ -143,14 +143,14 @@ pub fn Quantity.look(edit self, index: Size, finding: Finding, now: Now) {
   claim if finding is :found(_) {
     (@instruments[index].disputed_since is not none)
       == (@instruments[index].source.reading() is some(ours)
-        and (old self).agrees_with_none(index, ours.value, now.instant))
+        and (old self).differs_from_all(index, ours.value, now.instant))
   }
 
   // One instrument's word never outvotes another's.
   claim if @instruments[index].source.fault_since(old @instruments[index].source) == :outvoted {
     finding is :found(_)
       and @instruments[index].source.reading() is some(ours)
-      and (old self).agrees_with_none(index, ours.value, now.instant)
+      and (old self).differs_from_all(index, ours.value, now.instant)
       and (old self).has_two_voters(index, now.instant)
   }
 
@@ -161,7 +161,7 @@ pub fn Quantity.look(edit self, index: Size, finding: Finding, now: Now) {
     if before.trust.is_outvoted()
         and (old self).has_two_peers(old self, now.instant)
         and after.source.reading() is some(ours)
-        and (old self).differs_from_peers(index, ours.value, now.instant) {
+        and (old self).differs_from_peers(old self, index, ours.value, now.instant) {
       after.source.trust.owed >= before.trust.owed
     } else if after.disputed_since is none {
       after.source.has_had_its_due(before, sample, now)
@@ -172,13 +172,7 @@ pub fn Quantity.look(edit self, index: Size, finding: Finding, now: Now) {
     :found(sample) => {
       reading = @instruments[index].source.value_after(sample, now)
       is_disputed = reading is some(value) and @is_disputed(index, value, now.instant)
-      dissent: Dissent = if is_disputed and @has_majority_against(index, now.instant) {
-        :contradicted
-      } else if reading is some(value) and @is_held_back(index, value, now.instant) {
-        :held_back
-      } else {
-        :unopposed
-      }
+      dissent = @dissent(index, reading, is_disputed, now.instant)
 
       edit instrument = @instruments[index]
       if instrument.trouble is not none and now.instant - instrument.last_read >= shortest_absence {

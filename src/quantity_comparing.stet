@@ -1,19 +1,23 @@
 // Compares an instrument's reading with the others', and remembers which have been agreed with.
 part of quantity
 
-fn Quantity.differ(self, first: Value, second: Value) -> Bool {
-  @tolerance is some(tolerance)
-    and first.float() is some(a)
-    and second.float() is some(b)
-    and are_apart(a, b, tolerance)
+type Comparison =
+  | agreeing
+  | differing
+  | incomparable  // There's no tolerance, or one of the values is a text.
+
+fn Quantity.compare(self, first: Value, second: Value) -> Comparison {
+  tolerance = @tolerance else return :incomparable
+  (some(a), some(b)) = (first.float(), second.float()) else return :incomparable
+  if are_apart(a, b, tolerance) { :differing } else { :agreeing }
 }
 
-// Readings that can't be compared don't differ, but nor do they agree.
 fn Quantity.agree(self, first: Value, second: Value) -> Bool {
-  @tolerance is not none
-    and first.float() is not none
-    and second.float() is not none
-    and not @differ(first, second)
+  @compare(first, second) is :agreeing
+}
+
+fn Quantity.differ(self, first: Value, second: Value) -> Bool {
+  @compare(first, second) is :differing
 }
 
 // What another live instrument of the same quantity reads.
@@ -49,14 +53,15 @@ pub fn Quantity.dissenters(self, index: Size, value: Value, now: Instant) -> Lis
   @witnesses(index, now).filter(witness => @differ(witness.reading.value, value))
 }
 
-// A value is in dispute if there are other live instruments, and none of them agrees with it.
+// A value is in dispute if there are other live instruments, and all of them differ from it.
 fn Quantity.is_disputed(self, index: Size, value: Value, now: Instant) -> Bool {
-  claim result == @agrees_with_none(index, value, now)
+  claim result == @differs_from_all(index, value, now)
 
   0 < @dissenters(index, value, now).size == @witnesses(index, now).size
 }
 
-fn Quantity.is_agreed_with(self, index: Size, now: Instant) -> Bool {
+// Says whether an instrument is live, and agrees at present with another that is.
+fn Quantity.agrees_with_a_witness(self, index: Size, now: Instant) -> Bool {
   claim result == @has_live_ally(index, now)
 
   source = @instruments[index].source
@@ -82,9 +87,9 @@ fn Quantity.note_agreements(edit self, earlier: [u64?], now: Instant) {
           or (each.source.reading() is some(reading) and earlier[index] == reading.fingerprint))
   }
 
-  is_agreed = List.filled_by(earlier.size, index => @is_agreed_with(index, now))
+  agrees_now = List.filled_by(earlier.size, index => @agrees_with_a_witness(index, now))
   for index, edit each in @instruments {
     present = each.source.reading()?.fingerprint
-    each.agreed_on = if is_agreed[index] or earlier[index] == present { present } else { none }
+    each.agreed_on = if agrees_now[index] or earlier[index] == present { present } else { none }
   }
 }

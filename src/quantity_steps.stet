@@ -51,14 +51,10 @@ spec fn Quantity.has_heeded_peers(
   (earlier, after) = (before.instruments[subject].source, @instruments[subject])
   if not earlier.trust.is_outvoted() { return true }
   ours = after.source.reading() else return true
-  is_opposed =
-    @has_two_peers(before, now.instant) and @differs_from_peers(subject, ours.value, now.instant)
-  is_free = not @has_two_peers(self, now.instant) or any index, other in @instruments {
-    other.counts_as_peer(now.instant)
-      and not before.instruments[index].source.trust.is_outvoted()
-      and other.source.reading() is some(theirs)
-      and not @differ(theirs.value, ours.value)
-  }
+  is_opposed = @has_two_peers(before, now.instant)
+    and @differs_from_peers(self, subject, ours.value, now.instant)
+  is_free = not @has_two_peers(self, now.instant)
+    or not @differs_from_peers(before, subject, ours.value, now.instant)
 
   (if is_opposed { after.source.trust.owed >= earlier.trust.owed })
     and if is_free and after.disputed_since is none {
@@ -92,7 +88,8 @@ spec fn Quantity.has_live_ally(self, subject: Size, now: Instant) -> Bool {
   }
 }
 
-spec fn Quantity.agrees_with_none(self, subject: Size, value: Value, now: Instant) -> Bool {
+// Says whether there are other live instruments, and a value differs from all of theirs.
+spec fn Quantity.differs_from_all(self, subject: Size, value: Value, now: Instant) -> Bool {
   (any index, other in @instruments { index != subject and other.source.is_live(now) })
     and every index, other in @instruments {
       if index != subject and other.source.is_live(now) {
@@ -111,7 +108,7 @@ spec fn Quantity.has_two_voters(self, subject: Size, now: Instant) -> Bool {
         and second != subject
         and one.vote(since, now) is some(a)
         and other.vote(since, now) is some(b)
-        and not @differ(a, b)
+        and @agree(a, b)
     }
   }
 }
@@ -134,14 +131,24 @@ spec fn Quantity.has_two_peers(self, before: Quantity, now: Instant) -> Bool {
         and not before.instruments[second].source.trust.is_outvoted()
         and one.source.reading() is some(a)
         and other.source.reading() is some(b)
-        and not @differ(a.value, b.value)
+        and @agree(a.value, b.value)
     }
   }
 }
 
-spec fn Quantity.differs_from_peers(self, subject: Size, value: Value, now: Instant) -> Bool {
+// Says whether a value differs from every other peer's, of those that weren't outvoted in `before`.
+spec fn Quantity.differs_from_peers(
+  self,
+  before: Quantity,
+  subject: Size,
+  value: Value,
+  now: Instant,
+) -> Bool {
   every index, other in @instruments {
-    if index != subject and other.counts_as_peer(now) and other.source.reading() is some(theirs) {
+    if index != subject
+        and other.counts_as_peer(now)
+        and not before.instruments[index].source.trust.is_outvoted()
+        and other.source.reading() is some(theirs) {
       @differ(theirs.value, value)
     }
   }
@@ -149,13 +156,13 @@ spec fn Quantity.differs_from_peers(self, subject: Size, value: Value, now: Inst
 
 spec fn Instrument.changed(self) -> Instant { @source.latest?.changed else 0s }
 
-// README.md's rule.
+// This is README.md's rule.
 pub spec fn Quantity.gives_way(self, subject: Size, now: Instant) -> Bool {
   instrument = @instruments[subject]
   latest = instrument.source.latest else return false
   reading = latest.reading else return false
   now - latest.changed > instrument.source.patience()
-    and @agrees_with_none(subject, reading.value, now)
+    and @differs_from_all(subject, reading.value, now)
     and any other in @instruments {
       changes = other.source.changes_since(latest.changed)
       other.source.is_live(now)

@@ -1,6 +1,18 @@
 // Lets two instruments that agree outvote a third, and hold it back until it agrees too.
 part of quantity
 
+// Returns what the others make of the value that an instrument is about to read.
+fn Quantity.dissent(
+  self,
+  index: Size,
+  reading: Value?,
+  is_disputed: Bool,
+  now: Instant,
+) -> Dissent {
+  if is_disputed and @has_majority_against(index, now) { return :contradicted }
+  if reading is some(value) and @is_held_back(index, value, now) { :held_back } else { :unopposed }
+}
+
 fn Quantity.has_majority_against(self, index: Size, now: Instant) -> Bool {
   claim result == @has_two_voters(index, now)
 
@@ -24,7 +36,7 @@ fn Quantity.is_held_back(self, index: Size, value: Value, now: Instant) -> Bool 
   claim result
     == (@instruments[index].source.trust.is_outvoted()
       and @has_two_peers(self, now)
-      and @differs_from_peers(index, value, now))
+      and @differs_from_peers(self, index, value, now))
 
   if not @instruments[index].source.trust.is_outvoted() { return false }
   peers = @instruments.map(each => each.value_as_peer(now))
@@ -44,6 +56,6 @@ fn Instrument.value_as_peer(self, now: Instant) -> Value? {
 fn Quantity.has_two_agreeing(self, values: [Value?]) -> Bool {
   any first, one in values {
     one is some(a)
-      and any second, other in values { first != second and other is some(b) and not @differ(a, b) }
+      and any second, other in values { first != second and other is some(b) and @agree(a, b) }
   }
 }
