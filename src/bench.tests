@@ -1,7 +1,7 @@
 // Helpers for tests, which stand in for an instrument and its program.
 import ./sample { Sample, Value }
 import ./source { Reading, Rules, Source }
-import ./timeline { Instant, Now }
+import ./timeline { Clocks, Instant, Now }
 import ./trust { Fault }
 
 pub fn usual_rules() -> Rules {
@@ -10,6 +10,11 @@ pub fn usual_rules() -> Rules {
 
 pub fn at(instant: Instant) -> Now {
   Now { instant, wall: Moment.from_seconds(1_800_000_000) + instant }
+}
+
+// Returns the clocks of the first boot, which began an hour before the watcher.
+pub fn clocks(time: Instant) -> Clocks {
+  Clocks { boot_id: "first", since_boot: 1h + time, wall: at(time).wall }
 }
 
 // Returns a sample that has just been written, with no counter and no date inside.

@@ -5,7 +5,7 @@ import ./config
 import ./model { Judge, Panel }
 import ./report { SourceReport }
 import ./sample { Layout, Unreadable }
-import ./tower { Tower, config_with }
+import ./tower { Tower, config_with, names }
 
 type Behavior =
   | moving
@@ -110,7 +110,7 @@ fn Story.check(edit self) {
   layout = Layout { value: "v", details: ["d"], counter: "n", spells_details: true }
   @panel.advance(@tower.clocks)
   for index in @panel.order() {
-    (text, modified) = @tower.files.get("abc"[index..=index]) else continue
+    (text, modified) = @tower.files.get(names[index]) else continue
     @panel.look(index, :found(sample.parse(text, modified, layout)))
   }
 
@@ -176,7 +176,7 @@ fn play(seed: Int, count: Size, recalibrates: Bool = false) -> Set<Text> {
       story.tower.pass(beat)
       for index, behavior in behaviors {
         text = story.probes[index].write(behavior, edit story.rng) else continue
-        story.tower.files["abc"[index..=index]] = (text, story.tower.clocks.wall)
+        story.tower.files[names[index]] = (text, story.tower.clocks.wall)
       }
 
       story.tower.look()

@@ -1,32 +1,13 @@
 // What the settings `scale` and `offset` do, as a reader of the report sees it.
-import codec
 import ./sample { Value }
-import ./store
-import ./tower { Tower, config_with }
-
-fn having_given(values: [F64], settings: Str) -> Tower {
-  var tower = Tower.new(config_with([settings]))
-  tower.give(values)
-  tower
-}
-
-fn Tower.give_json(edit self, value: Str) {
-  @watch_for_a_minute()
-  @write("a", "\"v\":{value}")
-  @look()
-}
+import ./tower { Tower, config_with, having_given }
 
 test "a spare in m/s agrees with a mast in km/h, and stands in for it" {
   var tower = Tower.new(config_with(["", `"scale":3.6,`], tolerance: 10))
   for minute, spare in [8.0, 9.0, 9.5, 10.0] { tower.give_each([F64(30 + 2 * minute), spare]) }
   expect tower.quantity().source == "a" and tower.quantity().remarks.is_empty()
   expect tower.source(1).is_trusted and tower.source(1).reading?.value == Value.of(36.0)
-  for spare in [10.1, 10.2, 10.3, 10.4] {
-    tower.watch_for_a_minute()
-    tower.write("b", "\"v\":{spare}")
-    tower.look()
-  }
-
+  for spare in [10.1, 10.2, 10.3, 10.4] { tower.give_each([none, spare]) }
   expect tower.source().fault == "silent"
   expect tower.quantity().is_live and tower.quantity().source == "b"
   expect tower.quantity().reading?.value.text() == "37.44"
@@ -85,10 +66,10 @@ test "two values that round to the same millionth are a change, unless they're w
 
 test "a value that's too large to correct is a missed update, as a text is" {
   var tower = having_given([1.0, 2.0, 3.0, 4.0], `"scale":10,`)
-  tower.give_json("1e308")
+  tower.give([1e308])
   expect tower.summary() == "40: live, 1m"
   expect tower.source().remarks == ["can't use a: v is too large once it's corrected"]
-  tower.give_json(`"ERR"`)
+  tower.give_fields(`"v":"ERR"`)
   expect tower.summary() == "40: live, 2m"
   expect tower.source().remarks == ["can't use a: v isn't a number"]
 }
@@ -166,7 +147,7 @@ test "a new correction may put a value out of range, into range or beyond the no
 
 test "a reading that can't be corrected is dropped, and is no younger if the correction goes" {
   var tower = Tower.new(config_with([""]))
-  tower.give_json(each("1e308", `"ERR"`))
+  tower.give_fields(each(`"v":1e308`, `"v":"ERR"`))
   before = tower.source().reading?.value else panic("it has written")
   tower.watch_for_a_minute()
   tower.restart_with(`"scale":10,`)
@@ -218,10 +199,8 @@ test "a reading that an earlier version saved is corrected at once, or left as i
     (`"offset":-2,`, "8: unproven, needs 3, 1m"),
     (`"scale":3.6,`, "36.36: unproven, needs 3, 1m+"),
   )
-  saved = codec.from_base64(earlier_memory.replace("\n", "")) else panic("it's base64")
-  station = store.decode(saved) else panic("it still opens")
   config = config_with([`"noise":0.2,"max":100,` + correction])
-  var tower = Tower { config, clocks: station.timeline.clocks, station }
+  var tower = Tower.from_memory(earlier_memory, config, count: 0)
   tower.restart()
   expect tower.summary() == outcome
 }

@@ -1,10 +1,6 @@
 // When one change of a spare is enough, through late files, stops, reboots and new configs.
 import random
-import ./tower { Tower, config_with }
-
-fn compared(count: Size = 2, tolerance: Int? = 10) -> Text {
-  config_with(List.filled<Str>(count, ""), tolerance).replace("630s", "1h")
-}
+import ./tower { Tower, compared, config_with, names }
 
 // Returns two sources that have both given these values.
 fn agreeing_on(values: [F64], config: Str = compared()) -> Tower {
@@ -42,17 +38,14 @@ test "a steady source doesn't give way to a new or late spare until that has cha
 test "a spare's first sample isn't even the one change that's enough after an agreement" {
   var tower = agreeing_on([37.0, 38.0, 39.0, 40.0], compared(3))
   for minute in 4..=20 {
-    tower.watch_for_a_minute()
-    tower.write("a", `"v":40`)
-    tower.write("c", `"v":0`)
-    tower.look()
+    tower.give_each([40.0, none, 0.0])
     expect tower.shown() == if minute < 7 { "40 from a" } else { "40 from a; c disagrees" }
   }
 }
 
 test "a spare's first reading is a change if it follows a sample that was out of range" {
   (first, shown) = each((-999.0, from_b(2)), (0.0, "40 from a; b disagrees"))
-  var tower = Tower.new(compared().replace(`"name":"b"`, `"min":0,"name":"b"`))
+  var tower = Tower.new(config_with(["", `"min":0,`], tolerance: 10, calm: 1h))
   tower.give([37.0, 38.0, 39.0, 40.0, 40.0])
   for spare in [first, 0.0, 1.0, 2.0] { tower.give_each([40.0, spare]) }
   expect tower.shown() == shown
@@ -87,8 +80,7 @@ test "nor is it for a second source, behind one that gives way" {
 fn Tower.stop_and_go_on(edit self, a: F64, b: F64, has_rebooted: Bool) {
   for _ in 10..=15 {
     @pass(1m)
-    @write("a", "\"v\":{a}")
-    @write("b", "\"v\":{b}")
+    @write_each([a, b])
   }
 
   if has_rebooted { @reboot() }
@@ -116,7 +108,7 @@ test "nor does it make one change too few" {
 }
 
 test "sources that weren't being compared haven't agreed" {
-  var tower = agreeing_on([17.0, 18.0, 19.0, 20.0], compared(tolerance: none))
+  var tower = agreeing_on([17.0, 18.0, 19.0, 20.0], config_with(["", ""], calm: 1h))
   for _ in 0..5 { tower.give_each([20.0, 40.0]) }
   tower.config = compared()
   tower.restart()
@@ -124,8 +116,8 @@ test "sources that weren't being compared haven't agreed" {
 }
 
 test "an agreement doesn't pass to a reading that new settings bring in, or come back after it" {
-  var tower =
-    agreeing_on([17.0, 18.0, 19.0, 20.0], compared().replace(`"name":"a"`, `"max":90,"name":"a"`))
+  limited = config_with([`"max":90,`, ""], tolerance: 10, calm: 1h)
+  var tower = agreeing_on([17.0, 18.0, 19.0, 20.0], limited)
   tower.give_each([99.0, 40.0])
   value = each(99, 20)
   tower.pass(1m)
@@ -178,7 +170,7 @@ test "whenever sources start or stop, one that nothing has agreed with outlasts 
         changes[index] += 1
       }
 
-      tower.write("abc"[index..=index], "\"v\":{levels[index]}")
+      tower.write(names[index], "\"v\":{levels[index]}")
     }
 
     match rng.below(12) {

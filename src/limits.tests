@@ -3,7 +3,7 @@
 import ./tower { Tower, config_with }
 
 fn watching(settings: [Str], tolerance: Int? = none) -> Tower {
-  Tower.new(config_with(settings, tolerance).replace("630s", "1h"))
+  Tower.new(config_with(settings, tolerance, calm: 1h))
 }
 
 test "a new probe that goes back to an earlier value is unproven for as long as it stays there" {
@@ -44,9 +44,7 @@ test "a file can't be used with null for a detail, or NaN in a field that nothin
     (`"v":5,"d":null`, "4: live, 1m", "can't use a: it has no d"),
     (`"v":6,"d":1,"other":NaN`, "4: live, 2m", "can't use a: it isn't valid JSON"),
   ] {
-    tower.watch_for_a_minute()
-    tower.write("a", fields)
-    tower.look()
+    tower.give_fields(fields)
     expect tower.summary() == summary and tower.source().remarks == [remark]
   }
 
@@ -58,9 +56,7 @@ test "a text stays the reading when its quantity is given a unit, until a number
   var tower = watching([""])
   tower.give([1.0, 2.0, 3.0, 4.0])
   for minute in 4..=11 {
-    tower.watch_for_a_minute()
-    tower.write("a", `"v":"ERR"`)
-    tower.look()
+    tower.give_fields(`"v":"ERR"`)
     if minute == 4 {
       tower.config = tower.config.replace(`"sources"`, `"unit":"km/h","sources"`)
       tower.restart()

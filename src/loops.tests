@@ -4,8 +4,8 @@ import ./tower { Tower, config_with }
 
 const the_loop: List<F64> = [11.0, 17.0, 13.0, 19.0, 15.0]
 
-fn lone_source(settings: Str = "", calm: Str = "1h") -> Tower {
-  Tower.new(config_with([settings]).replace("630s", calm))
+fn lone_source(settings: Str = "", calm: Duration = 1h) -> Tower {
+  Tower.new(config_with([settings], calm: calm))
 }
 
 test "a loop with uneven steps is caught as its third lap ends, and stays out until it's left" {
@@ -34,9 +34,9 @@ test "a loop with uneven steps is caught as its third lap ends, and stays out un
 }
 
 test "two values in turn at an uneven pace are no loop, and nor is a daily rise and fall" {
-  (lap, changes, first_stay, calm) = each<(List<F64>, Int, Int, Str)>(
-    ([41.0, 42.0], 40, 1, "1h"),
-    ([20.0, 21.0, 22.0, 23.0, 24.0, 23.0, 22.0, 21.0], 32, 170, "4h"),
+  (lap, changes, first_stay, calm) = each<(List<F64>, Int, Int, Duration)>(
+    ([41.0, 42.0], 40, 1, 1h),
+    ([20.0, 21.0, 22.0, 23.0, 24.0, 23.0, 22.0, 21.0], 32, 170, 4h),
   )
   var tower = lone_source(calm: calm), minute = 0
   for step in 0..changes {
@@ -51,7 +51,7 @@ test "two values in turn at an uneven pace are no loop, and nor is a daily rise 
 test "touching its file doesn't make a caught loop live, however few values it has" {
   (size, caught_at, summary) =
     each((5, 10, "17: looping, needs 3, 25m+"), (3, 8, "13: looping, needs 3, 24m+"))
-  var tower = Tower.new(config_with([""]).replace(`"counter":"n",`, "").replace("630s", "1h"))
+  var tower = Tower.new(config_with([""], calm: 1h, has_counter: false))
   for minute in 0..=40 {
     is_touched = minute is 21 | 24
     if is_touched { tower.touch("a") }
@@ -92,8 +92,8 @@ fn Logger.new(seed: Int, count: Int) -> Logger {
     if lap[at - 1] != value and lap[at] != value { lap.insert(at, value) }
   }
 
-  config = config_with([`"min":0,` + ["", `"noise":1,`][rng.below(2)]]).replace("630s", "1h")
-  tower = Tower.new(if rng.below(2) == 0 { config } else { config.replace(`"counter":"n",`, "") })
+  settings = `"min":0,` + ["", `"noise":1,`][rng.below(2)]
+  tower = Tower.new(config_with([settings], calm: 1h, has_counter: rng.below(2) == 0))
   Logger { tower, rng, lap }
 }
 
@@ -144,7 +144,7 @@ test "four values or fewer are no loop in any order, if their pace never repeats
 
 test "the three laps have to come within 24 hours" {
   (last_stay, fault) = each<(Int, Text?)>((1349, "looping"), (1350, none))
-  var tower = lone_source(calm: "48h")
+  var tower = lone_source(calm: 48h)
   for step in 0..14 {
     tower.give(List.filled(if step < 13 { 1 + step } else { last_stay }, the_loop[step % 5]))
   }

@@ -2,7 +2,7 @@
 // machine all go wrong. Each report is held against what really happened, and against the model.
 import bytes
 import random
-import ./bench { at }
+import ./bench
 import ./model { Judge, Panel }
 import ./quantity { Finding, Instrument, Quantity }
 import ./report { Report, SourceReport }
@@ -71,7 +71,7 @@ data World {
 
 fn World.new(seed: Int, has_counter: Bool, has_clock: Bool) -> World {
   rules = Rules { calm, max_silence: 20s, clock_slack: slack, recovery: 3 }
-  clocks = Clocks { boot_id: "first", since_boot: 1h, wall: at(0s).wall }
+  clocks = bench.clocks(0s)
   var world = World {
     rng: random.new(seed),
     layout: Layout {

@@ -2,33 +2,15 @@
 import random
 import ./bench { Bench, usual_rules }
 import ./source { Rules }
-import ./tower { Tower }
+import ./tower { Tower, config_with }
 import ./trust { Fault }
 
-const humidity_config = """
-  \{"quantities":[\{"name":"humidity","sources":[
-    \{"name":"mast","file":"mast","value":"v","counter":"n","calm":"2h"}]}]}
-  """
+const humidity_config = config_with([""], calm: 2h)
+const camera_config = config_with([`"details":["d"],"never_repeats":true,`], calm: 2h)
 
-const camera_config = """
-  \{"quantities":[\{"name":"smoke","sources":[\{"name":"north","file":"camera","value":"smoke",
-    "details":["frame"],"counter":"n","calm":"2h","never_repeats":true}]}]}
-  """
-
-fn Tower.film(edit self, frames: [Int]) {
-  for frame in frames {
-    @watch_for_a_minute()
-    @write("camera", "\"smoke\":\"none\",\"frame\":\"f{frame}\"")
-    @look()
-  }
-}
-
-fn Tower.measure(edit self, values: [Int]) {
-  for value in values {
-    @watch_for_a_minute()
-    @write("mast", "\"v\":{value}")
-    @look()
-  }
+// A camera's verdict stays the same, and its detail is the frame.
+fn Tower.give_frames(edit self, frames: [Int]) {
+  for frame in frames { @give_fields("\"v\":\"none\",\"d\":\"f{frame}\"") }
 }
 
 fn Tower.set_never_repeats(edit self) {
@@ -38,10 +20,10 @@ fn Tower.set_never_repeats(edit self) {
 
 test "a source has to earn trust again when the setting is turned on or off" {
   var tower = Tower.new(humidity_config)
-  tower.measure([40, 41, 42, 43])
+  tower.give([40.0, 41.0, 42.0, 43.0])
   tower.set_never_repeats()
   expect tower.state() == "unproven, needs 3, 0m"
-  tower.measure([43, 43, 43])
+  tower.give([43.0, 43.0, 43.0])
   expect tower.state() == "live, 3m"
   tower.config = humidity_config
   tower.restart()
@@ -51,11 +33,11 @@ test "a source has to earn trust again when the setting is turned on or off" {
 test "a replay that drops one frame in seven is never live" {
   var tower = Tower.new(camera_config), rng = random.new(1)
   for minute in 0..30 {
-    tower.film([minute])
+    tower.give_frames([minute])
     expect tower.quantity().is_live == (minute >= 3)
   }
 
-  tower.film([0])
+  tower.give_frames([0])
   expect tower.state() == "looping, needs 3, 30m+"
   expect tower.source().remarks
     == ["it went back to values first seen 30m00s earlier", "needs 3 good updates with new values"]
@@ -63,53 +45,53 @@ test "a replay that drops one frame in seven is never live" {
   var frame = 0
   for minute in 31..=180 {
     frame = (frame + if rng.below(7) == 0 { 2 } else { 1 }) % 30
-    tower.film([frame])
+    tower.give_frames([frame])
     expect tower.state() == "looping, needs 3, {minute - frame}m+"
   }
 
-  tower.film([30, 31])
+  tower.give_frames([30, 31])
   expect tower.state() == "looping, needs 1, 0m"
-  tower.film([32])
+  tower.give_frames([32])
   expect tower.state() == "live, 0m"
 }
 
 test "a steady frame is no repeat, but one old frame is, even after a restart" {
   var tower = Tower.new(camera_config)
-  tower.film([0, 1, 2, 3, 4, 4, 4, 4, 4])
+  tower.give_frames([0, 1, 2, 3, 4, 4, 4, 4, 4])
   expect tower.state() == "live, 4m"
-  tower.film([1])
+  tower.give_frames([1])
   expect tower.state() == "looping, needs 3, 8m+"
-  tower.film([5, 6])
+  tower.give_frames([5, 6])
   expect tower.state() == "looping, needs 1, 0m"
   tower.restart()
-  tower.film([2])
+  tower.give_frames([2])
   expect tower.state() == "looping, needs 3, 10m+"
-  tower.film([7, 8, 9])
+  tower.give_frames([7, 8, 9])
   expect tower.state() == "live, 0m"
 }
 
 test "a source that had gone back when it was given the setting isn't live on those values" {
   var tower = Tower.new(humidity_config)
-  tower.measure([40, 41, 42, 43, 41])
+  tower.give([40.0, 41.0, 42.0, 43.0, 41.0])
   expect tower.state() == "live, 0m+"
   tower.set_never_repeats()
   expect tower.state() == "unproven, needs 3, 3m+"
-  tower.measure([41, 41, 41])
+  tower.give([41.0, 41.0, 41.0])
   expect tower.state() == "unproven, needs 3, 6m+"
-  tower.measure([44, 45, 46])
+  tower.give([44.0, 45.0, 46.0])
   expect tower.state() == "live, 0m"
 }
 
 test "a replay in any order is never live, and is dated from each frame's first time" (seed: Int) {
   var tower = Tower.new(camera_config), rng = random.new(seed), frame = 0
-  tower.film(List.filled_by(30, minute => minute))
+  tower.give_frames(List.filled_by(30, minute => minute))
   for minute in 30..=180 {
-    tower.film([frame])
+    tower.give_frames([frame])
     expect tower.state() == "looping, needs 3, {minute - frame}m+"
     frame = (frame + 1 + rng.below(29)) % 30
   }
 
-  tower.film([30, 31, 32])
+  tower.give_frames([30, 31, 32])
   expect tower.state() == "live, 0m"
 }
 
@@ -135,7 +117,7 @@ test "whatever happens, values that it has gone back to aren't live, and are no 
   var tower = Tower.new(camera_config), rng = random.new(seed)
   var first_given = List<Moment>(), frame = 0, has_gone_back = false
   for _ in 0..100 {
-    tower.film([frame])
+    tower.give_frames([frame])
     if frame == first_given.size { first_given.push(tower.clocks.wall) }
     for event in [Event.nothing, Event.all.get(rng.below(20)) else :nothing] {
       tower.suffer(event)

@@ -1,14 +1,8 @@
 // What the setting `noise` does, as a reader of the report sees it.
-import ./tower { Tower, config_with }
+import ./tower { Tower, config_with, having_given }
 
 const noisy = `"noise":0.2,`
 const detailed = `"details":["d"],`
-
-fn having_given(values: [F64], settings: Str = noisy) -> Tower {
-  var tower = Tower.new(config_with([settings]))
-  tower.give(values)
-  tower
-}
 
 // These cups ice up at minute 4, and then give values from 0 to 0.2 that they never have before.
 fn cups(minute: Int) -> F64 {
@@ -16,7 +10,7 @@ fn cups(minute: Int) -> F64 {
 }
 
 fn iced_until(last: Int) -> Tower {
-  having_given(List.filled_by(last + 1, minute => cups(minute)))
+  having_given(List.filled_by(last + 1, minute => cups(minute)), noisy)
 }
 
 test "iced cups that waver are frozen after their calm period, until they really move" {
@@ -93,7 +87,7 @@ test "a loop is caught at the same update as without noise" {
 
 test "wavering earns as steady values do, unless it's a suspected repeat" {
   (last, needed) = each((0.2, 1), (0.1, 2))
-  expect having_given([0.1, 0.0, last]).source().updates_needed == needed
+  expect having_given([0.1, 0.0, last], noisy).source().updates_needed == needed
 }
 
 test "wavering earns a frozen source nothing after a restart or a reboot" {

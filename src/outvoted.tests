@@ -1,38 +1,18 @@
 // When an outvoted source may come back, as a reader of the report sees it.
 import random
 import ./report { SourceReport }
-import ./tower { Tower }
-
-const names: List<Text> = ["a", "b", "c", "d"]
-
-fn wind_config(count: Size) -> Text {
-  source = `{"name":"NAME","file":"NAME","value":"v","counter":"n","calm":"2h"}`
-  sources = names[..count].map(name => source.replace("NAME", name)).join(",")
-  `{"quantities":[{"name":"wind","tolerance":10,"sources":[` + sources + "]}]}"
-}
+import ./tower { Tower, compared }
 
 // Returns a value near `level` that no source has written yet.
 fn Tower.near(self, level: F64) -> F64 { level + F64(@count + 1) / 1000.0 }
 
-fn Tower.write_each(edit self, values: [F64?]) {
-  for index, value in values {
-    if value is some(speed) { @write(names[index], "\"v\":{speed},\"gust\":0") }
-  }
-}
-
-fn Tower.blow(edit self, values: [F64?]) {
-  @watch_for_a_minute()
-  @write_each(values)
-  @look()
-}
-
 fn Tower.waver(edit self, levels: [F64]) {
-  for _ in 0..10 { @blow(levels.map(level => some(@near(level)))) }
+  for _ in 0..10 { @give_each(levels.map(level => some(@near(level)))) }
 }
 
 // Returns sources of which the first wavers near 111, and is outvoted by the rest, near 11.
 fn outvoted(count: Size = 3) -> Tower {
-  var tower = Tower.new(wind_config(count))
+  var tower = Tower.new(compared(count, calm: 2h))
   tower.waver([111.0, 11.0, 11.0, 11.0][..count])
   expect tower.source().fault == "outvoted"
   tower
@@ -46,7 +26,7 @@ test "an outvoted source stays out after a long stop or a reboot, until it agree
   tower.write_each([tower.near(111.0), 11.0, 11.0])
   tower.restart()
   for minute in 1..=20 {
-    tower.blow([tower.near(111.0), 11.0, 11.0])
+    tower.give_each([tower.near(111.0), 11.0, 11.0])
     expect tower.source().updates_needed == 3
     expect if minute >= 3 { tower.quantity().is_live and tower.quantity().source == "b" }
   }
@@ -57,7 +37,7 @@ test "an outvoted source stays out after a long stop or a reboot, until it agree
   ]
 
   for (speed, shown) in [(12.0, "b"), (13.0, "b"), (12.5, "a")] {
-    tower.blow([speed, 11.0, 11.0])
+    tower.give_each([speed, 11.0, 11.0])
     expect tower.quantity().is_live and tower.quantity().source == shown
   }
 }
@@ -69,7 +49,7 @@ test "nor does it get back when a power cut restarts every counter" {
   tower.restart_counters()
   tower.restart()
   for minute in 0..20 {
-    tower.blow([tower.near(111.0)])
+    tower.give_each([tower.near(111.0)])
     expect tower.source().updates_needed == 3
     tower.write_each([none, tower.near(11.0), tower.near(11.0)])
     tower.look()
@@ -87,7 +67,7 @@ test "peers that never return can't keep it out" {
   tower.write_each([tower.near(111.0)])
   tower.restart()
   for update in 1..=3 {
-    tower.blow([tower.near(111.0)])
+    tower.give_each([tower.near(111.0)])
     expect tower.source().updates_needed == 3 - update
   }
 
@@ -112,19 +92,19 @@ test "two outvoted sources don't let each other back after a stop" {
   tower.pass(30m)
   tower.restart()
   for _ in 0..10 {
-    tower.blow([tower.near(111.0), 11.0, 11.0, tower.near(111.0)])
+    tower.give_each([tower.near(111.0), 11.0, 11.0, tower.near(111.0)])
     expect tower.source(0).updates_needed == 3 and tower.source(3).updates_needed == 3
   }
 }
 
 test "nor does a new config let it back" {
   var tower = outvoted()
-  changed = each(`"name":"z"`, `"name":"a","clock_slack":"1m"`, `"name":"a","details":["gust"]`)
+  changed = each(`"name":"z"`, `"name":"a","clock_slack":"1m"`, `"name":"a","details":["d"]`)
   tower.config = tower.config.replace(`"name":"a"`, changed)
   tower.pass(30m)
   tower.restart()
   for _ in 0..10 {
-    tower.blow([tower.near(111.0), 11.0, 11.0])
+    tower.give_each([tower.near(111.0), 11.0, 11.0])
     expect tower.source().updates_needed == 3
   }
 }
@@ -134,7 +114,7 @@ test "once it's trusted again, two steady peers don't keep it out" {
   tower.waver([11.0, 11.0, 11.0])
   tower.reboot()
   tower.restart()
-  for _ in 0..3 { tower.blow([tower.near(111.0), 11.0, 11.0]) }
+  for _ in 0..3 { tower.give_each([tower.near(111.0), 11.0, 11.0]) }
   expect tower.source().is_trusted
 }
 
@@ -174,7 +154,7 @@ fn play(seed: Int, count: Size) -> Int {
       })
 
       if rng.below(5) > 0 {
-        tower.blow(values)
+        tower.give_each(values)
       } else {
         tower.pass([10s, 2m, 4m, 30m][rng.below(4)])
         if rng.below(2) == 0 { tower.reboot() }

@@ -1,14 +1,8 @@
 // What the settings `min` and `max` do, as a reader of the report sees it.
 import ./sample { Value }
-import ./tower { Tower, config_with }
+import ./tower { Tower, config_with, having_given }
 
 const percent = `"min":0,"max":100,`
-
-fn having_given(values: [F64], settings: Str = percent) -> Tower {
-  var tower = Tower.new(config_with([settings]))
-  tower.give(values)
-  tower
-}
 
 test "an error code is never a reading, and the spare is shown until the source is back" {
   var tower = Tower.new(config_with([percent, ""]))
@@ -45,7 +39,7 @@ test "coming back to the old reading is no change, whatever details came in betw
 }
 
 test "a first sample that's out of range leaves no reading" {
-  var tower = having_given([101.0])
+  var tower = having_given([101.0], percent)
   tower.restart()
   expect tower.summary() == "no reading: out_of_range"
   expect not tower.quantity().is_live and tower.quantity().reading is none
@@ -54,7 +48,7 @@ test "a first sample that's out of range leaves no reading" {
 }
 
 test "it's named ahead of a counter that stuck or fell" {
-  var tower = having_given([37.0, 38.0, 39.0, 40.0])
+  var tower = having_given([37.0, 38.0, 39.0, 40.0], percent)
   tower.count -= each(1, 2)
   tower.give([101.0])
   expect tower.summary() == "40: out_of_range, needs 3, 1m"
@@ -62,7 +56,8 @@ test "it's named ahead of a counter that stuck or fell" {
 
 test "a source that stays out of range past its calm period needs new values" {
   (minutes, outcome) = each((10, "50: live, 2m"), (11, "50: out_of_range, needs 2, 2m"))
-  expect having_given([40.0] + List.filled(minutes, 101.0) + [50.0; 3]).summary() == outcome
+  expect having_given([40.0] + List.filled(minutes, 101.0) + [50.0; 3], percent).summary()
+    == outcome
 }
 
 test "a reading outside a new range is dropped, and is no younger if the range goes again" {
@@ -76,7 +71,7 @@ test "a reading outside a new range is dropped, and is no younger if the range g
 }
 
 test "a value that a new range allows has the age of the reading that it replaces" {
-  var tower = having_given([37.0, 38.0, 39.0, 40.0, 101.0, 102.0])
+  var tower = having_given([37.0, 38.0, 39.0, 40.0, 101.0, 102.0], percent)
   tower.restart_with(each("", `"max":102,`, `"min":50,`))
   expect tower.summary() == "102: unproven, needs 3, 2m+"
   tower.give([102.0; 3])
@@ -84,7 +79,7 @@ test "a value that a new range allows has the age of the reading that it replace
 }
 
 test "with no reading to replace, its age and its calm period count from when it appeared" {
-  var tower = having_given([101.0, 101.0, 101.0, 102.0, 102.0])
+  var tower = having_given([101.0, 101.0, 101.0, 102.0, 102.0], percent)
   tower.restart_with("")
   expect tower.summary() == "102: unproven, needs 3, 1m+"
   tower.give([102.0; 9])

@@ -1,10 +1,6 @@
-import ./bench { at, bare, usual_rules }
+import ./bench { at, bare, clocks, usual_rules }
 import ./sample { Layout, Sample }
 import ./timeline { Clocks }
-
-fn clocks(time: Duration) -> Clocks {
-  Clocks { boot_id: "b", since_boot: time, wall: at(time).wall }
-}
 
 fn instruments(names: [Str]) -> List<Instrument> {
   names.map(name => Instrument.new(name, "{name}.json", Layout { value: "v" }, usual_rules(), 0s))

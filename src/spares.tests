@@ -1,6 +1,6 @@
 // When a trusted source that stands still gives way to a spare, as a reader of the report sees it.
 import random
-import ./bench { at, usual_rules }
+import ./bench { at, clocks, usual_rules }
 import ./model { Judge, Panel }
 import ./quantity { Finding, Instrument, Quantity }
 import ./report { QuantityReport, Report }
@@ -10,10 +10,6 @@ import ./station { Station }
 import ./timeline { Clocks, Instant }
 
 const names: List<Text> = ["mast", "roof", "hut"]
-
-fn clocks(time: Instant) -> Clocks {
-  Clocks { boot_id: "b", since_boot: time, wall: at(time).wall }
-}
 
 // The real station, and a model that's shown the same files.
 data Lookout { station: Station, panel: Panel, files: List<Finding> = [], minute: Int = 0 }

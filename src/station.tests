@@ -1,11 +1,6 @@
-import ./bench { at, bare, trusted, usual_rules }
+import ./bench { at, bare, clocks, trusted, usual_rules }
 import ./sample { Layout, Value }
 import ./source { Reading, Rules, Source }
-
-// Returns the clocks of the first boot, which began an hour before the watcher.
-fn clocks(time: Duration) -> Clocks {
-  Clocks { boot_id: "first", since_boot: 1h + time, wall: at(time).wall }
-}
 
 fn mast() -> Instrument {
   Instrument.new("mast", "f", Layout { value: "v" }, usual_rules(), 0s)

@@ -1,7 +1,7 @@
 // A helper for tests: a whole station that's run from a config and its files' text, with no ports.
 import bytes
 import codec
-import ./bench { at }
+import ./bench
 import ./config
 import ./quantity { Finding, Instrument }
 import ./report { QuantityReport, Report, SourceReport }
@@ -20,7 +20,7 @@ pub data Tower {
 }
 
 pub fn Tower.new(config: Str) -> Tower {
-  clocks = Clocks { boot_id: "first", since_boot: 1h, wall: at(0s).wall }
+  clocks = bench.clocks(0s)
   var tower = Tower { config, clocks, station: Station.new(clocks) }
   tower.restart()
   tower
@@ -108,28 +108,64 @@ pub fn Tower.state(self) -> Text {
   "{fault}, needs {source.updates_needed}, {age}"
 }
 
+// Each source has a file of its own name.
+pub const names: List<Text> = ["a", "b", "c", "d"]
+
 // Returns one quantity with the sources a, b and so on. Each setting has a comma after it.
-pub fn config_with(settings: [Str], tolerance: Int? = none) -> Text {
+pub fn config_with(
+  settings: [Str],
+  tolerance: Int? = none,
+  calm: Duration = 630s,
+  has_counter: Bool = true,
+) -> Text {
+  common = (if has_counter { `"counter":"n",` } else { "" }) + "\"calm\":\"{calm}\""
   sources = List.filled_by(settings.size, index => {
-    `{SETTINGS"name":"NAME","file":"NAME","value":"v","counter":"n","calm":"630s"}`
-      .replace("NAME", "abc"[index..=index])
+    `{SETTINGS"name":"NAME","file":"NAME","value":"v",COMMON}`
+      .replace("NAME", names[index])
       .replace("SETTINGS", settings[index])
+      .replace("COMMON", common)
   })
 
   compared = if tolerance is some(amount) { "\"tolerance\":{amount}," } else { "" }
   `{"quantities":[{"name":"wind",` + compared + `"sources":[` + sources.join(",") + "]}]}"
 }
 
-// Has a, b and so on write these values, at the next minute.
-pub fn Tower.give_each(edit self, values: [F64], detail: Int = 0) {
+// Returns a config of `count` sources with no other settings, which may differ by 10.
+pub fn compared(count: Size = 2, calm: Duration = 1h) -> Text {
+  config_with(List.filled<Str>(count, ""), tolerance: 10, calm: calm)
+}
+
+// Has each of a, b and so on write its value, if it has one.
+pub fn Tower.write_each(edit self, values: [F64?], detail: Int = 0) {
+  for index, value in values {
+    if value is some(given) { @write(names[index], "\"v\":{given},\"d\":{detail}") }
+  }
+}
+
+// Has them write these values at the next minute, with the watcher looking.
+pub fn Tower.give_each(edit self, values: [F64?], detail: Int = 0) {
   @watch_for_a_minute()
-  for index, value in values { @write("abc"[index..=index], "\"v\":{value},\"d\":{detail}") }
+  @write_each(values, detail)
   @look()
 }
 
 // Has a write these values, one a minute.
 pub fn Tower.give(edit self, values: [F64], detail: Int = 0) {
   for value in values { @give_each([value], detail) }
+}
+
+// Has a write what isn't a plain number, as fields of a JSON object, at the next minute.
+pub fn Tower.give_fields(edit self, fields: Str) {
+  @watch_for_a_minute()
+  @write("a", fields)
+  @look()
+}
+
+// Returns a lone source with these settings, which has written these values.
+pub fn having_given(values: [F64], settings: Str) -> Tower {
+  var tower = Tower.new(config_with([settings]))
+  tower.give(values)
+  tower
 }
 
 pub fn Tower.restart_with(edit self, settings: Str) {

@@ -30,7 +30,7 @@ const busy_memory = """
   """
 
 test "a correction, an agreement and a caught loop all outlast an upgrade" {
-  config = config_with([`"offset":-2,`, "", ""], tolerance: 10).replace("630s", "1h")
+  config = config_with([`"offset":-2,`, "", ""], tolerance: 10, calm: 1h)
   var tower = Tower.from_memory(busy_memory, config, count: 33)
   tower.restart()
   for c in [11.0, 17.0] { tower.give_each([22.0, 40.0, c]) }
