@@ -9,13 +9,6 @@ fn agreeing_on(values: [F64], config: Str = compared()) -> Tower {
   tower
 }
 
-fn Tower.shown(self) -> Text {
-  wind = @quantity()
-  expect wind.is_live
-  reading = wind.reading else panic("a live quantity has a reading")
-  (["{reading.value} from {wind.source else "nothing"}"] + wind.remarks).join("; ")
-}
-
 fn from_b(value: Int) -> Text { "{value} from b; a has stood still; a disagrees" }
 
 test "a steady source doesn't give way to a new or late spare until that has changed three times" {

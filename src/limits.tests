@@ -30,10 +30,8 @@ test "two sources that are stuck together don't give way to a third" {
   for value in [3.0, 2.0, 1.0, 0.0] { tower.give_each([value; 3]) }
   for minute in 4..=20 {
     tower.give_each([0.0, 0.0, F64(30 + minute)])
-    wind = tower.quantity()
-    expect wind.sources.all(source => source.is_trusted)
-    expect wind.is_live and wind.source == "a" and wind.reading?.value.text() == "0"
-    expect wind.remarks == ["c disagrees"]
+    expect tower.quantity().sources.all(source => source.is_trusted)
+    expect tower.shown() == "0 from a; c disagrees"
   }
 }
 

@@ -98,6 +98,16 @@ pub fn Tower.quantity(self) -> QuantityReport { Report.of(@station, true).quanti
 
 pub fn Tower.source(self, index: Size = 0) -> SourceReport { @quantity().sources[index] }
 
+// Returns what's shown of the quantity, such as "40 from a; b disagrees" or "5 from b, not live".
+pub fn Tower.shown(self) -> Text {
+  wind = @quantity()
+  (some(reading), some(source)) = (wind.reading, wind.source) else return "nothing"
+  warning = if wind.is_live { "" } else { ", not live" }
+  (["{reading.value} from {source}{warning}"] + wind.remarks).join("; ")
+}
+
+pub fn Tower.shown_age(self) -> Duration? { @quantity().reading?.age_seconds }
+
 // Returns the source's state and age, such as "looping, needs 3, 8m+".
 pub fn Tower.state(self) -> Text {
   source = @source()

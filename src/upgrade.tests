@@ -35,8 +35,7 @@ test "a correction, an agreement and a caught loop all outlast an upgrade" {
   tower.restart()
   for c in [11.0, 17.0] { tower.give_each([22.0, 40.0, c]) }
 
-  wind = tower.quantity()
-  expect wind.is_live and wind.source == "b" and wind.reading?.value.text() == "40"
+  expect tower.shown().starts_with("40 from b; ")
   expect tower.summary() == "20: live, 9m"
   expect tower.source(2).fault == "looping"
   expect tower.source(2).reading is some(reading)
