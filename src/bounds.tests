@@ -2,9 +2,8 @@
 // new settings. Each report is held against the model, and against the harm that they mustn't do.
 import random
 import ./config
-import ./model { Judge, Panel }
+import ./model { Panel }
 import ./report { SourceReport }
-import ./sample { Layout, Unreadable }
 import ./tower { Tower, config_with, names }
 
 type Behavior =
@@ -95,29 +94,12 @@ data Story {
 fn Story.new(seed: Int, count: Size, recalibrates: Bool) -> Story {
   probes = List.filled(count, Probe {})
   tower = Tower.new(config_of(probes))
-  judges = config.parse(tower.config)[0].instruments.map(each => Judge { rules: each.source.rules })
-  Story {
-    rng: random.new(seed),
-    probes,
-    tower,
-    panel: Panel { judges, clocks: tower.clocks },
-    recalibrates,
-  }
+  Story { rng: random.new(seed), probes, panel: tower.new_panel(), tower, recalibrates }
 }
 
-// Shows the model the files that the watcher has just looked at.
 fn Story.check(edit self) {
-  layout = Layout { value: "v", details: ["d"], counter: "n", spells_details: true }
-  @panel.advance(@tower.clocks)
-  for index in @panel.order() {
-    (text, modified) = @tower.files.get(names[index]) else continue
-    @panel.look(index, :found(sample.parse(text, modified, layout)))
-  }
-
-  report = @tower.quantity()
-  @panel.compare()
-  @panel.check(report)
-  for index, source in report.sources {
+  @tower.check_against(edit @panel)
+  for index, source in @tower.quantity().sources {
     if source.fault is some(fault) { @faults.add(fault) }
     value = source.reading?.value.float() else continue
     expect if @probes[index].low is some(low) { value >= F64(low) }

@@ -1,15 +1,128 @@
-// When one change of a spare is enough, through late files, stops, reboots and new configs.
+// When a trusted source that stands still gives way to a spare, as a reader of the report sees it.
+// Where a title names them, a is the mast and b is the roof.
 import random
+import ./bench { usual_rules }
+import ./model { Judge, Panel }
+import ./sample { Value }
+import ./source { Source }
+import ./timeline { Instant }
 import ./tower { Tower, compared, config_with, names }
 
-// Returns two sources that have both given these values.
-fn agreeing_on(values: [F64], config: Str = compared()) -> Tower {
+// Returns sources of which the first `count` have all given these values.
+fn agreeing_on(values: [F64], config: Str = compared(), count: Size = 2) -> Tower {
   var tower = Tower.new(config)
-  for value in values { tower.give_each([value, value]) }
+  for value in values { tower.give_each(List.filled<F64?>(count, value)) }
   tower
 }
 
+// Returns sources with a calm period of 20m, which have all read 26 to 30 in minutes 1 to 5.
+fn settled(count: Size = 2) -> Tower {
+  agreeing_on([26.0, 27.0, 28.0, 29.0, 30.0], compared(count, calm: 20m), count)
+}
+
+// Puts in another instrument, which has no record and no file yet.
+fn Tower.replace_source(edit self, index: Size) {
+  _ = @files.swap_remove(names[index])
+  @station.quantities[0].instruments[index].source =
+    Source.new(usual_rules(), @station.timeline.instant)
+}
+
+// Has the mast and the roof write their values for each minute from 6 to `last`.
+fn played(last: Int, mast: fn(Int) -> Int, roof: fn(Int) -> Int) -> Tower {
+  var tower = settled()
+  for minute in 6..=last { tower.give_each([F64(mast(minute)), F64(roof(minute))]) }
+  tower
+}
+
+fn from_a(value: Int) -> Text { "{value} from a; b disagrees" }
+
 fn from_b(value: Int) -> Text { "{value} from b; a has stood still; a disagrees" }
+
+test "a mast that drops to zero gives way, and is trusted until its calm period ends" {
+  last = each(6..=27)
+  tower = played(last, _ => 0, minute => 25 + minute)
+  expect tower.shown() == match last {
+    6..=9 => from_a(0)
+    10..=26 => from_b(25 + last)
+    else => "52 from b; a is distrusted"
+  }
+
+  mast = tower.quantity().sources[0]
+  expect if last <= 26 {
+    mast.is_trusted and mast.updates_needed == 0
+  } else {
+    mast.fault == "frozen"
+  }
+}
+
+test "a mast that jumps and sticks gives way to a roof that falls through its earlier values" {
+  expect played(9, _ => 45, minute => 35 - minute).shown() == from_a(45)
+  expect played(10, _ => 45, minute => 35 - minute).shown() == from_b(25)
+}
+
+test "one twitch only puts a stuck mast back in front until it has stood still again" {
+  last = each(12..=16)
+  tower = played(last, minute => if minute < 12 { 0 } else { 1 }, minute => 25 + minute)
+  expect tower.shown() == if last < 16 { from_a(1) } else { from_b(41) }
+}
+
+test "a mast that drops doesn't give way to a roof that's steady too" {
+  expect played(20, _ => 0, _ => 30).shown() == from_a(0)
+}
+
+test "a mast that drops gives way at the roof's third change, however slowly they come" {
+  last = each(6..=14)
+  tower = played(last, _ => 0, minute => max(30, 26 + minute / 2))
+  expect tower.shown() == if last < 14 { from_a(0) } else { from_b(33) }
+}
+
+test "a steady mast doesn't give way to a moving roof that agrees with it" {
+  var tower = settled()
+  for minute in 6..=20 { tower.give_each([0.0, F64(30 + minute) / 10.0]) }
+  expect tower.shown() == "0 from a"
+}
+
+test "a new spare's first reading isn't one of its three changes" {
+  var tower = settled(3)
+  tower.give_each([0.0, 30.0, none])
+  tower.replace_source(2)
+  for hut in [31.0, 32.0, 33.0, 33.0] { tower.give_each([0.0, 30.0, hut]) }
+  expect tower.shown() == "0 from a; b disagrees; c disagrees"
+  tower.give_each([0.0, 30.0, 34.0])
+  expect tower.shown() == from_b(30)
+}
+
+test "a new spare needs three changes against a mast that nothing has agreed with" {
+  var tower = played(10, _ => 0, _ => 30)
+  tower.replace_source(1)
+  for roof in [31.0, 32.0, 33.0, 33.0] { tower.give_each([0.0, roof]) }
+  expect tower.shown() == from_a(0)
+  tower.give_each([0.0, 34.0])
+  expect tower.shown() == from_b(34)
+}
+
+test "a mast whose values still waver isn't displaced by a single spare" {
+  expect played(20, minute => minute / 2 % 2, minute => 25 + minute).shown() == from_a(0)
+}
+
+test "giving way leaves a source as it would be with no spare" (stuck_at: u8) {
+  var paired = settled(2), alone = settled(1)
+  for minute in 6..=30 {
+    paired.give_each([F64(stuck_at), F64(300 + minute)])
+    alone.give_each([F64(stuck_at)])
+    expect minute < 10 or paired.quantity().source == "b"
+    expect paired.quantity().sources[0] == alone.quantity().sources[0]
+  }
+}
+
+test "a steady mast doesn't give way to a roof that's just the tolerance away" {
+  var tower = settled()
+  for minute in 6..=13 {
+    tower.give_each([6.1, if minute % 2 == 0 { 16.0 } else { 16.1 }])
+  }
+
+  expect tower.shown() == "6.1 from a"
+}
 
 test "a steady source doesn't give way to a new or late spare until that has changed three times" {
   var tower = Tower.new(compared(each(1, 2)))
@@ -178,4 +291,135 @@ test "whenever sources start or stop, one that nothing has agreed with outlasts 
 
     expect if tower.source().is_trusted { tower.quantity().source == "a" }
   }
+}
+
+type Behavior = steady | climbing | stuck_at(Int) | silent
+
+// Neighboring levels are either far apart, or just the tolerance apart, so that they agree.
+fn any_behavior(edit rng: random.Rng) -> Behavior {
+  match rng.below(8) {
+    0 => :silent
+    1 | 2 => :steady
+    3 => :stuck_at(10 * rng.below(7))
+    4 => :stuck_at(rng.below(7))
+    else => :climbing
+  }
+}
+
+// What one instrument really did.
+data Diary {
+  value: Int = 30,
+  changes: List<Instant> = [2m, 3m, 4m, 5m],
+  was_agreed_with: Bool = true,  // at some time since its last change
+}
+
+fn Diary.changed(self) -> Instant { @changes.last() else panic("it starts with changes") }
+
+// A plain model of the rule. It asks the real sources nothing, and only runs `tower` to check it.
+data Model { tower: Tower, panel: Panel, diaries: List<Diary> }
+
+// The sources start as `settled` leaves them, which is where a new diary begins.
+fn Model.new(count: Size) -> Model {
+  var tower = Tower.new(compared(count, calm: 20m)), panel = tower.new_panel()
+  for value in 26..=30 {
+    tower.pass(1m)
+    tower.write_each(List.filled<F64?>(count, F64(value)))
+    tower.look()
+    tower.check_against(edit panel)
+  }
+
+  Model { tower, panel, diaries: List.filled(count, Diary {}) }
+}
+
+fn Model.now(self) -> Instant { @panel.time }
+
+fn Model.judge(self, index: Size) -> read Judge { @panel.judges[index] }
+
+fn Model.live(self) -> List<Size> {
+  List.filled_by<Size>(@diaries.size, index => index).filter(index => @judge(index).is_live())
+}
+
+fn Model.is_disputed(self, index: Size) -> Bool {
+  others = @live().filter(other => other != index)
+  not others.is_empty()
+    and others.all(other => (@diaries[other].value - @diaries[index].value).abs() > 10)
+}
+
+fn Model.gives_way(self, index: Size) -> Bool {
+  diary = @diaries[index]
+  needed = if diary.was_agreed_with { 1 } else { 3 }
+  @now() - diary.changed() > @judge(index).patience()
+    and @is_disputed(index)
+    and @live()
+      .any(other => @diaries[other].changes.count(time => time > diary.changed()) >= needed)
+}
+
+// Writes each file that has a value, looks at them all, and checks what's shown.
+fn Model.go_round(edit self, time: Instant, values: [Int?]) {
+  @tower.pass(time - @now())
+  @tower.write_each(values.map(value => value.map(given => F64(given))))
+  @tower.look()
+  @tower.check_against(edit @panel)
+
+  for index, edit diary in @diaries {
+    if values[index] is some(value) and value != diary.value {
+      diary = Diary { value, changes: diary.changes + [time], was_agreed_with: false }
+    }
+  }
+
+  for index in @live() {
+    if @live().size > 1 and not @is_disputed(index) { @diaries[index].was_agreed_with = true }
+  }
+
+  wind = @tower.quantity()
+  expect wind.is_live == not @live().is_empty()
+  if not wind.is_live { return }
+  best = @live().first_where(index => not @gives_way(index)) else panic("the last to change stays")
+  expect wind.source == names[best]
+  expect wind.reading?.value == Value.of(F64(@diaries[best].value))
+  expect wind.remarks.filter(remark => remark.ends_with("has stood still"))
+    == @live().filter(index => index < best).map(index => "{names[index]} has stood still")
+}
+
+// Plays a drawn story, and returns how many of its minutes ended with a source outvoted.
+fn play_drawn(seed: Int, count: Size) -> Int {
+  var drawn = Model.new(count), rng = random.new(seed), minute = 5, outvoted_minutes = 0
+  for _ in 0..12 {
+    behaviors = List.filled_by(count, _ => any_behavior(edit rng))
+    is_watched = rng.below(3) > 0
+    if rng.below(8) == 0 { minute += 11 }  // Everything stops, so all are silent.
+    for _ in 0..=rng.below(6) {
+      minute += 1
+      values = List.filled_by<Int?>(count, index => match behaviors[index] {
+        :steady => drawn.diaries[index].value
+        :climbing => drawn.diaries[index].value + 1
+        :stuck_at(level) => 10 * level
+        :silent => none
+      })
+
+      // Without a poll just before them, the writes come while the watcher is away.
+      time = 1m * minute
+      if is_watched { drawn.go_round(time - 1s, [none, none, none]) }
+      drawn.go_round(time, values)
+
+      // These polls come just as a usual patience runs out, and just after.
+      for delay in [1s, 2s] { drawn.go_round(time + delay, [none, none, none]) }
+      if drawn.tower.quantity().sources.any(each => each.fault == "outvoted") {
+        outvoted_minutes += 1
+      }
+    }
+  }
+
+  outvoted_minutes
+}
+
+test "whatever the instruments do, the first live source that needn't give way is shown" (
+  seed: Int,
+) {
+  expect play_drawn(seed, 2) == 0
+  _ = play_drawn(seed, 3)
+}
+
+test "the drawn stories often have a source outvoted" {
+  expect List.filled_by(40, seed => play_drawn(seed, 3)).count(minutes => minutes > 0) >= 10
 }

@@ -3,9 +3,10 @@ import bytes
 import codec
 import ./bench
 import ./config
+import ./model { Judge, Panel }
 import ./quantity { Finding, Instrument }
 import ./report { QuantityReport, Report, SourceReport }
-import ./sample { Unreadable }
+import ./sample { Layout, Unreadable }
 import ./station { Station }
 import ./store
 import ./timeline { Clocks }
@@ -188,4 +189,23 @@ pub fn Tower.summary(self) -> Text {
   source = @source()
   reading = source.reading else return "no reading: {source.fault else "live"}"
   "{reading.value}: {@state()}"
+}
+
+// Returns the slow model of a tower that hasn't yet seen a file.
+pub fn Tower.new_panel(self) -> Panel {
+  judges = config.parse(@config)[0].instruments.map(each => Judge { rules: each.source.rules })
+  Panel { judges, clocks: @clocks }
+}
+
+// Shows the model the files that the watcher has just looked at, and expects the two to agree.
+pub fn Tower.check_against(self, edit panel: Panel) {
+  layout = Layout { value: "v", details: ["d"], counter: "n", spells_details: true }
+  panel.advance(@clocks)
+  for index in panel.order() {
+    (text, modified) = @files.get(names[index]) else continue
+    panel.look(index, :found(sample.parse(text, modified, layout)))
+  }
+
+  panel.compare()
+  panel.check(@quantity())
 }
