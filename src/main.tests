@@ -10,15 +10,30 @@ import ./timeline { Clocks }
 
 const boot_id = "/proc/sys/kernel/random/boot_id"
 const watch_command = "watch --config lookout.json --instruments in --state state"
-const wind_config = """
-  \{"quantities":[\{"name":"wind","unit":"km/h","sources":[
-    \{"name":"mast","file":"mast","value":"v","counter":"n","clock":"t","calm":"50s"},
-    \{"name":"roof","file":"roof","value":"v","counter":"n","clock":"t","calm":"50s"}]}]}
-  """
 
-fn with_machine(scene: fn()) {
-  files: [(Str, [u8])] = [("lookout.json", wind_config), (boot_id, "first\n"), ("in/notes", "")]
+// `mast` has any more settings for the mast, each with a comma after it.
+fn wind_config(calm: Str = "50s", mast: Str = "") -> Text {
+  """
+    \{"quantities":[\{"name":"wind","unit":"km/h","sources":[
+      \{"name":"mast",{mast}"file":"mast","value":"v","counter":"n","clock":"t","calm":"{calm}"},
+      \{"name":"roof","file":"roof","value":"v","counter":"n","clock":"t","calm":"{calm}"}]}]}
+    """
+}
+
+fn with_machine(config: Str = wind_config(), scene: fn()) {
+  files: [(Str, [u8])] = [("lookout.json", config), (boot_id, "first\n"), ("in/notes", "")]
   scenarios.run(main, autostart: false, files: files, scene)
+}
+
+// Plays a scene that opens with a watcher running, ten seconds after both sources earned its trust.
+// The mast reads 4.
+fn with_watcher(config: Str = wind_config(), scene: fn(HostProcess, edit Programs)) {
+  with_machine(config, () => {
+    process = start_command(watch_command)
+    var programs = Programs {}
+    programs.run(4)
+    scene(process, edit programs)
+  })
 }
 
 // The programs of both instruments, which write every ten seconds.
@@ -58,10 +73,7 @@ fn published_age() -> Duration {
 
 test "a mast that freezes under new dates is replaced by its spare, and earns its way back"
     with scenarios {
-  with_machine(() => {
-    process = start_command(watch_command)
-    var programs = Programs {}
-    programs.run(4)
+  with_watcher((process, edit programs) => {
     expect published() == "4 from mast, live"
     programs.run(4, stuck_at: 4)
     expect published() == "4 from mast, live" and 49s <= published_age() <= 51s
@@ -79,10 +91,7 @@ test "a mast that freezes under new dates is replaced by its spare, and earns it
 }
 
 test "when every program stops, the last reading is published as not live" with scenarios {
-  with_machine(() => {
-    process = start_command(watch_command)
-    var programs = Programs {}
-    programs.run(4)
+  with_watcher((process, edit _) => {
     wait(30s)
     expect published().ends_with(", not live") and 39s <= published_age() <= 41s
     expect process.stderr().contains("wind: not live")
@@ -90,10 +99,7 @@ test "when every program stops, the last reading is published as not live" with 
 }
 
 test "a full disk is logged once, and the watch goes on" with scenarios {
-  with_machine(() => {
-    process = start_command(watch_command)
-    var programs = Programs {}
-    programs.run(4)
+  with_watcher((process, edit programs) => {
     scenarios.set_disk_fault(:full)
     wait(12s)
     scenarios.set_disk_fault(:ok)
@@ -116,8 +122,7 @@ test "a second watcher is refused, and the first says when it has stopped" with 
 }
 
 test "a config that's missing or wrong stops the watcher from starting" with scenarios {
-  with_machine(() => {
-    write_file("lookout.json", wind_config.replace("50s", "soon"))
+  with_machine(wind_config(calm: "soon"), () => {
     refused = run_command(watch_command)
     expect refused.exit_code == 2
     expect refused.stderr.contains(`"quantities[0].sources[0].calm": must be a length of time`)
@@ -159,10 +164,7 @@ test "status shows the true age when the watcher has been killed, whatever the d
 
 test "a watcher that's interrupted or hung up on stops cleanly, and says so" with scenarios {
   signal = each(unix.SignalKind.int, :hup)
-  with_machine(() => {
-    process = start_command(watch_command)
-    var programs = Programs {}
-    programs.run(4)
+  with_watcher((process, edit _) => {
     process.signal(signal)
     expect process.wait_for_exit(1s) == 0
     expect read_file("state/readings.json") is some(text) and text.contains(`"is_watching":false`)
@@ -174,10 +176,7 @@ test "a watcher that's interrupted or hung up on stops cleanly, and says so" wit
 
 test "restarting the watcher neither clears a freeze nor costs a good source its trust"
     with scenarios {
-  with_machine(() => {
-    first = start_command(watch_command)
-    var programs = Programs {}
-    programs.run(4)
+  with_watcher((first, edit programs) => {
     programs.run(6, stuck_at: 4)
     first.signal(each(unix.SignalKind.kill, :term))
     _ = first.wait_for_exit(1s)
@@ -191,10 +190,7 @@ test "restarting the watcher neither clears a freeze nor costs a good source its
 }
 
 test "after a reboot, the old files aren't live until they've been updated" with scenarios {
-  with_machine(() => {
-    process = start_command(watch_command)
-    var programs = Programs {}
-    programs.run(4)
+  with_watcher((process, edit programs) => {
     process.signal(:kill)
     write_file(boot_id, "second\n")
     _ = start_command(watch_command)
@@ -217,10 +213,7 @@ test "a damaged memory is set aside" with scenarios {
 }
 
 test "people can ask for the status while the watcher starts and saves" with scenarios {
-  with_machine(() => {
-    first = start_command(watch_command)
-    var programs = Programs {}
-    programs.run(4)
+  with_watcher((first, edit programs) => {
     first.signal(:kill)
     simulate(only: [], () => {
       _ = tasks.all(
@@ -238,10 +231,7 @@ test "people can ask for the status while the watcher starts and saves" with sce
 
 test "whatever fails as it saves, a frozen source isn't live again and keeps its age"
     with scenarios {
-  with_machine(() => {
-    first = start_command(watch_command)
-    var programs = Programs {}
-    programs.run(4)
+  with_watcher((first, edit programs) => {
     programs.run(6, stuck_at: 4)
     first.signal(:kill)
     programs.run(1, stuck_at: 4)
@@ -266,10 +256,7 @@ test "absurd dates and counts are faults, and don't stop the watcher" with scena
     ("576460752303", "-9223372036854775808"),
     (`"0000-01-01T00:00:00Z"`, "0"),
   )
-  with_machine(() => {
-    process = start_command(watch_command)
-    var programs = Programs {}
-    programs.run(4)
+  with_watcher((process, edit programs) => {
     write_file("in/mast", `{"v":1e308,"n":` + count + `,"t":` + date + "}")
     wait(1s)
     expect published() == "104 from roof, live" and status().exit_code == 0
@@ -280,8 +267,8 @@ test "absurd dates and counts are faults, and don't stop the watcher" with scena
 
 // Compares the mast with the roof, and starts the watcher.
 fn start_comparing() -> HostProcess {
-  compared = wind_config.replace(`"sources"`, `"tolerance":10,"sources"`)
-  write_file("lookout.json", compared.replace("50s", "20m"))
+  compared = wind_config(calm: "20m").replace(`"sources"`, `"tolerance":10,"sources"`)
+  write_file("lookout.json", compared)
   start_command(watch_command)
 }
 
@@ -328,10 +315,7 @@ fn mast_owes(report: Str) -> Int {
 }
 
 test "a fault that has been published isn't forgotten in a crash" with scenarios {
-  with_machine(() => {
-    first = start_command(watch_command)
-    var programs = Programs {}
-    programs.run(4)
+  with_watcher((first, edit _) => {
     first.signal(:kill)
     write_file("in/mast", `{"v":5,"n":5,"t":0}`)
     simulate(only: [:crash], () => {
@@ -346,10 +330,7 @@ test "a fault that has been published isn't forgotten in a crash" with scenarios
 }
 
 test "readings are still published while the memory can't be saved" with scenarios {
-  with_machine(() => {
-    process = start_command(watch_command)
-    var programs = Programs {}
-    programs.run(4)
+  with_watcher((process, edit programs) => {
     scenarios.remove_file("state/memory")
     write_file("state/memory/obstacle", "")
     programs.run(2)
@@ -359,10 +340,7 @@ test "readings are still published while the memory can't be saved" with scenari
 
 test "a reboot that loses the date doesn't lose the time that the watcher saw pass" with scenarios {
   (signal, least_age) = each((unix.SignalKind.term, 200s), (unix.SignalKind.kill, 140s))
-  with_machine(() => {
-    process = start_command(watch_command)
-    var programs = Programs {}
-    programs.run(4)
+  with_watcher((process, edit _) => {
     wait(191s)
     process.signal(signal)
     _ = process.wait_for_exit(1s)
@@ -376,14 +354,10 @@ test "a reboot that loses the date doesn't lose the time that the watcher saw pa
 }
 
 test "a new config is taken up at a restart, and a frozen source stays frozen" with scenarios {
-  with_machine(() => {
-    write_file("lookout.json", wind_config.replace(`"unit":"km/h",`, ""))
-    first = start_command(watch_command)
-    var programs = Programs {}
-    programs.run(4)
+  with_watcher(wind_config().replace(`"unit":"km/h",`, ""), (first, edit programs) => {
     programs.run(6, stuck_at: 4)
     first.signal(:kill)
-    write_file("lookout.json", wind_config.replace(`"name":"mast"`, `"name":"pole"`))
+    write_file("lookout.json", wind_config().replace(`"name":"mast"`, `"name":"pole"`))
     _ = start_command(watch_command)
     programs.run(5, stuck_at: 4)
     expect wind_row() == "wind 115 km/h 10s live roof (pole is distrusted)"
@@ -392,10 +366,7 @@ test "a new config is taken up at a restart, and a frozen source stays frozen" w
 }
 
 test "a silence is published within a poll, though the memory waits for its minute" with scenarios {
-  with_machine(() => {
-    _ = start_command(watch_command)
-    var programs = Programs {}
-    programs.run(4)
+  with_watcher((_, edit _) => {
     memory = scenarios.read_file_bytes("state/memory")
     wait(20s)
     expect published() == "4 from mast, live"
@@ -406,10 +377,7 @@ test "a silence is published within a poll, though the memory waits for its minu
 }
 
 test "status says that a file is garbled, for as long as it is" with scenarios {
-  with_machine(() => {
-    _ = start_command(watch_command)
-    var programs = Programs {}
-    programs.run(4)
+  with_watcher((_, edit programs) => {
     write_file("in/mast", "nonsense")
     wait(2s)
     expect status().stdout.contains("can't use mast: it isn't valid JSON")
@@ -432,10 +400,7 @@ test "a memory with a wrong digit doesn't show a reading that was never measured
 }
 
 test "a state folder that's removed is made again, and still has one watcher" with scenarios {
-  with_machine(() => {
-    _ = start_command(watch_command)
-    var programs = Programs {}
-    programs.run(4)
+  with_watcher((_, edit programs) => {
     scenarios.main_host().run_function(() => io.remove_tree("state") catch e { panic("{e}") })
     wait(6s)
     expect status().exit_code == 0
@@ -446,10 +411,7 @@ test "a state folder that's removed is made again, and still has one watcher" wi
 }
 
 test "values that came while their file couldn't be read may be older than it" with scenarios {
-  with_machine(() => {
-    _ = start_command(watch_command)
-    var programs = Programs {}
-    programs.run(4)
+  with_watcher((_, edit programs) => {
     write_file("in/mast", `{"v":77,"humidity":NaN}`)
     wait(10s)
     programs.run(1, stuck_at: 77)
@@ -458,10 +420,7 @@ test "values that came while their file couldn't be read may be older than it" w
 }
 
 test "values that came while another file's read hung may be older than theirs" with scenarios {
-  with_machine(() => {
-    _ = start_command(watch_command)
-    var programs = Programs {}
-    programs.run(4)
+  with_watcher((_, edit _) => {
     scenarios.set_disk_fault(:stalled("in/roof"))
     for count in 5..=6 {
       wait(8s)
@@ -514,10 +473,7 @@ test "however the watcher loses sight of a file, an age is the true one or has a
 }
 
 test "a file that's only empty for a moment, as it's written, gets no +" with scenarios {
-  with_machine(() => {
-    _ = start_command(watch_command)
-    var programs = Programs {}
-    programs.run(4)
+  with_watcher((_, edit programs) => {
     write_file("in/mast", "")
     wait(2s)
     programs.run(1)
@@ -526,14 +482,10 @@ test "a file that's only empty for a moment, as it's written, gets no +" with sc
 }
 
 test "a frozen source stays frozen, and keeps its age, when it's given a clock" with scenarios {
-  with_machine(() => {
-    write_file("lookout.json", wind_config.replace(`"clock":"t",`, ""))
-    first = start_command(watch_command)
-    var programs = Programs {}
-    programs.run(4)
+  with_watcher(wind_config().replace(`"clock":"t",`, ""), (first, edit programs) => {
     programs.run(6, stuck_at: 4)
     first.signal(:kill)
-    write_file("lookout.json", wind_config)
+    write_file("lookout.json", wind_config())
     _ = start_command(watch_command)
     programs.run(4, stuck_at: 4)
     expect published() == "114 from roof, live"
@@ -558,8 +510,7 @@ test "a status that stalls as it tries the lock isn't taken for a watcher" with 
 }
 
 test "never_repeats has to be true or false" with scenarios {
-  with_machine(() => {
-    write_file("lookout.json", wind_config.replace(`"calm"`, `"never_repeats":"yes","calm"`))
+  with_machine(wind_config().replace(`"calm"`, `"never_repeats":"yes","calm"`), () => {
     refused = run_command(watch_command)
     expect refused.exit_code == 2 and refused.stderr.contains("sources[0].never_repeats")
   })
@@ -567,10 +518,7 @@ test "never_repeats has to be true or false" with scenarios {
 
 test "a clock from before the year 0 is a missed update" with scenarios {
   date = each("-99999999999", "-576460752303")
-  with_machine(() => {
-    _ = start_command(watch_command)
-    var programs = Programs {}
-    programs.run(4)
+  with_watcher((_, edit _) => {
     write_file("in/mast", `{"v":5,"n":5,"t":` + date + "}")
     wait(2s)
     expect published() == "4 from mast, live"
@@ -580,8 +528,7 @@ test "a clock from before the year 0 is a missed update" with scenarios {
 }
 
 test "status exits with 1 if every sample has been out of range" with scenarios {
-  with_machine(() => {
-    write_file("lookout.json", wind_config.replace(`"calm"`, `"min":0,"max":100,"calm"`))
+  with_machine(wind_config().replace(`"calm"`, `"min":0,"max":100,"calm"`), () => {
     process = start_command(watch_command)
     var programs = Programs {}
     programs.run(1, stuck_at: 101)
@@ -590,19 +537,12 @@ test "status exits with 1 if every sample has been out of range" with scenarios 
   })
 }
 
-fn with_mast_setting(setting: Str) -> Text {
-  wind_config.replace(`"name":"mast",`, `"name":"mast",` + setting + ",")
-}
-
 test "a new scale is published and in the status as soon as the watcher has started"
     with scenarios {
-  with_machine(() => {
-    first = start_command(watch_command)
-    var programs = Programs {}
-    programs.run(4)
+  with_watcher((first, edit programs) => {
     first.signal(:term)
     expect first.wait_for_exit(1s) == 0
-    write_file("lookout.json", with_mast_setting(`"scale":10`))
+    write_file("lookout.json", wind_config(mast: `"scale":10,`))
     _second = start_command(watch_command)
     wait(100ms)
     expect status().stdout.words().list().join(" ").contains("wind/mast 40 km/h 10s")
@@ -620,8 +560,7 @@ test "a new scale is published and in the status as soon as the watcher has star
 
 test "a scale or an offset that's wrong stops the watcher from starting" with scenarios {
   (name, setting) = each(("scale", "0"), ("scale", `"3.6"`), ("offset", "true"))
-  with_machine(() => {
-    write_file("lookout.json", with_mast_setting("\"{name}\":{setting}"))
+  with_machine(wind_config(mast: "\"{name}\":{setting},"), () => {
     refused = run_command(watch_command)
     expect refused.exit_code == 2 and refused.stderr.contains("sources[0].{name}")
   })
