@@ -3,7 +3,7 @@ part source_steps, source_upgrade
 
 import bytes { Bytes }
 import ./evidence { Sighting }
-import ./repeats { History, Repeat }
+import ./history { Assessment, History }
 import ./rhythm { Rhythm }
 import ./sample { Correction, Sample, Value, are_apart }
 import ./timeline { Instant, Now }
@@ -358,12 +358,9 @@ fn Source.begin(edit self, sighting: Sighting) {
   @accept(latest, unless(fault, :inconclusive))
 }
 
-// With `never_repeats`, any return to earlier values is a loop.
-fn Source.add_to_history(edit self, sighting: Sighting) -> Repeat {
-  fingerprint = sighting.sample.fingerprint
-  is_sure_replay = @rules.never_repeats and @history.first_seen(fingerprint) is not none
-  repeat = @history.add_change(fingerprint, sighting.measured(), sighting.at.instant)
-  if is_sure_replay { Repeat { ..repeat, likelihood: :looping } } else { repeat }
+fn Source.add_to_history(edit self, sighting: Sighting) -> Assessment {
+  Sighting { sample, at } = sighting
+  @history.add_change(sample.fingerprint, sighting.measured(), at.instant, @rules.never_repeats)
 }
 
 fn Source.take_change(edit self, sighting: Sighting, before: Latest, dissent: Dissent) {
@@ -377,9 +374,9 @@ fn Source.take_change(edit self, sighting: Sighting, before: Latest, dissent: Di
   @changes.push(now)
   if @changes.size > changes_to_keep_moving { _ = @changes.remove(0) }
 
-  repeat = @add_to_history(sighting)
-  fault: Fault? = if repeat.likelihood is :looping {
-    :looping(repeat.length, now - repeat.first_seen)
+  change = @add_to_history(sighting)
+  fault: Fault? = if change.likelihood is :looping(replayed) {
+    :looping(replayed, now - change.first_seen)
   } else {
     sighting.fault(before.sighting, @rules.clock_slack)
   }
@@ -387,15 +384,15 @@ fn Source.take_change(edit self, sighting: Sighting, before: Latest, dissent: Di
   // What may be the start of a loop doesn't cost a source its trust. But a source that's already in
   // doubt earns nothing by it, and the values are dated from the first time that it gave them.
   is_in_doubt = fault is not none or not @trust.is_trusted()
-  is_replay = is_in_doubt and repeat.likelihood is not :ordinary
+  is_replay = is_in_doubt and change.likelihood is not :ordinary
   reading = Reading {
     value: sighting.sample.value,
     fingerprint: sighting.sample.fingerprint,
-    measured: if is_replay { repeat.first_seen } else { sighting.measured() },
+    measured: if is_replay { change.first_seen } else { sighting.measured() },
     // Values that come with a fault, in an unusual repeat or after a silence may be ones that the
     // program had kept. And if the file went unread, this may not be the first write that had them.
     is_dated: fault is none
-      and repeat.likelihood is :ordinary
+      and change.likelihood is :ordinary
       and not @is_overdue(now)
       and not @was_unwatched,
   }.corrected_by(@rules)
@@ -434,10 +431,10 @@ fn Source.take_steady(
 
   // Loops are judged on exact values.
   if has_wavered {
-    repeat = @add_to_history(sighting)
-    if repeat.likelihood is not :ordinary { is_counted = false }
-    if repeat.likelihood is :looping and before.reading is some(reading) {
-      fault = :looping(repeat.length, now - repeat.first_seen)
+    change = @add_to_history(sighting)
+    if change.likelihood is not :ordinary { is_counted = false }
+    if change.likelihood is :looping(replayed) and before.reading is some(reading) {
+      fault = :looping(replayed, now - change.first_seen)
       latest.backdate(@history.first_seen(reading.fingerprint) else reading.measured)
     }
   } else {

@@ -256,9 +256,14 @@ spec fn Source.remembers_vote(self, before: Source) -> Bool {
 spec fn Source.has_caught_loop(self, before: Source, sighting: Sighting) -> Bool {
   if not before.finds_change(sighting.sample) { return true }
   var history = copy before.history
-  repeat = history.add_change(sighting.sample.fingerprint, sighting.measured(), sighting.at.instant)
+  change = history.add_change(
+    sighting.sample.fingerprint,
+    sighting.measured(),
+    sighting.at.instant,
+    before.rules.never_repeats,
+  )
   identical(@history, history)
-    and if repeat.likelihood is :looping { @owes_all() and @trust.fault is :looping(_, _) }
+    and if change.likelihood is :looping(_) { @owes_all() and @trust.fault is :looping(_, _) }
 }
 
 // No steady update, touch or value out of range makes it lose its place in a caught loop.

@@ -9,7 +9,7 @@ fn Feed.loops_in(edit self, values: [Int]) -> Int {
     @time += 1m
     if @last == value {
       @history.add_steady()
-    } else if @history.add_change(u64(value), @time, @time).likelihood is :looping {
+    } else if @history.add_change(u64(value), @time, @time).likelihood is :looping(_) {
       found += 1
     }
 
