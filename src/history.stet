@@ -2,16 +2,16 @@
 //
 // There are three signs of one. An exact repeat may be too long for chance, or the same lap may
 // come three times at any pace, and repeats.stet finds both. After either, a change that keeps to
-// the loop's order is a sign by itself.
+// the loop's order is a sign by itself, which loop_state.stet follows.
+part history_upgrade
+
 import bytes { Bytes }
 import ./lap { Lap }
+import ./loop_state { LoopState }
 import ./repeats { Change, Likelihood, Repeat }
 import ./timeline { Instant }
 
 const changes_kept = 2048  // This is more than a day of changes, at one a minute.
-
-// After some updates are missed, the pace of this many changes is unknown.
-const unpaced_changes = 2
 
 // What the history makes of a change. `first_seen` is when its values were first measured.
 pub data Assessment { likelihood: Likelihood, first_seen: Instant }
@@ -19,13 +19,10 @@ pub data Assessment { likelihood: Likelihood, first_seen: Instant }
 // Steady updates are only counted, so no calm can look like a loop.
 pub type History {
   changes: List<Change> = [],
-  waited: Int = 0,
-  open_repeat: Int = 0,     // the length of the repeat that's under way, or 0 if it's a loop
-  since_loop: Int? = none,  // the changes since a loop broke, while it may still be going round
-  caught: Lap? = none,      // the loop that the source is in, until it has left it
+  waited: Int = 0,         // how many steady updates have come since the last change
+  repeat_length: Int = 0,  // of the exact repeat that the last change extended
+  loop_state: LoopState = LoopState.new(),
 }
-
-pub History is Bytes
 
 pub fn History.new() -> History { History {} }
 
@@ -33,13 +30,7 @@ pub fn History.latest_values(self) -> u64? { @changes.last()?.fingerprint }
 
 pub fn History.add_steady(edit self) { @waited += 1 }
 
-// A loop that's broken by the watcher's absence hasn't ended, by chance or otherwise.
-pub fn History.note_absence(edit self) {
-  if edit @caught is some(lap) { lap.note_absence() }
-  if @since_loop is none { return }
-  @since_loop = 0
-  @open_repeat = 0
-}
+pub fn History.note_absence(edit self) { @loop_state.note_absence() }
 
 // Remembers a change of values. With `never_repeats`, any return to earlier ones is a loop, though
 // not one with an order to follow.
@@ -57,9 +48,9 @@ pub fn History.add_change(
   claim if not (old self).remembers(fingerprint) { result.likelihood is :ordinary }
 
   // A change that keeps to a caught loop's order is a loop, and so will the next such change be.
-  claim if old @caught is some(before) and before.expects(fingerprint) {
+  claim if old @loop_state.lap is some(before) and before.expects(fingerprint) {
     result.likelihood is :looping(_)
-      and @caught is some(lap)
+      and @loop_state.lap is some(lap)
       and lap.goes_on_from(before, fingerprint)
   }
 
@@ -86,20 +77,17 @@ pub fn History.add_change(
   Assessment { likelihood: if is_forbidden { :looping(repeat.length) } else { found }, first_seen }
 }
 
-// An earlier version didn't keep the lap of a loop that it had caught.
-fn History.recover_lap(edit self) {
-  if @caught is not none or @since_loop != 0 { return }
-  repeat = repeats.longest(@changes)
-  if repeats.likelihood(@changes, repeat) is :looping(_) { @caught = @lap_of_exact_repeat(repeat) }
-}
-
-// Returns the exact repeat that the change extends. One that it ends goes on the record of chance.
+// Returns the exact repeat that the change extends. One that it ends was chance, unless it was a
+// loop's.
 fn History.append(edit self, change: Change) -> Repeat {
   @changes.push(change)
   @waited = 0
   repeat = repeats.longest(@changes)
-  if repeat.length <= @open_repeat { @changes[@changes.size - 1].ended_by_chance = @open_repeat }
-  @open_repeat = repeat.length
+  if repeat.length <= @repeat_length and not @loop_state.is_unbroken() {
+    @changes[@changes.size - 1].ended_by_chance = @repeat_length
+  }
+
+  @repeat_length = repeat.length
   repeat
 }
 
@@ -112,26 +100,19 @@ fn History.judge(
   is_familiar: Bool,
 ) -> Likelihood {
   of_repeat = repeats.likelihood(@changes, repeat)
-  in_order = @follow_lap(fingerprint) else @catch_lap(repeat, of_repeat, seen)
+  in_order = @loop_state.follow(fingerprint) else @catch_loop(repeat, of_repeat, seen)
   if in_order is some(kept) {
-    @since_loop = 0
-    @open_repeat = 0
     return if of_repeat is :looping(_) { of_repeat } else { :looping(kept) }
   }
 
-  if @caught?.is_left() == true { @caught = none }
-  @since_loop = if is_familiar { @count_since_loop(repeat.length) } else { none }
-  if @since_loop is none { of_repeat } else { :suspect }
-}
-
-// If a change keeps to a caught loop's order, returns how many in a row have.
-fn History.follow_lap(edit self, fingerprint: u64) -> Int? {
-  if edit @caught is some(lap) and lap.follow(fingerprint) { lap.kept } else { none }
+  @loop_state.note_break(is_familiar, repeat.length)
+  if @loop_state.is_suspected() { :suspect } else { of_repeat }
 }
 
 // If the last changes show a new loop, remembers its lap, and returns how many have replayed it.
-fn History.catch_lap(edit self, repeat: Repeat, of_repeat: Likelihood, now: Instant) -> Int? {
-  lap = if repeats.size_of_three_laps(@changes, now, is_caught: @caught is not none) is some(size) {
+fn History.catch_loop(edit self, repeat: Repeat, of_repeat: Likelihood, now: Instant) -> Int? {
+  is_caught = @loop_state.lap is not none
+  lap = if repeats.size_of_three_laps(@changes, now, is_caught) is some(size) {
     @last_lap(size, kept: (repeats.laps_in_a_loop - 1) * size)
   } else if of_repeat is :looping(_) {
     @lap_of_exact_repeat(repeat)
@@ -139,7 +120,7 @@ fn History.catch_lap(edit self, repeat: Repeat, of_repeat: Likelihood, now: Inst
     return none
   }
 
-  @caught = lap
+  @loop_state.enter(lap)
   lap.kept
 }
 
@@ -162,12 +143,14 @@ pub fn History.first_seen(self, fingerprint: u64) -> Instant? {
 }
 
 pub spec fn History.keeps_loop_of(self, before: History) -> Bool {
-  if before.caught is some(earlier) { @caught is some(lap) and lap.stays_at(earlier) }
+  if before.loop_state.lap is some(earlier) {
+    @loop_state.lap is some(lap) and lap.stays_at(earlier)
+  }
 }
 
 // A long lap may have values that are no longer among the last changes.
 pub spec fn History.remembers(self, fingerprint: u64) -> Bool {
-  @first_seen(fingerprint) is not none or (@caught is some(lap) and lap.has(fingerprint))
+  @first_seen(fingerprint) is not none or (@loop_state.lap is some(lap) and lap.has(fingerprint))
 }
 
 // Returns when the latest values were first measured, if an earlier change had them too.
@@ -175,10 +158,4 @@ pub fn History.gone_back_to(self) -> Instant? {
   last = try @changes.last()
   is_return = @changes[..@changes.size - 1].any(change => change.fingerprint == last.fingerprint)
   if is_return { last.first_seen } else { none }
-}
-
-// Counts a change since a loop, for as long as the changes since then are one repeat.
-fn History.count_since_loop(self, length: Int) -> Int? {
-  count = 1 + try @since_loop
-  if length >= count - unpaced_changes { count } else { none }
 }
