@@ -107,15 +107,15 @@ fn SourceEntry.correction(self) -> Correction? {
 }
 
 fn SourceEntry.instrument(self, is_numeric: Bool) -> Instrument {
-  has_bounds = @noise is not none or @min is not none or @max is not none
+  has_noise_or_range = @noise is not none or @min is not none or @max is not none
   correction = @correction()
   layout = Layout {
     value: @value,
-    is_numeric: is_numeric or has_bounds or correction is not none,
+    is_numeric: is_numeric or has_noise_or_range or correction is not none,
     details: @details,
     counter: @counter,
     clock: @clock,
-    spells_details: has_bounds,
+    spells_details: has_noise_or_range,
   }
 
   rules = Rules {

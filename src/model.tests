@@ -17,7 +17,7 @@ fn date_of(sample: Sample, now: Now) -> Instant {
   now.instant - (now.wall - written)
 }
 
-// The stories that have bounds only use numbers that a float holds exactly.
+// The stories that have a noise or a range only use numbers that a float holds exactly.
 fn number(value: Value) -> F64 { value.float() else panic("the stories only have numbers") }
 
 // A loop that has been caught.

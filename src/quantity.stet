@@ -3,7 +3,7 @@
 part quantity_choosing, quantity_comparing, quantity_steps, quantity_voting
 
 import ./sample { Layout, Sample, Unreadable, Value, are_apart }
-import ./source { Dissent, Reading, Rules, Source, changes_to_keep_moving }
+import ./source { Dissent, Reading, Rules, Source, readings_to_keep_moving }
 import ./timeline { Instant, Now, shortest_absence }
 
 pub data Instrument {

@@ -47,14 +47,14 @@ pub fn Quantity.is_left_behind(self, index: Size, now: Instant) -> Bool {
 
   // If its reading was once agreed with, one move shows that the other has left it. If not, it may
   // have measured a real change, so the other has to keep moving.
-  needed = if instrument.was_agreed_with() { 1 } else { changes_to_keep_moving }
+  needed = if instrument.was_agreed_with() { 1 } else { readings_to_keep_moving }
   now - latest.changed > instrument.source.patience()
     and @is_disputed(index, reading.value, now)
     and @instruments.any(other => {
       other.source.is_live(now)
         and other.source.latest is some(theirs)
         and theirs.changed > latest.changed
-        and other.source.changes_since(latest.changed) >= needed
+        and other.source.new_readings_since(latest.changed) >= needed
     })
 }
 

@@ -164,7 +164,7 @@ pub spec fn Quantity.gives_way(self, subject: Size, now: Instant) -> Bool {
   now - latest.changed > instrument.source.patience()
     and @differs_from_all(subject, reading.value, now)
     and any other in @instruments {
-      changes = other.source.changes_since(latest.changed)
+      changes = other.source.new_readings_since(latest.changed)
       other.source.is_live(now)
         and other.source.latest is some(theirs)
         and theirs.changed > latest.changed

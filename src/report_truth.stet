@@ -95,16 +95,16 @@ pub proof fn restart_freshens_nothing(
   // range, or can't be corrected.
   spec rules = wanted.source.rules
   spec source = saved.quantities[was.0].instruments[was.1].source
-  spec has_same_bounds = rules.has_same_bounds(source.rules)
+  spec makes_same_readings = rules.makes_same_readings(source.rules)
   claim (before.reading is none) == (source.reading() is none)
   claim if before.reading is some(earlier) and source.reading() is some(recorded) {
     if after.reading is some(later) {
       (rules.turns(recorded.given(), later.value) or later.may_be_older)
-        and (if has_same_bounds { identical(later.value, earlier.value) })
+        and (if makes_same_readings { identical(later.value, earlier.value) })
         and later.age_seconds >= earlier.age_seconds
         and (later.may_be_older or not earlier.may_be_older)
     } else {
-      not has_same_bounds and not rules.allows_given(recorded.given())
+      not makes_same_readings and not rules.allows_given(recorded.given())
     }
   }
 

@@ -1,4 +1,8 @@
 // Judges one source from the samples that are found in its file. It uses no ports.
+//
+// A source's *values* are its value and its details. They're *new* if they replace its reading, and
+// so not if they stay the same, only waver or are out of range. A *change* is any step to other
+// values in range, however small. Trust and giving way go by new values, and loops by changes.
 part source_steps, source_upgrade
 
 import bytes { Bytes }
@@ -12,8 +16,8 @@ import ./trust { Fault, Recovery, Trust, Verdict }
 // A gust can reach one instrument before the others, so one odd update isn't a fault.
 const updates_to_outvote = 3
 
-// A failed instrument may twitch, so one change doesn't show that a source keeps moving.
-pub const changes_to_keep_moving = 3
+// A failed instrument may twitch, so one new reading doesn't show that a source keeps moving.
+pub const readings_to_keep_moving = 3
 
 pub type Period = Duration where it >= 0s
 
@@ -61,8 +65,8 @@ fn Rules.is_within_noise(self, first: Value, second: Value) -> Bool {
     and not are_apart(a, b, noise)
 }
 
-// Says whether they make the same readings of the same values.
-pub fn Rules.has_same_bounds(self, other: Rules) -> Bool {
+// Says whether they have the same noise, range and correction, which turn values into readings.
+pub fn Rules.makes_same_readings(self, other: Rules) -> Bool {
   @noise == other.noise
     and @min == other.min
     and @max == other.max
@@ -121,7 +125,7 @@ fn Latest.has_new_values(self, rules: Rules) -> Bool {
   sample.fingerprint != reading.fingerprint and not wavers
 }
 
-// Holds the reading, and the last values that were given, against new bounds or a new correction.
+// Holds the reading, and the last values that were given, against a new noise, range or correction.
 fn Latest.review(edit self, rules: Rules, edit history: History) {
   replaced = copy @reading
   if replaced is some(reading) {
@@ -162,10 +166,10 @@ pub type Source {
   pub readonly heard: Instant,  // the time of its last update, or when the watcher began to wait
   pub readonly rhythm: Rhythm = Rhythm.new(),
   history: History = History.new(),
-  contradictions: Int = 0,      // how many updates in a row related instruments have contradicted
+  contradictions: Int = 0,  // how many updates in a row related instruments have contradicted
   was_unwatched: Bool = false,  // whether a write may have been missed since the last look
-  rewrites: Int = 0,            // the writes since the last update
-  changes: List<Instant> = [],  // when the watcher saw the last few changes to its values
+  rewrites: Int = 0,  // the writes since the last update
+  new_readings: List<Instant> = [],  // when the watcher saw each of the last few
 }
   claim @trust.owed <= @rules.recovery
   claim if @latest is some(latest) { latest.keeps_to_range(@rules) }
@@ -178,15 +182,16 @@ pub type Source {
       and not latest.came_stale(@rules)
   }
 
-pub Source is Bytes
+// The field keeps the name that earlier versions saved it under.
+pub Source is Bytes { new_readings as "changes" }
 
 pub fn Source.new(
   rules: Rules,
   now: Instant,
-  needs_movement: Bool = false,
+  needs_new_values: Bool = false,
   was_outvoted: Bool = false,
 ) -> Source {
-  Source { rules, trust: Trust.new(rules.recovery, needs_movement, was_outvoted), heard: now }
+  Source { rules, trust: Trust.new(rules.recovery, needs_new_values, was_outvoted), heard: now }
 }
 
 pub fn Source.reading(self) -> Reading? { @latest?.reading }
@@ -194,7 +199,7 @@ pub fn Source.reading(self) -> Reading? { @latest?.reading }
 // Trust that was earned under other rules has to be earned again.
 pub fn Source.set_rules(edit self, rules: Rules) {
   claim @rules == rules and @keeps_record(old self)
-  claim if rules.has_same_bounds(old @rules) and @exposed_replay(old self) is none {
+  claim if rules.makes_same_readings(old @rules) and @exposed_replay(old self) is none {
     identical(@latest, old @latest)
   }
 
@@ -202,15 +207,15 @@ pub fn Source.set_rules(edit self, rules: Rules) {
 
   if rules == @rules { return }
   is_newly_strict = rules.never_repeats and not @rules.never_repeats
-  has_new_bounds = not rules.has_same_bounds(@rules)
+  makes_other_readings = not rules.makes_same_readings(@rules)
   @rules = rules
   @trust.record(:bad(:unproven), rules.recovery)
-  if has_new_bounds and edit @latest is some(latest) { latest.review(rules, edit @history) }
+  if makes_other_readings and edit @latest is some(latest) { latest.review(rules, edit @history) }
 
   // Values that passed for chance, or were out of range, under the old rules may now be a replay.
-  may_be_exposed = is_newly_strict or (rules.never_repeats and has_new_bounds)
+  may_be_exposed = is_newly_strict or (rules.never_repeats and makes_other_readings)
   if may_be_exposed and @history.gone_back_to() is some(first_seen) {
-    @trust.require_movement()
+    @trust.require_new_values()
     if edit @latest is some(latest) { latest.backdate(first_seen) }
   }
 }
@@ -244,20 +249,21 @@ pub fn Source.note_absence(edit self) {
 
 pub fn Source.patience(self) -> Duration { @rhythm.patience(@rules.max_silence) }
 
-// Values that can't be dated may be from before `since`, unless they follow another change since.
+// Values that can't be dated may be from before `since`, unless they follow another new reading.
 pub fn Source.has_moved(self, since: Instant) -> Bool {
   (@latest is some(latest) and latest.reading?.is_dated == true and latest.changed > since)
-    or @changes_since(since) >= 2
+    or @new_readings_since(since) >= 2
 }
 
-// Counts no further than `changes_to_keep_moving`. A first sample is no change.
-pub fn Source.changes_since(self, since: Instant) -> Int {
-  @changes.count(changed => changed > since)
+// Counts no further than `readings_to_keep_moving`. A first sample isn't counted.
+pub fn Source.new_readings_since(self, since: Instant) -> Int {
+  @new_readings.count(changed => changed > since)
 }
 
 // Says whether a counter can't help the source back, since it has no fresh values to vouch for.
+// That's so after a freeze or a loop, which its trust remembers, and while its values came stale.
 pub fn Source.needs_new_values(self) -> Bool {
-  @trust.needs_movement or (@latest is some(latest) and latest.came_stale(@rules))
+  @trust.needs_new_values or (@latest is some(latest) and latest.came_stale(@rules))
 }
 
 fn Source.is_overdue(self, now: Instant) -> Bool { now - @heard > @patience() }
@@ -334,10 +340,10 @@ fn Source.compare(edit self, sighting: Sighting, before: Latest, dissent: Dissen
   previous: u64? = if is_back { @history.latest_values() } else { last.fingerprint }
   has_other_values = previous != sample.fingerprint
   if @is_new(sighting) {
-    @take_change(sighting, before, dissent)
+    @take_new_values(sighting, before, dissent)
   } else if has_other_values or evidence.is_update(sample, last) {
     has_wavered = has_other_values and @rules.admits(sample.value)
-    @take_steady(sighting, before, has_wavered, dissent)
+    @take_without_new_values(sighting, before, has_wavered, dissent)
   } else if sample.as_remembered() != last {
     @latest = before.followed_by(sighting).as_remembered()
     @rewrites += 1
@@ -355,7 +361,7 @@ fn Source.begin(edit self, sighting: Sighting) {
   }
 
   fault = @rules.range_fault(@rules.correct(value)) else sighting.fault(none, @rules.clock_slack)
-  @accept(latest, unless(fault, :inconclusive))
+  @accept(latest, verdict_on(fault, if_sound: :inconclusive))
 }
 
 fn Source.add_to_history(edit self, sighting: Sighting) -> Assessment {
@@ -363,7 +369,7 @@ fn Source.add_to_history(edit self, sighting: Sighting) -> Assessment {
   @history.add_change(sample.fingerprint, sighting.measured(), at.instant, @rules.never_repeats)
 }
 
-fn Source.take_change(edit self, sighting: Sighting, before: Latest, dissent: Dissent) {
+fn Source.take_new_values(edit self, sighting: Sighting, before: Latest, dissent: Dissent) {
   proved require identical(@latest, some(before)), @finds_new(sighting.sample)
   proved require if @is_overdue(sighting.at.instant) { @owes_all() }
 
@@ -371,8 +377,8 @@ fn Source.take_change(edit self, sighting: Sighting, before: Latest, dissent: Di
   claim @has_heeded(dissent, old self, sighting.sample, sighting.at)
 
   now = sighting.at.instant
-  @changes.push(now)
-  if @changes.size > changes_to_keep_moving { _ = @changes.remove(0) }
+  @new_readings.push(now)
+  if @new_readings.size > readings_to_keep_moving { _ = @new_readings.remove(0) }
 
   change = @add_to_history(sighting)
   fault: Fault? = if change.likelihood is :looping(replayed) {
@@ -397,12 +403,13 @@ fn Source.take_change(edit self, sighting: Sighting, before: Latest, dissent: Di
       and not @was_unwatched,
   }.corrected_by(@rules)
 
-  verdict = @weigh(unless(fault, if is_replay { :inconclusive } else { :moved }), dissent)
+  verdict =
+    @weigh(verdict_on(fault, if_sound: if is_replay { :inconclusive } else { :moved }), dissent)
   @accept(Latest { sighting, appeared: reading.measured, reading, changed: now }, verdict)
 }
 
 // Takes in an update that leaves the reading's value as it is: the same, wavering or out of range.
-fn Source.take_steady(
+fn Source.take_without_new_values(
   edit self,
   sighting: Sighting,
   before: Latest,
@@ -425,7 +432,7 @@ fn Source.take_steady(
 
   // Each fault that's found from here on is named ahead of those before it.
   if now - before.changed > @rules.calm {
-    @trust.require_movement()
+    @trust.require_new_values()
     if fault is not some(:counter_stuck(_)) { fault = :frozen(now - before.changed) }
   }
 
@@ -442,7 +449,8 @@ fn Source.take_steady(
   }
 
   fault = @rules.range_fault(@rules.correct(sighting.sample.value)) else fault
-  verdict = @weigh(unless(fault, if is_counted { :counted } else { :inconclusive }), dissent)
+  verdict =
+    @weigh(verdict_on(fault, if_sound: if is_counted { :counted } else { :inconclusive }), dissent)
   @accept(latest, verdict)
 
   // The claims are too large to prove in one search, so these take them a part at a time.
@@ -456,7 +464,7 @@ fn Source.take_steady(
   prove @remembers_vote(old self)
   prove @has_caught_return(old self, sighting)
   prove @has_had_its_calm(old self, sighting)
-  prove @has_heeded_bounds(old self, sighting)
+  prove @has_heeded_range_and_calm(old self, sighting)
   prove @has_caught_loop(old self, sighting)
 }
 
@@ -467,8 +475,8 @@ fn Source.weigh(edit self, verdict: Verdict, dissent: Dissent) -> Verdict {
   if @contradictions >= updates_to_outvote { :bad(:outvoted) } else { :inconclusive }
 }
 
-fn unless(fault: Fault?, verdict: Verdict) -> Verdict {
-  if fault is some(found) { :bad(found) } else { verdict }
+fn verdict_on(fault: Fault?, if_sound: Verdict) -> Verdict {
+  if fault is some(found) { :bad(found) } else { if_sound }
 }
 
 fn Source.accept(edit self, take latest: Latest, verdict: Verdict) {

@@ -63,7 +63,7 @@ pub spec fn Source.hides_no_replay(self) -> Bool {
   (if @rules.allows_given(last.value) { @history.latest_values() == last.fingerprint })
     and if @rules.never_repeats and @history.gone_back_to() is some(first_seen) {
       @owes_all()
-        and @trust.needs_movement
+        and @trust.needs_new_values
         and if @reading() is some(reading) {
           reading.measured <= first_seen and not reading.is_dated
         }
@@ -72,42 +72,41 @@ pub spec fn Source.hides_no_replay(self) -> Bool {
 
 // Says whether a step that reads no file has kept what was known of `before`. It may cost trust, or
 // add a `+` to the age, but it earns nothing and finds nothing frozen. It only redates a replay,
-// and only new bounds or a new correction change the reading.
+// and only a new noise, range or correction changes the reading.
 pub spec fn Source.keeps_record(self, before: Source) -> Bool {
   @keeps_reading(before)
     and (if before.hides_no_replay() { @hides_no_replay() })
     and @heard == before.heard
     and @rhythm == before.rhythm
-    and @changes == before.changes
+    and @new_readings == before.new_readings
     and (every values: u64 {
-      if @rules.has_same_bounds(before.rules)
+      if @rules.makes_same_readings(before.rules)
           or before.latest?.sighting.sample.fingerprint != values {
         @history.first_seen(values) == before.history.first_seen(values)
-          or (not @rules.has_same_bounds(before.rules) and @history.first_seen(values) is none)
+          or (not @rules.makes_same_readings(before.rules) and @history.first_seen(values) is none)
       }
     })
-    and (if @rules.has_same_bounds(before.rules) { @history.keeps_loop_of(before.history) })
+    and (if @rules.makes_same_readings(before.rules) { @history.keeps_loop_of(before.history) })
     and (@was_unwatched or not before.was_unwatched)
-    and @trust.needs_movement
-      == (before.trust.needs_movement or @exposed_replay(before) is not none)
+    and @trust.needs_new_values
+      == (before.trust.needs_new_values or @exposed_replay(before) is not none)
     and @trust.is_outvoted() == before.trust.is_outvoted()
     and (@trust == before.trust or (@owes_all() and @trust.fault is not :frozen(_)))
 }
 
-// Returns when its values first appeared, if a new `never_repeats` or new bounds find them a
-// replay.
+// Returns when its values first appeared, if new rules with `never_repeats` find them a replay.
 spec fn Source.exposed_replay(self, before: Source) -> Instant? {
   if not @rules.never_repeats { return none }
-  if not @rules.has_same_bounds(before.rules) { return @history.gone_back_to() }
+  if not @rules.makes_same_readings(before.rules) { return @history.gone_back_to() }
   if before.rules.never_repeats { none } else { before.history.gone_back_to() }
 }
 
 spec fn Source.keeps_reading(self, before: Source) -> Bool {
   saved = before.latest else return @latest is none
-  earlier = if @rules.has_same_bounds(before.rules) {
+  earlier = if @rules.makes_same_readings(before.rules) {
     saved
   } else {
-    saved.under_new_bounds(@rules)
+    saved.under_new_rules(@rules)
   }
 
   reading = earlier.reading else return identical(@latest, some(earlier))
@@ -125,7 +124,7 @@ spec fn Reading.under(self, rules: Rules) -> Reading? {
 
 // A reading that's out of range is dropped. The last value takes its place and its age, unless that
 // is out of range too, or steady.
-spec fn Latest.under_new_bounds(self, rules: Rules) -> Latest {
+spec fn Latest.under_new_rules(self, rules: Rules) -> Latest {
   Sample { value, fingerprint, .. } = @sighting.sample
   kept = @reading?.under(rules)
   heir = Reading { value, fingerprint, measured: @appeared, is_dated: false }.under(rules)
@@ -169,9 +168,9 @@ pub spec fn Source.follows_look(self, before: Source, sample: Sample, now: Now) 
     and @remembers_loop(before, sighting.sample)
     and @has_caught_return(before, sighting)
     and @has_had_its_calm(before, sighting)
-    and @has_heeded_bounds(before, sighting)
+    and @has_heeded_range_and_calm(before, sighting)
     and @has_heard_only_updates(before, sighting)
-    and @has_counted_change(before, sighting)
+    and @has_counted_new_reading(before, sighting)
 }
 
 spec fn Source.has_true_age(self, before: Source, sighting: Sighting) -> Bool {
@@ -236,14 +235,14 @@ spec fn Source.has_earned_its_trust(self, before: Source, sighting: Sighting) ->
   if before.is_updated_by(sample) and not is_sound { return false }
 
   // New dates or wavering alone earn nothing, and nor does a counter after a freeze or a loop.
-  may_earn = before.finds_new(sample) or (has_new_count and not before.trust.needs_movement)
+  may_earn = before.finds_new(sample) or (has_new_count and not before.trust.needs_new_values)
   @trust.owed == before.trust.owed or (may_earn and @trust.owed == before.trust.owed - 1)
 }
 
 // After a freeze or a loop, a source needs new values until it's trusted again.
 spec fn Source.remembers_freeze(self, before: Source) -> Bool {
   is_caught = @fault_since(before) is some(:frozen(_) | :looping(_, _))
-  if is_caught or before.trust.needs_movement { @trust.needs_movement or @trust.is_trusted() }
+  if is_caught or before.trust.needs_new_values { @trust.needs_new_values or @trust.is_trusted() }
 }
 
 // A source is outvoted from that fault until it's trusted again, and at no other time.
@@ -278,7 +277,7 @@ spec fn Source.has_caught_return(self, before: Source, sighting: Sighting) -> Bo
   first = before.history.first_seen(sighting.sample.fingerprint) else return true
   if @rules.never_repeats and before.finds_change(sighting.sample) {
     @owes_all()
-      and @trust.needs_movement
+      and @trust.needs_new_values
       and @reading() is some(reading)
       and reading.measured <= first
       and not reading.is_dated
@@ -297,12 +296,12 @@ spec fn Source.has_had_its_calm(self, before: Source, sighting: Sighting) -> Boo
 
 // An update that's out of range is named so, whatever else is wrong with it. And one that has no
 // new values after the calm period leaves the source needing them, however it wavers.
-spec fn Source.has_heeded_bounds(self, before: Source, sighting: Sighting) -> Bool {
+spec fn Source.has_heeded_range_and_calm(self, before: Source, sighting: Sighting) -> Bool {
   sample = sighting.sample
   if not before.is_updated_by(sample) { return true }
   is_past_calm =
     before.latest is some(earlier) and sighting.at.instant - earlier.changed > @rules.calm
-  (if is_past_calm and not before.finds_new(sample) { @owes_all() and @trust.needs_movement })
+  (if is_past_calm and not before.finds_new(sample) { @owes_all() and @trust.needs_new_values })
     and if not @rules.allows_given(sample.value) {
       @owes_all() and @trust.fault is :out_of_range(value, _) and @rules.turns(sample.value, value)
     }
@@ -328,12 +327,12 @@ spec fn Source.has_heard_only_updates(self, before: Source, sighting: Sighting) 
   @heard == if before.is_updated_by(sighting.sample) { sighting.at.instant } else { before.heard }
 }
 
-// Each change of reading is counted toward moving, and nothing else is.
-spec fn Source.has_counted_change(self, before: Source, sighting: Sighting) -> Bool {
+// Each new reading is counted toward moving, and nothing else is.
+spec fn Source.has_counted_new_reading(self, before: Source, sighting: Sighting) -> Bool {
   if before.latest is not none and before.finds_new(sighting.sample) {
-    @changes.last_items(3) == (before.changes + [sighting.at.instant]).last_items(3)
+    @new_readings.last_items(3) == (before.new_readings + [sighting.at.instant]).last_items(3)
   } else {
-    @changes == before.changes
+    @new_readings == before.new_readings
   }
 }
 

@@ -96,9 +96,9 @@ fn Station.take_up(self, quantity_name: Str, wanted: Instrument) -> Instrument {
 // New details make new hashes, but a value that froze or looped still has to be seen to move, and
 // one that was outvoted still has to agree.
 fn Station.new_source(self, wanted: Instrument) -> Source {
-  needs_movement = @has_source_of_value(wanted, source => source.needs_new_values())
+  needs_new_values = @has_source_of_value(wanted, source => source.needs_new_values())
   was_outvoted = @has_source_of_value(wanted, source => source.trust.is_outvoted())
-  Source.new(wanted.source.rules, @timeline.instant, needs_movement, was_outvoted)
+  Source.new(wanted.source.rules, @timeline.instant, needs_new_values, was_outvoted)
 }
 
 fn Station.has_source_of_value(self, wanted: Instrument, matches: fn(Source) -> Bool) -> Bool {

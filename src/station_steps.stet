@@ -89,7 +89,7 @@ spec fn Station.hands_on(self, quantity_name: Str, wanted: Instrument, heir: Ins
       is_new and every quantity in @quantities {
         every each in quantity.instruments {
           if (each.file, each.layout.value) == (heir.file, heir.layout.value) {
-            (heir.source.trust.needs_movement or not each.source.trust.needs_movement)
+            (heir.source.trust.needs_new_values or not each.source.trust.needs_new_values)
               and (heir.source.trust.is_outvoted() or not each.source.trust.is_outvoted())
           }
         }

@@ -33,21 +33,22 @@ pub type Verdict =
   | bad(Fault)
 
 pub type Trust {
-  pub readonly owed: Int,             // the good updates that are still needed
-  pub readonly fault: Fault,          // the latest, which no longer matters once nothing is owed
-  pub readonly needs_movement: Bool,  // whether only new values count as good updates
-  was_outvoted: Bool = false,         // at an earlier fault, since it was last trusted
+  pub readonly owed: Int,               // the good updates that are still needed
+  pub readonly fault: Fault,            // the latest, which no longer matters once nothing is owed
+  pub readonly needs_new_values: Bool,  // after a freeze or a loop, when a counter earns nothing
+  was_outvoted: Bool = false,           // at an earlier fault, since it was last trusted
 }
   claim @owed >= 0
 
-pub Trust is Bytes
+// The field keeps the name that earlier versions saved it under.
+pub Trust is Bytes { needs_new_values as "needs_movement" }
 
 pub fn Trust.new(
   recovery: Recovery,
-  needs_movement: Bool = false,
+  needs_new_values: Bool = false,
   was_outvoted: Bool = false,
 ) -> Trust {
-  Trust { owed: recovery, fault: :unproven, needs_movement, was_outvoted }
+  Trust { owed: recovery, fault: :unproven, needs_new_values, was_outvoted }
 }
 
 pub fn Trust.is_trusted(self) -> Bool { @owed == 0 }
@@ -66,17 +67,17 @@ pub fn Trust.record(edit self, verdict: Verdict, recovery: Recovery) {
   claim if verdict is :inconclusive { self == old self }
   claim if verdict is :moved { @owed == max(old @owed - 1, 0) }
   claim if verdict is :counted {
-    @owed == if old @needs_movement { old @owed } else { max(old @owed - 1, 0) }
+    @owed == if old @needs_new_values { old @owed } else { max(old @owed - 1, 0) }
   }
 
   match verdict {
     :moved => @credit()
-    :counted => if not @needs_movement { @credit() }
+    :counted => if not @needs_new_values { @credit() }
     :inconclusive => {}
     :bad(fault) => {
       // A counter that ran on over stale values has shown that it can't vouch for them. That stays
       // so through later faults, such as a restart of the instrument's program.
-      @needs_movement = @needs_movement or fault is :frozen(_) | :looping(_, _)
+      @needs_new_values = @needs_new_values or fault is :frozen(_) | :looping(_, _)
       @was_outvoted = @is_outvoted()
       @fault = fault
       @owed = recovery
@@ -84,9 +85,9 @@ pub fn Trust.record(edit self, verdict: Verdict, recovery: Recovery) {
   }
 }
 
-pub fn Trust.require_movement(edit self) { @needs_movement = true }
+pub fn Trust.require_new_values(edit self) { @needs_new_values = true }
 
 fn Trust.credit(edit self) {
   if @owed > 0 { @owed -= 1 }
-  if @owed == 0 { @needs_movement = false }
+  if @owed == 0 { @needs_new_values = false }
 }

@@ -20,7 +20,7 @@ test "after a freeze, a counter isn't believed until the source is trusted again
 }
 
 test "a source that an earlier version saved as outvoted stays so through a later fault" {
-  var trust = Trust { owed: each(1..=3), fault: :outvoted, needs_movement: false }
+  var trust = Trust { owed: each(1..=3), fault: :outvoted, needs_new_values: false }
   trust.record(:bad(:rebooted), 3)
   expect trust.is_outvoted()
 }
