@@ -10,11 +10,16 @@ import ./lap { Lap }
 import ./loop_state { LoopState }
 import ./repeats { Change, Likelihood, Repeat }
 import ./timeline { Instant }
+import ./trust { Fault }
 
 const changes_kept = 2048  // This is more than a day of changes, at one a minute.
 
 // What the history makes of a change. `first_seen` is when its values were first measured.
 pub data Assessment { likelihood: Likelihood, first_seen: Instant }
+
+pub fn Assessment.fault(self, now: Instant) -> Fault? {
+  if @likelihood is :looping(replayed) { :looping(replayed, now - @first_seen) } else { none }
+}
 
 // Steady updates are only counted, so no calm can look like a loop.
 pub type History {

@@ -381,11 +381,7 @@ fn Source.take_new_values(edit self, sighting: Sighting, before: Latest, dissent
   if @new_readings.size > readings_to_keep_moving { _ = @new_readings.remove(0) }
 
   change = @add_to_history(sighting)
-  fault: Fault? = if change.likelihood is :looping(replayed) {
-    :looping(replayed, now - change.first_seen)
-  } else {
-    sighting.fault(before.sighting, @rules.clock_slack)
-  }
+  fault = change.fault(now) else sighting.fault(before.sighting, @rules.clock_slack)
 
   // What may be the start of a loop doesn't cost a source its trust. But a source that's already in
   // doubt earns nothing by it, and the values are dated from the first time that it gave them.
@@ -424,31 +420,30 @@ fn Source.take_without_new_values(
   claim @has_heeded(dissent, old self, sighting.sample, sighting.at)
 
   now = sighting.at.instant
+  steady_for = now - before.changed
+  is_past_calm = steady_for > @rules.calm
+  if is_past_calm { @trust.require_new_values() }
+
+  // Loops are judged on exact values, so wavering goes into the history too.
+  change: Assessment? = if has_wavered { @add_to_history(sighting) } else { none }
+  if not has_wavered { @history.add_steady() }
+  looping = change?.fault(now)
   var latest = before.followed_by(sighting)
-  var fault = sighting.fault(before.sighting, @rules.clock_slack)
-  var is_counted = sighting.sample.counter is not none
+  if looping is not none and before.reading is some(reading) {
+    latest.backdate(@history.first_seen(reading.fingerprint) else reading.measured)
+  }
+
+  fault = foremost_fault(
+    out_of_range: @rules.range_fault(@rules.correct(sighting.sample.value)),
+    looping: looping,
+    frozen: if is_past_calm { :frozen(steady_for) } else { none },
+    unsound: sighting.fault(before.sighting, @rules.clock_slack),
+  )
+
+  is_counted = sighting.sample.counter is not none
     and before.sighting.sample.counter is not none
     and not before.came_stale(@rules)
-
-  // Each fault that's found from here on is named ahead of those before it.
-  if now - before.changed > @rules.calm {
-    @trust.require_new_values()
-    if fault is not some(:counter_stuck(_)) { fault = :frozen(now - before.changed) }
-  }
-
-  // Loops are judged on exact values.
-  if has_wavered {
-    change = @add_to_history(sighting)
-    if change.likelihood is not :ordinary { is_counted = false }
-    if change.likelihood is :looping(replayed) and before.reading is some(reading) {
-      fault = :looping(replayed, now - change.first_seen)
-      latest.backdate(@history.first_seen(reading.fingerprint) else reading.measured)
-    }
-  } else {
-    @history.add_steady()
-  }
-
-  fault = @rules.range_fault(@rules.correct(sighting.sample.value)) else fault
+    and (change?.likelihood else :ordinary) is :ordinary
   verdict =
     @weigh(verdict_on(fault, if_sound: if is_counted { :counted } else { :inconclusive }), dissent)
   @accept(latest, verdict)
@@ -466,6 +461,18 @@ fn Source.take_without_new_values(
   prove @has_had_its_calm(old self, sighting)
   prove @has_heeded_range_and_calm(old self, sighting)
   prove @has_caught_loop(old self, sighting)
+}
+
+// Returns the fault to name, of all that an update with no new values has. `unsound` is what's
+// wrong with its counter or its dates.
+fn foremost_fault(
+  out_of_range: Fault?,
+  looping: Fault?,
+  frozen: Fault?,
+  unsound: Fault?,
+) -> Fault? {
+  stuck: Fault? = if unsound is some(:counter_stuck(_)) { unsound } else { none }
+  out_of_range else looping else stuck else frozen else unsound
 }
 
 // Adds what related instruments say to the source's own evidence.
