@@ -1,11 +1,21 @@
 // Reads the operator's list of quantities and their sources.
 import json { Json }
 import time
-import ./quantity { Instrument, Quantity }
 import ./sample { Correction, Layout, Value }
 import ./source { Period, Rules }
 import ./trust { Recovery }
 
+// What the config asks for, with its defaults filled in.
+pub data QuantitySettings {
+  name: Text,
+  unit: Text? = none,
+  tolerance: F64? = none,
+  sources: List<SourceSettings>,  // in order of preference
+}
+
+pub data SourceSettings { name: Text, file: Text, layout: Layout, rules: Rules }
+
+// The config as it's written.
 data Config is Json { quantities: List<QuantityEntry> }
   where not quantities.is_empty(), "needs a quantity",
     are_distinct(quantities.map(each => each.name)), "has two quantities of one name"
@@ -88,13 +98,12 @@ fn are_in_order(low: json.Number?, high: json.Number?) -> Bool {
   if value_of(low) is some(a) and value_of(high) is some(b) { a.is_at_most(b) } else { true }
 }
 
-// Returns the quantities, with sources that have yet to be heard from.
-pub fn parse(contents: [u8]) -> List<Quantity> {
-  json.decode_strict<Config>(contents).quantities.map(entry => Quantity {
+pub fn parse(contents: [u8]) -> List<QuantitySettings> {
+  json.decode_strict<Config>(contents).quantities.map(entry => QuantitySettings {
     name: entry.name,
     unit: entry.unit,
     tolerance: entry.tolerance,
-    instruments: entry.sources.map(source => source.instrument(entry.is_numeric())),
+    sources: entry.sources.map(source => source.settings(entry.is_numeric())),
   })
 }
 
@@ -106,7 +115,7 @@ fn SourceEntry.correction(self) -> Correction? {
   Correction { scale: scale else Value.of(1.0), offset: offset else Value.of(0.0) }
 }
 
-fn SourceEntry.instrument(self, is_numeric: Bool) -> Instrument {
+fn SourceEntry.settings(self, is_numeric: Bool) -> SourceSettings {
   has_noise_or_range = @noise is not none or @min is not none or @max is not none
   correction = @correction()
   layout = Layout {
@@ -130,5 +139,5 @@ fn SourceEntry.instrument(self, is_numeric: Bool) -> Instrument {
     correction,
   }
 
-  Instrument.new(@name, @file, layout, rules, 0s)
+  SourceSettings { name: @name, file: @file, layout, rules }
 }

@@ -20,8 +20,8 @@ fn source_refusal(fields: Str) -> Text {
 test "a source needs only a name, a file, a value and a calm period" {
   [found] = parse(config(wind, mast)) else panic("there's one quantity")
   expect found.name == "wind" and found.unit == "km/h" and found.tolerance == 10.0
-  expect found.instruments[0].layout == Layout { value: "speed", is_numeric: true }
-  expect found.instruments[0].source.rules
+  expect found.sources[0].layout == Layout { value: "speed", is_numeric: true }
+  expect found.sources[0].rules
     == Rules { calm: 20m, max_silence: 10m, clock_slack: 2m, recovery: 3 }
 }
 
@@ -34,7 +34,7 @@ test "every setting of a source is read" {
   found = parse(config(`{"name":"smoke","sources":[SOURCES]}`, camera))
   layout = Layout { value: "smoke", details: ["frame"], counter: "n", clock: "t" }
   rules = Rules { calm: 0s, max_silence: 90m, clock_slack: 5s, recovery: 5, never_repeats: true }
-  expect found[0].instruments == [Instrument.new("north", "cam/n.json", layout, rules, 0s)]
+  expect found[0].sources == [SourceSettings { name: "north", file: "cam/n.json", layout, rules }]
 }
 
 test "a mistake is refused, and named" {

@@ -3,8 +3,9 @@
 import bytes
 import random
 import ./bench
+import ./config { QuantitySettings, SourceSettings }
 import ./model { Judge, Panel }
-import ./quantity { Finding, Instrument, Quantity }
+import ./quantity { Finding }
 import ./report { Report, SourceReport }
 import ./sample { Layout, Sample, Unreadable, Value }
 import ./source { Rules }
@@ -92,8 +93,8 @@ fn World.new(seed: Int, has_counter: Bool, has_clock: Bool) -> World {
 fn World.start_watcher(edit self) {
   expect bytes.try_decode<Station>(bytes.encode(@station)) == @station
   @station.advance(@clocks)
-  instrument = Instrument.new(@name, "f", @layout, @rules, 0s)
-  @station.configure([Quantity { name: "wind", instruments: [instrument] }])
+  source = SourceSettings { name: @name, file: "f", layout: @layout, rules: @rules }
+  @station.configure([QuantitySettings { name: "wind", sources: [source] }])
   @panel.advance(@clocks)
   @panel.judges[0].set_rules(@rules)
   @is_watching = true

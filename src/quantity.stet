@@ -17,16 +17,6 @@ pub data Instrument {
   agreed_on: u64? = none,  // the fingerprint of its reading, once another has agreed with that
 }
 
-pub fn Instrument.new(
-  name: Str,
-  file: Str,
-  layout: Layout,
-  rules: Rules,
-  now: Instant,
-) -> Instrument {
-  Instrument { name, file, layout, source: Source.new(rules, now) }
-}
-
 pub data Quantity {
   name: Text,
   unit: Text? = none,

@@ -133,7 +133,13 @@ test "a source stays outvoted if the others last moved while the watcher was awa
 }
 
 test "a file is news when it's lost and when it's back, even unchanged, and only once" {
-  mast = Instrument.new("mast", "f", Layout { value: "v" }, usual_rules(), 0s)
+  mast = Instrument {
+    name: "mast",
+    file: "f",
+    layout: Layout { value: "v" },
+    source: Source.new(usual_rules(), 0s),
+  }
+
   var wind = Quantity { name: "wind", instruments: [mast] }
   found = Finding.found(bare(1, at(0s)))
   for finding in [found, :unreadable(Unreadable { reason: "it's missing" }), found] {

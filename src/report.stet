@@ -4,6 +4,7 @@ part report_truth
 import json { Json }
 import time
 import unicode
+import ./config { QuantitySettings }
 import ./explain
 import ./quantity { Instrument, Quantity }
 import ./sample { Value }

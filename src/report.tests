@@ -1,23 +1,25 @@
 import ./bench { at, bare, clocks, usual_rules }
+import ./config { SourceSettings }
 import ./sample { Layout, Sample }
 import ./timeline { Clocks }
 
-fn instruments(names: [Str]) -> List<Instrument> {
-  names.map(name => Instrument.new(name, "{name}.json", Layout { value: "v" }, usual_rules(), 0s))
+fn sources(names: [Str]) -> List<SourceSettings> {
+  layout = Layout { value: "v" }
+  names.map(name => SourceSettings { name, file: "{name}.json", layout, rules: usual_rules() })
 }
 
 // The mast sticks at 4 from the fourth minute, the camera writes once, and the hut never does.
 fn station_after(minutes: Int) -> Station {
   var station = Station.new(clocks(0s))
   station.configure([
-    Quantity {
+    QuantitySettings {
       name: "wind",
       unit: "km/h",
       tolerance: 3.0,
-      instruments: instruments(["mast", "roof"]),
+      sources: sources(["mast", "roof"]),
     },
-    Quantity { name: "smoke", instruments: instruments(["camera"]) },
-    Quantity { name: "humidity", instruments: instruments(["hut"]) },
+    QuantitySettings { name: "smoke", sources: sources(["camera"]) },
+    QuantitySettings { name: "humidity", sources: sources(["hut"]) },
   ])
 
   for minute in 1..=minutes {
@@ -80,7 +82,7 @@ test "whatever dates a file and the machine have, each published time is RFC 333
   dates = [drawn, year_0 - 1us, year_0, at(0s).wall, Moment.from_seconds(253_402_300_799)]
   for (stamp, modified) in dates.flat_map(stamp => dates.map(modified => (stamp, modified))) {
     var station = Station.new(clocks(0s))
-    station.configure([Quantity { name: "wind", instruments: instruments(["mast"]) }])
+    station.configure([QuantitySettings { name: "wind", sources: sources(["mast"]) }])
     _ = station.look([[:found(Sample { ..bare(4, at(0s)), stamp, modified })]])
     for wall in dates {
       station.advance(Clocks { ..clocks(0s), wall })

@@ -63,16 +63,16 @@ pub proof fn restart_freshens_nothing(
   saved: Station,
   clocks: Clocks,
   advanced: Station,
-  configured: [Quantity],
+  configured: [QuantitySettings],
   resumed: Station,
   was: (Size, Size),
   now: (Size, Size),
 ) {
   require advanced.follows_advance(saved, clocks), resumed.follows_config(advanced, configured)
   require was.0 < saved.quantities.size, was.1 < saved.quantities[was.0].instruments.size
-  require now.0 < configured.size, now.1 < configured[now.0].instruments.size
+  require now.0 < configured.size, now.1 < configured[now.0].sources.size
 
-  spec wanted = configured[now.0].instruments[now.1]
+  spec wanted = configured[now.0].sources[now.1]
 
   require station.has_same_input(saved.quantities[was.0].instruments[was.1], wanted)
 
@@ -86,14 +86,14 @@ pub proof fn restart_freshens_nothing(
 
   spec before = Report.of(saved, true).quantities[was.0].sources[was.1]
   spec after = Report.of(resumed, true).quantities[now.0].sources[now.1]
-  claim after.updates_needed >= min(before.updates_needed, wanted.source.rules.recovery)
+  claim after.updates_needed >= min(before.updates_needed, wanted.rules.recovery)
   claim if after.is_trusted {
     before.is_trusted and clocks.boot_id == saved.timeline.clocks.boot_id
   }
 
   // Only a new noise, range or correction changes its value, and it's only dropped if it's out of
   // range, or can't be corrected.
-  spec rules = wanted.source.rules
+  spec rules = wanted.rules
   spec source = saved.quantities[was.0].instruments[was.1].source
   spec makes_same_readings = rules.makes_same_readings(source.rules)
   claim (before.reading is none) == (source.reading() is none)

@@ -120,15 +120,15 @@ fn Story.restart(edit self) {
   @tower.config = config_of(@probes)
   @tower.restart()
   @panel.advance(@tower.clocks)
-  for index, each in config.parse(@tower.config)[0].instruments {
-    @panel.judges[index].set_rules(each.source.rules)
+  for index, each in config.parse(@tower.config)[0].sources {
+    @panel.judges[index].set_rules(each.rules)
     after = @tower.source(index)
 
     // An update that was too large for the old correction may count now, as of its file's date.
     if before[index].has_missed_update() and not after.has_missed_update() {
       (_, written) = @tower.files.get(after.name) else panic("it has written")
       expect if after.reading is some(reading) { reading.measured_at <= written }
-      expect after.updates_needed >= each.source.rules.recovery - 1
+      expect after.updates_needed >= each.rules.recovery - 1
     } else {
       expect after.is_no_younger_than(before[index])
       expect after.updates_needed >= before[index].updates_needed

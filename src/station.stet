@@ -2,6 +2,7 @@
 part station_steps
 
 import bytes { Bytes }
+import ./config { QuantitySettings, SourceSettings }
 import ./quantity { Finding, Instrument, Quantity }
 import ./sample { Layout }
 import ./source { Source }
@@ -67,41 +68,42 @@ pub fn Station.note_unread(edit self) {
 
 // Takes up a config. What's known of a source is kept as long as it reads the same values from the
 // same file, so that no restart, new name, new counter or new clock clears its record.
-pub fn Station.configure(edit self, take configured: List<Quantity>) {
-  claim @follows_config(old self, old configured)
+pub fn Station.configure(edit self, configured: [QuantitySettings]) {
+  claim @follows_config(old self, configured)
 
-  for edit quantity in configured {
-    quantity.instruments = quantity.instruments.map(wanted => @take_up(quantity.name, wanted))
-  }
-
-  @quantities = configured
+  @quantities = configured.map(quantity => Quantity {
+    name: quantity.name,
+    unit: quantity.unit,
+    tolerance: quantity.tolerance,
+    instruments: quantity.sources.map(wanted => @take_up(quantity.name, wanted)),
+  })
 }
 
-fn Station.take_up(self, quantity_name: Str, wanted: Instrument) -> Instrument {
+fn Station.take_up(self, quantity_name: Str, wanted: SourceSettings) -> Instrument {
   claim @hands_on(quantity_name, wanted, result)
 
-  rules = wanted.source.rules
   earlier = @find_namesake(quantity_name, wanted)
     else @find_renamed(wanted)
-    else return Instrument { ..wanted, source: @new_source(wanted) }
+    else return @new_instrument(wanted)
 
   // It keeps the order of its details too, since in another they would hash as new values.
   var instrument = Instrument { ..earlier, name: wanted.name }
   instrument.layout = Layout { ..wanted.layout, details: earlier.layout.details }
   if not wanted.layout.has_same_checks(earlier.layout) { instrument.source.forget_checks() }
-  instrument.source.set_rules(rules)
+  instrument.source.set_rules(wanted.rules)
   instrument
 }
 
 // New details make new hashes, but a value that froze or looped still has to be seen to move, and
 // one that was outvoted still has to agree.
-fn Station.new_source(self, wanted: Instrument) -> Source {
+fn Station.new_instrument(self, wanted: SourceSettings) -> Instrument {
   needs_new_values = @has_source_of_value(wanted, source => source.needs_new_values())
   was_outvoted = @has_source_of_value(wanted, source => source.trust.is_outvoted())
-  Source.new(wanted.source.rules, @timeline.instant, needs_new_values, was_outvoted)
+  source = Source.new(wanted.rules, @timeline.instant, needs_new_values, was_outvoted)
+  Instrument { name: wanted.name, file: wanted.file, layout: wanted.layout, source }
 }
 
-fn Station.has_source_of_value(self, wanted: Instrument, matches: fn(Source) -> Bool) -> Bool {
+fn Station.has_source_of_value(self, wanted: SourceSettings, matches: fn(Source) -> Bool) -> Bool {
   @quantities.any(quantity => {
     quantity.instruments.any(each => {
       each.file == wanted.file and each.layout.value == wanted.layout.value and matches(each.source)
@@ -109,12 +111,12 @@ fn Station.has_source_of_value(self, wanted: Instrument, matches: fn(Source) -> 
   })
 }
 
-fn reads_alike(first: Instrument, second: Instrument) -> Bool {
-  first.file == second.file and first.layout.has_same_values(second.layout)
+fn reads_alike(instrument: Instrument, wanted: SourceSettings) -> Bool {
+  instrument.file == wanted.file and instrument.layout.has_same_values(wanted.layout)
 }
 
 // If the same fields are watched twice, each source keeps its own record.
-fn Station.find_namesake(self, quantity_name: Str, wanted: Instrument) -> Instrument? {
+fn Station.find_namesake(self, quantity_name: Str, wanted: SourceSettings) -> Instrument? {
   claim (result is not none) == @has_namesake(quantity_name, wanted)
   claim if result is some(found) {
     found.name == wanted.name and has_same_input(found, wanted) and any quantity in @quantities {
@@ -133,7 +135,7 @@ fn Station.find_namesake(self, quantity_name: Str, wanted: Instrument) -> Instru
 }
 
 // Of several records that could be the source's, it gets the one under its settings that owes most.
-fn Station.find_renamed(self, wanted: Instrument) -> Instrument? {
+fn Station.find_renamed(self, wanted: SourceSettings) -> Instrument? {
   claim (result is not none) == @knows(wanted)
   claim if result is some(found) {
     has_same_input(found, wanted) and any quantity in @quantities {
@@ -146,7 +148,7 @@ fn Station.find_renamed(self, wanted: Instrument) -> Instrument? {
     .max_by(
       each => (
         each.layout.has_same_checks(wanted.layout),
-        each.source.rules == wanted.source.rules,
+        each.source.rules == wanted.rules,
         each.source.trust.owed,
         each.source.trust.is_outvoted(),
       )

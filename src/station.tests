@@ -2,19 +2,27 @@ import ./bench { at, bare, clocks, trusted, usual_rules }
 import ./sample { Layout, Value }
 import ./source { Reading, Rules, Source }
 
-fn mast() -> Instrument {
-  Instrument.new("mast", "f", Layout { value: "v" }, usual_rules(), 0s)
+fn mast() -> SourceSettings {
+  SourceSettings { name: "mast", file: "f", layout: Layout { value: "v" }, rules: usual_rules() }
 }
 
-fn wind(instrument: Instrument) -> List<Quantity> {
-  [Quantity { name: "wind", instruments: [instrument] }]
+fn wind(source: SourceSettings) -> List<QuantitySettings> {
+  [QuantitySettings { name: "wind", sources: [source] }]
+}
+
+// Returns a quantity that has the mast alone, with this record.
+fn recorded(name: Str, source: Source) -> Quantity {
+  Quantity {
+    name,
+    instruments: [Instrument { name: "mast", file: "f", layout: mast().layout, source }],
+  }
 }
 
 // Returns a station whose one source has just been trusted, 4 minutes in.
 fn running() -> Station {
   var station = Station.new(clocks(0s))
   station.advance(clocks(4m))
-  station.quantities = wind(Instrument { ..mast(), source: trusted().source })
+  station.quantities = [recorded("wind", trusted().source)]
   station
 }
 
@@ -51,18 +59,20 @@ test "values that came while the watcher was away may be older than their file" 
 
 test "a source keeps its record under a new name, and its reading under new rules" {
   var station = running()
-  station.configure(wind(Instrument { ..mast(), name: "tower" }))
+  station.configure(wind(SourceSettings { ..mast(), name: "tower" }))
   expect station.is_live() and station.quantities[0].instruments[0].name == "tower"
 
   stricter = Rules { ..usual_rules(), recovery: 5 }
-  station.configure(wind(Instrument { ..mast(), source: Source.new(stricter, 4m) }))
+  station.configure(wind(SourceSettings { ..mast(), rules: stricter }))
   expect station.source().trust.owed == 5 and station.reading().value == Value.of(4.0)
 }
 
 test "a source that reads something else starts with no record" {
   var station = running()
-  other =
-    each(Instrument { ..mast(), file: "g" }, Instrument { ..mast(), layout: Layout { value: "w" } })
+  other = each(
+    SourceSettings { ..mast(), file: "g" },
+    SourceSettings { ..mast(), layout: Layout { value: "w" } },
+  )
   station.configure(wind(other))
   expect station.source().latest is none and station.source().heard == 4m
 }
@@ -73,7 +83,7 @@ test "a new unit or tolerance, or another order of details, clears no record" {
   station.quantities[0].instruments[0].layout = layout
   wanted =
     each(Layout { ..layout, is_numeric: true }, Layout { ..layout, details: ["bearing", "gust"] })
-  station.configure(wind(Instrument { ..mast(), layout: wanted }))
+  station.configure(wind(SourceSettings { ..mast(), layout: wanted }))
   expect station.source() == running().source()
 
   // In another order, the same details would hash as new values.
@@ -83,8 +93,7 @@ test "a new unit or tolerance, or another order of details, clears no record" {
 // Returns a station that watches the mast twice, and only distrusts it as the source of "gust".
 fn watched_twice(gust_rules: Rules) -> Station {
   var station = running()
-  doubted = Instrument { ..mast(), source: Source.new(gust_rules, 4m) }
-  station.quantities.push(Quantity { name: "gust", instruments: [doubted] })
+  station.quantities.push(recorded("gust", Source.new(gust_rules, 4m)))
   station
 }
 
@@ -95,13 +104,13 @@ test "a source isn't given the trust of another that reads the same fields" {
     (Rules { ..usual_rules(), calm: 1m }, "gust"),
   )
   var station = watched_twice(rules)
-  station.configure(wind(mast()) + [Quantity { name, instruments: [mast()] }])
+  station.configure(wind(mast()) + [QuantitySettings { name, sources: [mast()] }])
   expect station.quantities.map(quantity => quantity.instruments[0].source.trust.owed) == [0, 3]
 }
 
 test "a renamed source gets the record that was kept under its own rules" {
   var station = watched_twice(Rules { ..usual_rules(), calm: 1m })
-  station.configure(wind(Instrument { ..mast(), name: "tower" }))
+  station.configure(wind(SourceSettings { ..mast(), name: "tower" }))
   expect station.source() == running().source()
 }
 
@@ -109,7 +118,7 @@ test "a renamed source gets the record that was kept with its own counter and cl
   var station = watched_twice(usual_rules())
   station.quantities[1].instruments[0].layout =
     each(Layout { value: "v", counter: "n" }, Layout { value: "v", clock: "t" })
-  station.configure(wind(Instrument { ..mast(), name: "tower" }))
+  station.configure(wind(SourceSettings { ..mast(), name: "tower" }))
   expect station.source() == running().source()
 }
 
@@ -135,11 +144,11 @@ fn Station.read_mast(edit self, minute: Int, speed: Int) {
 test "whichever fields a new config names, a frozen value needs three new ones to be live" {
   (before, after) = (any_layout(), any_layout())
   var station = Station.new(clocks(0s))
-  station.configure(wind(Instrument { ..mast(), layout: before }))
+  station.configure(wind(SourceSettings { ..mast(), layout: before }))
   for minute in 1..=15 { station.read_mast(minute, min(minute, 4)) }
 
   // It finds the last file again as it starts.
-  station.configure(wind(Instrument { ..mast(), name: each("mast", "tower"), layout: after }))
+  station.configure(wind(SourceSettings { ..mast(), name: each("mast", "tower"), layout: after }))
   for minute in 15..=20 {
     station.read_mast(minute, 4)
     expect station.source().trust.owed == 3
@@ -159,9 +168,17 @@ test "whichever fields a new config names, a frozen value needs three new ones t
 test "a good source's new counter isn't compared with its old one, and earns trust from scratch" {
   (before, after) = each(("n", "m"), ("m", "n"))
   var station = Station.new(clocks(0s))
-  station.configure(wind(Instrument { ..mast(), layout: Layout { value: "v", counter: before } }))
+  station.configure(wind(SourceSettings {
+    ..mast(),
+    layout: Layout { value: "v", counter: before },
+  }))
+
   for minute in 1..=4 { station.read_mast(minute, 4) }
-  station.configure(wind(Instrument { ..mast(), layout: Layout { value: "v", counter: after } }))
+  station.configure(wind(SourceSettings {
+    ..mast(),
+    layout: Layout { value: "v", counter: after },
+  }))
+
   for minute in 4..=7 {
     station.read_mast(minute, 4)
     expect station.source().trust.owed == 7 - minute and station.source().trust.fault == :unproven
@@ -173,6 +190,6 @@ test "of two records that owe as much, a renamed source gets the one that's outv
   station.quantities[0].instruments[0].source.note_reboot()
   station.quantities[each(0, 1)].instruments[0].source =
     Source.new(usual_rules(), 4m, was_outvoted: true)
-  station.configure(wind(Instrument { ..mast(), name: "tower" }))
+  station.configure(wind(SourceSettings { ..mast(), name: "tower" }))
   expect station.source().trust.is_outvoted()
 }

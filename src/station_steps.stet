@@ -53,26 +53,33 @@ pub spec fn Station.follows_look(self, before: Station, findings: [List<Finding>
     }
 }
 
-pub spec fn Station.follows_config(self, before: Station, configured: [Quantity]) -> Bool {
+pub spec fn Station.follows_config(self, before: Station, configured: [QuantitySettings]) -> Bool {
   @timeline == before.timeline
     and @quantities.size == configured.size
     and every position, quantity in @quantities {
       wanted = configured[position]
-      identical(quantity, Quantity { ..wanted, instruments: quantity.instruments })
-        and quantity.instruments.size == wanted.instruments.size
+      quantity.name == wanted.name
+        and quantity.unit == wanted.unit
+        and identical(quantity.tolerance, wanted.tolerance)
+        and quantity.instruments.size == wanted.sources.size
         and every index, each in quantity.instruments {
-          before.hands_on(wanted.name, wanted.instruments[index], each)
+          before.hands_on(wanted.name, wanted.sources[index], each)
         }
     }
 }
 
 // A source gets the record that was kept under its names. Failing that, it gets one for the same
 // values of the same file. Only if there's none does it start afresh.
-spec fn Station.hands_on(self, quantity_name: Str, wanted: Instrument, heir: Instrument) -> Bool {
+spec fn Station.hands_on(
+  self,
+  quantity_name: Str,
+  wanted: SourceSettings,
+  heir: Instrument,
+) -> Bool {
   heir.name == wanted.name
     and has_same_input(heir, wanted)
     and heir.layout == Layout { ..wanted.layout, details: heir.layout.details }
-    and heir.source.rules == wanted.source.rules
+    and heir.source.rules == wanted.rules
     and if @knows(wanted) {
       any quantity in @quantities {
         any each in quantity.instruments {
@@ -97,13 +104,13 @@ spec fn Station.hands_on(self, quantity_name: Str, wanted: Instrument, heir: Ins
     }
 }
 
-spec fn Station.knows(self, wanted: Instrument) -> Bool {
+spec fn Station.knows(self, wanted: SourceSettings) -> Bool {
   any quantity in @quantities {
     any each in quantity.instruments { has_same_input(each, wanted) }
   }
 }
 
-spec fn Station.has_namesake(self, quantity_name: Str, wanted: Instrument) -> Bool {
+spec fn Station.has_namesake(self, quantity_name: Str, wanted: SourceSettings) -> Bool {
   any quantity in @quantities {
     quantity.name == quantity_name and any each in quantity.instruments {
       each.name == wanted.name and has_same_input(each, wanted)
@@ -111,9 +118,9 @@ spec fn Station.has_namesake(self, quantity_name: Str, wanted: Instrument) -> Bo
   }
 }
 
-pub spec fn has_same_input(first: Instrument, second: Instrument) -> Bool {
-  (a, b) = (first.layout, second.layout)
-  first.file == second.file
+pub spec fn has_same_input(instrument: Instrument, wanted: SourceSettings) -> Bool {
+  (a, b) = (instrument.layout, wanted.layout)
+  instrument.file == wanted.file
     and a.value == b.value
     and (every name in a.details { b.details.has(name) })
     and (every name in b.details { a.details.has(name) })

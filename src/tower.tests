@@ -193,7 +193,7 @@ pub fn Tower.summary(self) -> Text {
 
 // Returns the slow model of a tower that hasn't yet seen a file.
 pub fn Tower.new_panel(self) -> Panel {
-  judges = config.parse(@config)[0].instruments.map(each => Judge { rules: each.source.rules })
+  judges = config.parse(@config)[0].sources.map(each => Judge { rules: each.rules })
   Panel { judges, clocks: @clocks }
 }
 

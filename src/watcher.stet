@@ -1,10 +1,10 @@
 // The loop that looks at the files, and publishes what it makes of them.
 import system
 import tasks
+import ./config { QuantitySettings }
 import ./inbox { Inbox }
 import ./logbook { UnsentLog }
 import ./machine
-import ./quantity { Quantity }
 import ./report { Report }
 import ./station { Station }
 import ./store { Store }
@@ -28,7 +28,7 @@ unique type Watcher {
 }
 
 // Watches until the task is canceled.
-pub fn run(configured: List<Quantity>, instruments: Path, state: Path) {
+pub fn run(configured: [QuantitySettings], instruments: Path, state: Path) {
   // It starts afresh only if there's no memory to go on from.
   claim before Station.new(_) { last Store.resume returned none }
   claim before Station.configure(station, wanted) {
