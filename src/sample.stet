@@ -42,8 +42,11 @@ pub fn Value.is_at_most(self, other: Value) -> Bool {
 pub data Correction { scale: Value, offset: Value }
 
 // Rounds to the nearest millionth. Returns none for a text, or if a float can't hold the result.
+//
+// Any change to its answers needs an upgrade of saved readings. Source's claim holds each one
+// against this function as it's read, so a good `memory` would otherwise pass for damaged.
 pub fn Correction.apply(self, given: Value) -> Value? {
-  // Source's claim calls this as a memory is read.
+  // A claim that's tested as a memory is read may only call what's sure to return.
   claim never panics
   claim terminates
 
@@ -59,7 +62,11 @@ pub data Layout {
   details: List<Text> = [],  // other measured fields, which show life while the value is steady
   counter: Text? = none,
   clock: Text? = none,
-  spells_details: Bool = false,  // whether a sample needs them as text, as well as in its hash
+  // Whether a sample needs its details as text, as well as in its hash. With a noise or a range,
+  // the last value may not be the reading, and the two hashes then differ whatever the details. The
+  // text shows whether those are the same, and so whether the value only wavers, under this noise
+  // or a later config's. No other source needs it, and it may be as large as a file.
+  spells_details: Bool = false,
 }
 
 pub fn Layout.has_same_checks(self, other: Layout) -> Bool {

@@ -172,6 +172,9 @@ pub type Source {
   new_readings: List<Instant> = [],  // when the watcher saw each of the last few
 }
   claim @trust.owed <= @rules.recovery
+
+  // A `memory` that breaks a claim is taken for damaged. So this one ties saved readings to
+  // `Correction.apply`, down to its rounding.
   claim if @latest is some(latest) { latest.keeps_to_range(@rules) }
 
   // A trusted source's last update came within its calm period, and its values came fresh.

@@ -43,3 +43,22 @@ test "a correction, an agreement and a caught loop all outlast an upgrade" {
     and reading.age_seconds == 11m
     and reading.may_be_older
 }
+
+// Its source has given 71 in Fahrenheit, and so reads 21.666667.
+const rounded_memory = """
+  8zwyaAUzTiGCcxzdaaEE3zA6XsnesvJEd2luZOChCDUD3zAXMgdHFUfQST62qf0bAIeTA0FhijYDWBsvJ2dRHqHJyK7LY+wZ
+  8m33hgAAcl2EasV5Xo+yrgKCRBStQobGDY9ClJHCqnfe9/7gAcF2a8Ey4UI3MUAeAAcsLBdlBh8XSKFo/c5Rc4IzitrhHgAH
+  LCwXZQYbAIeTAwGFYRqUkU2aYeb3/hsAh5MDwXZrwTLhSTIxLjY2NjY2NwDBdmvBMuFCNzEfF0ihaP3OUXMbAIeTAxsAh5MD
+  AInGJOcxuzRVPnNflYbYjKvhf/wbAA4nBxuACY0l4ILmngLHwXZrwTLhTDAuNTU1NTU1NTU1NsF2a8Ey4U4tMTcuNzc3Nzc3
+  Nzc3OBsARsMj4OADAACEp0h4TB+7s/wAwF5pAAOBniJAhQcovGcfe7zHY+zgAOAAoQW8Zy+WhbUTuPf+ABsAh5MDGwCHkwMA
+  HxdIoWj9zlFzQBsAh5MDAODg4Ib5GoMsj0KUkfSpwqrgAEFuQXYBYEFh4IIp2trhg8tcM4r7wBsAKyfaHgAHLCwXZQZFZmly
+  c3QbAIeTAw==
+  """
+
+// If this fails, see the warning on `Correction.apply`.
+test "a saved reading that was rounded doesn't pass for damage" {
+  celsius = config_with([`"scale":0.5555555556,"offset":-17.7777777778,`])
+  var tower = Tower.from_memory(rounded_memory, celsius, count: 1)
+  tower.restart()
+  expect tower.summary() == "21.666667: unproven, needs 3, 0m+"
+}
