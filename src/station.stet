@@ -71,12 +71,14 @@ pub fn Station.note_unread(edit self) {
 pub fn Station.configure(edit self, configured: [QuantitySettings]) {
   claim @follows_config(old self, configured)
 
-  @quantities = configured.map(quantity => Quantity {
-    name: quantity.name,
-    unit: quantity.unit,
-    tolerance: quantity.tolerance,
-    instruments: quantity.sources.map(wanted => @take_up(quantity.name, wanted)),
-  })
+  @quantities = configured.map(wanted => @take_up_quantity(wanted))
+}
+
+fn Station.take_up_quantity(self, wanted: QuantitySettings) -> Quantity {
+  claim @hands_on_quantity(wanted, result)
+
+  instruments = wanted.sources.map(source => @take_up(wanted.name, source))
+  Quantity { name: wanted.name, unit: wanted.unit, tolerance: wanted.tolerance, instruments }
 }
 
 fn Station.take_up(self, quantity_name: Str, wanted: SourceSettings) -> Instrument {

@@ -57,14 +57,17 @@ pub spec fn Station.follows_config(self, before: Station, configured: [QuantityS
   @timeline == before.timeline
     and @quantities.size == configured.size
     and every position, quantity in @quantities {
-      wanted = configured[position]
-      quantity.name == wanted.name
-        and quantity.unit == wanted.unit
-        and identical(quantity.tolerance, wanted.tolerance)
-        and quantity.instruments.size == wanted.sources.size
-        and every index, each in quantity.instruments {
-          before.hands_on(wanted.name, wanted.sources[index], each)
-        }
+      before.hands_on_quantity(configured[position], quantity)
+    }
+}
+
+spec fn Station.hands_on_quantity(self, wanted: QuantitySettings, heir: Quantity) -> Bool {
+  heir.name == wanted.name
+    and heir.unit == wanted.unit
+    and identical(heir.tolerance, wanted.tolerance)
+    and heir.instruments.size == wanted.sources.size
+    and every index, each in heir.instruments {
+      @hands_on(wanted.name, wanted.sources[index], each)
     }
 }
 
