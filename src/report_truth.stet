@@ -114,4 +114,11 @@ pub proof fn restart_freshens_nothing(
     (source.reading() is some(recorded) and rules.turns(recorded.given(), later.value))
       or (source.latest is some(latest) and rules.turns(latest.sighting.sample.value, later.value))
   }
+
+  // The source goes on from its own record. Naming that saves the prover a long search.
+  spec waited = advanced.quantities[was.0].instruments[was.1].source
+  spec heir = resumed.quantities[now.0].instruments[now.1].source
+  prove waited.keeps_record(source) and waited.rules == source.rules and heir.rules == rules
+  prove heir.keeps_record(waited) or heir.keeps_record(waited.without_checks())
+  prove identical(heir, waited) or heir.owes_all()
 }

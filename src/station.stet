@@ -50,6 +50,16 @@ pub fn Station.look(edit self, findings: [List<Finding>]) -> Bool {
   var has_news = false
   now = @timeline.now()
   for position, edit quantity in @quantities {
+    invariant every at, each in @quantities {
+      earlier = (old @quantities)[at]
+      if at < position {
+        each.follows_looks(earlier, findings[at], now)
+          and each.has_noted_agreements(earlier, findings[at], now.instant)
+      } else {
+        identical(each, earlier)
+      }
+    }
+
     if quantity.has_news(findings[position]) { has_news = true }
     quantity.take_in(findings[position], now)
   }
