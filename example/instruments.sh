@@ -6,6 +6,9 @@
 # on saving new counts and dates, and the humidity is rightly steady throughout.
 set -eu
 
+# save FILE JSON: replaces the file whole, so that the watcher never finds it half written.
+save() { echo "$2" > "$1.new" && mv "$1.new" "$1"; }
+
 mkdir -p "$1"
 cd "$1"
 for second in $(seq 50); do
@@ -17,8 +20,8 @@ for second in $(seq 50); do
     frame=$((7 + (second - 7) % 4))
   fi
 
-  echo "{\"seq\":$second,\"time\":\"$now\",\"wind\":{\"speed\":$mast_speed},\"humidity\":18}" > mast.json
-  echo "{\"seq\":$second,\"speed\":$speed}" > roof.json
-  echo "{\"time\":\"$now\",\"smoke\":\"none\",\"frame\":$frame}" > camera.json
+  save mast.json "{\"seq\":$second,\"time\":\"$now\",\"wind\":{\"speed\":$mast_speed},\"humidity\":18}"
+  save roof.json "{\"seq\":$second,\"speed\":$speed}"
+  save camera.json "{\"time\":\"$now\",\"smoke\":\"none\",\"frame\":$frame}"
   sleep 1
 done
