@@ -40,12 +40,18 @@ saved (7 and 8).
 
 ## Other rules that a user would notice
 ### Ages
+- Ages run on a clock that includes suspend and ignores the date. Only across a reboot do they rely on the
+  date, so then they get a `+`. If the machine lost the date, they lack the time from the last save of
+  `memory` to the boot.
+- New values are as old as the oldest date on or in their file, or 0s if that's in the future. A distrusted
+  source's suspected replay is dated from when its values first appeared, with a `+`, and so is any return
+  under `never_repeats`. A trusted source's suspected replay only gets the `+`.
 - Nobody can tell a calm from the start of a freeze, so a steady value's age counts from when it first
   appeared, even while the counter advances. The time since the last update is shown beside it.
 - Time that the watcher was stopped counts toward a calm period and a silence. Values that are the same
   before and after are taken to have been steady.
-- New values get a `+` if their file had gone unread for 5 seconds, whether it couldn't be used, a read
-  hung or the watcher was away.
+- A first sample has a `+`. So do new values if their file had gone unread for 5 seconds, whether it
+  couldn't be used, a read hung or the watcher was away.
 - An update is timed from when the watcher saw it, so a first sample was updated `0s ago`, whatever its age.
 - A time outside the years 0 to 9999, as a file's modification time can be, is published as the nearer end
   of them. The age beside it stays exact.
@@ -54,7 +60,8 @@ saved (7 and 8).
 - The first sample of a new source, and the update that ends a silence, aren't good updates.
 - Steady values are a good update only if the counter advanced. They never are after a freeze or a loop, or
   if they were already older than `clock_slack` when they were found.
-- A counter may skip ahead, and may wrap to 0 from 255, 65,535 or 4,294,967,295.
+- A counter may skip ahead, and may wrap to 0 from 255, 65,535 or 4,294,967,295. A modification time may
+  be ahead of this machine's date.
 - A file with no counter and no clock shows its program's activity only by its modification time. So
   rewriting or touching it holds off `silent` until the calm period ends, while its age keeps growing.
 - A file that's missing, garbled, lacks a field or has a clock from before the year 0 is a missed update,
@@ -68,58 +75,70 @@ saved (7 and 8).
   `min` and `max` too.
 - Whether values are the same, for a freeze, a loop or a stuck counter, is judged before they're corrected.
   So two that round to the same millionth are still a change, unless they're within `noise`.
-- A correction is worked out in 64-bit floats, so a whole number beyond 2^53 loses its last digits.
+- A corrected value is rounded to the nearest millionth, and is what the remarks give too. `details` aren't
+  corrected. It's worked out in 64-bit floats, so a whole number beyond 2^53 loses its last digits, and a
+  value whose correction is too large for a float is a missed update.
 - Only a source with a `scale` or an `offset` is rounded, even if that's a scale of 1 or an offset of 0.
   Writing one of those out beside the other setting is no change of settings. A `null` for either is refused.
-- A value only wavers if its `details` are those of the reading, whatever came out of range in between.
+- A value wavers if it's no more than `noise` from the reading and has the reading's `details`, whatever
+  came out of range in between. So a slow drift adds up. Sources are compared by their readings, but loops
+  and `counter_stuck` are judged on exact values.
 - A wavering update is named `looping` or `counter_stuck` ahead of `frozen`, and `frozen` ahead of any other
   fault. Past its calm period the source needs new values, whichever is named.
-- Values out of range are no part of a loop, and like any other fault they keep that update from being
-  `outvoted`. A file that's left with one becomes `silent` or `rewritten`. After a reboot or new settings,
-  it's `rebooted` or `unproven` until its next update.
+- For every other rule, a value out of range is a steady update, so the calm period runs on, and coming
+  back to the old reading is no change. Like any other fault, it keeps that update from being `outvoted`. A
+  file that's left with one becomes `silent` or `rewritten`. After a reboot or new settings, it's `rebooted`
+  or `unproven` until its next update.
 
 ### Loops
-- Without `never_repeats`, a repeat of only two values has to be 16 changes long to be a loop, and one of
-  128 always is. A repeat that's longer than any that ended by chance isn't a good update.
-- A lap may have a value more than once. Three laps are timed from when the watcher saw the first one's
-  first value to when it saw the third one's last. A change that an earlier version saved is timed from
-  when its values first appeared.
+- An exact repeat has the same number of steady updates between its changes. It's suspected once it's
+  longer than any that the source has made by chance, and then isn't a good update. It's a loop once it's
+  6 longer than twice that record, or 16 longer if it has only two values, and always at 128 changes.
+- For three laps, only the order of the changes counts, and a lap may have a value more than once. They're
+  timed from when the watcher saw the first one's first value to when it saw the third one's last. A change
+  that an earlier version saved is timed from when its values first appeared.
 - A loop that skips some steps, or that the watcher misses some of, is still suspected. So the first two
   changes after a loop aren't good updates if the source has had those values before, and nor is a repeat
   that runs on from there.
-- A caught loop's order is that of its lap. For a replay of an older stretch, the lap is everything since
-  that stretch. The order is forgotten at the third change that breaks it with no whole lap in order between
-  them. Until then, it's taken up again from wherever a break lands, and three laps of any other order take
-  its place. After a stop, it may go on from any of its values.
-- A return that only `never_repeats` catches has no order, so it isn't held against a source once the
-  setting is turned off.
+- A caught loop's order is that of its lap, however few values it has, and lasts through any stop or
+  reboot. For a replay of an older stretch, the lap is everything since that stretch.
+- That order is forgotten at the third change that breaks it with no whole lap in order between them. Until
+  then, it's taken up again from wherever a break lands, and three laps of any other order take its place.
+  After a stop, it may go on from any of its values.
+- Steady values are no repeat, even with `never_repeats`. A return that only that setting catches has no
+  order, so it isn't held against a source once the setting is turned off.
 
 ### Related instruments
 - Related instruments never get a source called frozen, but they can outvote it within its calm period.
 - An instrument only helps to outvote another if it has moved since their dispute began. If its reading has
-  a `+`, that takes two changes.
-- A source that's still outvoted is nobody's peer, even if its latest fault is `silent`, `rebooted`,
-  `counter_back` or `unproven`. Otherwise two that were wrong together would let each other back.
+  a `+`, that takes two changes. A peer needn't have moved to hold one back.
+- A source stays outvoted until it's trusted again, whatever faults come later, and till then it's nobody's
+  peer. Otherwise two that were wrong together would let each other back.
 - An outvoted source's update is held against what its peers have written by the same look. If it earns
   nothing, the source keeps the good updates that it had.
-- Changes count toward giving way as the watcher sees them. One that's seen in the same look as the steady
-  source's last doesn't count. A first reading does, if it follows a sample that was out of range.
-- Sources only agree if they're numbers within a `tolerance`.
+- Changes count toward giving way as the watcher sees them, and those of one look are one moment, whichever
+  source is listed first. So one that's seen with the steady source's last doesn't count. Nor does a spare's
+  first sample, but its first reading does if it follows a sample that was out of range.
+- Sources only agree if they're numbers within a `tolerance`. A stop, a reboot or a silence neither supplies
+  an agreement nor takes it away.
 
 ### A new config
 - A source keeps its record if its `file`, `value` and `details` are the same. Sources that read the same
   values each keep their own. One that's renamed gets whichever owes most, preferring those with its counter
   and clock, and then those with its other settings.
-- An outvoted source stays so if its `file` and `value` are the same. An agreement lasts unless the reading
-  is replaced or dropped.
-- A value that new settings make the reading leaves the calm period running. If there was no reading to
-  replace, its age and its calm period count from when that value appeared.
-- A reading that isn't a number is dropped when its source is given a `min`, a `max`, a `scale` or an
-  `offset`. So is one whose new correction is too large for a float.
+- With the same `file` and `value`, an outvoted source stays so, and one that froze or looped still needs
+  new values. An agreement lasts unless the reading is replaced or dropped.
+- A reading is dropped if it's now out of range, if its new correction is too large for a float, or if it
+  isn't a number and its source is given a `min`, a `max`, a `scale` or an `offset`.
+- A last value that's no longer wavering or out of range becomes the reading, with a `+` and the age of the
+  one that it replaces, and the calm period runs on. If there was none to replace, both count from when that
+  value appeared.
 - If a source is on values that it has gone back to when it's given `never_repeats`, it's `unproven`, and
   needs new values. Its age then counts from when the old ones first appeared, with a `+`.
 
 ### The state folder and the log
+- `memory` is saved at each update, before that's published. It's also saved about every minute without
+  one, and when the watcher stops.
 - A `memory` file that fails its checksum is renamed to `memory.damaged`, and every source starts again as
   unproven.
 - An earlier version's `memory` is still read, even with no checksum. If it has no times for a source's
@@ -128,4 +147,5 @@ saved (7 and 8).
 - A full disk, or an instruments' folder that's missing, is logged and doesn't stop the watcher.
 - A state folder that's removed or replaced is made, locked and filled again within about 5 seconds. If
   another watcher gets it first, this one logs that it can't write, and keeps trying.
-- A watcher that's stopping gives its log a second to be read, and any lines that are left are lost.
+- The watcher keeps up to 1,000 lines that its log has no room for, and drops the rest. Once the log is read
+  again, it says how many were dropped. As it stops, it gives the log a second, and any lines left are lost.
