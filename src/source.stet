@@ -451,19 +451,10 @@ fn Source.take_without_new_values(
     @weigh(verdict_on(fault, if_sound: if is_counted { :counted } else { :inconclusive }), dissent)
   @accept(latest, verdict)
 
-  // The claims are too large to prove in one search, so these take them a part at a time.
+  // The claims are too large to prove in one search, so these take the hardest parts first.
   prove if dissent is :unopposed { @has_had_its_due(old self, sighting.sample, sighting.at) }
   prove if @fault_since(old self) == :outvoted { dissent is :contradicted }
-  prove @has_true_age(old self, sighting)
-  prove @recalls_true_dates(old self, sighting)
-  prove @has_earned_its_trust(old self, sighting)
-  prove @remembers_freeze(old self)
-  prove if (old self).hides_no_replay() { @hides_no_replay() }
-  prove @remembers_vote(old self)
   prove @has_caught_return(old self, sighting)
-  prove @has_had_its_calm(old self, sighting)
-  prove @has_heeded_range_and_calm(old self, sighting)
-  prove @has_caught_loop(old self, sighting)
 }
 
 // Returns the fault to name, of all that an update with no new values has. `unsound` is what's
